@@ -1,0 +1,18 @@
+# Notes
+
+## Open questions about the spec
+- **May the viewpoint lie on a wall, or on a side of the room?** It's refused. Nothing says which
+  face of the wall the lamp hangs on, and treating the wall as edge-on would light both faces.
+- **Do walls that touch count as crossing?** No. Walls may share an endpoint, meet in a T or overlap
+  along one line. Only two walls that pass through each other are refused.
+- **What shape is the room?** A rectangle whose sides follow the axes. Any other shape can be built
+  from walls inside it.
+
+## Rules that must always hold
+1. Each lit piece is on the nearest wall in its direction, and every direction in view has one.
+2. No light leaks between walls that share an endpoint.
+3. A wall that's seen exactly edge-on hides no area.
+4. Adding a wall never makes more of the room visible.
+5. The outline is exact and closed: no corner is rounded, and each edge starts where the last ended.
+6. A cone shows just the part of the full view that lies inside it.
+7. Walls that cross are refused, and a plan that's sound never is.
