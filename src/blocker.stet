@@ -1,0 +1,48 @@
+// A wall as it's seen from the viewpoint.
+import ./exact { ExactPoint, Fraction }
+import ./geometry { Point, Segment, Vector, cross }
+
+// The vectors from the viewpoint to a wall's ends, in counterclockwise order. `wall` is the
+// caller's number for it.
+pub data Blocker { from: Vector, to: Vector, wall: Size } where cross(from, to) > 0
+
+// Returns none for a wall that's seen edge-on, which hides nothing.
+pub fn Blocker.of(segment: Segment, viewpoint: Point, wall: Size) -> Blocker? {
+  from = viewpoint.toward(segment.from)
+  to = viewpoint.toward(segment.to)
+  turn = cross(from, to)
+  if turn == 0 { return none }
+  if turn > 0 { Blocker { from, to, wall } } else { Blocker { from: to, to: from, wall } }
+}
+
+// Whether this stops the ray, and the rays just counterclockwise of it. That counts the first end
+// and not the last, so where one wall takes over from another, exactly one of them covers the ray.
+pub fn Blocker.covers(self, ray: Vector) -> Bool { cross(@from, ray) >= 0 and cross(ray, @to) > 0 }
+
+// Whether this hides the other wherever both cover a ray. The two must not cross, so one of them
+// lies wholly on one side of the other's line, and no distances are needed. Of two that overlap
+// along a line, the one with the lower number hides the other.
+pub fn Blocker.hides(self, other: Blocker) -> Bool {
+  first = @side_of(other.from)
+  last = @side_of(other.to)
+  if first == 0 and last == 0 { return @wall <= other.wall }
+  if first <= 0 and last <= 0 { return true }
+  if first >= 0 and last >= 0 { return false }
+  other.side_of(@from) >= 0 and other.side_of(@to) >= 0
+}
+
+// This is positive for a point on the viewpoint's side of the wall's line, and negative beyond it.
+pub fn Blocker.side_of(self, point: Vector) -> i128 {
+  i128(@to.x - @from.x) * (point.y - @from.y) - i128(@to.y - @from.y) * (point.x - @from.x)
+}
+
+// Returns the point where a ray from the viewpoint meets the wall's line. It has to head that way.
+pub fn Blocker.hit(self, viewpoint: Point, ray: Vector) -> ExactPoint {
+  // The point is `gap / approach` times as far away as the tip of the ray's vector.
+  gap = cross(@from, @to)
+  approach = cross(@from, ray) + cross(ray, @to)
+  ExactPoint {
+    x: Fraction.new(viewpoint.x * approach + ray.x * gap, approach),
+    y: Fraction.new(viewpoint.y * approach + ray.y * gap, approach),
+  }
+}

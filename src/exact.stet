@@ -1,0 +1,47 @@
+// Numbers and points that aren't rounded. A ray usually meets a wall between points of the grid.
+import ./geometry { Point }
+
+// A fraction in lowest terms, so two that have the same value are equal.
+pub type Fraction { pub readonly numerator: i128, pub readonly denominator: i128 }
+  where denominator > 0
+
+Fraction is Equal
+
+// Prints as 7/2, or as 3 if it's whole.
+pub Fraction is Shown {
+  fn text(self) -> Text {
+    if @denominator == 1 { "{@numerator}" } else { "{@numerator}/{@denominator}" }
+  }
+}
+
+internal fn Fraction.new(numerator: i128, denominator: i128) -> Fraction {
+  require denominator > 0
+
+  divisor = greatest_common_divisor(denominator, numerator.floor_mod(denominator))
+  Fraction { numerator: numerator / divisor, denominator: denominator / divisor }
+}
+
+// Returns the value for drawing, which may be off in its last digit or two.
+pub fn Fraction.to_float(self) -> F64 { F64(@numerator) / F64(@denominator) }
+
+fn greatest_common_divisor(a: i128, b: i128) -> i128 {
+  require a > 0, b >= 0
+
+  var divisor = a, remainder = b
+  while remainder > 0 { (divisor, remainder) = (remainder, divisor % remainder) }
+  divisor
+}
+
+pub data ExactPoint { x: Fraction, y: Fraction }
+
+// Prints as (7/2, 3).
+pub ExactPoint is Shown {
+  fn text(self) -> Text { "({@x}, {@y})" }
+}
+
+pub fn ExactPoint.from_point(point: Point) -> ExactPoint {
+  ExactPoint {
+    x: Fraction { numerator: point.x, denominator: 1 },
+    y: Fraction { numerator: point.y, denominator: 1 },
+  }
+}
