@@ -1,0 +1,62 @@
+// Turns a ray counterclockwise about the viewpoint, and notes where the nearest blocker changes.
+import ./blocker { Blocker }
+import ./geometry { Vector, cross, dot }
+import ./tournament { Tournament }
+
+// The rays from one direction up to the next, which all reach the same blocker first.
+pub data Sector { from: Vector, to: Vector, blocker: Blocker }
+
+// A ray through one end of a blocker. Nothing can change between one stop and the next.
+data Stop { ray: Vector, blocker: Size }
+
+// Returns the sectors of a full turn, in order from `start`. Some blocker has to cover every ray.
+pub fn sweep(blockers: [Blocker], start: Vector) -> List<Sector> {
+  var tournament = Tournament.new(blockers, start)
+  var sectors = List<Sector>(), from = start, nearest = nearest_in(tournament)
+  stops = stops_in_order(blockers, start)
+  for at, stop in stops {
+    tournament.update(stop.blocker, stop.ray)
+
+    // All the stops on one ray count as a single change. Otherwise light would slip between a wall
+    // that ends there and one that begins.
+    if stops.get(at + 1) is some(next) and not comes_before(start, stop.ray, next.ray) { continue }
+
+    winner = nearest_in(tournament)
+    if winner != nearest {
+      sectors.push(Sector { from, to: stop.ray, blocker: blockers[nearest] })
+      (from, nearest) = (stop.ray, winner)
+    }
+  }
+
+  sectors.push(Sector { from, to: start, blocker: blockers[nearest] })
+  sectors
+}
+
+fn nearest_in(tournament: Tournament) -> Size {
+  tournament.winner() else panic("the room's sides surround the viewpoint")
+}
+
+// Leaves out the stops on the starting ray, which the tournament begins with.
+fn stops_in_order(blockers: [Blocker], start: Vector) -> List<Stop> {
+  var stops = List<Stop>()
+  for index, blocker in blockers {
+    for ray in [blocker.from, blocker.to] {
+      if comes_before(start, start, ray) { stops.push(Stop { ray, blocker: index }) }
+    }
+  }
+
+  stops.sort_with((a, b) => comes_before(start, a.ray, b.ray))
+  stops
+}
+
+// Whether a ray that turns counterclockwise from `start` reaches a before it reaches b.
+pub fn comes_before(start: Vector, a: Vector, b: Vector) -> Bool {
+  is_a_early = is_in_first_half(start, a)
+  if is_a_early == is_in_first_half(start, b) { cross(a, b) > 0 } else { is_a_early }
+}
+
+// Whether the ray is less than half a turn counterclockwise from `start`.
+fn is_in_first_half(start: Vector, ray: Vector) -> Bool {
+  turn = cross(start, ray)
+  turn > 0 or (turn == 0 and dot(start, ray) > 0)
+}
