@@ -4,8 +4,13 @@
 
 pub module
 
+part view
+
+import ./src/blocker { Blocker }
 import ./src/crossing { find_crossing }
+import ./src/exact
 import ./src/geometry { Segment }
+import ./src/sweep { Sector, sweep }
 
 // An integer from -10^12 to 10^12. For a number from outside, use `Coordinate.of(n)`.
 pub type Coordinate = geometry.Coordinate
@@ -69,4 +74,18 @@ fn Wall.segment(self) -> Segment { Segment { from: @from, to: @to } }
 // Whether the point is in the room, counting its sides.
 fn Room.has(self, point: Point) -> Bool {
   @left <= point.x <= @right and @bottom <= point.y <= @top
+}
+
+// Whether the point is in the room, and not on one of its sides.
+fn Room.surrounds(self, point: Point) -> Bool {
+  @left < point.x < @right and @bottom < point.y < @top
+}
+
+fn Room.segment(self, side: Side) -> Segment {
+  match side {
+    :bottom => Segment { from: Point { x: @left, y: @bottom }, to: Point { x: @right, y: @bottom } }
+    :right => Segment { from: Point { x: @right, y: @bottom }, to: Point { x: @right, y: @top } }
+    :top => Segment { from: Point { x: @right, y: @top }, to: Point { x: @left, y: @top } }
+    :left => Segment { from: Point { x: @left, y: @top }, to: Point { x: @left, y: @bottom } }
+  }
 }

@@ -1,4 +1,4 @@
-import visibility { Point, Room, Wall }
+import visibility { EdgeKind, Point, Room, View, Wall }
 
 pub fn at(x: Int, y: Int) -> Point { Point { x, y } }
 
@@ -7,3 +7,16 @@ pub fn wall(label: Str, x1: Int, y1: Int, x2: Int, y2: Int) -> Wall {
 }
 
 pub fn square(size: Int) -> Room { Room { left: 0, bottom: 0, right: size, top: size } }
+
+pub fn name(kind: EdgeKind) -> Text {
+  match kind {
+    :wall(named) => named.label
+    :room(side) => side.name
+    :shadow => "shadow"
+  }
+}
+
+// Writes the outline as a walk, from corner to corner.
+pub fn walk(view: View) -> Text {
+  view.outline.map(edge => "{edge.from} {name(edge.kind)}").join(" ")
+}
