@@ -16,12 +16,22 @@ pub type EdgeKind =
 
 pub data Edge { from: ExactPoint, to: ExactPoint, kind: EdgeKind }
 
+// A stretch of a wall that has some length.
+pub data Piece { from: ExactPoint, to: ExactPoint }
+
+// The pieces are in order from the wall's `from` to its `to`, and each runs that way too. A wall
+// that's hidden or seen edge-on has none.
+pub data LitWall { label: Text, pieces: List<Piece> }
+
 pub type View {
   pub readonly viewpoint: Point,
 
   // The edges of the visible region, in counterclockwise order. Each starts where the one before it
   // ends, and the last leads back to the first.
   pub readonly outline: List<Edge>,
+
+  // The lit portions of every wall, in the same order as the plan's walls.
+  pub readonly walls: List<LitWall>,
 }
 
 pub type ViewError = viewpoint_not_inside_room | viewpoint_on_wall(WallName)
@@ -45,8 +55,13 @@ pub fn Plan.view_from(self, viewpoint: Point) -> View fails ViewError {
     fail :viewpoint_on_wall(name_of(@walls, index))
   }
 
-  sectors = sweep(@blockers(viewpoint), east)
-  View { viewpoint, outline: @outline(viewpoint, without_seam(sectors)) }
+  sectors = without_seam(sweep(@blockers(viewpoint), east))
+  pieces = sectors.map(sector => piece_of(sector, viewpoint))
+  View {
+    viewpoint,
+    outline: @outline(sectors, pieces),
+    walls: @lit_walls(viewpoint, sectors, pieces),
+  }
 }
 
 // The room's sides are numbered after the walls, so a wall that follows a side hides it.
@@ -73,13 +88,19 @@ fn without_seam(sectors: [Sector]) -> List<Sector> {
   [Sector { ..first, from: last.from }] + sectors[1..sectors.size - 1]
 }
 
-fn Plan.outline(self, viewpoint: Point, sectors: [Sector]) -> List<Edge> {
+// Returns the piece of its blocker that a sector lights, in counterclockwise order.
+fn piece_of(sector: Sector, viewpoint: Point) -> Piece {
+  Piece {
+    from: sector.blocker.hit(viewpoint, sector.from),
+    to: sector.blocker.hit(viewpoint, sector.to),
+  }
+}
+
+fn Plan.outline(self, sectors: [Sector], pieces: [Piece]) -> List<Edge> {
   var edges = List<Edge>()
-  for sector in sectors {
-    from = sector.blocker.hit(viewpoint, sector.from)
-    to = sector.blocker.hit(viewpoint, sector.to)
-    add_shadow_up_to(edit edges, from)
-    edges.push(Edge { from, to, kind: @kind_of(sector.blocker) })
+  for at, piece in pieces {
+    add_shadow_up_to(edit edges, piece.from)
+    edges.push(Edge { from: piece.from, to: piece.to, kind: @kind_of(sectors[at].blocker) })
   }
 
   add_shadow_up_to(edit edges, edges[0].from)
@@ -90,4 +111,30 @@ fn Plan.outline(self, viewpoint: Point, sectors: [Sector]) -> List<Edge> {
 fn add_shadow_up_to(edit edges: List<Edge>, to: ExactPoint) {
   from = edges.last()?.to else return
   if from != to { edges.push(Edge { from, to, kind: :shadow }) }
+}
+
+fn Plan.lit_walls(self, viewpoint: Point, sectors: [Sector], pieces: [Piece]) -> List<LitWall> {
+  var lit_by = List.filled(@walls.size, List<Size>())
+  for at, sector in sectors {
+    if sector.blocker.wall < @walls.size { lit_by[sector.blocker.wall].push(at) }
+  }
+
+  // The sweep can start partway along a wall, and so reach its later pieces first.
+  for edit positions in lit_by {
+    positions.sort_with((a, b) => cross(sectors[a].from, sectors[b].from) > 0)
+  }
+
+  List.filled_by(@walls.size, index => {
+    @walls[index].lit(viewpoint, lit_by[index].map(at => pieces[at]))
+  })
+}
+
+// Takes pieces that run counterclockwise about the viewpoint, and has them run the wall's own way.
+fn Wall.lit(self, viewpoint: Point, take pieces: List<Piece>) -> LitWall {
+  if @segment().side_of(viewpoint) < 0 {
+    pieces.reverse()
+    for edit piece in pieces { piece = Piece { from: piece.to, to: piece.from } }
+  }
+
+  LitWall { label: @label, pieces }
 }

@@ -20,3 +20,11 @@ pub fn name(kind: EdgeKind) -> Text {
 pub fn walk(view: View) -> Text {
   view.outline.map(edge => "{edge.from} {name(edge.kind)}").join(" ")
 }
+
+// Lists each wall's label and its lit pieces.
+pub fn lit(view: View) -> List<Text> {
+  view.walls.map(each_wall => {
+    pieces = each_wall.pieces.map(piece => " {piece.from}-{piece.to}")
+    "{each_wall.label}:{pieces.join("")}"
+  })
+}
