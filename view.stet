@@ -7,12 +7,16 @@ pub type Fraction = exact.Fraction
 // A point whose `x` and `y` are fractions.
 pub type ExactPoint = exact.ExactPoint
 
+// The directions that a ray passes as it turns counterclockwise from `from` to `to`. A cone may be
+// wider than half a turn, and the lengths of its vectors don't matter.
+pub data Cone { from: Vector, to: Vector }
+
 pub type Side = bottom | right | top | left
 
 pub type EdgeKind =
   | wall(WallName)  // A lit piece of that wall.
   | room(Side)      // A lit piece of that side of the room.
-  | shadow          // The boundary between light and shadow, along a ray from the viewpoint.
+  | shadow          // Where light ends along a ray: past a corner, or at a side of the cone.
 
 pub data Edge { from: ExactPoint, to: ExactPoint, kind: EdgeKind }
 
@@ -34,35 +38,42 @@ pub type View {
   pub readonly walls: List<LitWall>,
 }
 
-pub type ViewError = viewpoint_not_inside_room | viewpoint_on_wall(WallName)
+pub type ViewError = viewpoint_not_inside_room | viewpoint_on_wall(WallName) | degenerate_cone
 
 ViewError is Shown {
   fn text(self) -> Text {
     match self {
       :viewpoint_not_inside_room => "the viewpoint is outside the room, or on one of its sides"
       :viewpoint_on_wall(wall) => "the viewpoint is on {wall}"
+      :degenerate_cone => "a cone needs two different directions, and neither can be (0, 0)"
     }
   }
 }
 
 const east = Vector { x: 1, y: 0 }
 
-// Returns what can be seen from the viewpoint. A viewpoint on a wall is refused, since it would see
-// the rooms on both sides.
-pub fn Plan.view_from(self, viewpoint: Point) -> View fails ViewError {
+// Returns what can be seen from the viewpoint, all around or within a cone. A viewpoint on a wall
+// is refused, since it would see the rooms on both sides. So is a cone whose sides point the same
+// way, which could mean either nothing or everything.
+pub fn Plan.view_from(self, viewpoint: Point, cone: Cone? = none) -> View fails ViewError {
+  if cone is some(given) and given.is_degenerate() { fail :degenerate_cone }
   if not @room.surrounds(viewpoint) { fail :viewpoint_not_inside_room }
   if @walls.find_where(wall => wall.segment().has(viewpoint)) is some(index) {
     fail :viewpoint_on_wall(name_of(@walls, index))
   }
 
-  sectors = without_seam(sweep(@blockers(viewpoint), east))
+  swept = sweep(@blockers(viewpoint), cone?.from else east, cone?.to)
+  sectors = if cone is none { without_seam(swept) } else { swept }
   pieces = sectors.map(sector => piece_of(sector, viewpoint))
+  apex = cone.map(_ => ExactPoint.from_point(viewpoint))
   View {
     viewpoint,
-    outline: @outline(sectors, pieces),
+    outline: @outline(sectors, pieces, apex),
     walls: @lit_walls(viewpoint, sectors, pieces),
   }
 }
+
+fn Cone.is_degenerate(self) -> Bool { cross(@from, @to) == 0 and dot(@from, @to) >= 0 }
 
 // The room's sides are numbered after the walls, so a wall that follows a side hides it.
 fn Plan.blockers(self, viewpoint: Point) -> List<Blocker> {
@@ -96,20 +107,22 @@ fn piece_of(sector: Sector, viewpoint: Point) -> Piece {
   }
 }
 
-fn Plan.outline(self, sectors: [Sector], pieces: [Piece]) -> List<Edge> {
-  var edges = List<Edge>()
+// Joins the pieces with shadow edges. A cone's outline starts and ends at its apex.
+fn Plan.outline(self, sectors: [Sector], pieces: [Piece], apex: ExactPoint?) -> List<Edge> {
+  start = apex else pieces[0].from
+  var edges = List<Edge>(), reached = start
   for at, piece in pieces {
-    add_shadow_up_to(edit edges, piece.from)
+    add_shadow(edit edges, reached, piece.from)
     edges.push(Edge { from: piece.from, to: piece.to, kind: @kind_of(sectors[at].blocker) })
+    reached = piece.to
   }
 
-  add_shadow_up_to(edit edges, edges[0].from)
+  add_shadow(edit edges, reached, start)
   edges
 }
 
-// Bridges the gap where the view jumps past a corner, if there is one.
-fn add_shadow_up_to(edit edges: List<Edge>, to: ExactPoint) {
-  from = edges.last()?.to else return
+// Where two pieces meet, there's no gap to bridge.
+fn add_shadow(edit edges: List<Edge>, from: ExactPoint, to: ExactPoint) {
   if from != to { edges.push(Edge { from, to, kind: :shadow }) }
 }
 

@@ -9,7 +9,7 @@ part view
 import ./src/blocker { Blocker }
 import ./src/crossing { find_crossing }
 import ./src/exact
-import ./src/geometry { Segment, cross }
+import ./src/geometry { Segment, cross, dot }
 import ./src/sweep { Sector, sweep }
 
 // An integer from -10^12 to 10^12. For a number from outside, use `Coordinate.of(n)`.

@@ -9,11 +9,12 @@ pub data Sector { from: Vector, to: Vector, blocker: Blocker }
 // A ray through one end of a blocker. Nothing can change between one stop and the next.
 data Stop { ray: Vector, blocker: Size }
 
-// Returns the sectors of a full turn, in order from `start`. Some blocker has to cover every ray.
-pub fn sweep(blockers: [Blocker], start: Vector) -> List<Sector> {
+// Returns the sectors from `start` around to `end`, or of a full turn if there's no end. Some
+// blocker has to cover every ray.
+pub fn sweep(blockers: [Blocker], start: Vector, end: Vector? = none) -> List<Sector> {
   var tournament = Tournament.new(blockers, start)
   var sectors = List<Sector>(), from = start, nearest = nearest_in(tournament)
-  stops = stops_in_order(blockers, start)
+  stops = stops_in_order(blockers, start, end)
   for at, stop in stops {
     tournament.update(stop.blocker, stop.ray)
 
@@ -28,7 +29,7 @@ pub fn sweep(blockers: [Blocker], start: Vector) -> List<Sector> {
     }
   }
 
-  sectors.push(Sector { from, to: start, blocker: blockers[nearest] })
+  sectors.push(Sector { from, to: end else start, blocker: blockers[nearest] })
   sectors
 }
 
@@ -37,16 +38,23 @@ fn nearest_in(tournament: Tournament) -> Size {
 }
 
 // Leaves out the stops on the starting ray, which the tournament begins with.
-fn stops_in_order(blockers: [Blocker], start: Vector) -> List<Stop> {
+fn stops_in_order(blockers: [Blocker], start: Vector, end: Vector?) -> List<Stop> {
   var stops = List<Stop>()
   for index, blocker in blockers {
     for ray in [blocker.from, blocker.to] {
-      if comes_before(start, start, ray) { stops.push(Stop { ray, blocker: index }) }
+      if comes_before(start, start, ray) and is_swept(start, end, ray) {
+        stops.push(Stop { ray, blocker: index })
+      }
     }
   }
 
   stops.sort_with((a, b) => comes_before(start, a.ray, b.ray))
   stops
+}
+
+fn is_swept(start: Vector, end: Vector?, ray: Vector) -> Bool {
+  last = end else return true
+  comes_before(start, ray, last)
 }
 
 // Whether a ray that turns counterclockwise from `start` reaches a before it reaches b.

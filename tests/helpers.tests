@@ -1,9 +1,13 @@
-import visibility { EdgeKind, Point, Room, View, Wall }
+import visibility { Cone, EdgeKind, Point, Room, Vector, View, Wall }
 
 pub fn at(x: Int, y: Int) -> Point { Point { x, y } }
 
 pub fn wall(label: Str, x1: Int, y1: Int, x2: Int, y2: Int) -> Wall {
   Wall { label, from: at(x1, y1), to: at(x2, y2) }
+}
+
+pub fn cone(x1: Int, y1: Int, x2: Int, y2: Int) -> Cone {
+  Cone { from: Vector { x: x1, y: y1 }, to: Vector { x: x2, y: y2 } }
 }
 
 pub fn square(size: Int) -> Room { Room { left: 0, bottom: 0, right: size, top: size } }
