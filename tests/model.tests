@@ -1,0 +1,162 @@
+// A slow model for small coordinates, which shares no code with the package. It cuts the turn at
+// every wall's end, sends one ray down the middle of each wedge, and measures the way to every
+// wall.
+import math { tau }
+import random
+import visibility { Point, Wall }
+import ./helpers { lit, name, wall }
+import ./scenes { Scene, random_scene }
+
+data Ray { x: Int, y: Int }
+
+// The rays between two others, and the position of the wall that they reach.
+data Wedge { from: Ray, to: Ray, wall: Int }
+
+fn ray(x: Int, y: Int) -> Ray { Ray { x: x / x.gcd(y), y: y / x.gcd(y) } }
+
+// Different rays on a small grid have angles that floats can easily tell apart.
+fn angle(start: Ray, to: Ray) -> F64 {
+  radians = F64(start.x * to.y - start.y * to.x).atan2(F64(start.x * to.x + start.y * to.y))
+  if radians < 0.0 { radians + tau } else { radians }
+}
+
+fn walls_and_sides(scene: Scene) -> List<Wall> {
+  size = scene.room.right
+  scene.walls + [
+    wall("bottom", 0, 0, size, 0),
+    wall("right", size, 0, size, size),
+    wall("top", 0, size, size, size),
+    wall("left", 0, 0, 0, size),
+  ]
+}
+
+// Solves eye + distance * toward = from + along * (to - from). Both are fractions of `whole`.
+data Meeting { distance: Int, along: Int, whole: Int }
+
+fn meeting(eye: Point, toward: Ray, target: Wall) -> Meeting {
+  (run, rise) = (target.to.x - target.from.x, target.to.y - target.from.y)
+  (gap_x, gap_y) = (target.from.x - eye.x, target.from.y - eye.y)
+  whole = toward.x * rise - toward.y * run
+  Meeting {
+    distance: (gap_x * rise - gap_y * run) * whole.sign(),
+    along: (gap_x * toward.y - gap_y * toward.x) * whole.sign(),
+    whole: whole.abs(),
+  }
+}
+
+fn first_wall_hit(eye: Point, toward: Ray, walls: [Wall]) -> Int {
+  var nearest = -1, best = Meeting { distance: 1, along: 0, whole: 0 }
+  for index, target in walls {
+    met = meeting(eye, toward, target)
+    is_hit = met.distance > 0 and 0 <= met.along <= met.whole
+    if is_hit and met.distance * best.whole < best.distance * met.whole {
+      (nearest, best) = (index, met)
+    }
+  }
+
+  nearest
+}
+
+fn cuts(scene: Scene) -> List<Ray> {
+  start = scene.cone.map(cone => ray(cone.from.x, cone.from.y)) else ray(1, 0)
+  end = scene.cone.map(cone => ray(cone.to.x, cone.to.y)) else start
+  var rays = Set.of([start])
+  for target in walls_and_sides(scene) {
+    for tip in [target.from, target.to] {
+      rays.add(ray(tip.x - scene.viewpoint.x, tip.y - scene.viewpoint.y))
+    }
+  }
+
+  inside = rays.keys().filter(cut => end == start or angle(start, cut) < angle(start, end))
+  inside.sorted_by(cut => angle(start, cut)) + [end]
+}
+
+fn wedges(scene: Scene) -> List<Wedge> {
+  rays = cuts(scene)
+  var found = List<Wedge>()
+  for at in 1..rays.size {
+    (from, to) = (rays[at - 1], rays[at])
+    middle = Ray { x: from.x + to.x, y: from.y + to.y }
+    hit = first_wall_hit(scene.viewpoint, middle, walls_and_sides(scene))
+    if found.last()?.wall == hit {
+      found[found.size - 1].to = to
+    } else {
+      found.push(Wedge { from, to, wall: hit })
+    }
+  }
+
+  if scene.cone is none and found[0].wall == found[found.size - 1].wall {
+    found[0].from = found[found.size - 1].from
+    _ = found.pop()
+  }
+
+  found
+}
+
+fn fraction(above: Int, below: Int) -> Text {
+  divisor = above.gcd(below)
+  if divisor == below { "{above / below}" } else { "{above / divisor}/{below / divisor}" }
+}
+
+// A point of a wall, as it prints, and how far along the wall it is.
+data Spot { text: Text, along: F64 }
+
+fn spot(eye: Point, toward: Ray, target: Wall) -> Spot {
+  met = meeting(eye, toward, target)
+  x = fraction(target.from.x * met.whole + met.along * (target.to.x - target.from.x), met.whole)
+  y = fraction(target.from.y * met.whole + met.along * (target.to.y - target.from.y), met.whole)
+  Spot { text: "({x}, {y})", along: F64(met.along) / F64(met.whole) }
+}
+
+fn model_outline(scene: Scene) -> List<Text> {
+  walls = walls_and_sides(scene)
+
+  // Each corner is listed with the name of the edge that leaves it.
+  var corners = List<(Text, Text)>()
+  if scene.cone is not none {
+    corners.push(("({scene.viewpoint.x}, {scene.viewpoint.y})", "shadow"))
+  }
+
+  for wedge in wedges(scene) {
+    target = walls[wedge.wall]
+    corners.push((spot(scene.viewpoint, wedge.from, target).text, target.label))
+    corners.push((spot(scene.viewpoint, wedge.to, target).text, "shadow"))
+  }
+
+  var edges = List<Text>()
+  for at, (from, label) in corners {
+    to = corners[(at + 1) % corners.size].0
+    if from != to { edges.push("{from} {label} {to}") }
+  }
+
+  edges
+}
+
+fn model_lit(scene: Scene) -> List<Text> {
+  found = wedges(scene)
+  List.filled_by(scene.walls.size, index => {
+    target = scene.walls[index]
+    var ends = found.filter(wedge => wedge.wall == index).flat_map(wedge => {
+      [spot(scene.viewpoint, wedge.from, target), spot(scene.viewpoint, wedge.to, target)]
+    })
+
+    ends.sort_by(end => end.along)
+    var line = "{target.label}:"
+    for at in 0..ends.size by 2 { line.add(" {ends[at].text}-{ends[at + 1].text}") }
+    line
+  })
+}
+
+test "the outline and the lit pieces are exactly the model's" (seed: u32) {
+  var rng = random.new(seed)
+  for _ in 0..5 {
+    scene = random_scene(edit rng)
+    view = scene.view()
+    expect view.outline.map(edge => "{edge.from} {name(edge.kind)} {edge.to}")
+      == model_outline(scene)
+    expect lit(view) == model_lit(scene)
+    for edge in view.outline {
+      if edge.kind is :wall(named) { expect scene.walls[named.index].label == named.label }
+    }
+  }
+}
