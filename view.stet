@@ -36,6 +36,8 @@ pub type View {
 
   // The lit portions of every wall, in the same order as the plan's walls.
   pub readonly walls: List<LitWall>,
+
+  sectors: List<Sector>,
 }
 
 pub type ViewError = viewpoint_not_inside_room | viewpoint_on_wall(WallName) | degenerate_cone
@@ -70,8 +72,23 @@ pub fn Plan.view_from(self, viewpoint: Point, cone: Cone? = none) -> View fails 
     viewpoint,
     outline: @outline(sectors, pieces, apex),
     walls: @lit_walls(viewpoint, sectors, pieces),
+    sectors,
   }
 }
+
+// Whether the point is in the visible region, counting its outline. The answer is exact.
+pub fn View.contains(self, point: Point) -> Bool {
+  if point == @viewpoint { return true }
+  offset = @viewpoint.toward(point)
+  start = @sectors[0].from
+  at = @sectors.partition_point(sector => not comes_before(start, offset, sector.from)) - 1
+
+  // A point on a sector's first ray may be lit by the sector that ends there.
+  @sectors[at].contains(offset) or @sectors[(at - 1).floor_mod(@sectors.size)].contains(offset)
+}
+
+// Returns the area of the visible region. Unlike the outline, it's rounded.
+pub fn View.area(self) -> F64 { @sectors.sum(sector => sector.area()) }
 
 fn Cone.is_degenerate(self) -> Bool { cross(@from, @to) == 0 and dot(@from, @to) >= 0 }
 

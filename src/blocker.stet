@@ -36,13 +36,21 @@ pub fn Blocker.side_of(self, point: Vector) -> i128 {
   i128(@to.x - @from.x) * (point.y - @from.y) - i128(@to.y - @from.y) * (point.x - @from.x)
 }
 
-// Returns the point where a ray from the viewpoint meets the wall's line. It has to head that way.
+// The distance along a ray, as a multiple of the ray's vector.
+pub data Reach { numerator: i128, denominator: i128 }
+
+// Returns how far a ray goes to meet the wall's line. It has to head that way.
+pub fn Blocker.reach(self, ray: Vector) -> Reach {
+  Reach { numerator: cross(@from, @to), denominator: cross(@from, ray) + cross(ray, @to) }
+}
+
+// Returns the point where a ray from the viewpoint meets the wall's line.
 pub fn Blocker.hit(self, viewpoint: Point, ray: Vector) -> ExactPoint {
-  // The point is `gap / approach` times as far away as the tip of the ray's vector.
-  gap = cross(@from, @to)
-  approach = cross(@from, ray) + cross(ray, @to)
+  Reach { numerator, denominator } = @reach(ray)
   ExactPoint {
-    x: Fraction.new(viewpoint.x * approach + ray.x * gap, approach),
-    y: Fraction.new(viewpoint.y * approach + ray.y * gap, approach),
+    x: Fraction.new(viewpoint.x * denominator + ray.x * numerator, denominator),
+    y: Fraction.new(viewpoint.y * denominator + ray.y * numerator, denominator),
   }
 }
+
+pub fn Reach.to_float(self) -> F64 { F64(@numerator) / F64(@denominator) }

@@ -6,6 +6,17 @@ import ./tournament { Tournament }
 // The rays from one direction up to the next, which all reach the same blocker first.
 pub data Sector { from: Vector, to: Vector, blocker: Blocker }
 
+// Whether the sector's triangle has the point at this offset from the viewpoint, counting its
+// edges.
+pub fn Sector.contains(self, offset: Vector) -> Bool {
+  cross(@from, offset) >= 0 and cross(offset, @to) >= 0 and @blocker.side_of(offset) >= 0
+}
+
+// No floats are subtracted here, so even a sliver that's far away keeps its precision.
+pub fn Sector.area(self) -> F64 {
+  @blocker.reach(@from).to_float() * @blocker.reach(@to).to_float() * F64(cross(@from, @to)) / 2.0
+}
+
 // A ray through one end of a blocker. Nothing can change between one stop and the next.
 data Stop { ray: Vector, blocker: Size }
 
