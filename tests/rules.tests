@@ -1,0 +1,136 @@
+// The rules in NOTES.md, each tried on its own terms and without the model.
+import random
+import visibility { Cone, ExactPoint, Plan, Point, Room, Vector, View, Wall }
+import ./helpers { at, name, square, walk }
+import ./scenes { Scene, random_cone, random_scene }
+
+// Spreads a scene out, so that the grid has points between its walls' ends.
+fn stretched(scene: Scene, factor: Int, shift: Int = 0) -> Scene {
+  far = scene.room.right * factor + shift
+  Scene {
+    ..scene,
+    room: Room { left: shift, bottom: shift, right: far, top: far },
+    walls: scene.walls.map(wall => Wall {
+      ..wall,
+      from: moved(wall.from, factor, shift),
+      to: moved(wall.to, factor, shift),
+    }),
+    viewpoint: moved(scene.viewpoint, factor, shift),
+  }
+}
+
+fn moved(point: Point, factor: Int, shift: Int) -> Point {
+  at(point.x * factor + shift, point.y * factor + shift)
+}
+
+fn grid(room: Room) -> List<Point> {
+  width = room.right + 1
+  List.filled_by(width * width, cell => at(cell % width, cell / width))
+}
+
+test "no light leaks out of a closed ring of walls" (seed: u32) {
+  var rng = random.new(seed)
+
+  // One corner is chosen in each eighth of the turn, so the ring surrounds the viewpoint.
+  var corners = List<Point>()
+  for eighth in 0..8 {
+    var x = 1 + rng.below(6), y = rng.below(x)
+    if eighth % 2 == 1 { (x, y) = (y + 1, x) }
+    for _ in 0..eighth / 2 { (x, y) = (-y, x) }
+    corners.push(at(7 + x, 7 + y))
+  }
+
+  var scene = Scene { room: square(14), walls: [], viewpoint: at(7, 7), cone: none }
+  for index, corner in corners {
+    next = corners[(index + 1) % 8]
+    (from, to) = if rng.chance(0.5) { (corner, next) } else { (next, corner) }
+    scene.walls.push(Wall { label: "ring", from, to })
+  }
+
+  rng.shuffle(edit scene.walls)
+  expect scene.view().outline.map(edge => name(edge.kind)) == List.filled(8, Text("ring"))
+
+  for _ in 0..20 { scene.add_if_allowed(scene.random_wall(edit rng)) }
+  view = scene.view()
+  expect not view.outline.any(edge => edge.kind is :room(_))
+  for point in grid(scene.room) {
+    if point.x is 0 | 14 or point.y is 0 | 14 { expect not view.contains(point) }
+  }
+}
+
+test "a wall that's seen edge-on changes nothing" (seed: u32) {
+  var rng = random.new(seed)
+  var scene = random_scene(edit rng)
+  before = scene.view()
+  eye = scene.viewpoint
+  for _ in 0..10 {
+    from = scene.random_wall(edit rng).from
+    in_line = grid(scene.room).filter(to => {
+      (from.x - eye.x) * (to.y - eye.y) == (from.y - eye.y) * (to.x - eye.x)
+    })
+
+    scene.add_if_allowed(Wall { label: "edge-on", from, to: in_line[rng.below(in_line.size)] })
+  }
+
+  after = scene.view()
+  expect after.outline == before.outline
+  expect after.walls[before.walls.size..].all(wall => wall.pieces.is_empty())
+}
+
+test "adding a wall never makes more visible" (seed: u32) {
+  var rng = random.new(seed)
+  var scene = random_scene(edit rng)
+  for _ in 0..3 {
+    before = stretched(scene, 3).view()
+    scene.add_if_allowed(scene.random_wall(edit rng))
+    spread = stretched(scene, 3)
+    after = spread.view()
+    expect grid(spread.room).all(point => before.contains(point) or not after.contains(point))
+    expect after.area() <= before.area() + 1e-9
+  }
+}
+
+test "the outline is closed, and no edge is empty or continues the one before it" (seed: u32) {
+  var rng = random.new(seed)
+  outline = random_scene(edit rng).view().outline
+  for index, edge in outline {
+    next = outline[(index + 1) % outline.size]
+    expect edge.from != edge.to and edge.to == next.from
+    expect edge.kind != next.kind or (edge.kind is :shadow and index == outline.size - 1)
+  }
+}
+
+test "a cone and the rest of the turn share the full view between them" (seed: u32) {
+  var rng = random.new(seed)
+  scene = stretched(random_scene(edit rng), 2)
+  cone = random_cone(edit rng)
+  full = Scene { ..scene, cone: none }.view()
+  inside = Scene { ..scene, cone }.view()
+  outside = Scene { ..scene, cone: Cone { from: cone.to, to: cone.from } }.view()
+  expect (inside.area() + outside.area() - full.area()).abs() < 1e-9
+  for point in grid(scene.room) {
+    expect full.contains(point) == (inside.contains(point) or outside.contains(point))
+  }
+}
+
+test "a scene that fills the range of coordinates has the same view, stretched" (seed: u32) {
+  var rng = random.new(seed)
+  scene = random_scene(edit rng)
+  shift = -1_000_000_000_000
+  factor = -2 * shift / scene.room.right
+  var huge = stretched(scene, factor, shift)
+  huge.cone = scene.cone.map(cone => Cone { from: lengthened(cone.from), to: lengthened(cone.to) })
+
+  (small, large) = (scene.view().outline, huge.view().outline)
+  expect large.map(edge => edge.kind) == small.map(edge => edge.kind)
+  for index, edge in small {
+    for (was, now) in [(edge.from.x, large[index].from.x), (edge.from.y, large[index].from.y)] {
+      expect now.numerator * was.denominator
+        == (was.numerator * factor + shift * was.denominator) * now.denominator
+    }
+  }
+}
+
+fn lengthened(vector: Vector) -> Vector {
+  Vector { x: vector.x * 666_666_666_661, y: vector.y * 666_666_666_661 }
+}
