@@ -1,6 +1,8 @@
 // A wall as it's seen from the viewpoint.
+part proofs/blocker
+
 import ./exact { ExactPoint, Fraction }
-import ./geometry { Point, Segment, Vector, cross }
+import ./geometry { Point, Segment, Vector, cross, turn }
 
 // The vectors from the viewpoint to a wall's ends, in counterclockwise order. `wall` is the
 // caller's number for it.
@@ -46,11 +48,37 @@ pub fn Blocker.reach(self, ray: Vector) -> Reach {
 
 // Returns the point where a ray from the viewpoint meets the wall's line.
 pub fn Blocker.hit(self, viewpoint: Point, ray: Vector) -> ExactPoint {
+  claim is_on_line(result, viewpoint.x, viewpoint.y, ray.x, ray.y)
+  claim is_on_line(
+    result,
+    viewpoint.x + @from.x,
+    viewpoint.y + @from.y,
+    @to.x - @from.x,
+    @to.y - @from.y,
+  )
+
   Reach { numerator, denominator } = @reach(ray)
-  ExactPoint {
-    x: Fraction.new(viewpoint.x * denominator + ray.x * numerator, denominator),
-    y: Fraction.new(viewpoint.y * denominator + ray.y * numerator, denominator),
-  }
+  x = viewpoint.x * denominator + ray.x * numerator
+  y = viewpoint.y * denominator + ray.y * numerator
+  point = ExactPoint { x: Fraction.new(x, denominator), y: Fraction.new(y, denominator) }
+  proof stays_on_line(point, x, y, denominator, viewpoint.x, viewpoint.y, ray.x, ray.y)
+  proof stays_on_line(
+    point,
+    x,
+    y,
+    denominator,
+    viewpoint.x + @from.x,
+    viewpoint.y + @from.y,
+    @to.x - @from.x,
+    @to.y - @from.y,
+  )
+  point
 }
 
 pub fn Reach.to_float(self) -> F64 { F64(@numerator) / F64(@denominator) }
+
+// Whether the point is on the line through (x, y) with the given slope.
+pub spec fn is_on_line(point: ExactPoint, x: Int, y: Int, run: Int, rise: Int) -> Bool {
+  (point.x.numerator - x * point.x.denominator) * point.y.denominator * rise
+    == (point.y.numerator - y * point.y.denominator) * point.x.denominator * run
+}

@@ -1,4 +1,6 @@
 // Numbers and points that aren't rounded. A ray usually meets a wall between points of the grid.
+part proofs/exact
+
 import ./geometry { Point }
 
 // A fraction in lowest terms, so two that have the same value are equal.
@@ -16,8 +18,10 @@ pub Fraction is Shown {
 
 internal fn Fraction.new(numerator: i128, denominator: i128) -> Fraction {
   require denominator > 0
+  claim result.numerator * denominator == numerator * result.denominator
 
   divisor = greatest_common_divisor(denominator, numerator.floor_mod(denominator))
+  proof divides_both(divisor, numerator, denominator)
   Fraction { numerator: numerator / divisor, denominator: denominator / divisor }
 }
 
@@ -26,9 +30,15 @@ pub fn Fraction.to_float(self) -> F64 { F64(@numerator) / F64(@denominator) }
 
 fn greatest_common_divisor(a: i128, b: i128) -> i128 {
   require a > 0, b >= 0
+  claim result == euclid(a, b)
 
   var divisor = a, remainder = b
-  while remainder > 0 { (divisor, remainder) = (remainder, divisor % remainder) }
+  while remainder > 0 {
+    invariant divisor > 0 and remainder >= 0 and euclid(divisor, remainder) == euclid(a, b)
+
+    (divisor, remainder) = (remainder, divisor % remainder)
+  }
+
   divisor
 }
 

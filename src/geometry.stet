@@ -22,7 +22,14 @@ pub fn Point.toward(self, target: Point) -> Vector { Vector { x: target.x - @x, 
 
 // This is positive if b is less than half a turn counterclockwise from a, negative if it's less
 // than half a turn clockwise, and 0 if they're parallel.
-pub fn cross(a: Vector, b: Vector) -> i128 { i128(a.x) * b.y - i128(a.y) * b.x }
+pub fn cross(a: Vector, b: Vector) -> i128 {
+  claim result == turn(a, b)
+
+  i128(a.x) * b.y - i128(a.y) * b.x
+}
+
+// The cross product as claims use it, with no limit on its size.
+pub spec fn turn(a: Vector, b: Vector) -> Int { a.x * b.y - a.y * b.x }
 
 pub fn dot(a: Vector, b: Vector) -> i128 { i128(a.x) * b.x + i128(a.y) * b.y }
 
