@@ -10,21 +10,37 @@ pub data Blocker { from: Vector, to: Vector, wall: Size } where cross(from, to) 
 
 // Returns none for a wall that's seen edge-on, which hides nothing.
 pub fn Blocker.of(segment: Segment, viewpoint: Point, wall: Size) -> Blocker? {
+  spec ends = (viewpoint.toward(segment.from), viewpoint.toward(segment.to))
+
+  claim (result is none) == (turn(ends.0, ends.1) == 0)
+  claim if result is some(blocker) {
+    blocker.wall == wall
+      and ((blocker.from, blocker.to) == ends or (blocker.to, blocker.from) == ends)
+  }
+
   from = viewpoint.toward(segment.from)
   to = viewpoint.toward(segment.to)
-  turn = cross(from, to)
-  if turn == 0 { return none }
-  if turn > 0 { Blocker { from, to, wall } } else { Blocker { from: to, to: from, wall } }
+  winding = cross(from, to)
+  if winding == 0 { return none }
+  if winding > 0 { Blocker { from, to, wall } } else { Blocker { from: to, to: from, wall } }
 }
 
 // Whether this stops the ray, and the rays just counterclockwise of it. That counts the first end
 // and not the last, so where one wall takes over from another, exactly one of them covers the ray.
-pub fn Blocker.covers(self, ray: Vector) -> Bool { cross(@from, ray) >= 0 and cross(ray, @to) > 0 }
+pub fn Blocker.covers(self, ray: Vector) -> Bool {
+  claim result == is_between(@from, @to, ray)
+
+  cross(@from, ray) >= 0 and cross(ray, @to) > 0
+}
 
 // Whether this hides the other wherever both cover a ray. The two must not cross, so one of them
 // lies wholly on one side of the other's line, and no distances are needed. Of two that overlap
 // along a line, the one with the lower number hides the other.
 pub fn Blocker.hides(self, other: Blocker) -> Bool {
+  claim if result { is_in_front(self, other) } else { is_in_front(other, self) }
+
+  proof sides_decide(self, other)
+  proof sides_decide(other, self)
   first = @side_of(other.from)
   last = @side_of(other.to)
   if first == 0 and last == 0 { return @wall <= other.wall }
@@ -35,6 +51,8 @@ pub fn Blocker.hides(self, other: Blocker) -> Bool {
 
 // This is positive for a point on the viewpoint's side of the wall's line, and negative beyond it.
 pub fn Blocker.side_of(self, point: Vector) -> i128 {
+  claim result == side(self, point)
+
   i128(@to.x - @from.x) * (point.y - @from.y) - i128(@to.y - @from.y) * (point.x - @from.x)
 }
 
@@ -76,6 +94,40 @@ pub fn Blocker.hit(self, viewpoint: Point, ray: Vector) -> ExactPoint {
 }
 
 pub fn Reach.to_float(self) -> F64 { F64(@numerator) / F64(@denominator) }
+
+// The claims about blockers are written in these terms.
+
+// Whether the ray is in a wedge of less than half a turn, counting its first side and not its last.
+pub spec fn is_between(from: Vector, to: Vector, ray: Vector) -> Bool {
+  turn(from, ray) >= 0 and turn(ray, to) > 0
+}
+
+// Whether the ray reaches a no later than b. It reaches a blocker's line after
+// `turn(from, to) / approach` times its own length.
+pub spec fn is_no_farther(a: Blocker, b: Blocker, ray: Vector) -> Bool {
+  turn(a.from, a.to) * approach(b, ray) <= turn(b.from, b.to) * approach(a, ray)
+}
+
+pub spec fn approach(blocker: Blocker, ray: Vector) -> Int {
+  ray.x * (blocker.to.y - blocker.from.y) - ray.y * (blocker.to.x - blocker.from.x)
+}
+
+// Whether a is no farther than b along every ray that meets both, provided that they don't cross.
+pub spec fn is_in_front(a: Blocker, b: Blocker) -> Bool {
+  do_cross(a, b) or every ray: Vector {
+    if is_between(a.from, a.to, ray) and is_between(b.from, b.to, ray) { is_no_farther(a, b, ray) }
+  }
+}
+
+pub spec fn do_cross(a: Blocker, b: Blocker) -> Bool { splits(a, b) and splits(b, a) }
+
+pub spec fn splits(a: Blocker, b: Blocker) -> Bool {
+  side(a, b.from) < 0 < side(a, b.to) or side(a, b.to) < 0 < side(a, b.from)
+}
+
+pub spec fn side(blocker: Blocker, point: Vector) -> Int {
+  turn(blocker.from, blocker.to) + turn(blocker.to, point) + turn(point, blocker.from)
+}
 
 // Whether the point is on the line through (x, y) with the given slope.
 pub spec fn is_on_line(point: ExactPoint, x: Int, y: Int, run: Int, rise: Int) -> Bool {

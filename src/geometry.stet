@@ -18,7 +18,11 @@ Point is Ordered
 pub data Vector { x: Offset, y: Offset }
 
 // Returns the vector that leads from this point to the target.
-pub fn Point.toward(self, target: Point) -> Vector { Vector { x: target.x - @x, y: target.y - @y } }
+pub fn Point.toward(self, target: Point) -> Vector {
+  claim @x + result.x == target.x and @y + result.y == target.y
+
+  Vector { x: target.x - @x, y: target.y - @y }
+}
 
 // This is positive if b is less than half a turn counterclockwise from a, negative if it's less
 // than half a turn clockwise, and 0 if they're parallel.
