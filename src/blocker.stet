@@ -102,6 +102,19 @@ pub spec fn is_between(from: Vector, to: Vector, ray: Vector) -> Bool {
   turn(from, ray) >= 0 and turn(ray, to) > 0
 }
 
+// Whether the ray meets this one of the blockers, and reaches none of the others sooner.
+pub spec fn is_nearest(blockers: [Blocker], nearest: Blocker, ray: Vector) -> Bool {
+  blockers.has(nearest) and is_between(nearest.from, nearest.to, ray) and every other in blockers {
+    if is_between(other.from, other.to, ray) { is_no_farther(nearest, other, ray) }
+  }
+}
+
+pub spec fn none_cross(blockers: [Blocker]) -> Bool {
+  every a in blockers {
+    every b in blockers { not do_cross(a, b) }
+  }
+}
+
 // Whether the ray reaches a no later than b. It reaches a blocker's line after
 // `turn(from, to) / approach` times its own length.
 pub spec fn is_no_farther(a: Blocker, b: Blocker, ray: Vector) -> Bool {
