@@ -6,11 +6,12 @@ pub module
 
 part view
 
+import ./src/bearing { comes_before }
 import ./src/blocker { Blocker }
 import ./src/crossing { find_crossing }
 import ./src/exact
 import ./src/geometry { Segment, cross, dot }
-import ./src/sweep { Sector, comes_before, sweep }
+import ./src/sweep { Sector, sweep }
 
 // An integer from -10^12 to 10^12. For a number from outside, use `Coordinate.of(n)`.
 pub type Coordinate = geometry.Coordinate

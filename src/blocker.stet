@@ -2,7 +2,7 @@
 part proofs/blocker
 
 import ./exact { ExactPoint, Fraction }
-import ./geometry { Point, Segment, Vector, cross, turn }
+import ./geometry { Point, Segment, Vector, cross, is_between, turn }
 
 // The vectors from the viewpoint to a wall's ends, in counterclockwise order. `wall` is the
 // caller's number for it.
@@ -96,11 +96,6 @@ pub fn Blocker.hit(self, viewpoint: Point, ray: Vector) -> ExactPoint {
 pub fn Reach.to_float(self) -> F64 { F64(@numerator) / F64(@denominator) }
 
 // The claims about blockers are written in these terms.
-
-// Whether the ray is in a wedge of less than half a turn, counting its first side and not its last.
-pub spec fn is_between(from: Vector, to: Vector, ray: Vector) -> Bool {
-  turn(from, ray) >= 0 and turn(ray, to) > 0
-}
 
 // Whether the ray meets this one of the blockers, and reaches none of the others sooner.
 pub spec fn is_nearest(blockers: [Blocker], nearest: Blocker, ray: Vector) -> Bool {

@@ -57,3 +57,8 @@ fn Segment.splits(self, other: Segment) -> Bool {
   second = @side_of(other.to)
   first < 0 < second or second < 0 < first
 }
+
+// Whether the ray is in a wedge of less than half a turn, counting its first side and not its last.
+pub spec fn is_between(from: Vector, to: Vector, ray: Vector) -> Bool {
+  turn(from, ray) >= 0 and turn(ray, to) > 0
+}

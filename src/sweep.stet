@@ -1,6 +1,7 @@
 // Turns a ray counterclockwise about the viewpoint, and notes where the nearest blocker changes.
+import ./bearing { comes_before }
 import ./blocker { Blocker }
-import ./geometry { Vector, cross, dot }
+import ./geometry { Vector, cross }
 import ./tournament { Tournament }
 
 // The rays from one direction up to the next, which all reach the same blocker first.
@@ -66,16 +67,4 @@ fn stops_in_order(blockers: [Blocker], start: Vector, end: Vector?) -> List<Stop
 fn is_swept(start: Vector, end: Vector?, ray: Vector) -> Bool {
   last = end else return true
   comes_before(start, ray, last)
-}
-
-// Whether a ray that turns counterclockwise from `start` reaches a before it reaches b.
-pub fn comes_before(start: Vector, a: Vector, b: Vector) -> Bool {
-  is_a_early = is_in_first_half(start, a)
-  if is_a_early == is_in_first_half(start, b) { cross(a, b) > 0 } else { is_a_early }
-}
-
-// Whether the ray is less than half a turn counterclockwise from `start`.
-fn is_in_first_half(start: Vector, ray: Vector) -> Bool {
-  turn = cross(start, ray)
-  turn > 0 or (turn == 0 and dot(start, ray) > 0)
 }

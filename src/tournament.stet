@@ -2,9 +2,9 @@
 part proofs/tournament
 
 import ./blocker {
-  Blocker, is_between, is_in_front, is_nearest, is_no_farther, nearness_is_transitive, none_cross,
+  Blocker, is_in_front, is_nearest, is_no_farther, nearness_is_transitive, none_cross,
 }
-import ./geometry { Vector }
+import ./geometry { Vector, is_between }
 
 // A binary tree in a list, with its root at 1 and the children of node k at 2k and 2k + 1. The
 // second half of the list has a leaf for each blocker, which is empty unless the ray meets it.
