@@ -58,6 +58,8 @@ const east = Vector { x: 1, y: 0 }
 // is refused, since it would see the rooms on both sides. So is a cone whose sides point the same
 // way, which could mean either nothing or everything.
 pub fn Plan.view_from(self, viewpoint: Point, cone: Cone? = none) -> View fails ViewError {
+  claim if succeeds { is_closed(result.outline) }
+
   if cone is some(given) and given.is_degenerate() { fail :degenerate_cone }
   if not @room.surrounds(viewpoint) { fail :viewpoint_not_inside_room }
   if @walls.find_where(wall => wall.segment().has(viewpoint)) is some(index) {
@@ -126,9 +128,14 @@ fn piece_of(sector: Sector, viewpoint: Point) -> Piece {
 
 // Joins the pieces with shadow edges. A cone's outline starts and ends at its apex.
 fn Plan.outline(self, sectors: [Sector], pieces: [Piece], apex: ExactPoint?) -> List<Edge> {
+  require not pieces.is_empty()
+  claim is_closed(result)
+
   start = apex else pieces[0].from
   var edges = List<Edge>(), reached = start
   for at, piece in pieces {
+    invariant is_path(edges, start, reached) and edges.size >= at
+
     add_shadow(edit edges, reached, piece.from)
     edges.push(Edge { from: piece.from, to: piece.to, kind: @kind_of(sectors[at].blocker) })
     reached = piece.to
@@ -167,4 +174,16 @@ fn Wall.lit(self, viewpoint: Point, take pieces: List<Piece>) -> LitWall {
   }
 
   LitWall { label: @label, pieces }
+}
+
+// Whether each edge starts where the one before it ends, and the last leads back to the first.
+pub spec fn is_closed(edges: [Edge]) -> Bool {
+  edges.size > 0 and is_path(edges, edges[0].from, edges[0].from)
+}
+
+spec fn is_path(edges: [Edge], from: ExactPoint, to: ExactPoint) -> Bool {
+  last = edges.last() else return from == to
+  edges[0].from == from
+    and last.to == to
+    and every at in 1..edges.size { edges[at - 1].to == edges[at].from }
 }

@@ -17,6 +17,11 @@ data Stop { at: Point, is_start: Bool, segment: Size }
 Stop is Ordered
 
 pub fn find_crossing(segments: [Segment]) -> Crossing? {
+  // That none is returned only when nothing crosses is tested, and not proved.
+  claim if result is some(pair) {
+    pair.first < pair.second < segments.size and segments[pair.first].crosses(segments[pair.second])
+  }
+
   rightward = segments.map(s => Segment { from: min(s.from, s.to), to: max(s.from, s.to) })
   var cut = Lineup.new()
   for stop in stops_in_order(rightward) {
