@@ -57,8 +57,6 @@ pub proof fn more_walls_show_no_more(
     }
   }
 
-  prove none_cross(fewer)
-
   // The first sweep's blocker is one of the second's, and the ray meets it.
   prove every before in sweep(fewer, first_cone.0, first_cone.1) {
     if is_between(before.from, before.to, ray) { is_nearest(fewer, before.blocker, ray) }

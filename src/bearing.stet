@@ -10,8 +10,6 @@ pub fn comes_before(start: Vector, a: Vector, b: Vector) -> Bool {
   }
 
   proof turn_by_bearing(start, a, b)
-  proof bearing_by_half(start, a)
-  proof bearing_by_half(start, b)
   is_a_early = is_in_first_half(start, a)
   if is_a_early == is_in_first_half(start, b) { cross(a, b) > 0 } else { is_a_early }
 }

@@ -79,7 +79,6 @@ pub fn Blocker.hit(self, viewpoint: Point, ray: Vector) -> ExactPoint {
   x = viewpoint.x * denominator + ray.x * numerator
   y = viewpoint.y * denominator + ray.y * numerator
   point = ExactPoint { x: Fraction.new(x, denominator), y: Fraction.new(y, denominator) }
-  proof stays_on_line(point, x, y, denominator, viewpoint.x, viewpoint.y, ray.x, ray.y)
   proof stays_on_line(
     point,
     x,

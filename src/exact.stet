@@ -33,11 +33,7 @@ fn greatest_common_divisor(a: i128, b: i128) -> i128 {
   claim result == euclid(a, b)
 
   var divisor = a, remainder = b
-  while remainder > 0 {
-    invariant divisor > 0 and remainder >= 0 and euclid(divisor, remainder) == euclid(a, b)
-
-    (divisor, remainder) = (remainder, divisor % remainder)
-  }
+  while remainder > 0 { (divisor, remainder) = (remainder, divisor % remainder) }
 
   divisor
 }

@@ -51,9 +51,7 @@ pub fn sweep(blockers: [Blocker], start: Vector, end: Vector? = none) -> List<Se
   proof begin(tournament, start, end, stops)
   proof light_spreads(tournament, start, end, stops, 0, nearest, start)
   for at, stop in stops {
-    invariant tournament.blockers == blockers
-      and nearest < blockers.size
-      and leads(sectors, start, from)
+    // The tournament is right about each blocker until that blocker's next stop.
     invariant is_caught_up(tournament, start, end, stops, at)
     invariant is_direction(from) and bearing(start, from) < next_bearing(start, end, stops, at)
     invariant if none_cross(blockers) {
@@ -78,7 +76,6 @@ pub fn sweep(blockers: [Blocker], start: Vector, end: Vector? = none) -> List<Se
     proof light_spreads(tournament, start, end, stops, at + 1, winner, stop.ray)
     if winner != nearest {
       sector = Sector { from, to: stop.ray, blocker: blockers[nearest] }
-      proof finish_sector(blockers, start, sectors, sector, bearing(start, stop.ray))
       sectors.push(sector)
       (from, nearest) = (stop.ray, winner)
     }
@@ -102,7 +99,6 @@ fn stops_in_order(blockers: [Blocker], start: Vector, end: Vector?) -> List<Stop
   proved require is_cone(start, end)
   claim is_schedule(blockers, start, end, result)
 
-  proof bearing_by_half(start, start)
   var stops = List<Stop>()
   for index, blocker in blockers {
     invariant every stop in stops {
@@ -122,7 +118,6 @@ fn stops_in_order(blockers: [Blocker], start: Vector, end: Vector?) -> List<Stop
 fn is_stop(start: Vector, end: Vector?, ray: Vector) -> Bool {
   claim if is_cone(start, end) and is_direction(ray) { result == is_passed(start, end, ray) }
 
-  proof bearing_by_half(start, ray)
   if not comes_before(start, start, ray) { return false }
   last = end else return true
   comes_before(start, ray, last)

@@ -32,14 +32,7 @@ pub fn Tournament.new(blockers: [Blocker], ray: Vector) -> Tournament {
   claim result.blockers == blockers and result.is_at(ray)
 
   var tournament = Tournament { blockers, nodes: List.filled(2 * blockers.size, none) }
-  for index in 0..blockers.size {
-    invariant tournament.blockers == blockers
-    invariant every done in 0..index {
-      tournament.is_entered(done) == is_between(blockers[done].from, blockers[done].to, ray)
-    }
-
-    tournament.update(index, ray)
-  }
+  for index in 0..blockers.size { tournament.update(index, ray) }
 
   tournament
 }
@@ -58,7 +51,6 @@ pub fn Tournament.update(edit self, index: Size, ray: Vector) {
   var holder: Size? = if @blockers[index].covers(ray) { index } else { none }
   spec entrant = holder
   while @nodes[node] != holder {
-    invariant has_shape(@blockers, @nodes) and 1 <= node and is_entrant(@blockers, holder)
     invariant if node == leaf {
       holder == entrant
     } else {
@@ -69,10 +61,6 @@ pub fn Tournament.update(edit self, index: Size, ray: Vector) {
 
     invariant every other in 1..@blockers.size {
       other == node or is_settled(@blockers, @nodes, other)
-    }
-
-    invariant every other in @blockers.size..@nodes.size {
-      other == leaf or @nodes[other] == (old @nodes)[other]
     }
 
     @nodes[node] = holder

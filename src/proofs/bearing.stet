@@ -18,26 +18,10 @@ proof fn rank_keeps_order(a: Int, below_a: Int, b: Int, below_b: Int) {
   prove rank_b * below_b <= b * (1 << 170) < (rank_b + 1) * below_b
   product_grows(below_a, below_b, 1 << 83, 1 << 83)
   if a * below_b < b * below_a {
-    mul_monotonic(rank_a * below_a, a * (1 << 170), below_b)
-    mul_monotonic(b * (1 << 170), (rank_b + 1) * below_b, below_a)
     prove rank_a * (below_a * below_b) < rank_b * (below_a * below_b)
   } else {
-    mul_monotonic(rank_b * below_b, b * (1 << 170), below_a)
-    mul_monotonic(a * (1 << 170) + 1, (rank_a + 1) * below_a, below_b)
     prove rank_b * (below_a * below_b) < (rank_a + 1) * (below_a * below_b)
   }
-}
-
-// A ray's coordinates, in a frame whose first axis is `start`, are bounded and aren't both 0.
-proof fn frame_is_sound(start: Vector, ray: Vector) {
-  claim -(1 << 83) <= along(start, ray) <= 1 << 83 and -(1 << 83) <= turn(start, ray) <= 1 << 83
-  claim if is_direction(start) { along(start, start) > 0 }
-  claim if is_direction(start) and is_direction(ray) {
-    along(start, ray) != 0 or turn(start, ray) != 0
-  }
-
-  prove along(start, ray) * start.x - turn(start, ray) * start.y == along(start, start) * ray.x
-  prove along(start, ray) * start.y + turn(start, ray) * start.x == along(start, start) * ray.y
 }
 
 pub proof fn bearing_by_half(start: Vector, ray: Vector) {
@@ -46,10 +30,6 @@ pub proof fn bearing_by_half(start: Vector, ray: Vector) {
   claim (0 < bearing(start, ray) < half_turn()) == (turn(start, ray) > 0)
   claim (bearing(start, ray) > half_turn()) == (turn(start, ray) < 0)
   claim if is_direction(start) { bearing(start, start) == 0 }
-
-  frame_is_sound(start, ray)
-  rank_is_within_half(-along(start, ray), turn(start, ray))
-  rank_is_within_half(along(start, ray), -turn(start, ray))
 }
 
 // Whether the second bearing is less than half a turn counterclockwise from the first.
@@ -63,11 +43,8 @@ pub proof fn turn_by_bearing(start: Vector, a: Vector, b: Vector) {
   }
 
   if is_direction(start) and is_direction(a) and is_direction(b) {
-    frame_is_sound(start, a)
-    frame_is_sound(start, b)
     prove along(start, a) * turn(start, b) - turn(start, a) * along(start, b)
       == along(start, start) * turn(a, b)
-    prove (turn(a, b) > 0) == (along(start, a) * turn(start, b) > turn(start, a) * along(start, b))
     turn_in_frame(along(start, a), turn(start, a), along(start, b), turn(start, b))
   }
 }
@@ -82,7 +59,6 @@ proof fn turn_in_frame(ahead_a: Int, aside_a: Int, ahead_b: Int, aside_b: Int) {
   spec below_a = max(aside_a, -aside_a)
   spec below_b = max(aside_b, -aside_b)
   rank_is_within_half(a, below_a)
-  rank_is_within_half(b, below_b)
   if aside_a != 0 and aside_b != 0 {
     rank_keeps_order(a, below_a, b, below_b)
     rank_keeps_order(b, below_b, a, below_a)
@@ -104,9 +80,6 @@ pub proof fn between_by_bearing(start: Vector, from: Vector, to: Vector, ray: Ve
       == is_in_arc(bearing(start, from), bearing(start, to), bearing(start, ray))
   }
 
-  bearing_by_half(start, from)
-  bearing_by_half(start, to)
-  bearing_by_half(start, ray)
   turn_by_bearing(start, from, to)
   turn_by_bearing(start, ray, from)
   turn_by_bearing(start, ray, to)

@@ -16,12 +16,6 @@ proof fn stays_on_line(
   require point.y.numerator * below == above_y * point.y.denominator
   require (above_x - x * below) * rise == (above_y - y * below) * run
   claim is_on_line(point, x, y, run, rise)
-
-  spec both = point.x.denominator * point.y.denominator
-  prove (point.x.numerator - x * point.x.denominator) * point.y.denominator * rise * below
-    == (above_x - x * below) * rise * both
-  prove (point.y.numerator - y * point.y.denominator) * point.x.denominator * run * below
-    == (above_y - y * below) * run * both
 }
 
 // If b is wholly beyond a's line then a is in front, and if it's wholly on the near side then b is.
@@ -59,29 +53,4 @@ pub proof fn nearness_is_transitive(a: Blocker, b: Blocker, c: Blocker, ray: Vec
     is_between(c.from, c.to, ray)
   require is_no_farther(a, b, ray), is_no_farther(b, c, ray)
   claim is_no_farther(a, c, ray)
-
-  prove approach(a, ray) == turn(a.from, ray) + turn(ray, a.to)
-  prove approach(b, ray) == turn(b.from, ray) + turn(ray, b.to)
-  prove approach(c, ray) == turn(c.from, ray) + turn(ray, c.to)
-
-  fractions_in_order(
-    turn(a.from, a.to),
-    approach(a, ray),
-    turn(b.from, b.to),
-    approach(b, ray),
-    turn(c.from, c.to),
-    approach(c, ray),
-  )
-}
-
-proof fn fractions_in_order(a: Int, below_a: Int, b: Int, below_b: Int, c: Int, below_c: Int) {
-  require below_a > 0,
-    below_b > 0,
-    below_c > 0,
-    a * below_b <= b * below_a,
-    b * below_c <= c * below_b
-  claim a * below_c <= c * below_a
-
-  mul_monotonic(a * below_b, b * below_a, below_c)
-  mul_monotonic(b * below_c, c * below_b, below_a)
 }

@@ -11,17 +11,7 @@ proof fn euclid_divides(a: Int, b: Int) {
   claim euclid(a, b) > 0 and a % euclid(a, b) == 0 and b % euclid(a, b) == 0
   decreases b
 
-  if b > 0 {
-    euclid_divides(b, a % b)
-    divides_sum(euclid(a, b), b, a / b, a % b)
-  }
-}
-
-proof fn divides_sum(divisor: Int, part: Int, times: Int, rest: Int) {
-  require divisor > 0, part % divisor == 0, rest % divisor == 0
-  claim (part * times + rest) % divisor == 0
-
-  prove part * times + rest == divisor * (part / divisor * times + rest / divisor)
+  if b > 0 { euclid_divides(b, a % b) }
 }
 
 proof fn divides_both(divisor: Int, numerator: Int, denominator: Int) {
@@ -29,10 +19,4 @@ proof fn divides_both(divisor: Int, numerator: Int, denominator: Int) {
   claim divisor > 0 and numerator % divisor == 0 and denominator % divisor == 0
 
   euclid_divides(denominator, numerator.floor_mod(denominator))
-  divides_sum(
-    divisor,
-    denominator,
-    numerator.floor_div(denominator),
-    numerator.floor_mod(denominator),
-  )
 }

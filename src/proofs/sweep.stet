@@ -113,8 +113,6 @@ proof fn cone_has_width(start: Vector, end: Vector?) {
     and bearing(start, start) == 0
     and 0 < limit(start, end) <= 2 * half_turn()
   claim if end is some(last) { is_direction(last) }
-
-  bearing_by_half(start, end else start)
 }
 
 proof fn begin(tournament: Tournament, start: Vector, end: Vector?, stops: [Stop]) {
@@ -127,8 +125,6 @@ proof fn begin(tournament: Tournament, start: Vector, end: Vector?, stops: [Stop
     and 0 < next_bearing(start, end, stops, 0)
   claim is_done(tournament.blockers, start, [], 0)
 
-  cone_has_width(start, end)
-  prove every ray: Vector { bearing(start, ray) >= 0 } by { bearing_by_half(start, ray) }
   prove every index, blocker in tournament.blockers {
     every ray: Vector {
       if is_quiet(start, end, stops, 0, index, ray) { meets(blocker, start) == meets(blocker, ray) }
@@ -162,13 +158,6 @@ proof fn stays_as_it_is(
   spec blocker = blockers[index]
   between_by_bearing(start, blocker.from, blocker.to, now)
   between_by_bearing(start, blocker.from, blocker.to, ray)
-  bearing_by_half(start, now)
-  prove has_stops(blockers, start, end, stops, index)
-  prove is_direction(blocker.from) and is_direction(blocker.to)
-  if is_quiet(start, end, stops, done, index, ray) {
-    prove not bearing(start, now) < bearing(start, blocker.from) <= bearing(start, ray)
-    prove not bearing(start, now) < bearing(start, blocker.to) <= bearing(start, ray)
-  }
 }
 
 proof fn catch_up(
@@ -202,9 +191,6 @@ proof fn catch_up(
     }
   } by {
     stays_as_it_is(blockers, start, end, stops, done + 1, index, stops[done].ray, ray)
-    prove if index != stops[done].blocker and is_quiet(start, end, stops, done + 1, index, ray) {
-      is_quiet(start, end, stops, done, index, ray)
-    }
   }
 }
 
@@ -239,40 +225,6 @@ proof fn light_spreads(
         and bearing(start, from) <= bearing(start, ray) < next_bearing(start, end, stops, done) {
       tournament.is_at(ray)
     }
-  } by {
-    is_at_ray(tournament, start, end, stops, done, ray)
-  }
-}
-
-proof fn is_at_ray(
-  tournament: Tournament,
-  start: Vector,
-  end: Vector?,
-  stops: [Stop],
-  done: Int,
-  ray: Vector,
-) {
-  spec is_ahead = is_direction(ray)
-    and last_bearing(start, stops, done)
-      <= bearing(start, ray)
-      < next_bearing(start, end, stops, done)
-
-  require is_direction(start),
-    0 <= done <= stops.size,
-    is_schedule(tournament.blockers, start, end, stops)
-  require is_caught_up(tournament, start, end, stops, done)
-
-  claim if is_ahead { tournament.is_at(ray) }
-
-  if is_ahead {
-    prove every later in done..stops.size { bearing(start, ray) < bearing(start, stops[later].ray) }
-    prove bearing(start, ray) < limit(start, end)
-    prove every index, blocker in tournament.blockers {
-      tournament.is_entered(index) == is_between(blocker.from, blocker.to, ray)
-    } by {
-      prove is_quiet(start, end, stops, done, index, ray)
-      prove tournament.is_entered(index) == meets(blocker, ray)
-    }
   }
 }
 
@@ -297,12 +249,8 @@ proof fn finish_sector(
   if is_lit(blockers, start, sector.blocker, from, to) and is_done(blockers, start, sectors, from) {
     // One blocker covers the whole sector, so it's less than half a turn wide.
     spec blocker = sector.blocker
-    prove is_nearest(blockers, blocker, sector.from)
     prove not is_nearest(blockers, blocker, blocker.to)
-    prove is_direction(blocker.to)
     bearing_by_half(start, sector.from)
-    bearing_by_half(start, sector.to)
-    bearing_by_half(start, blocker.to)
     turn_by_bearing(start, sector.from, blocker.to)
     turn_by_bearing(start, sector.from, sector.to)
     prove turn(sector.from, sector.to) > 0
@@ -311,14 +259,7 @@ proof fn finish_sector(
       is_between(sector.from, sector.to, ray)
         == (is_direction(ray) and from <= bearing(start, ray) < to)
     } by {
-      bearing_by_half(start, ray)
       between_by_bearing(start, sector.from, sector.to, ray)
-    }
-
-    prove is_right(blockers, sector)
-    prove every ray: Vector {
-      has_ray(sectors + [sector], ray)
-        == (has_ray(sectors, ray) or is_between(sector.from, sector.to, ray))
     }
   }
 }
@@ -332,8 +273,6 @@ proof fn cone_by_bearing(start: Vector, end: Vector?) {
   } by {
     spec last = end else start
     cone_has_width(start, end)
-    bearing_by_half(start, ray)
-    bearing_by_half(start, last)
     between_by_bearing(start, start, last, ray)
     between_by_bearing(start, last, start, ray)
   }

@@ -37,7 +37,6 @@ proof fn holder_is_entered(tournament: Tournament, node: Int) {
   decreases tournament.nodes.size - node
 
   if node < tournament.blockers.size {
-    prove is_settled(tournament.blockers, tournament.nodes, node)
     holder_is_entered(tournament, 2 * node)
     holder_is_entered(tournament, 2 * node + 1)
   }
@@ -55,14 +54,12 @@ proof fn root_is_no_farther(tournament: Tournament, ray: Vector, node: Int) {
 
   spec blockers = tournament.blockers
   if node > 1 and tournament.nodes[node] is some(index) {
-    prove is_settled(blockers, tournament.nodes, node / 2)
     root_is_no_farther(tournament, ray, node / 2)
     holder_is_entered(tournament, node)
-    holder_is_entered(tournament, node / 2)
-    holder_is_entered(tournament, 1)
     if tournament.nodes[node / 2] is some(parent) and tournament.nodes[1] is some(root) {
       prove parent == index or is_in_front(blockers[parent], blockers[index])
-      prove is_no_farther(blockers[parent], blockers[index], ray)
+
+      // The root is no farther than the parent, which is no farther than this node.
       nearness_is_transitive(blockers[root], blockers[parent], blockers[index], ray)
     }
   }
