@@ -1,6 +1,8 @@
 // Puts rays in counterclockwise order, without working out any angles.
 part proofs/bearing
 
+must not panic
+
 import ./geometry { Vector, cross, dot, is_between, turn }
 
 // Whether a ray that turns counterclockwise from `start` reaches a before it reaches b.

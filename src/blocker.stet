@@ -1,6 +1,8 @@
 // A wall as it's seen from the viewpoint.
 part proofs/blocker
 
+must not panic
+
 import ./exact { ExactPoint, Fraction }
 import ./geometry { Point, Segment, Vector, cross, is_between, turn }
 
@@ -66,6 +68,7 @@ pub fn Blocker.reach(self, ray: Vector) -> Reach {
 
 // Returns the point where a ray from the viewpoint meets the wall's line.
 pub fn Blocker.hit(self, viewpoint: Point, ray: Vector) -> ExactPoint {
+  require @reach(ray).denominator > 0
   claim is_on_line(result, viewpoint.x, viewpoint.y, ray.x, ray.y)
   claim is_on_line(
     result,

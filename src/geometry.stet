@@ -1,4 +1,5 @@
 // Points, vectors and segments on the integer grid. Every answer here is exact.
+must not panic
 
 // Where a ray meets a wall is a fraction whose numerator is a product of three coordinates. This is
 // the largest power of ten for which that fits in 128 bits.
