@@ -1,4 +1,4 @@
-import visibility { Plan, Wall, WallName }
+import visibility { Plan, ViewError, Wall, WallName }
 import ./helpers { at, square, walk, wall }
 
 fn seen_from_center(walls: List<Wall>) -> Text {
@@ -65,4 +65,11 @@ test "the viewpoint can't be on a wall" {
     index: 1,
     label: "divider",
   })
+}
+
+test "a refused view says why" {
+  expect "{ViewError.viewpoint_on_wall(WallName { index: 1, label: "door" })}"
+    == "the viewpoint is on wall 1 (door)"
+  expect "{ViewError.viewpoint_not_inside_room}".contains("outside the room")
+  expect "{ViewError.degenerate_cone}".contains("two different directions")
 }
