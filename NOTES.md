@@ -16,3 +16,16 @@
 5. The outline is exact and closed: no corner is rounded, and each edge starts where the last ended.
 6. A cone shows just the part of the full view that lies inside it.
 7. Walls that cross are refused, and a plan that's sound never is.
+
+## Other rules
+- A wall may touch or follow a side of the room, but one that reaches outside is refused.
+- Where walls overlap, the light goes to the one that's earlier in the list. A wall that follows a
+  side of the room is named in place of that side.
+- Labels needn't be unique, and walls with the same label are still reported separately.
+- A wall of no length is accepted. Like any wall that's seen edge-on, it has no lit piece.
+- A shadow edge is marked as shadow even where it runs along a wall that's seen edge-on.
+- The region has no parts of zero width. A gap that's only one ray wide lets no light through, and a
+  wall that's lit at just one point has no lit piece.
+- Each lit piece is as long as it can be, so a wall's pieces never touch one another.
+- A cone's two sides are shadow edges, and its outline starts at the viewpoint. A full view's outline
+  starts with the piece that's lit just counterclockwise of the +x direction.
