@@ -61,7 +61,7 @@ number from outside with `Coordinate.of(n)`.
 | `corner.x`, `corner.y` | Fractions in lowest terms, with a `numerator`, a `denominator` and `to_float()`. |
 
 Making a plan or a view takes about n log n steps for n walls. With a million walls, the worst of the
-layouts in test/large.stet took 4 seconds to check and 2 to view, and 1.4 GB when every wall was lit.
+layouts in test/large.stet took about 4 seconds to check and 3 to view, and memory peaked at 1.4 GB.
 
 ## What's proved
 The sweep divides the turn into sectors, and names a wall for each. These hold whenever it returns,
