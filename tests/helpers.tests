@@ -12,6 +12,19 @@ pub fn cone(x1: Int, y1: Int, x2: Int, y2: Int) -> Cone {
 
 pub fn square(size: Int) -> Room { Room { left: 0, bottom: 0, right: size, top: size } }
 
+pub const wide_room = Room { left: -3, bottom: 2, right: 9, top: 6 }
+pub const tall_room = Room { left: 2, bottom: -3, right: 6, top: 9 }
+
+// Lists the points of the room, and those within a margin around it.
+pub fn grid(room: Room, margin: Int = 0) -> List<Point> {
+  var points = List<Point>()
+  for y in room.bottom - margin..=room.top + margin {
+    for x in room.left - margin..=room.right + margin { points.push(at(x, y)) }
+  }
+
+  points
+}
+
 pub fn name(kind: EdgeKind) -> Text {
   match kind {
     :wall(named) => named.label

@@ -3,7 +3,7 @@
 // wall.
 import math { tau }
 import random
-import visibility { Point, Wall }
+import visibility { Point, Room, Wall }
 import ./helpers { lit, name, wall }
 import ./scenes { Scene, random_scene }
 
@@ -21,12 +21,12 @@ fn angle(start: Ray, to: Ray) -> F64 {
 }
 
 fn walls_and_sides(scene: Scene) -> List<Wall> {
-  size = scene.room.right
+  Room { left, bottom, right, top } = scene.room
   scene.walls + [
-    wall("bottom", 0, 0, size, 0),
-    wall("right", size, 0, size, size),
-    wall("top", 0, size, size, size),
-    wall("left", 0, 0, 0, size),
+    wall("bottom", left, bottom, right, bottom),
+    wall("right", right, bottom, right, top),
+    wall("top", left, top, right, top),
+    wall("left", left, bottom, left, top),
   ]
 }
 

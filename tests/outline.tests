@@ -1,5 +1,5 @@
 import visibility { Plan, ViewError, Wall, WallName }
-import ./helpers { at, square, walk, wall }
+import ./helpers { at, square, tall_room, walk, wall, wide_room }
 
 fn seen_from_center(walls: List<Wall>) -> Text {
   walk(Plan.new(square(10), walls).view_from(at(5, 5)))
@@ -57,6 +57,19 @@ test "where walls overlap, the earlier one is named, and a side of the room come
 test "the viewpoint has to be inside the room" {
   outside = each(at(11, 5), at(5, -1), at(0, 5), at(10, 5), at(5, 0), at(5, 10))
   expect Plan.new(square(10), []).view_from(outside) fails :viewpoint_not_inside_room
+}
+
+test "an oblong room can be viewed from just inside each corner, and not from its sides" {
+  (room, outline) = each(
+    (wide_room, "(9, 2) right (9, 6) top (-3, 6) left (-3, 2) bottom"),
+    (tall_room, "(6, -3) right (6, 9) top (2, 9) left (2, -3) bottom"),
+  )
+
+  (side_x, x) = each((room.left, room.left + 1), (room.right, room.right - 1))
+  (side_y, y) = each((room.bottom, room.bottom + 1), (room.top, room.top - 1))
+  plan = Plan.new(room, [])
+  expect walk(plan.view_from(at(x, y))) == outline
+  expect plan.view_from(each(at(side_x, y), at(x, side_y))) fails :viewpoint_not_inside_room
 }
 
 test "the viewpoint can't be on a wall" {

@@ -1,5 +1,5 @@
 import visibility { Plan, Room, Wall, WallName }
-import ./helpers { square, wall }
+import ./helpers { square, tall_room, wall, wide_room }
 
 fn refusal(room: Room, walls: List<Wall>) -> Text {
   _ = Plan.new(room, walls) catch e { return "{e}" }
@@ -31,6 +31,16 @@ test "a wall can't reach past any side of the room" {
   stray = each(wall("stray", 5, 5, x, y), wall("stray", x, y, 5, 5))
   expect refusal(square(10), [wall("fine", 1, 1, 2, 1), stray])
     == "wall 1 (stray) reaches outside the room"
+}
+
+test "each side of an oblong room is a limit of its own" {
+  room = each(wide_room, tall_room)
+  Room { left, bottom, right, top } = room
+  expect refusal(room, [wall("diagonal", left, bottom, right, top)]) == "accepted"
+
+  (x, y) = each((left - 1, top), (right + 1, bottom), (right, bottom - 1), (left, top + 1))
+  expect refusal(room, [wall("stray", left, bottom, x, y)])
+    == "wall 0 (stray) reaches outside the room"
 }
 
 test "walls that cross are both named" {

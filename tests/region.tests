@@ -1,6 +1,6 @@
 import random
 import visibility { ExactPoint, Plan, Point, View }
-import ./helpers { at, cone, square, wall }
+import ./helpers { at, cone, grid, square, wall }
 import ./scenes { random_scene }
 
 test "a view contains its outline, and nothing behind it" {
@@ -42,10 +42,8 @@ test "a view contains just the points that its outline does, and has the same ar
   var rng = random.new(seed)
   scene = random_scene(edit rng)
   view = scene.view()
-  for x in -1..=scene.room.right + 1 {
-    for y in -1..=scene.room.top + 1 {
-      expect view.contains(at(x, y)) == is_within_outline(view, at(x, y))
-    }
+  for point in grid(scene.room, 1) {
+    expect view.contains(point) == is_within_outline(view, point)
   }
 
   doubled = view.outline.sum(edge => {

@@ -1,15 +1,16 @@
 // The rules in NOTES.md, each tried on its own terms and without the model.
 import random
 import visibility { Cone, ExactPoint, Plan, Point, Room, Vector, View, Wall }
-import ./helpers { at, name, square, walk }
+import ./helpers { at, grid, name, square, walk }
 import ./scenes { Scene, random_cone, random_scene }
 
 // Spreads a scene out, so that the grid has points between its walls' ends.
-fn stretched(scene: Scene, factor: Int, shift: Int = 0) -> Scene {
-  far = scene.room.right * factor + shift
+fn stretched(scene: Scene, factor: Int, shift: (Int, Int) = (0, 0)) -> Scene {
+  low = moved(at(scene.room.left, scene.room.bottom), factor, shift)
+  high = moved(at(scene.room.right, scene.room.top), factor, shift)
   Scene {
     ..scene,
-    room: Room { left: shift, bottom: shift, right: far, top: far },
+    room: Room { left: low.x, bottom: low.y, right: high.x, top: high.y },
     walls: scene.walls.map(wall => Wall {
       ..wall,
       from: moved(wall.from, factor, shift),
@@ -19,13 +20,8 @@ fn stretched(scene: Scene, factor: Int, shift: Int = 0) -> Scene {
   }
 }
 
-fn moved(point: Point, factor: Int, shift: Int) -> Point {
-  at(point.x * factor + shift, point.y * factor + shift)
-}
-
-fn grid(room: Room) -> List<Point> {
-  width = room.right + 1
-  List.filled_by(width * width, cell => at(cell % width, cell / width))
+fn moved(point: Point, factor: Int, shift: (Int, Int)) -> Point {
+  at(point.x * factor + shift.0, point.y * factor + shift.1)
 }
 
 test "no light leaks out of a closed ring of walls" (seed: u32) {
@@ -116,15 +112,18 @@ test "a cone and the rest of the turn share the full view between them" (seed: u
 test "a scene that fills the range of coordinates has the same view, stretched" (seed: u32) {
   var rng = random.new(seed)
   scene = random_scene(edit rng)
-  shift = -1_000_000_000_000
-  factor = -2 * shift / scene.room.right
-  var huge = stretched(scene, factor, shift)
+  Room { left, bottom, right, top } = scene.room
+  far = 1_000_000_000_000
+  factor = 2 * far / max(right - left, top - bottom)
+  (shift_x, shift_y) = (-far - left * factor, far - top * factor)
+  var huge = stretched(scene, factor, (shift_x, shift_y))
   huge.cone = scene.cone.map(cone => Cone { from: lengthened(cone.from), to: lengthened(cone.to) })
 
   (small, large) = (scene.view().outline, huge.view().outline)
   expect large.map(edge => edge.kind) == small.map(edge => edge.kind)
   for index, edge in small {
-    for (was, now) in [(edge.from.x, large[index].from.x), (edge.from.y, large[index].from.y)] {
+    corner = large[index].from
+    for (was, now, shift) in [(edge.from.x, corner.x, shift_x), (edge.from.y, corner.y, shift_y)] {
       expect now.numerator * was.denominator
         == (was.numerator * factor + shift * was.denominator) * now.denominator
     }
