@@ -22,12 +22,29 @@ pub fn random_scene(edit rng: Rng) -> Scene {
   scene
 }
 
-// Adds the wall, unless it would cross another or touch the viewpoint.
+// Adds the wall, unless it would cross another or touch the viewpoint. The package isn't asked, or
+// a wall that it wrongly refused would never be tried.
 pub fn Scene.add_if_allowed(edit self, added: Wall) {
-  walls = @walls + [added]
-  plan = Plan.new(@room, walls) catch :walls_cross(_, _) { return }
-  _ = plan.view_from(@viewpoint) catch :viewpoint_on_wall(_) { return }
-  @walls = walls
+  if is_on_wall(@viewpoint, added) or @walls.any(other => meet_inside_both(added, other)) { return }
+  @walls.push(added)
+}
+
+pub fn is_on_wall(point: Point, wall: Wall) -> Bool {
+  Wall { from, to, .. } = wall
+  i128(point.x - from.x) * (to.y - from.y) == i128(point.y - from.y) * (to.x - from.x)
+    and min(from.x, to.x) <= point.x <= max(from.x, to.x)
+    and min(from.y, to.y) <= point.y <= max(from.y, to.y)
+}
+
+// Solves for where the two lines meet, as a fraction of the way along each wall.
+pub fn meet_inside_both(a: Wall, b: Wall) -> Bool {
+  (ax, ay) = (i128(a.to.x - a.from.x), i128(a.to.y - a.from.y))
+  (bx, by) = (b.to.x - b.from.x, b.to.y - b.from.y)
+  (gap_x, gap_y) = (i128(b.from.x - a.from.x), i128(b.from.y - a.from.y))
+  whole = ax * by - ay * bx
+  along_a = (gap_x * by - gap_y * bx) * whole.sign()
+  along_b = (gap_x * ay - gap_y * ax) * whole.sign()
+  0 < along_a < whole.abs() and 0 < along_b < whole.abs()
 }
 
 pub fn Scene.random_wall(self, edit rng: Rng) -> Wall {
