@@ -1,3 +1,4 @@
+import big { Integer }
 import visibility { Cone, EdgeKind, Point, Room, Vector, View, Wall }
 
 pub fn at(x: Int, y: Int) -> Point { Point { x, y } }
@@ -24,6 +25,17 @@ pub fn grid(room: Room, margin: Int = 0) -> List<Point> {
 
   points
 }
+
+// Returns the sign of a * b - c * d, which may be too large for 128 bits.
+pub fn compare_products(a: i128, b: i128, c: i128, d: i128) -> Int {
+  if a.checked_mul(b) is some(left) and c.checked_mul(d) is some(right) {
+    return if left < right { -1 } else if left > right { 1 } else { 0 }
+  }
+
+  product(a, b).compare(product(c, d))
+}
+
+pub fn product(a: i128, b: i128) -> Integer { Integer.from_i128(a).mul(Integer.from_i128(b)) }
 
 pub fn name(kind: EdgeKind) -> Text {
   match kind {

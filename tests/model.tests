@@ -1,10 +1,9 @@
-// A slow model for small coordinates, which shares no code with the package. It cuts the turn at
-// every wall's end, sends one ray down the middle of each wedge, and measures the way to every
-// wall.
-import math { tau }
+// A slow model, which shares no code with the package. It cuts the turn at every wall's end, sends
+// one ray down the middle of each wedge, and measures the way to every wall.
 import random
 import visibility { Point, Room, Wall }
-import ./helpers { lit, name, wall }
+import ./helpers { compare_products, lit, name, wall }
+import ./near_misses { nudged_scene, sheared_scene }
 import ./scenes { Scene, random_scene }
 
 data Ray { x: Int, y: Int }
@@ -14,10 +13,10 @@ data Wedge { from: Ray, to: Ray, wall: Int }
 
 fn ray(x: Int, y: Int) -> Ray { Ray { x: x / x.gcd(y), y: y / x.gcd(y) } }
 
-// Different rays on a small grid have angles that floats can easily tell apart.
-fn angle(start: Ray, to: Ray) -> F64 {
-  radians = F64(start.x * to.y - start.y * to.x).atan2(F64(start.x * to.x + start.y * to.y))
-  if radians < 0.0 { radians + tau } else { radians }
+// Whether a has the smaller angle, where angles run from 0 at +x up to a full turn.
+fn has_smaller_angle(a: Ray, b: Ray) -> Bool {
+  (is_a_low, is_b_low) = ((a.y, a.x) < (0, 0), (b.y, b.x) < (0, 0))
+  if is_a_low == is_b_low { i128(a.x) * b.y > i128(a.y) * b.x } else { is_b_low }
 }
 
 fn walls_and_sides(scene: Scene) -> List<Wall> {
@@ -31,11 +30,11 @@ fn walls_and_sides(scene: Scene) -> List<Wall> {
 }
 
 // Solves eye + distance * toward = from + along * (to - from). Both are fractions of `whole`.
-data Meeting { distance: Int, along: Int, whole: Int }
+data Meeting { distance: i128, along: i128, whole: i128 }
 
 fn meeting(eye: Point, toward: Ray, target: Wall) -> Meeting {
-  (run, rise) = (target.to.x - target.from.x, target.to.y - target.from.y)
-  (gap_x, gap_y) = (target.from.x - eye.x, target.from.y - eye.y)
+  (run, rise) = (i128(target.to.x - target.from.x), i128(target.to.y - target.from.y))
+  (gap_x, gap_y) = (i128(target.from.x - eye.x), i128(target.from.y - eye.y))
   whole = toward.x * rise - toward.y * run
   Meeting {
     distance: (gap_x * rise - gap_y * run) * whole.sign(),
@@ -49,7 +48,7 @@ fn first_wall_hit(eye: Point, toward: Ray, walls: [Wall]) -> Int {
   for index, target in walls {
     met = meeting(eye, toward, target)
     is_hit = met.distance > 0 and 0 <= met.along <= met.whole
-    if is_hit and met.distance * best.whole < best.distance * met.whole {
+    if is_hit and compare_products(met.distance, best.whole, best.distance, met.whole) < 0 {
       (nearest, best) = (index, met)
     }
   }
@@ -67,8 +66,12 @@ fn cuts(scene: Scene) -> List<Ray> {
     }
   }
 
-  inside = rays.keys().filter(cut => end == start or angle(start, cut) < angle(start, end))
-  inside.sorted_by(cut => angle(start, cut)) + [end]
+  rays.add(end)
+  var around = rays.keys()
+  around.sort_with(has_smaller_angle)
+  first = around.find(start) else panic("it was added")
+  later = around[first + 1..] + around[..=first]
+  [start] + later[..=(later.find(end) else panic("it was added"))]
 }
 
 fn wedges(scene: Scene) -> List<Wedge> {
@@ -93,19 +96,23 @@ fn wedges(scene: Scene) -> List<Wedge> {
   found
 }
 
-fn fraction(above: Int, below: Int) -> Text {
-  divisor = above.gcd(below)
+fn gcd(a: i128, b: i128) -> i128 {
+  if b == 0 { a } else { gcd(b, a % b) }
+}
+
+fn fraction(above: i128, below: i128) -> Text {
+  divisor = gcd(above.abs(), below)
   if divisor == below { "{above / below}" } else { "{above / divisor}/{below / divisor}" }
 }
 
 // A point of a wall, as it prints, and how far along the wall it is.
-data Spot { text: Text, along: F64 }
+data Spot { text: Text, along: i128, whole: i128 }
 
 fn spot(eye: Point, toward: Ray, target: Wall) -> Spot {
   met = meeting(eye, toward, target)
   x = fraction(target.from.x * met.whole + met.along * (target.to.x - target.from.x), met.whole)
   y = fraction(target.from.y * met.whole + met.along * (target.to.y - target.from.y), met.whole)
-  Spot { text: "({x}, {y})", along: F64(met.along) / F64(met.whole) }
+  Spot { text: "({x}, {y})", along: met.along, whole: met.whole }
 }
 
 fn model_outline(scene: Scene) -> List<Text> {
@@ -140,23 +147,33 @@ fn model_lit(scene: Scene) -> List<Text> {
       [spot(scene.viewpoint, wedge.from, target), spot(scene.viewpoint, wedge.to, target)]
     })
 
-    ends.sort_by(end => end.along)
+    ends.sort_with((a, b) => compare_products(a.along, b.whole, b.along, a.whole) < 0)
     var line = "{target.label}:"
     for at in 0..ends.size by 2 { line.add(" {ends[at].text}-{ends[at + 1].text}") }
     line
   })
 }
 
+fn check_against_model(scene: Scene) {
+  view = scene.view()
+  expect view.outline.map(edge => "{edge.from} {name(edge.kind)} {edge.to}") == model_outline(scene)
+  expect lit(view) == model_lit(scene)
+  for edge in view.outline {
+    if edge.kind is :wall(named) { expect scene.walls[named.index].label == named.label }
+  }
+}
+
 test "the outline and the lit pieces are exactly the model's" (seed: u32) {
   var rng = random.new(seed)
-  for _ in 0..5 {
-    scene = random_scene(edit rng)
-    view = scene.view()
-    expect view.outline.map(edge => "{edge.from} {name(edge.kind)} {edge.to}")
-      == model_outline(scene)
-    expect lit(view) == model_lit(scene)
-    for edge in view.outline {
-      if edge.kind is :wall(named) { expect scene.walls[named.index].label == named.label }
-    }
-  }
+  for _ in 0..5 { check_against_model(random_scene(edit rng)) }
+}
+
+test "they're the model's where far corners miss lining up by one unit" (seed: u32) {
+  var rng = random.new(seed)
+  for _ in 0..2 { check_against_model(nudged_scene(edit rng)) }
+}
+
+test "they're the model's where rays are too close for floats to tell apart" (seed: u32) {
+  var rng = random.new(seed)
+  for _ in 0..2 { check_against_model(sheared_scene(edit rng)) }
 }

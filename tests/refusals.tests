@@ -1,5 +1,6 @@
 import random
 import visibility { Wall, WallName }
+import ./near_misses { points_near_corners, sheared_scene }
 import ./scenes { Scene, is_on_wall, meet_inside_both, random_scene }
 
 // Whether the package refuses the wall if it has to, for the right reason, and otherwise accepts
@@ -24,4 +25,13 @@ test "a wall is refused just when it crosses another or has the viewpoint on it"
   var rng = random.new(seed)
   scene = random_scene(edit rng)
   for _ in 0..10 { expect is_judged_rightly(scene, scene.random_wall(edit rng)) }
+}
+
+test "a wall that ends one unit from a far corner is judged exactly" (seed: u32) {
+  var rng = random.new(seed)
+  scene = sheared_scene(edit rng)
+  for _ in 0..10 {
+    [from, to] = rng.sample(points_near_corners(scene), 2) else return
+    expect is_judged_rightly(scene, Wall { label: "added", from, to })
+  }
 }

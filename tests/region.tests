@@ -1,6 +1,7 @@
 import random
-import visibility { ExactPoint, Plan, Point, View }
-import ./helpers { at, cone, grid, square, wall }
+import visibility { Fraction, Plan, Point, View }
+import ./helpers { at, cone, grid, product, square, wall }
+import ./near_misses { nudged_scene, points_near_corners, sheared_scene }
 import ./scenes { random_scene }
 
 test "a view contains its outline, and nothing behind it" {
@@ -21,10 +22,13 @@ test "a cone contains both of its sides" {
 fn is_within_outline(view: View, point: Point) -> Bool {
   var winding = 0
   for edge in view.outline {
-    (x1, y1) = direction(point, edge.from)
-    (x2, y2) = direction(point, edge.to)
-    turn = x1 * y2 - y1 * x2
-    if turn == 0 and x1 * x2 + y1 * y2 <= 0 { return true }
+    (x1, y1) = (offset(edge.from.x, point.x), offset(edge.from.y, point.y))
+    (x2, y2) = (offset(edge.to.x, point.x), offset(edge.to.y, point.y))
+    if y1.sign() * y2.sign() > 0 { continue }
+    left = product(x1, y2).mul(product(edge.from.y.denominator, edge.to.x.denominator))
+    right = product(y1, x2).mul(product(edge.from.x.denominator, edge.to.y.denominator))
+    turn = left.compare(right)
+    if turn == 0 and x1.sign() * x2.sign() <= 0 { return true }
     if y1 <= 0 < y2 and turn > 0 { winding += 1 }
     if y2 <= 0 < y1 and turn < 0 { winding -= 1 }
   }
@@ -32,11 +36,8 @@ fn is_within_outline(view: View, point: Point) -> Bool {
   winding == 1
 }
 
-fn direction(from: Point, to: ExactPoint) -> (i128, i128) {
-  x = to.x.numerator - from.x * to.x.denominator
-  y = to.y.numerator - from.y * to.y.denominator
-  (x * to.y.denominator, y * to.x.denominator)
-}
+// The numerator of a fraction less an integer.
+fn offset(to: Fraction, from: Int) -> i128 { to.numerator - from * to.denominator }
 
 test "a view contains just the points that its outline does, and has the same area" (seed: u32) {
   var rng = random.new(seed)
@@ -51,4 +52,13 @@ test "a view contains just the points that its outline does, and has the same ar
   })
 
   expect (view.area() - doubled / 2.0).abs() < 1e-9
+}
+
+test "a view agrees with its outline one unit from a far corner" (seed: u32) {
+  var rng = random.new(seed)
+  scene = if rng.chance(0.5) { nudged_scene(edit rng) } else { sheared_scene(edit rng) }
+  view = scene.view()
+  for point in points_near_corners(scene) {
+    expect view.contains(point) == is_within_outline(view, point)
+  }
 }
