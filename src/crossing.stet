@@ -4,7 +4,9 @@
 // Just before it reaches the first crossing, two segments that cross there are neighbors in that
 // order, so only neighbors have to be tested. Points with the same x are visited from the bottom
 // up, as if the line leaned a little, so vertical segments need no special case.
-import ./geometry { Point, Segment }
+part proofs/crossing, proofs/heights
+
+import ./geometry { Point, Segment, are_opposite, bend, segments_cross }
 import ./lineup { Lineup }
 
 // The positions of two segments that cross. The first is the smaller.
@@ -17,14 +19,25 @@ data Stop { at: Point, is_start: Bool, segment: Size }
 Stop is Ordered
 
 pub fn find_crossing(segments: [Segment]) -> Crossing? {
-  // That none is returned only when nothing crosses is tested, and not proved.
   claim if result is some(pair) {
-    pair.first < pair.second < segments.size and segments[pair.first].crosses(segments[pair.second])
+    pair.first < pair.second < segments.size
+      and segments_cross(segments[pair.first], segments[pair.second])
+  } else {
+    has_no_crossing(segments)
   }
 
   rightward = segments.map(s => Segment { from: min(s.from, s.to), to: max(s.from, s.to) })
+  stops = stops_in_order(rightward)
   var cut = Lineup.new()
-  for stop in stops_in_order(rightward) {
+  proof direction_is_ignored(segments, rightward)
+  proof search_begins(rightward, stops)
+  for at, stop in stops {
+    invariant is_swept(rightward, cut.items(), next_rank(stops, at))
+
+    spec was = cut.items()
+    spec place = was.find_where(other => not is_under(rightward, other, stop.segment)) else was.size
+    proof has_place(rightward, was, stop, place)
+    prove every index, other in was { is_below(rightward, other, stop.segment) == (index < place) }
     found = if stop.is_start {
       around = cut.insert(stop.segment, (a, b) => is_below(rightward, a, b))
       crossing_of(segments, around.previous, stop.segment)
@@ -35,20 +48,45 @@ pub fn find_crossing(segments: [Segment]) -> Crossing? {
     }
 
     if found is not none { return found }
+    proof if stop.is_start {
+      passes_start(rightward, was, cut.items(), stop, place)
+    } else {
+      passes_end(rightward, was, cut.items(), stop, place)
+    }
+
+    proof moves_on(rightward, stops, at, cut.items())
   }
 
+  proof search_ends(rightward, stops, cut.items())
   none
 }
 
 fn stops_in_order(rightward: [Segment]) -> List<Stop> {
+  proved require every segment in rightward { span(segment) >= 0 }
+  claim is_schedule(rightward, result)
+
   var stops = List<Stop>()
   for index, segment in rightward {
+    invariant every stop in stops { stop.segment < index and is_stop(rightward, stop) }
+    invariant every done in 0..index { has_stops(rightward, stops, done) }
+    invariant every later in 0..stops.size {
+      every earlier in 0..later { stops[earlier] != stops[later] }
+    }
+
     if segment.from == segment.to { continue }  // A single point can't cross anything.
     stops.push(Stop { at: segment.from, is_start: true, segment: index })
     stops.push(Stop { at: segment.to, is_start: false, segment: index })
   }
 
   stops.sort()
+  prove every later in 0..stops.size {
+    every earlier in 0..later { stops[earlier] != stops[later] }
+  }
+
+  prove every later in 0..stops.size {
+    every earlier in 0..later { rank(stops[earlier]) <= rank(stops[later]) }
+  }
+
   stops
 }
 
@@ -62,6 +100,16 @@ fn crossing_of(segments: [Segment], one: Size?, other: Size?) -> Crossing? {
 // Compares two segments that the line cuts, at the place where the later one starts. Those that
 // overlap are ordered by their positions.
 fn is_below(rightward: [Segment], a: Size, b: Size) -> Bool {
+  claim if has_length(rightward, a) and has_length(rightward, b) {
+    result == is_under(rightward, a, b)
+  }
+
+  proof if has_length(rightward, a) and has_length(rightward, b) {
+    gap_by_bend(rightward[a], rightward[b])
+    gap_by_bend(rightward[b], rightward[a])
+    gap_is_mutual(rightward[a], rightward[b], both_begun(rightward[a], rightward[b]))
+  }
+
   height = if rightward[a].from >= rightward[b].from {
     departure(rightward[a], rightward[b])
   } else {
@@ -75,4 +123,10 @@ fn is_below(rightward: [Segment], a: Size, b: Size) -> Bool {
 fn departure(later: Segment, earlier: Segment) -> i128 {
   side = earlier.side_of(later.from)
   if side == 0 { earlier.side_of(later.to) } else { side }
+}
+
+pub spec fn has_no_crossing(segments: [Segment]) -> Bool {
+  every a in segments {
+    every b in segments { not segments_cross(a, b) }
+  }
 }
