@@ -10,7 +10,7 @@ import ./src/bearing { comes_before }
 import ./src/blocker { Blocker }
 import ./src/crossing { find_crossing }
 import ./src/exact
-import ./src/geometry { Segment, cross, dot }
+import ./src/geometry { Segment, cross, dot, segments_cross }
 import ./src/sweep { Sector, sweep }
 
 // An integer from -10^12 to 10^12. For a number from outside, use `Coordinate.of(n)`.
@@ -52,10 +52,29 @@ PlanError is Shown {
 
 // A room and its walls, which have been checked once so that any number of views can use them.
 pub type Plan { pub readonly room: Room, pub readonly walls: List<Wall> }
+  claim is_sound(@room, @walls)
 
 // Walls may share ends, meet in a T, overlap along a line, and touch or follow the room's sides.
 // Two that pass through each other are refused, since neither would be the nearer one throughout.
 pub fn Plan.new(room: Room, take walls: List<Wall>) -> Plan fails PlanError {
+  claim never panics
+  claim terminates
+  claim succeeds == is_sound(room, walls)
+  claim if succeeds { result.room == room and result.walls == walls }
+
+  // A refusal gives a true reason, and names the walls that are at fault.
+  claim (fails :empty_room) == not has_area(room)
+  claim if fails :wall_outside_room(wall) {
+    is_name(walls, wall) and not is_wall_in_room(room, walls[wall.index])
+  }
+
+  claim if fails :walls_cross(first, second) {
+    is_name(walls, first)
+      and is_name(walls, second)
+      and first.index < second.index
+      and walls_cross(walls[first.index], walls[second.index])
+  }
+
   if room.left >= room.right or room.bottom >= room.top { fail :empty_room }
   if walls.find_where(wall => not room.has(wall.from) or not room.has(wall.to)) is some(index) {
     fail :wall_outside_room(name_of(walls, index))
@@ -89,4 +108,36 @@ fn Room.segment(self, side: Side) -> Segment {
     :top => Segment { from: Point { x: @right, y: @top }, to: Point { x: @left, y: @top } }
     :left => Segment { from: Point { x: @left, y: @top }, to: Point { x: @left, y: @bottom } }
   }
+}
+
+// The claims about plans are written in these terms.
+
+// Whether the room has some area and holds all the walls, and no two of those cross.
+pub spec fn is_sound(room: Room, walls: [Wall]) -> Bool {
+  has_area(room) and (every wall in walls { is_wall_in_room(room, wall) }) and every a in walls {
+    every b in walls { not walls_cross(a, b) }
+  }
+}
+
+pub spec fn has_area(room: Room) -> Bool { room.left < room.right and room.bottom < room.top }
+
+pub spec fn is_wall_in_room(room: Room, wall: Wall) -> Bool {
+  clearance(room, wall.from) >= 0 and clearance(room, wall.to) >= 0
+}
+
+// How far the point is from the room's nearest side. It's negative outside the room.
+pub spec fn clearance(room: Room, point: Point) -> Int {
+  min(
+    min(point.x - room.left, room.right - point.x),
+    min(point.y - room.bottom, room.top - point.y),
+  )
+}
+
+pub spec fn walls_cross(a: Wall, b: Wall) -> Bool {
+  segments_cross(Segment { from: a.from, to: a.to }, Segment { from: b.from, to: b.to })
+}
+
+// Whether the name has a wall's position, and that wall's label.
+pub spec fn is_name(walls: [Wall], name: WallName) -> Bool {
+  name.index < walls.size and name.label == walls[name.index].label
 }

@@ -19,6 +19,8 @@ data Stop { at: Point, is_start: Bool, segment: Size }
 Stop is Ordered
 
 pub fn find_crossing(segments: [Segment]) -> Crossing? {
+  claim never panics
+  claim terminates
   claim if result is some(pair) {
     pair.first < pair.second < segments.size
       and segments_cross(segments[pair.first], segments[pair.second])
@@ -91,6 +93,10 @@ fn stops_in_order(rightward: [Segment]) -> List<Stop> {
 }
 
 fn crossing_of(segments: [Segment], one: Size?, other: Size?) -> Crossing? {
+  proved require (if one is some(index) { index < segments.size }),
+    if other is some(index) { index < segments.size }
+  claim never panics
+
   a = try one
   b = try other
   if not segments[a].crosses(segments[b]) { return none }
@@ -100,6 +106,7 @@ fn crossing_of(segments: [Segment], one: Size?, other: Size?) -> Crossing? {
 // Compares two segments that the line cuts, at the place where the later one starts. Those that
 // overlap are ordered by their positions.
 fn is_below(rightward: [Segment], a: Size, b: Size) -> Bool {
+  require a < rightward.size, b < rightward.size
   claim if has_length(rightward, a) and has_length(rightward, b) {
     result == is_under(rightward, a, b)
   }

@@ -28,7 +28,9 @@ pub fn Lineup.insert(edit self, item: Size, before: fn(Size, Size) -> Bool) -> N
   spec was = (old self).items()
   spec place = was.find_where(other => not before(other, item)) else was.size
 
+  proved require can_compare(was, item, before)
   proved require every at, other in was { before(other, item) == (at < place) }
+  claim never panics
   claim @items() == was[..place] + [item] + was[place..]
   claim result.previous == was.get(place - 1) and result.next == was.get(place)
 
@@ -52,8 +54,10 @@ pub fn Lineup.remove(edit self, item: Size, before: fn(Size, Size) -> Bool) -> N
   spec was = (old self).items()
   spec place = was.find_where(other => not before(other, item)) else was.size
 
+  proved require can_compare(was, item, before)
   proved require every at, other in was { before(other, item) == (at < place) },
     was.get(place) == item
+  claim never panics
   claim @items() == was.without(place)
   claim result.previous == was.get(place - 1) and result.next == was.get(place + 1)
 
@@ -73,11 +77,17 @@ pub fn Lineup.remove(edit self, item: Size, before: fn(Size, Size) -> Bool) -> N
 fn Lineup.position_for(self, item: Size, before: fn(Size, Size) -> Bool) -> Position {
   spec place = @items().find_where(other => not before(other, item)) else @items().size
 
+  proved require can_compare(@items(), item, before)
   proved require @blocks.size > 0,
     every at, other in @items() { before(other, item) == (at < place) }
+  claim never panics
   claim result.block < @blocks.size and result.index <= @blocks[result.block].size
   claim result.index < @blocks[result.block].size or result.block == @blocks.size - 1
   claim place == offset(@blocks, result.block) + result.index
+
+  prove every items in @blocks {
+    every other in items { @items().has(other) }
+  }
 
   // An item that comes after all the others belongs in the last block, so that one isn't tested.
   block = @blocks[..@blocks.size - 1].partition_point(items => before(items[items.size - 1], item))
@@ -109,4 +119,11 @@ fn Lineup.split(edit self, block: Size) {
   second_half = @blocks[block].split_off(@blocks[block].size / 2)
   @blocks.insert(block + 1, second_half)
   proof block_splits(old @blocks, @blocks, block)
+}
+
+// Whether comparing the item with each of the others gives an answer, and not a panic.
+spec fn can_compare(others: [Size], item: Size, before: fn(Size, Size) -> Bool) -> Bool {
+  every other in others {
+    not (if before(other, item) returns _ { false })
+  }
 }

@@ -3,6 +3,9 @@ part of lineup
 
 spec fn joined(blocks: [List<Size>]) -> [Size] {
   claim every item in result { 0 <= item <= 1 << 56 }
+  claim every block in blocks {
+    every item in block { result.has(item) }
+  }
 
   last = blocks.last() else return []
   joined(blocks[..blocks.size - 1]) + last
