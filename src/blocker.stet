@@ -5,6 +5,7 @@ must not panic
 
 import ./exact { ExactPoint, Fraction }
 import ./geometry { Point, Segment, Vector, cross, is_between, turn }
+import ./proofs/signs { adds_up, fractions_are_ordered }
 
 // The vectors from the viewpoint to a wall's ends, in counterclockwise order. `wall` is the
 // caller's number for it.
@@ -99,10 +100,13 @@ pub fn Reach.to_float(self) -> F64 { F64(@numerator) / F64(@denominator) }
 
 // The claims about blockers are written in these terms.
 
-// Whether the ray meets this one of the blockers, and reaches none of the others sooner.
+// Whether the ray meets this one of the blockers, reaches none of the others sooner, and gives it
+// any tie.
 pub spec fn is_nearest(blockers: [Blocker], nearest: Blocker, ray: Vector) -> Bool {
   blockers.has(nearest) and is_between(nearest.from, nearest.to, ray) and every other in blockers {
-    if is_between(other.from, other.to, ray) { is_no_farther(nearest, other, ray) }
+    if is_between(other.from, other.to, ray) {
+      is_no_farther(nearest, other, ray) and outranks(nearest, other, ray)
+    }
   }
 }
 
@@ -122,10 +126,25 @@ pub spec fn approach(blocker: Blocker, ray: Vector) -> Int {
   ray.x * (blocker.to.y - blocker.from.y) - ray.y * (blocker.to.x - blocker.from.x)
 }
 
-// Whether a is no farther than b along every ray that meets both, provided that they don't cross.
+// Whether a gets the ray's light in place of b. That goes to the nearer one, and where they meet,
+// to the one that's nearer just counterclockwise of the ray. If they overlap, the lower number gets
+// it.
+pub spec fn outranks(a: Blocker, b: Blocker, ray: Vector) -> Bool {
+  if lead(a, b, ray) != 0 { return lead(a, b, ray) > 0 }
+  if lead(a, b, leftward(ray)) != 0 { lead(a, b, leftward(ray)) > 0 } else { a.wall <= b.wall }
+}
+
+// This is positive if the ray reaches a before b, and 0 if it reaches both at once.
+pub spec fn lead(a: Blocker, b: Blocker, ray: Vector) -> Int {
+  turn(b.from, b.to) * approach(a, ray) - turn(a.from, a.to) * approach(b, ray)
+}
+
+pub spec fn leftward(ray: Vector) -> Vector { Vector { x: -ray.y, y: ray.x } }
+
+// Whether a outranks b on every ray that meets both, provided that they don't cross.
 pub spec fn is_in_front(a: Blocker, b: Blocker) -> Bool {
   do_cross(a, b) or every ray: Vector {
-    if is_between(a.from, a.to, ray) and is_between(b.from, b.to, ray) { is_no_farther(a, b, ray) }
+    if is_between(a.from, a.to, ray) and is_between(b.from, b.to, ray) { outranks(a, b, ray) }
   }
 }
 

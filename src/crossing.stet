@@ -8,6 +8,7 @@ part proofs/crossing, proofs/heights
 
 import ./geometry { Point, Segment, are_opposite, bend, segments_cross }
 import ./lineup { Lineup }
+import ./proofs/signs { adds_up, fractions_are_ordered, have_same_sign, scaling_keeps_sign }
 
 // The positions of two segments that cross. The first is the smaller.
 pub data Crossing { first: Size, second: Size }

@@ -1,9 +1,7 @@
 // Keeps track of the nearest of the blockers that a ray meets, as they come and go.
 part proofs/tournament
 
-import ./blocker {
-  Blocker, is_in_front, is_nearest, is_no_farther, nearness_is_transitive, none_cross,
-}
+import ./blocker { Blocker, is_in_front, is_nearest, nearness_is_transitive, none_cross, outranks }
 import ./geometry { Vector, is_between }
 
 // A binary tree in a list, with its root at 1 and the children of node k at 2k and 2k + 1. The

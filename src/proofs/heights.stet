@@ -51,13 +51,6 @@ spec fn is_under(segments: [Segment], a: Int, b: Int) -> Bool {
     and is_under_at(segments, a, b, both_begun(segments[a], segments[b]))
 }
 
-spec fn have_same_sign(a: Int, b: Int) -> Bool { (a > 0) == (b > 0) and (a < 0) == (b < 0) }
-
-proof fn scaling_keeps_sign(scaled: Int, value: Int, factor: Int) {
-  require factor > 0, scaled == value * factor
-  claim have_same_sign(scaled, value)
-}
-
 proof fn gap_by_bend(a: Segment, b: Segment) {
   require span(a) > 0, span(b) > 0
   claim have_same_sign(gap(a, b, time(b.from)), bend(a.from, a.to, b.from))
@@ -131,19 +124,6 @@ proof fn order_lasts(segments: [Segment], a: Int, b: Int, now: Int) {
   crossing_by_gap(low, high)
   gap_is_steady(low, high, both_begun(low, high), now)
   gap_is_steady(low, high, now, first_end(low, high))
-}
-
-proof fn fractions_are_ordered(a: Int, below_a: Int, b: Int, below_b: Int, c: Int, below_c: Int) {
-  require below_a > 0, below_b > 0, below_c > 0
-  claim adds_up(b * below_a - a * below_b, c * below_b - b * below_c, c * below_a - a * below_c)
-
-  prove (c * below_a - a * below_c) * below_b
-    == (b * below_a - a * below_b) * below_c + (c * below_b - b * below_c) * below_a
-}
-
-// Whether the whole has the sign of two parts together, where neither is negative.
-spec fn adds_up(first: Int, second: Int, whole: Int) -> Bool {
-  first < 0 or second < 0 or have_same_sign(whole, first + second)
 }
 
 proof fn gaps_add_up(a: Segment, b: Segment, c: Segment, now: Int) {

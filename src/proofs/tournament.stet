@@ -47,7 +47,7 @@ proof fn root_is_no_farther(tournament: Tournament, ray: Vector, node: Int) {
   require none_cross(tournament.blockers), tournament.is_at(ray), 1 <= node < tournament.nodes.size
   claim if tournament.nodes[node] is some(index) {
     tournament.nodes[1] is some(root)
-      and is_no_farther(tournament.blockers[root], tournament.blockers[index], ray)
+      and outranks(tournament.blockers[root], tournament.blockers[index], ray)
   }
 
   decreases node
@@ -81,7 +81,7 @@ proof fn root_is_nearest(tournament: Tournament, ray: Vector) {
       and tournament.nodes[1] is some(root) {
     holder_is_entered(tournament, 1)
     prove every index in 0..blockers.size {
-      if tournament.is_entered(index) { is_no_farther(blockers[root], blockers[index], ray) }
+      if tournament.is_entered(index) { outranks(blockers[root], blockers[index], ray) }
     } by {
       root_is_no_farther(tournament, ray, blockers.size + index)
     }
