@@ -1,7 +1,7 @@
 // What the sweep's claims mean for the rules in NOTES.md. This file is only here for its proofs.
 import ./src/blocker { Blocker, is_nearest, is_no_farther, none_cross }
 import ./src/geometry { Vector, is_between, turn }
-import ./src/sweep { is_cone, sweep }
+import ./src/sweep { enclose, is_cone, sweep }
 
 // Where one wall ends at the start of another, no ray gets past the pair, even through their
 // corner.
@@ -14,6 +14,7 @@ pub proof fn no_light_leaks(
   ray: Vector,
 ) {
   require is_cone(start, end),
+    enclose(blockers),
     none_cross(blockers),
     blockers.has(a),
     blockers.has(b),
@@ -30,11 +31,19 @@ pub proof fn no_light_leaks(
     }
   }
 
+  pair_covers(a, b, ray)
+}
+
+proof fn pair_covers(a: Blocker, b: Blocker, ray: Vector) {
+  require a.to == b.from
+  require (turn(a.from, ray) >= 0 and turn(ray, a.to) >= 0 and (ray.x, ray.y) != (0, 0))
+    or is_between(b.from, b.to, ray)
+  claim is_between(a.from, a.to, ray) or is_between(b.from, b.to, ray)
+
   prove turn(a.from, ray) * turn(a.to, b.to) + turn(ray, a.to) * turn(a.from, b.to)
     == turn(a.from, a.to) * turn(ray, b.to)
   prove turn(a.from, a.to) * ray.x == turn(ray, a.to) * a.from.x + turn(a.from, ray) * a.to.x
   prove turn(a.from, a.to) * ray.y == turn(ray, a.to) * a.from.y + turn(a.from, ray) * a.to.y
-  prove is_between(a.from, a.to, ray) or is_between(b.from, b.to, ray)
 }
 
 // With more walls, no ray goes farther than it did. The two sweeps may have different cones, so
@@ -47,7 +56,7 @@ pub proof fn more_walls_show_no_more(
   ray: Vector,
 ) {
   require is_cone(first_cone.0, first_cone.1), is_cone(second_cone.0, second_cone.1)
-  require none_cross(more), every blocker in fewer { more.has(blocker) }
+  require enclose(fewer), none_cross(more), every blocker in fewer { more.has(blocker) }
 
   claim every before in sweep(fewer, first_cone.0, first_cone.1) {
     every after in sweep(more, second_cone.0, second_cone.1) {

@@ -66,7 +66,9 @@ pub fn Plan.view_from(self, viewpoint: Point, cone: Cone? = none) -> View fails 
     fail :viewpoint_on_wall(name_of(@walls, index))
   }
 
-  swept = sweep(@blockers(viewpoint), cone?.from else east, cone?.to)
+  blockers = @blockers(viewpoint)
+  proof blockers_suit_sweep(self, viewpoint, blockers)
+  swept = sweep(blockers, cone?.from else east, cone?.to)
   sectors = if cone is none { without_seam(swept) } else { swept }
   pieces = sectors.map(sector => piece_of(sector, viewpoint))
   apex = cone.map(_ => ExactPoint.from_point(viewpoint))
@@ -96,9 +98,16 @@ fn Cone.is_degenerate(self) -> Bool { cross(@from, @to) == 0 and dot(@from, @to)
 
 // The room's sides are numbered after the walls, so a wall that follows a side hides it.
 fn Plan.blockers(self, viewpoint: Point) -> List<Blocker> {
+  proved require clearance(@room, viewpoint) > 0
+  claim are_blockers_of(self, viewpoint, result)
+
   segments = @walls.map(wall => wall.segment()) + Side.all.map(side => @room.segment(side))
   var blockers = List<Blocker>()
+  prove every number, segment in segments { segment == @surface(number) }
   for number, segment in segments {
+    invariant every blocker in blockers { is_blocker_of(self, viewpoint, blocker) }
+    invariant every done in 0..number { is_listed(self, viewpoint, blockers, done) }
+
     if Blocker.of(segment, viewpoint, number) is some(blocker) { blockers.push(blocker) }
   }
 

@@ -4,14 +4,16 @@
 
 pub module
 
-part view
+part view, src/proofs/plan
 
-import ./src/bearing { comes_before }
-import ./src/blocker { Blocker }
+import ./src/bearing { comes_before, is_direction }
+import ./src/blocker { Blocker, do_cross, none_cross }
 import ./src/crossing { find_crossing }
 import ./src/exact
-import ./src/geometry { Segment, cross, dot, segments_cross }
-import ./src/sweep { Sector, sweep }
+import ./src/geometry { bend, cross, dot, is_between, segments_cross, turn }
+import ./src/sweep { Sector, enclose, sweep }
+
+pub type Segment = geometry.Segment
 
 // An integer from -10^12 to 10^12. For a number from outside, use `Coordinate.of(n)`.
 pub type Coordinate = geometry.Coordinate
@@ -140,4 +142,18 @@ pub spec fn walls_cross(a: Wall, b: Wall) -> Bool {
 // Whether the name has a wall's position, and that wall's label.
 pub spec fn is_name(walls: [Wall], name: WallName) -> Bool {
   name.index < walls.size and name.label == walls[name.index].label
+}
+
+// A surface is a wall or a side of the room. The walls are numbered first.
+pub spec fn Plan.surface_count(self) -> Int { @walls.size + 4 }
+
+pub spec fn Plan.surface(self, number: Int) -> Segment {
+  if @walls.get(number) is some(wall) { return Segment { from: wall.from, to: wall.to } }
+  Room { left, bottom, right, top } = @room
+  match number - @walls.size {
+    0 => Segment { from: Point { x: left, y: bottom }, to: Point { x: right, y: bottom } }
+    1 => Segment { from: Point { x: right, y: bottom }, to: Point { x: right, y: top } }
+    2 => Segment { from: Point { x: right, y: top }, to: Point { x: left, y: top } }
+    else => Segment { from: Point { x: left, y: top }, to: Point { x: left, y: bottom } }
+  }
 }

@@ -29,25 +29,29 @@ data Stop { ray: Vector, blocker: Size }
 // Returns the sectors from `start` around to `end`, or of a full turn if there's no end. Some
 // blocker has to cover every ray.
 pub fn sweep(blockers: [Blocker], start: Vector, end: Vector? = none) -> List<Sector> {
-  proved require is_cone(start, end)
+  proved require is_cone(start, end), enclose(blockers)
+  claim never panics
+  claim terminates
 
   // Each sector names the nearest blocker on every one of its rays.
   claim if none_cross(blockers) {
     every sector in result { is_right(blockers, sector) }
   }
 
-  // The sectors hold all the rays of the cone and no others, and follow on from one another.
+  // The sectors hold each ray of the cone once and no others, and follow on from one another.
   claim if none_cross(blockers) {
     every ray: Vector {
       if is_direction(ray) { has_ray(result, ray) == is_in_cone(start, end, ray) }
     }
   }
 
+  claim if none_cross(blockers) { are_disjoint(result) }
   claim leads(result, start, end else start)
 
   var tournament = Tournament.new(blockers, start)
   var sectors = List<Sector>(), from = start, nearest = nearest_in(tournament)
   stops = stops_in_order(blockers, start, end)
+  proof cone_has_width(start, end)
   proof begin(tournament, start, end, stops)
   proof light_spreads(tournament, start, end, stops, 0, nearest, start)
   for at, stop in stops {
@@ -72,6 +76,7 @@ pub fn sweep(blockers: [Blocker], start: Vector, end: Vector? = none) -> List<Se
     // that ends there and one that begins.
     if stops.get(at + 1) is some(next) and not comes_before(start, stop.ray, next.ray) { continue }
 
+    proof has_entrant(tournament, start, end, stops, at)
     winner = nearest_in(tournament)
     proof light_spreads(tournament, start, end, stops, at + 1, winner, stop.ray)
     if winner != nearest {
@@ -89,6 +94,8 @@ pub fn sweep(blockers: [Blocker], start: Vector, end: Vector? = none) -> List<Se
 }
 
 fn nearest_in(tournament: Tournament) -> Size {
+  proved require any index in 0..tournament.blockers.size { tournament.is_entered(index) }
+  claim never panics
   claim result < tournament.blockers.size and is_winner(tournament, result)
 
   tournament.winner() else panic("the room's sides surround the viewpoint")
@@ -130,6 +137,14 @@ pub spec fn is_cone(start: Vector, end: Vector?) -> Bool {
   turn(start, last) != 0 or along(start, last) < 0
 }
 
+pub spec fn enclose(blockers: [Blocker]) -> Bool {
+  every ray: Vector {
+    if is_direction(ray) {
+      any blocker in blockers { is_between(blocker.from, blocker.to, ray) }
+    }
+  }
+}
+
 // A cone counts its first side and not its last.
 pub spec fn is_in_cone(start: Vector, end: Vector?, ray: Vector) -> Bool {
   last = end else return true
@@ -146,6 +161,18 @@ pub spec fn is_right(blockers: [Blocker], sector: Sector) -> Bool {
 
 pub spec fn has_ray(sectors: [Sector], ray: Vector) -> Bool {
   any sector in sectors { is_between(sector.from, sector.to, ray) }
+}
+
+pub spec fn are_disjoint(sectors: [Sector]) -> Bool {
+  every later in 0..sectors.size {
+    every earlier in 0..later { share_no_ray(sectors[earlier], sectors[later]) }
+  }
+}
+
+pub spec fn share_no_ray(a: Sector, b: Sector) -> Bool {
+  every ray: Vector {
+    not (is_between(a.from, a.to, ray) and is_between(b.from, b.to, ray))
+  }
 }
 
 // Whether the sectors lead from one ray to another, each starting where the one before it ends.

@@ -71,6 +71,12 @@ pub fn Tournament.update(edit self, index: Size, ray: Vector) {
 // Returns the position of the nearest blocker that's entered.
 pub fn Tournament.winner(self) -> Size? {
   claim if result is some(index) { index < @blockers.size }
+  claim every index in 0..@blockers.size {
+    if @is_entered(index) { result is not none }
+  } by {
+    root_is_held(self, @blockers.size + index)
+  }
+
   claim if result is some(index) and none_cross(@blockers) {
     every ray: Vector {
       if @is_at(ray) { is_nearest(@blockers, @blockers[index], ray) }

@@ -102,9 +102,11 @@ spec fn is_lit(blockers: [Blocker], start: Vector, blocker: Blocker, from: Int, 
 
 // Whether the sectors are right, and hold just the rays up to a bearing.
 spec fn is_done(blockers: [Blocker], start: Vector, sectors: [Sector], to: Int) -> Bool {
-  (every sector in sectors { is_right(blockers, sector) }) and every ray: Vector {
-    if is_direction(ray) { has_ray(sectors, ray) == (bearing(start, ray) < to) }
-  }
+  (every sector in sectors { is_right(blockers, sector) })
+    and are_disjoint(sectors)
+    and every ray: Vector {
+      if is_direction(ray) { has_ray(sectors, ray) == (bearing(start, ray) < to) }
+    }
 }
 
 proof fn cone_has_width(start: Vector, end: Vector?) {
@@ -191,6 +193,18 @@ proof fn catch_up(
     }
   } by {
     stays_as_it_is(blockers, start, end, stops, done + 1, index, stops[done].ray, ray)
+  }
+}
+
+// Once the stops on a ray are done, the blocker that covers it has been entered.
+proof fn has_entrant(tournament: Tournament, start: Vector, end: Vector?, stops: [Stop], at: Int) {
+  require 0 <= at < stops.size, is_schedule(tournament.blockers, start, end, stops)
+  require is_caught_up(tournament, start, end, stops, at + 1), enclose(tournament.blockers)
+  require bearing(start, stops[at].ray) < next_bearing(start, end, stops, at + 1)
+  claim any index in 0..tournament.blockers.size { tournament.is_entered(index) }
+
+  prove every index in 0..tournament.blockers.size {
+    is_quiet(start, end, stops, at + 1, index, stops[at].ray)
   }
 }
 

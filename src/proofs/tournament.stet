@@ -87,3 +87,11 @@ proof fn root_is_nearest(tournament: Tournament, ray: Vector) {
     }
   }
 }
+
+proof fn root_is_held(tournament: Tournament, node: Int) {
+  require 1 <= node < tournament.nodes.size
+  claim if tournament.nodes[node] is not none { tournament.nodes[1] is not none }
+  decreases node
+
+  if node > 1 { root_is_held(tournament, node / 2) }
+}

@@ -1,0 +1,142 @@
+// Why a plan's walls and sides are what the sweep needs.
+part of visibility
+
+// Whether the blocker is the segment, as it's seen from the viewpoint.
+spec fn is_seen_as(segment: Segment, viewpoint: Point, blocker: Blocker) -> Bool {
+  (from, to) = (viewpoint.toward(segment.from), viewpoint.toward(segment.to))
+  (blocker.from == from and blocker.to == to) or (blocker.from == to and blocker.to == from)
+}
+
+spec fn is_blocker_of(plan: Plan, viewpoint: Point, blocker: Blocker) -> Bool {
+  blocker.wall < plan.surface_count() and is_seen_as(plan.surface(blocker.wall), viewpoint, blocker)
+}
+
+spec fn is_edge_on(segment: Segment, viewpoint: Point) -> Bool {
+  turn(viewpoint.toward(segment.from), viewpoint.toward(segment.to)) == 0
+}
+
+spec fn is_listed(plan: Plan, viewpoint: Point, blockers: [Blocker], number: Int) -> Bool {
+  is_edge_on(plan.surface(number), viewpoint) or any blocker in blockers { blocker.wall == number }
+}
+
+// Whether the blockers are all the surfaces that aren't seen edge-on, and nothing else.
+spec fn are_blockers_of(plan: Plan, viewpoint: Point, blockers: [Blocker]) -> Bool {
+  (every blocker in blockers { is_blocker_of(plan, viewpoint, blocker) })
+    and every number in 0..plan.surface_count() { is_listed(plan, viewpoint, blockers, number) }
+}
+
+proof fn blockers_suit_sweep(plan: Plan, viewpoint: Point, blockers: [Blocker]) {
+  require clearance(plan.room, viewpoint) > 0, are_blockers_of(plan, viewpoint, blockers)
+  claim none_cross(blockers) and enclose(blockers)
+
+  prove every a in blockers {
+    every b in blockers { not do_cross(a, b) }
+  } by {
+    surfaces_are_apart(plan, a.wall, b.wall)
+    crossing_is_seen(plan.surface(a.wall), plan.surface(b.wall), viewpoint, a, b)
+  }
+
+  prove every ray: Vector {
+    if is_direction(ray) {
+      any blocker in blockers { is_between(blocker.from, blocker.to, ray) }
+    }
+  } by {
+    some_side_stops(plan, viewpoint, blockers, ray)
+  }
+}
+
+proof fn crossing_is_seen(
+  a: Segment,
+  b: Segment,
+  viewpoint: Point,
+  seen_a: Blocker,
+  seen_b: Blocker,
+) {
+  require is_seen_as(a, viewpoint, seen_a), is_seen_as(b, viewpoint, seen_b)
+  claim do_cross(seen_a, seen_b) == segments_cross(a, b)
+
+  unfold segments_cross(a, b)
+  side_is_seen(a, viewpoint, seen_a, b.from)
+  side_is_seen(a, viewpoint, seen_a, b.to)
+  side_is_seen(b, viewpoint, seen_b, a.from)
+  side_is_seen(b, viewpoint, seen_b, a.to)
+}
+
+proof fn side_is_seen(segment: Segment, viewpoint: Point, seen: Blocker, point: Point) {
+  spec leftness = bend(segment.from, segment.to, point)
+
+  require is_seen_as(segment, viewpoint, seen)
+
+  claim blocker.side(seen, viewpoint.toward(point))
+    == if seen.from == viewpoint.toward(segment.from) { leftness } else { -leftness }
+}
+
+proof fn surfaces_are_apart(plan: Plan, a: Int, b: Int) {
+  require 0 <= a < plan.surface_count(), 0 <= b < plan.surface_count()
+  claim not segments_cross(plan.surface(a), plan.surface(b))
+
+  if a < plan.walls.size and b < plan.walls.size {
+    prove not walls_cross(plan.walls[a], plan.walls[b])
+  } else {
+    spec inner = plan.surface(min(a, b))
+    room_is_left_of_side(plan, max(a, b), inner.from)
+    room_is_left_of_side(plan, max(a, b), inner.to)
+    prove clearance(plan.room, inner.from) >= 0 and clearance(plan.room, inner.to) >= 0
+    unfold segments_cross(plan.surface(a), plan.surface(b))
+  }
+}
+
+proof fn room_is_left_of_side(plan: Plan, number: Int, point: Point) {
+  spec side = plan.surface(number)
+
+  require number >= plan.walls.size
+
+  claim if clearance(plan.room, point) >= 0 { bend(side.from, side.to, point) >= 0 }
+  claim if clearance(plan.room, point) > 0 { bend(side.from, side.to, point) > 0 }
+}
+
+proof fn some_side_stops(plan: Plan, viewpoint: Point, blockers: [Blocker], ray: Vector) {
+  require clearance(plan.room, viewpoint) > 0,
+    are_blockers_of(plan, viewpoint, blockers),
+    is_direction(ray)
+  claim any blocker in blockers { is_between(blocker.from, blocker.to, ray) }
+
+  spec first = plan.walls.size
+  box_is_closed(
+    viewpoint.toward(plan.surface(first).from),
+    viewpoint.toward(plan.surface(first + 2).from),
+    ray,
+  )
+  side_stops(plan, viewpoint, blockers, first, ray)
+  side_stops(plan, viewpoint, blockers, first + 1, ray)
+  side_stops(plan, viewpoint, blockers, first + 2, ray)
+  side_stops(plan, viewpoint, blockers, first + 3, ray)
+}
+
+proof fn side_stops(plan: Plan, viewpoint: Point, blockers: [Blocker], number: Int, ray: Vector) {
+  spec from = viewpoint.toward(plan.surface(number).from)
+  spec to = viewpoint.toward(plan.surface(number).to)
+
+  require clearance(plan.room, viewpoint) > 0, are_blockers_of(plan, viewpoint, blockers)
+  require plan.walls.size <= number < plan.surface_count()
+
+  claim if is_between(from, to, ray) {
+    any blocker in blockers { is_between(blocker.from, blocker.to, ray) }
+  }
+
+  room_is_left_of_side(plan, number, viewpoint)
+  prove turn(from, to) > 0
+  prove is_listed(plan, viewpoint, blockers, number)
+}
+
+proof fn box_is_closed(low: Vector, high: Vector, ray: Vector) {
+  spec low_right = Vector { x: high.x, y: low.y }
+  spec high_left = Vector { x: low.x, y: high.y }
+
+  require low.x < 0 < high.x, low.y < 0 < high.y, is_direction(ray)
+
+  claim is_between(low, low_right, ray)
+    or is_between(low_right, high, ray)
+    or is_between(high, high_left, ray)
+    or is_between(high_left, low, ray)
+}
