@@ -39,6 +39,7 @@ pub type View {
 
   sectors: List<Sector>,
 }
+  claim is_fan(@sectors)
 
 pub type ViewError = viewpoint_not_inside_room | viewpoint_on_wall(WallName) | degenerate_cone
 
@@ -58,6 +59,20 @@ const east = Vector { x: 1, y: 0 }
 // is refused, since it would see the rooms on both sides. So is a cone whose sides point the same
 // way, which could mean either nothing or everything.
 pub fn Plan.view_from(self, viewpoint: Point, cone: Cone? = none) -> View fails ViewError {
+  claim succeeds == @allows(viewpoint, cone)
+
+  // A refusal gives a true reason.
+  claim if fails :degenerate_cone { not has_width(cone) }
+  claim if fails :viewpoint_not_inside_room { clearance(@room, viewpoint) <= 0 }
+  claim if fails :viewpoint_on_wall(wall) {
+    is_name(@walls, wall) and is_on_wall(viewpoint, @walls[wall.index])
+  }
+
+  // Each ray that's in view is in one sector, which names the nearest of all the plan's surfaces.
+  claim if succeeds {
+    result.viewpoint == viewpoint and are_sectors_of(self, viewpoint, cone, result.sectors)
+  }
+
   claim if succeeds { is_closed(result.outline) }
 
   if cone is some(given) and given.is_degenerate() { fail :degenerate_cone }
@@ -66,10 +81,7 @@ pub fn Plan.view_from(self, viewpoint: Point, cone: Cone? = none) -> View fails 
     fail :viewpoint_on_wall(name_of(@walls, index))
   }
 
-  blockers = @blockers(viewpoint)
-  proof blockers_suit_sweep(self, viewpoint, blockers)
-  swept = sweep(blockers, cone?.from else east, cone?.to)
-  sectors = if cone is none { without_seam(swept) } else { swept }
+  sectors = @sectors(viewpoint, cone)
   pieces = sectors.map(sector => piece_of(sector, viewpoint))
   apex = cone.map(_ => ExactPoint.from_point(viewpoint))
   View {
@@ -96,6 +108,26 @@ pub fn View.area(self) -> F64 { @sectors.sum(sector => sector.area()) }
 
 fn Cone.is_degenerate(self) -> Bool { cross(@from, @to) == 0 and dot(@from, @to) >= 0 }
 
+// Divides the rays that are in view by the surface that they reach.
+fn Plan.sectors(self, viewpoint: Point, cone: Cone?) -> List<Sector> {
+  proved require clearance(@room, viewpoint) > 0, has_width(cone)
+  claim never panics
+  claim terminates
+  claim are_sectors_of(self, viewpoint, cone, result)
+  claim is_fan(result) and (cone is not none or is_full_turn(result))
+
+  blockers = @blockers(viewpoint)
+  proof blockers_suit_sweep(self, viewpoint, blockers)
+  swept = sweep(blockers, cone?.from else east, cone?.to)
+  proof sweep_suits_plan(self, viewpoint, blockers, swept)
+  prove has_ray(swept, cone?.from else east)
+  prove are_sectors_of(self, viewpoint, cone, swept) and is_fan(swept)
+  if cone is not none { return swept }
+  sectors = without_seam(swept)
+  proof mending_keeps_light(self, viewpoint, swept, sectors)
+  sectors
+}
+
 // The room's sides are numbered after the walls, so a wall that follows a side hides it.
 fn Plan.blockers(self, viewpoint: Point) -> List<Blocker> {
   proved require clearance(@room, viewpoint) > 0
@@ -121,10 +153,18 @@ fn Plan.kind_of(self, blocker: Blocker) -> EdgeKind {
 
 // A full turn can start partway along a lit piece. This joins that piece's two parts.
 fn without_seam(sectors: [Sector]) -> List<Sector> {
+  proved require is_fan(sectors), is_full_turn(sectors)
+  claim never panics
+  claim is_fan(result) and is_full_turn(result)
+  claim result == sectors or is_mended(sectors, result)
+
   first = sectors[0]
   last = sectors[sectors.size - 1]
   if first.blocker != last.blocker { return sectors }
-  [Sector { ..first, from: last.from }] + sectors[1..sectors.size - 1]
+  proof sectors_join(last, first)
+  mended = [Sector { ..first, from: last.from }] + sectors[1..sectors.size - 1]
+  proof mending_keeps_apart(sectors, mended)
+  mended
 }
 
 // Returns the piece of its blocker that a sector lights, in counterclockwise order.

@@ -4,16 +4,17 @@
 
 pub module
 
-part view, src/proofs/plan
+part view, terms, src/proofs/plan, src/proofs/sectors
 
 import ./src/bearing { comes_before, is_direction }
-import ./src/blocker { Blocker, do_cross, none_cross }
+import ./src/blocker { Blocker, do_cross, none_cross, outranks }
 import ./src/crossing { find_crossing }
 import ./src/exact
-import ./src/geometry { bend, cross, dot, is_between, segments_cross, turn }
-import ./src/sweep { Sector, enclose, sweep }
-
-pub type Segment = geometry.Segment
+import ./src/geometry { Segment, bend, cross, dot, is_between, is_on_segment, segments_cross, turn }
+import ./src/proofs/wedges { is_inside, wedge_is_inside, wedges_join }
+import ./src/sweep {
+  Sector, are_disjoint, enclose, has_ray, is_cone, is_in_cone, is_right, leads, share_no_ray, sweep,
+}
 
 // An integer from -10^12 to 10^12. For a number from outside, use `Coordinate.of(n)`.
 pub type Coordinate = geometry.Coordinate
@@ -109,51 +110,5 @@ fn Room.segment(self, side: Side) -> Segment {
     :right => Segment { from: Point { x: @right, y: @bottom }, to: Point { x: @right, y: @top } }
     :top => Segment { from: Point { x: @right, y: @top }, to: Point { x: @left, y: @top } }
     :left => Segment { from: Point { x: @left, y: @top }, to: Point { x: @left, y: @bottom } }
-  }
-}
-
-// The claims about plans are written in these terms.
-
-// Whether the room has some area and holds all the walls, and no two of those cross.
-pub spec fn is_sound(room: Room, walls: [Wall]) -> Bool {
-  has_area(room) and (every wall in walls { is_wall_in_room(room, wall) }) and every a in walls {
-    every b in walls { not walls_cross(a, b) }
-  }
-}
-
-pub spec fn has_area(room: Room) -> Bool { room.left < room.right and room.bottom < room.top }
-
-pub spec fn is_wall_in_room(room: Room, wall: Wall) -> Bool {
-  clearance(room, wall.from) >= 0 and clearance(room, wall.to) >= 0
-}
-
-// How far the point is from the room's nearest side. It's negative outside the room.
-pub spec fn clearance(room: Room, point: Point) -> Int {
-  min(
-    min(point.x - room.left, room.right - point.x),
-    min(point.y - room.bottom, room.top - point.y),
-  )
-}
-
-pub spec fn walls_cross(a: Wall, b: Wall) -> Bool {
-  segments_cross(Segment { from: a.from, to: a.to }, Segment { from: b.from, to: b.to })
-}
-
-// Whether the name has a wall's position, and that wall's label.
-pub spec fn is_name(walls: [Wall], name: WallName) -> Bool {
-  name.index < walls.size and name.label == walls[name.index].label
-}
-
-// A surface is a wall or a side of the room. The walls are numbered first.
-pub spec fn Plan.surface_count(self) -> Int { @walls.size + 4 }
-
-pub spec fn Plan.surface(self, number: Int) -> Segment {
-  if @walls.get(number) is some(wall) { return Segment { from: wall.from, to: wall.to } }
-  Room { left, bottom, right, top } = @room
-  match number - @walls.size {
-    0 => Segment { from: Point { x: left, y: bottom }, to: Point { x: right, y: bottom } }
-    1 => Segment { from: Point { x: right, y: bottom }, to: Point { x: right, y: top } }
-    2 => Segment { from: Point { x: right, y: top }, to: Point { x: left, y: top } }
-    else => Segment { from: Point { x: left, y: top }, to: Point { x: left, y: bottom } }
   }
 }

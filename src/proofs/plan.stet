@@ -1,16 +1,6 @@
 // Why a plan's walls and sides are what the sweep needs.
 part of visibility
 
-// Whether the blocker is the segment, as it's seen from the viewpoint.
-spec fn is_seen_as(segment: Segment, viewpoint: Point, blocker: Blocker) -> Bool {
-  (from, to) = (viewpoint.toward(segment.from), viewpoint.toward(segment.to))
-  (blocker.from == from and blocker.to == to) or (blocker.from == to and blocker.to == from)
-}
-
-spec fn is_blocker_of(plan: Plan, viewpoint: Point, blocker: Blocker) -> Bool {
-  blocker.wall < plan.surface_count() and is_seen_as(plan.surface(blocker.wall), viewpoint, blocker)
-}
-
 spec fn is_edge_on(segment: Segment, viewpoint: Point) -> Bool {
   turn(viewpoint.toward(segment.from), viewpoint.toward(segment.to)) == 0
 }
