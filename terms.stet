@@ -114,3 +114,89 @@ spec fn fits(sector: Sector) -> Bool {
 }
 
 spec fn is_full_turn(sectors: [Sector]) -> Bool { sectors.last()?.to == sectors.first()?.from }
+
+// Whether each edge starts where the one before it ends, and the last leads back to the first.
+pub spec fn is_closed(edges: [Edge]) -> Bool {
+  edges.size > 0 and is_path(edges, edges[0].from, edges[0].from)
+}
+
+spec fn is_path(edges: [Edge], from: ExactPoint, to: ExactPoint) -> Bool {
+  last = edges.last() else return from == to
+  edges[0].from == from
+    and last.to == to
+    and every at in 1..edges.size { edges[at - 1].to == edges[at].from }
+}
+
+// Whether the point is where the ray meets the blocker's line.
+spec fn is_corner(point: ExactPoint, viewpoint: Point, ray: Vector, blocker: Blocker) -> Bool {
+  Blocker { from, to, .. } = blocker
+  is_on_ray(point, viewpoint, ray)
+    and is_on_line(point, viewpoint.x + from.x, viewpoint.y + from.y, to.x - from.x, to.y - from.y)
+}
+
+// Whether these are the ends of the piece that the sector lights, in counterclockwise order.
+spec fn are_ends_of(sector: Sector, viewpoint: Point, from: ExactPoint, to: ExactPoint) -> Bool {
+  opaque
+
+  is_corner(from, viewpoint, sector.from, sector.blocker)
+    and is_corner(to, viewpoint, sector.to, sector.blocker)
+}
+
+// Whether the kind names the surface that has this number.
+spec fn is_kind_of(plan: Plan, number: Int, kind: EdgeKind) -> Bool {
+  match kind {
+    :wall(name) => name.index == number and is_name(plan.walls, name)
+    :room(:bottom) => number == plan.walls.size
+    :room(:right) => number == plan.walls.size + 1
+    :room(:top) => number == plan.walls.size + 2
+    :room(:left) => number == plan.walls.size + 3
+    :shadow => false
+  }
+}
+
+spec fn lit_edges(edges: [Edge]) -> [Edge] { edges.filter(edge => edge.kind is not :shadow) }
+
+spec fn is_edge_of(plan: Plan, viewpoint: Point, sector: Sector, edge: Edge) -> Bool {
+  opaque
+
+  are_ends_of(sector, viewpoint, edge.from, edge.to)
+    and is_kind_of(plan, sector.blocker.wall, edge.kind)
+}
+
+// Whether there's one edge for each sector, in the same order, with that sector's ends and name.
+spec fn are_edges_of(plan: Plan, viewpoint: Point, sectors: [Sector], edges: [Edge]) -> Bool {
+  edges.size == sectors.size
+    and every at, edge in edges { is_edge_of(plan, viewpoint, sectors[at], edge) }
+}
+
+// Whether each shadow edge joins two different corners that are on one ray from the viewpoint.
+spec fn shadows_follow_rays(viewpoint: Point, edges: [Edge]) -> Bool {
+  every edge in edges {
+    if edge.kind is :shadow {
+      edge.from != edge.to and share_a_ray(viewpoint, edge.from, edge.to)
+    }
+  }
+}
+
+spec fn share_a_ray(viewpoint: Point, a: ExactPoint, b: ExactPoint) -> Bool {
+  opaque
+
+  any ray: Vector {
+    (is_at(a, viewpoint) or is_on_ray(a, viewpoint, ray))
+      and (is_at(b, viewpoint) or is_on_ray(b, viewpoint, ray))
+  }
+}
+
+spec fn is_at(corner: ExactPoint, point: Point) -> Bool {
+  corner.x.numerator == point.x
+    and corner.x.denominator == 1
+    and corner.y.numerator == point.y
+    and corner.y.denominator == 1
+}
+
+// Whether one shadow edge never follows another, so that none can lead to a corner of its own.
+spec fn shadows_are_single(edges: [Edge]) -> Bool {
+  every at in 1..edges.size {
+    edges[at - 1].kind is not :shadow or edges[at].kind is not :shadow
+  }
+}

@@ -73,7 +73,19 @@ pub fn Plan.view_from(self, viewpoint: Point, cone: Cone? = none) -> View fails 
     result.viewpoint == viewpoint and are_sectors_of(self, viewpoint, cone, result.sectors)
   }
 
+  // The outline has each sector's piece under its surface's name, and the shadows that join them.
   claim if succeeds { is_closed(result.outline) }
+  claim if succeeds {
+    are_edges_of(self, viewpoint, result.sectors, lit_edges(result.outline))
+  }
+
+  claim if succeeds {
+    shadows_follow_rays(viewpoint, result.outline) and shadows_are_single(result.outline)
+  }
+
+  claim if succeeds and result.outline.first() is some(first) {
+    if cone is none { first.kind is not :shadow } else { is_at(first.from, viewpoint) }
+  }
 
   if cone is some(given) and given.is_degenerate() { fail :degenerate_cone }
   if not @room.surrounds(viewpoint) { fail :viewpoint_not_inside_room }
@@ -82,11 +94,16 @@ pub fn Plan.view_from(self, viewpoint: Point, cone: Cone? = none) -> View fails 
   }
 
   sectors = @sectors(viewpoint, cone)
+  prove every sector in sectors { sector.blocker.wall < @surface_count() } by {
+    unfold is_on_nearest(self, viewpoint, sector)
+  }
+
   pieces = sectors.map(sector => piece_of(sector, viewpoint))
   apex = cone.map(_ => ExactPoint.from_point(viewpoint))
+  proof pieces_meet_on_rays(viewpoint, sectors, pieces, apex)
   View {
     viewpoint,
-    outline: @outline(sectors, pieces, apex),
+    outline: @outline(proof_only(viewpoint), sectors, pieces, apex),
     walls: @lit_walls(viewpoint, sectors, pieces),
     sectors,
   }
@@ -147,6 +164,8 @@ fn Plan.blockers(self, viewpoint: Point) -> List<Blocker> {
 }
 
 fn Plan.kind_of(self, blocker: Blocker) -> EdgeKind {
+  claim if blocker.wall < @surface_count() { is_kind_of(self, blocker.wall, result) }
+
   if blocker.wall < @walls.size { return :wall(name_of(@walls, blocker.wall)) }
   :room(Side.all[blocker.wall - @walls.size])
 }
@@ -169,6 +188,8 @@ fn without_seam(sectors: [Sector]) -> List<Sector> {
 
 // Returns the piece of its blocker that a sector lights, in counterclockwise order.
 fn piece_of(sector: Sector, viewpoint: Point) -> Piece {
+  claim are_ends_of(sector, viewpoint, result.from, result.to)
+
   Piece {
     from: sector.blocker.hit(viewpoint, sector.from),
     to: sector.blocker.hit(viewpoint, sector.to),
@@ -176,14 +197,32 @@ fn piece_of(sector: Sector, viewpoint: Point) -> Piece {
 }
 
 // Joins the pieces with shadow edges. A cone's outline starts and ends at its apex.
-fn Plan.outline(self, sectors: [Sector], pieces: [Piece], apex: ExactPoint?) -> List<Edge> {
+fn Plan.outline(
+  self,
+  _viewpoint: ProofOnly<Point>,
+  sectors: [Sector],
+  pieces: [Piece],
+  apex: ExactPoint?,
+) -> List<Edge> {
   require not pieces.is_empty()
-  claim is_closed(result)
+  proved require are_pieces_of(_viewpoint, sectors, pieces)
+  proved require gaps_follow_rays(_viewpoint, pieces, apex else pieces[0].from)
+  proved require every sector in sectors { sector.blocker.wall < @surface_count() }
+  claim never panics
+  claim is_closed(result) and are_edges_of(self, _viewpoint, sectors, lit_edges(result))
+  claim shadows_follow_rays(_viewpoint, result) and shadows_are_single(result)
+  claim result.size > 0
+    and if apex is some(corner) { result[0].from == corner } else { result[0].kind is not :shadow }
 
   start = apex else pieces[0].from
   var edges = List<Edge>(), reached = start
   for at, piece in pieces {
     invariant is_path(edges, start, reached) and edges.size >= at
+    invariant reached == if at == 0 { start } else { pieces[at - 1].to }
+    invariant are_edges_of(self, _viewpoint, sectors[..at], lit_edges(edges))
+    invariant shadows_follow_rays(_viewpoint, edges) and shadows_are_single(edges)
+    invariant if at == 0 { edges.size == 0 } else { edges[edges.size - 1].kind is not :shadow }
+    invariant if at > 0 and apex is none { edges[0].kind is not :shadow }
 
     add_shadow(edit edges, reached, piece.from)
     edges.push(Edge { from: piece.from, to: piece.to, kind: @kind_of(sectors[at].blocker) })
@@ -223,16 +262,4 @@ fn Wall.lit(self, viewpoint: Point, take pieces: List<Piece>) -> LitWall {
   }
 
   LitWall { label: @label, pieces }
-}
-
-// Whether each edge starts where the one before it ends, and the last leads back to the first.
-pub spec fn is_closed(edges: [Edge]) -> Bool {
-  edges.size > 0 and is_path(edges, edges[0].from, edges[0].from)
-}
-
-spec fn is_path(edges: [Edge], from: ExactPoint, to: ExactPoint) -> Bool {
-  last = edges.last() else return from == to
-  edges[0].from == from
-    and last.to == to
-    and every at in 1..edges.size { edges[at - 1].to == edges[at].from }
 }

@@ -4,10 +4,10 @@
 
 pub module
 
-part view, terms, src/proofs/plan, src/proofs/sectors
+part view, terms, src/proofs/plan, src/proofs/sectors, src/proofs/edges
 
 import ./src/bearing { comes_before, is_direction }
-import ./src/blocker { Blocker, do_cross, none_cross, outranks }
+import ./src/blocker { Blocker, do_cross, is_on_line, is_on_ray, none_cross, outranks }
 import ./src/crossing { find_crossing }
 import ./src/exact
 import ./src/geometry { Segment, bend, cross, dot, is_between, is_on_segment, segments_cross, turn }

@@ -5,7 +5,7 @@ must not panic
 
 import ./exact { ExactPoint, Fraction }
 import ./geometry { Point, Segment, Vector, cross, is_between, turn }
-import ./proofs/signs { adds_up, fractions_are_ordered }
+import ./proofs/signs { adds_up, fractions_are_ordered, have_same_sign, scaling_keeps_sign }
 
 // The vectors from the viewpoint to a wall's ends, in counterclockwise order. `wall` is the
 // caller's number for it.
@@ -70,7 +70,7 @@ pub fn Blocker.reach(self, ray: Vector) -> Reach {
 // Returns the point where a ray from the viewpoint meets the wall's line.
 pub fn Blocker.hit(self, viewpoint: Point, ray: Vector) -> ExactPoint {
   require @reach(ray).denominator > 0
-  claim is_on_line(result, viewpoint.x, viewpoint.y, ray.x, ray.y)
+  claim is_on_ray(result, viewpoint, ray)
   claim is_on_line(
     result,
     viewpoint.x + @from.x,
@@ -83,6 +83,9 @@ pub fn Blocker.hit(self, viewpoint: Point, ray: Vector) -> ExactPoint {
   x = viewpoint.x * denominator + ray.x * numerator
   y = viewpoint.y * denominator + ray.y * numerator
   point = ExactPoint { x: Fraction.new(x, denominator), y: Fraction.new(y, denominator) }
+  proof stays_ahead(point.x, viewpoint.x, ray.x, numerator, denominator)
+  proof stays_ahead(point.y, viewpoint.y, ray.y, numerator, denominator)
+  proof stays_on_line(point, x, y, denominator, viewpoint.x, viewpoint.y, ray.x, ray.y)
   proof stays_on_line(
     point,
     x,
@@ -162,4 +165,13 @@ pub spec fn side(blocker: Blocker, point: Vector) -> Int {
 pub spec fn is_on_line(point: ExactPoint, x: Int, y: Int, run: Int, rise: Int) -> Bool {
   (point.x.numerator - x * point.x.denominator) * point.y.denominator * rise
     == (point.y.numerator - y * point.y.denominator) * point.x.denominator * run
+}
+
+// Whether the point is on the ray, and not at the viewpoint or behind it.
+pub spec fn is_on_ray(point: ExactPoint, viewpoint: Point, ray: Vector) -> Bool {
+  opaque
+
+  is_on_line(point, viewpoint.x, viewpoint.y, ray.x, ray.y)
+    and have_same_sign(point.x.numerator - viewpoint.x * point.x.denominator, ray.x)
+    and have_same_sign(point.y.numerator - viewpoint.y * point.y.denominator, ray.y)
 }

@@ -18,6 +18,18 @@ proof fn stays_on_line(
   claim is_on_line(point, x, y, run, rise)
 }
 
+proof fn stays_ahead(reached: Fraction, from: Int, step: Int, above: Int, below: Int) {
+  spec moved = reached.numerator - from * reached.denominator
+
+  require above > 0, below > 0
+  require reached.numerator * below == (from * below + step * above) * reached.denominator
+
+  claim have_same_sign(moved, step)
+
+  scaling_keeps_sign(moved * below, moved, below)
+  scaling_keeps_sign(moved * below, step, above * reached.denominator)
+}
+
 spec fn is_in_line(a: Blocker, b: Blocker) -> Bool { side(a, b.from) == 0 and side(a, b.to) == 0 }
 
 // These two say which side of a's line b is on. It may touch the line, but not lie along it.
