@@ -200,3 +200,65 @@ spec fn shadows_are_single(edges: [Edge]) -> Bool {
     edges[at - 1].kind is not :shadow or edges[at].kind is not :shadow
   }
 }
+
+// Whether the positions are those of all the sectors that light this wall, and of no others.
+spec fn are_positions_of(sectors: [Sector], wall: Int, positions: [Size]) -> Bool {
+  (every at in positions { at < sectors.size and sectors[at].blocker.wall == wall })
+    and every at, sector in sectors {
+      if sector.blocker.wall == wall {
+        any position in positions { position == at }
+      }
+    }
+}
+
+spec fn runs_counterclockwise(sectors: [Sector], positions: [Size]) -> Bool {
+  (every at in positions { at < sectors.size }) and every later in 0..positions.size {
+    every earlier in 0..later {
+      turn(sectors[positions[earlier]].from, sectors[positions[later]].from) > 0
+    }
+  }
+}
+
+// Whether the pieces are those of the sectors at these positions. If the wall runs clockwise about
+// the viewpoint, their order is reversed, and so is each piece.
+spec fn follow_wall(
+  wall: Wall,
+  viewpoint: Point,
+  sectors: [Sector],
+  positions: [Size],
+  pieces: [Piece],
+) -> Bool {
+  pieces.size == positions.size and every nth, at in positions {
+    (ahead, back) = (pieces[nth], pieces[pieces.size - 1 - nth])
+    at < sectors.size
+      and if bend(wall.from, wall.to, viewpoint) < 0 {
+        are_ends_of(sectors[at], viewpoint, back.to, back.from)
+      } else {
+        are_ends_of(sectors[at], viewpoint, ahead.from, ahead.to)
+      }
+  }
+}
+
+// Whether the lit wall has this wall's label, and one piece for each sector that lights it, in
+// order.
+spec fn is_lit_wall(
+  plan: Plan,
+  viewpoint: Point,
+  sectors: [Sector],
+  index: Int,
+  lit: LitWall,
+) -> Bool {
+  opaque
+
+  wall = plan.walls.get(index) else return false
+  lit.label == wall.label and any positions: List<Size> {
+    are_positions_of(sectors, index, positions)
+      and runs_counterclockwise(sectors, positions)
+      and follow_wall(wall, viewpoint, sectors, positions, lit.pieces)
+  }
+}
+
+spec fn are_lit_walls(plan: Plan, viewpoint: Point, sectors: [Sector], walls: [LitWall]) -> Bool {
+  walls.size == plan.walls.size
+    and every index, lit in walls { is_lit_wall(plan, viewpoint, sectors, index, lit) }
+}

@@ -87,6 +87,9 @@ pub fn Plan.view_from(self, viewpoint: Point, cone: Cone? = none) -> View fails 
     if cone is none { first.kind is not :shadow } else { is_at(first.from, viewpoint) }
   }
 
+  // Each wall has the pieces of just the sectors that name it, in order along the wall.
+  claim if succeeds { are_lit_walls(self, viewpoint, result.sectors, result.walls) }
+
   if cone is some(given) and given.is_degenerate() { fail :degenerate_cone }
   if not @room.surrounds(viewpoint) { fail :viewpoint_not_inside_room }
   if @walls.find_where(wall => wall.segment().has(viewpoint)) is some(index) {
@@ -94,7 +97,7 @@ pub fn Plan.view_from(self, viewpoint: Point, cone: Cone? = none) -> View fails 
   }
 
   sectors = @sectors(viewpoint, cone)
-  prove every sector in sectors { sector.blocker.wall < @surface_count() } by {
+  prove every sector in sectors { is_blocker_of(self, viewpoint, sector.blocker) } by {
     unfold is_on_nearest(self, viewpoint, sector)
   }
 
@@ -239,23 +242,75 @@ fn add_shadow(edit edges: List<Edge>, from: ExactPoint, to: ExactPoint) {
 }
 
 fn Plan.lit_walls(self, viewpoint: Point, sectors: [Sector], pieces: [Piece]) -> List<LitWall> {
+  proved require is_fan(sectors), are_pieces_of(viewpoint, sectors, pieces)
+  proved require every sector in sectors { is_blocker_of(self, viewpoint, sector.blocker) }
+  claim never panics
+  claim are_lit_walls(self, viewpoint, sectors, result)
+
   var lit_by = List.filled(@walls.size, List<Size>())
   for at, sector in sectors {
+    invariant every wall, positions in lit_by {
+      are_positions_of(sectors[..at], wall, positions) and has_no_repeats(positions)
+    }
+
     if sector.blocker.wall < @walls.size { lit_by[sector.blocker.wall].push(at) }
   }
 
   // The sweep can start partway along a wall, and so reach its later pieces first.
-  for edit positions in lit_by {
-    positions.sort_with((a, b) => cross(sectors[a].from, sectors[b].from) > 0)
+  for index in 0..lit_by.size {
+    invariant every wall, positions in lit_by {
+      are_positions_of(sectors, wall, positions)
+        and if wall < index {
+          runs_counterclockwise(sectors, positions)
+        } else {
+          has_no_repeats(positions)
+        }
+    }
+
+    proof wall_has_one_blocker(self, viewpoint, sectors, index, lit_by[index])
+    sort_counterclockwise(edit lit_by[index], sectors)
   }
 
   List.filled_by(@walls.size, index => {
-    @walls[index].lit(viewpoint, lit_by[index].map(at => pieces[at]))
+    lit = @walls[index].lit(viewpoint, lit_by[index].map(at => pieces[at]))
+    prove follow_wall(@walls[index], viewpoint, sectors, lit_by[index], lit.pieces)
+    prove is_lit_wall(self, viewpoint, sectors, index, lit)
+    lit
   })
+}
+
+fn sort_counterclockwise(edit positions: List<Size>, sectors: [Sector]) {
+  proved require is_fan(sectors), share_a_blocker(sectors, positions), has_no_repeats(positions)
+  claim never panics
+  claim is_permutation(positions, old positions) and runs_counterclockwise(sectors, positions)
+
+  spec blocker = sectors[positions.first() else 0].blocker
+  prove every a in positions {
+    every b in positions {
+      (first, second) =
+        (bearing(blocker.from, sectors[a].from), bearing(blocker.from, sectors[b].from))
+      (turn(sectors[a].from, sectors[b].from) > 0) == (first < second)
+        and (a == b or first != second)
+    }
+  } by {
+    one_blocker_orders(sectors, blocker, a, b)
+  }
+
+  positions.sort_with((a, b) => cross(sectors[a].from, sectors[b].from) > 0)
+  prove has_no_repeats(positions)
 }
 
 // Takes pieces that run counterclockwise about the viewpoint, and has them run the wall's own way.
 fn Wall.lit(self, viewpoint: Point, take pieces: List<Piece>) -> LitWall {
+  claim result.label == @label and result.pieces.size == pieces.size
+  claim every at, piece in pieces {
+    if bend(@from, @to, viewpoint) < 0 {
+      result.pieces[pieces.size - 1 - at] == Piece { from: piece.to, to: piece.from }
+    } else {
+      result.pieces[at] == piece
+    }
+  }
+
   if @segment().side_of(viewpoint) < 0 {
     pieces.reverse()
     for edit piece in pieces { piece = Piece { from: piece.to, to: piece.from } }

@@ -6,12 +6,14 @@ pub module
 
 part view, terms, src/proofs/plan, src/proofs/sectors, src/proofs/edges
 
-import ./src/bearing { comes_before, is_direction }
+import ./src/bearing { bearing, comes_before, is_direction }
 import ./src/blocker { Blocker, do_cross, is_on_line, is_on_ray, none_cross, outranks }
 import ./src/crossing { find_crossing }
 import ./src/exact
 import ./src/geometry { Segment, bend, cross, dot, is_between, is_on_segment, segments_cross, turn }
-import ./src/proofs/wedges { is_inside, wedge_is_inside, wedges_join }
+import ./src/proofs/wedges {
+  compare_rays, compare_with_sides, is_inside, wedge_is_inside, wedges_join,
+}
 import ./src/sweep {
   Sector, are_disjoint, enclose, has_ray, is_cone, is_in_cone, is_right, leads, share_no_ray, sweep,
 }

@@ -46,3 +46,63 @@ proof fn ray_is_shared(viewpoint: Point, a: ExactPoint, b: ExactPoint, ray: Vect
   require is_at(b, viewpoint) or is_on_ray(b, viewpoint, ray)
   claim share_a_ray(viewpoint, a, b)
 }
+
+spec fn has_no_repeats(positions: [Size]) -> Bool {
+  every later in 0..positions.size {
+    every earlier in 0..later { positions[earlier] != positions[later] }
+  }
+}
+
+// Whether the sectors at these positions all have the same blocker.
+spec fn share_a_blocker(sectors: [Sector], positions: [Size]) -> Bool {
+  (every at in positions { at < sectors.size }) and every a in positions {
+    every b in positions { sectors[a].blocker == sectors[b].blocker }
+  }
+}
+
+proof fn wall_has_one_blocker(
+  plan: Plan,
+  viewpoint: Point,
+  sectors: [Sector],
+  wall: Int,
+  positions: [Size],
+) {
+  require every sector in sectors { is_blocker_of(plan, viewpoint, sector.blocker) }
+  require are_positions_of(sectors, wall, positions)
+  claim share_a_blocker(sectors, positions)
+
+  prove every a in positions {
+    every b in positions { sectors[a].blocker == sectors[b].blocker }
+  } by {
+    seen_one_way(plan.surface(wall), viewpoint, sectors[a].blocker, sectors[b].blocker)
+  }
+}
+
+proof fn seen_one_way(segment: Segment, viewpoint: Point, a: Blocker, b: Blocker) {
+  require is_seen_as(segment, viewpoint, a), is_seen_as(segment, viewpoint, b), a.wall == b.wall
+  claim a == b
+}
+
+// A blocker spans less than half a turn, so the cross product can put its sectors in order.
+proof fn one_blocker_orders(sectors: [Sector], blocker: Blocker, a: Int, b: Int) {
+  spec (first, second) =
+    (bearing(blocker.from, sectors[a].from), bearing(blocker.from, sectors[b].from))
+
+  require is_fan(sectors), 0 <= a < sectors.size, 0 <= b < sectors.size
+  require sectors[a].blocker == blocker, sectors[b].blocker == blocker
+
+  claim (turn(sectors[a].from, sectors[b].from) > 0) == (first < second)
+  claim a == b or first != second
+
+  unfold fits(sectors[a])
+  unfold fits(sectors[b])
+  prove a == b or not is_between(sectors[a].from, sectors[a].to, sectors[b].from) by {
+    prove a == b or share_no_ray(sectors[min(a, b)], sectors[max(a, b)])
+    prove is_between(sectors[b].from, sectors[b].to, sectors[b].from)
+  }
+
+  compare_with_sides(blocker.from, blocker.from, blocker.to, sectors[a].from)
+  compare_with_sides(blocker.from, blocker.from, blocker.to, sectors[b].from)
+  compare_with_sides(blocker.from, sectors[a].from, sectors[a].to, sectors[b].from)
+  compare_rays(blocker.from, sectors[a].from, sectors[b].from)
+}
