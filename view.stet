@@ -59,6 +59,8 @@ const east = Vector { x: 1, y: 0 }
 // is refused, since it would see the rooms on both sides. So is a cone whose sides point the same
 // way, which could mean either nothing or everything.
 pub fn Plan.view_from(self, viewpoint: Point, cone: Cone? = none) -> View fails ViewError {
+  claim never panics
+  claim terminates
   claim succeeds == @allows(viewpoint, cone)
 
   // A refusal gives a true reason.
@@ -191,8 +193,11 @@ fn without_seam(sectors: [Sector]) -> List<Sector> {
 
 // Returns the piece of its blocker that a sector lights, in counterclockwise order.
 fn piece_of(sector: Sector, viewpoint: Point) -> Piece {
+  proved require fits(sector)
+  claim never panics
   claim are_ends_of(sector, viewpoint, result.from, result.to)
 
+  proof unfold fits(sector)
   Piece {
     from: sector.blocker.hit(viewpoint, sector.from),
     to: sector.blocker.hit(viewpoint, sector.to),
