@@ -262,3 +262,14 @@ spec fn are_lit_walls(plan: Plan, viewpoint: Point, sectors: [Sector], walls: [L
   walls.size == plan.walls.size
     and every index, lit in walls { is_lit_wall(plan, viewpoint, sectors, index, lit) }
 }
+
+// Whether a sector's triangle has the point at this offset from the viewpoint, counting its edges.
+spec fn is_in_triangle(sector: Sector, offset: Vector) -> Bool {
+  turn(sector.from, offset) >= 0
+    and turn(offset, sector.to) >= 0
+    and blocker.side(sector.blocker, offset) >= 0
+}
+
+spec fn is_in_fan(sectors: [Sector], offset: Vector) -> Bool {
+  any sector in sectors { is_in_triangle(sector, offset) }
+}

@@ -116,17 +116,27 @@ pub fn Plan.view_from(self, viewpoint: Point, cone: Cone? = none) -> View fails 
 
 // Whether the point is in the visible region, counting its outline. The answer is exact.
 pub fn View.contains(self, point: Point) -> Bool {
+  claim never panics
+  claim terminates
+  claim result == (point == @viewpoint or is_in_fan(@sectors, @viewpoint.toward(point)))
+
   if point == @viewpoint { return true }
   offset = @viewpoint.toward(point)
   start = @sectors[0].from
+  proof fan_is_in_order(@sectors)
   at = @sectors.partition_point(sector => not comes_before(start, offset, sector.from)) - 1
+  proof only_two_can_hold(@sectors, offset, at)
 
   // A point on a sector's first ray may be lit by the sector that ends there.
   @sectors[at].contains(offset) or @sectors[(at - 1).floor_mod(@sectors.size)].contains(offset)
 }
 
 // Returns the area of the visible region. Unlike the outline, it's rounded.
-pub fn View.area(self) -> F64 { @sectors.sum(sector => sector.area()) }
+pub fn View.area(self) -> F64 {
+  claim never panics
+
+  @sectors.sum(sector => sector.area())
+}
 
 fn Cone.is_degenerate(self) -> Bool { cross(@from, @to) == 0 and dot(@from, @to) >= 0 }
 

@@ -4,9 +4,9 @@
 
 pub module
 
-part view, terms, src/proofs/plan, src/proofs/sectors, src/proofs/edges
+part view, terms, src/proofs/plan, src/proofs/sectors, src/proofs/edges, src/proofs/lookup
 
-import ./src/bearing { bearing, comes_before, is_direction }
+import ./src/bearing { bearing, bearing_by_half, comes_before, is_direction }
 import ./src/blocker { Blocker, do_cross, is_on_line, is_on_ray, none_cross, outranks }
 import ./src/crossing { find_crossing }
 import ./src/exact
