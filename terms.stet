@@ -273,3 +273,60 @@ spec fn is_in_triangle(sector: Sector, offset: Vector) -> Bool {
 spec fn is_in_fan(sectors: [Sector], offset: Vector) -> Bool {
   any sector in sectors { is_in_triangle(sector, offset) }
 }
+
+spec fn spans(sectors: [Sector], cone: Cone?) -> Bool {
+  given = cone else return is_full_turn(sectors)
+  sectors.first()?.from == given.from and sectors.last()?.to == given.to
+}
+
+// What it means for a point to be visible, with no sweep. Light needs some width, so it has to get
+// there along one flank of the line of sight or the other.
+pub spec fn Plan.shows(self, viewpoint: Point, cone: Cone?, point: Point) -> Bool {
+  opaque
+
+  if point == viewpoint { return true }
+  clearance(@room, point) >= 0
+    and (is_clear(@walls, viewpoint, cone, point, :left)
+      or is_clear(@walls, viewpoint, cone, point, :right))
+}
+
+pub spec type Flank = left | right
+
+pub spec fn is_clear(
+  walls: [Wall],
+  viewpoint: Point,
+  cone: Cone?,
+  point: Point,
+  flank: Flank,
+) -> Bool {
+  cone_holds(cone, viewpoint.toward(point), flank)
+    and every wall in walls { not blocks(wall.from, wall.to, viewpoint, point, flank) }
+}
+
+// Whether a wall's line passes between the viewpoint and the point, and just one of its ends is on
+// that flank of the line of sight.
+pub spec fn blocks(from: Point, to: Point, viewpoint: Point, point: Point, flank: Flank) -> Bool {
+  opaque
+
+  are_opposite(bend(from, to, viewpoint), bend(from, to, point))
+    and is_on_flank(bend(viewpoint, point, from), flank)
+      != is_on_flank(bend(viewpoint, point, to), flank)
+}
+
+pub spec fn is_on_flank(leftness: Int, flank: Flank) -> Bool {
+  if flank is :left { leftness > 0 } else { leftness < 0 }
+}
+
+pub spec fn cone_holds(cone: Cone?, ray: Vector, flank: Flank) -> Bool {
+  opaque
+
+  Cone { from, to } = cone else return true
+  if turn(from, to) > 0 { return wedge_holds(from, to, ray, flank) }
+  if turn(from, to) < 0 { return not wedge_holds(to, from, ray, flank) }
+  turn(from, ray) > 0 or (turn(from, ray) == 0 and is_on_flank(along(from, ray), flank))
+}
+
+// A wedge has just the left flank of its first side, and the right flank of its last.
+pub spec fn wedge_holds(from: Vector, to: Vector, ray: Vector, flank: Flank) -> Bool {
+  if flank is :left { is_between(from, to, ray) } else { is_up_to(from, to, ray) }
+}

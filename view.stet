@@ -92,6 +92,11 @@ pub fn Plan.view_from(self, viewpoint: Point, cone: Cone? = none) -> View fails 
   // Each wall has the pieces of just the sectors that name it, in order along the wall.
   claim if succeeds { are_lit_walls(self, viewpoint, result.sectors, result.walls) }
 
+  // The view contains just the points that have a clear line of sight.
+  claim if succeeds {
+    every point: Point { result.contains(point) == @shows(viewpoint, cone, point) }
+  }
+
   if cone is some(given) and given.is_degenerate() { fail :degenerate_cone }
   if not @room.surrounds(viewpoint) { fail :viewpoint_not_inside_room }
   if @walls.find_where(wall => wall.segment().has(viewpoint)) is some(index) {
@@ -103,6 +108,7 @@ pub fn Plan.view_from(self, viewpoint: Point, cone: Cone? = none) -> View fails 
     unfold is_on_nearest(self, viewpoint, sector)
   }
 
+  proof fan_is_what_shows(self, viewpoint, cone, sectors)
   pieces = sectors.map(sector => piece_of(sector, viewpoint))
   apex = cone.map(_ => ExactPoint.from_point(viewpoint))
   proof pieces_meet_on_rays(viewpoint, sectors, pieces, apex)
@@ -146,7 +152,7 @@ fn Plan.sectors(self, viewpoint: Point, cone: Cone?) -> List<Sector> {
   claim never panics
   claim terminates
   claim are_sectors_of(self, viewpoint, cone, result)
-  claim is_fan(result) and (cone is not none or is_full_turn(result))
+  claim is_fan(result) and spans(result, cone)
 
   blockers = @blockers(viewpoint)
   proof blockers_suit_sweep(self, viewpoint, blockers)

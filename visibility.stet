@@ -4,18 +4,25 @@
 
 pub module
 
-part view, terms, src/proofs/plan, src/proofs/sectors, src/proofs/edges, src/proofs/lookup
+part view, terms
+part src/proofs/edges, src/proofs/lookup, src/proofs/plan, src/proofs/sectors, src/proofs/sight
 
-import ./src/bearing { bearing, bearing_by_half, comes_before, is_direction }
-import ./src/blocker { Blocker, do_cross, is_on_line, is_on_ray, none_cross, outranks }
+import ./src/bearing { along, bearing, bearing_by_half, comes_before, is_direction }
+import ./src/blocker {
+  Blocker, do_cross, is_on_line, is_on_ray, lead, nearer_is_passed_first, none_cross, outranks,
+  rank_lasts,
+}
 import ./src/crossing { find_crossing }
 import ./src/exact
-import ./src/geometry { Segment, bend, cross, dot, is_between, is_on_segment, segments_cross, turn }
+import ./src/geometry {
+  Segment, are_opposite, bend, cross, dot, is_between, is_on_segment, segments_cross, turn,
+}
 import ./src/proofs/wedges {
-  compare_rays, compare_with_sides, is_inside, wedge_is_inside, wedges_join,
+  compare_rays, compare_with_sides, inner_ray_is_inside, is_inside, is_up_to, wedge_is_inside,
+  wedges_join, wedges_overlap,
 }
 import ./src/sweep {
-  Sector, are_disjoint, enclose, has_ray, is_cone, is_in_cone, is_right, leads, share_no_ray, sweep,
+  Sector, are_disjoint, enclose, has_ray, is_cone, is_in_cone, is_right, share_no_ray, sweep,
 }
 
 // An integer from -10^12 to 10^12. For a number from outside, use `Coordinate.of(n)`.

@@ -121,3 +121,37 @@ proof fn leads_add_up(a: Blocker, b: Blocker, c: Blocker, ray: Vector) {
     turn(a.from, a.to),
   )
 }
+
+// A blocker that outranks another on one ray is no farther on any that touches both, even at an
+// end.
+pub proof fn rank_lasts(a: Blocker, b: Blocker, known: Vector, ray: Vector) {
+  require not do_cross(a, b), is_between(a.from, a.to, known), is_between(b.from, b.to, known)
+  require outranks(a, b, known), touches(a, ray), touches(b, ray)
+  claim lead(a, b, ray) >= 0
+
+  sides_decide_on_ray(a, b, known)
+  sides_decide_on_ray(b, a, known)
+  prove not is_nearer(b, a, known)
+  sides_decide_at_ends(a, b, ray)
+  sides_decide_at_ends(b, a, ray)
+}
+
+pub spec fn touches(blocker: Blocker, ray: Vector) -> Bool {
+  turn(blocker.from, ray) >= 0 and turn(ray, blocker.to) >= 0
+}
+
+proof fn sides_decide_at_ends(a: Blocker, b: Blocker, ray: Vector) {
+  require touches(b, ray)
+  claim if side(a, b.from) <= 0 and side(a, b.to) <= 0 { lead(a, b, ray) >= 0 }
+  claim if side(a, b.from) >= 0 and side(a, b.to) >= 0 { lead(b, a, ray) >= 0 }
+
+  lead_by_sides(a, b, ray)
+}
+
+pub proof fn nearer_is_passed_first(near: Blocker, far: Blocker, point: Vector) {
+  require lead(near, far, point) >= 0
+  claim if side(far, point) < 0 { side(near, point) < 0 }
+
+  prove lead(near, far, point)
+    == turn(near.from, near.to) * side(far, point) - turn(far.from, far.to) * side(near, point)
+}

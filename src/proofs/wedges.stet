@@ -87,3 +87,39 @@ proof fn wedge_splits(from: Vector, seam: Vector, to: Vector, ray: Vector) {
   compare_with_sides(from, seam, to, ray)
   compare_with_sides(from, from, to, ray)
 }
+
+pub proof fn inner_ray_is_inside(
+  from: Vector,
+  to: Vector,
+  outer_from: Vector,
+  outer_to: Vector,
+  ray: Vector,
+) {
+  require turn(outer_from, outer_to) > 0,
+    is_inside(from, to, outer_from, outer_to),
+    is_up_to(from, to, ray)
+  claim is_up_to(outer_from, outer_to, ray)
+
+  compare_with_sides(outer_from, outer_from, outer_to, from)
+  compare_with_sides(outer_from, outer_from, outer_to, to)
+  compare_with_sides(outer_from, outer_from, outer_to, ray)
+  compare_with_sides(outer_from, from, to, ray)
+}
+
+// If two wedges both lead up to a ray, one of them has the other's first side.
+pub proof fn wedges_overlap(
+  a_from: Vector,
+  a_to: Vector,
+  b_from: Vector,
+  b_to: Vector,
+  ray: Vector,
+) {
+  require turn(a_from, a_to) > 0, turn(b_from, b_to) > 0
+  require is_up_to(a_from, a_to, ray), is_up_to(b_from, b_to, ray)
+  claim is_between(a_from, a_to, b_from) or is_between(b_from, b_to, a_from)
+
+  compare_with_sides(a_from, a_from, a_to, ray)
+  compare_with_sides(a_from, b_from, b_to, ray)
+  compare_with_sides(a_from, a_from, a_to, b_from)
+  compare_with_sides(a_from, b_from, b_to, a_from)
+}
