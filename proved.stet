@@ -1,7 +1,166 @@
-// What the sweep's claims mean for the rules in NOTES.md. This file is only here for its proofs.
+// What the claims mean for the rules in NOTES.md. This file is only here for its proofs.
 import ./src/blocker { Blocker, is_nearest, is_no_farther, none_cross }
-import ./src/geometry { Vector, is_between, turn }
+import ./src/geometry {
+  Point, Segment, Vector, are_opposite, bend, is_between, is_on_segment, segments_cross, turn,
+}
 import ./src/sweep { enclose, is_cone, sweep }
+import ./visibility {
+  Cone, Flank, Plan, Room, Wall, blocks, clearance, cone_holds, has_width, is_on_wall, is_sound,
+}
+
+// A sound plan and a fair viewpoint always get a view.
+pub fn gets_a_view(room: Room, walls: List<Wall>, viewpoint: Point, cone: Cone?) {
+  claim never panics
+  claim terminates
+  claim succeeds
+    == (is_sound(room, walls)
+      and has_width(cone)
+      and clearance(room, viewpoint) > 0
+      and every wall in walls { not is_on_wall(viewpoint, wall) })
+
+  _ = Plan.new(room, walls).view_from(viewpoint, cone)
+}
+
+// Nothing is seen outside the room, or through a wall.
+pub proof fn walls_are_opaque(plan: Plan, viewpoint: Point, cone: Cone?, wall: Wall, point: Point) {
+  spec sight = Segment { from: viewpoint, to: point }
+  spec is_behind_wall =
+    plan.walls.has(wall) and segments_cross(Segment { from: wall.from, to: wall.to }, sight)
+
+  require plan.allows(viewpoint, cone), is_behind_wall or clearance(plan.room, point) < 0
+
+  claim not plan.view_from(viewpoint, cone).contains(point)
+
+  if is_behind_wall { crossing_blocks(wall.from, wall.to, viewpoint, point) }
+  prove not plan.shows(viewpoint, cone, point)
+}
+
+proof fn crossing_blocks(from: Point, to: Point, viewpoint: Point, point: Point) {
+  require segments_cross(Segment { from, to }, Segment { from: viewpoint, to: point })
+  claim point != viewpoint
+    and blocks(from, to, viewpoint, point, :left)
+    and blocks(from, to, viewpoint, point, :right)
+}
+
+// Nor is anything seen through a corner from which one wall leads off to each side.
+pub proof fn corners_are_sealed(
+  plan: Plan,
+  viewpoint: Point,
+  cone: Cone?,
+  corner: Point,
+  a: Wall,
+  b: Wall,
+  point: Point,
+) {
+  require plan.allows(viewpoint, cone), plan.walls.has(a), plan.walls.has(b)
+  require is_on_the_way(viewpoint, corner, point)
+  require leads_off(a, corner, viewpoint, point, :left),
+    leads_off(b, corner, viewpoint, point, :right)
+  claim not plan.view_from(viewpoint, cone).contains(point)
+
+  corner_blocks(a, corner, viewpoint, point, :left)
+  corner_blocks(b, corner, viewpoint, point, :right)
+  prove not plan.shows(viewpoint, cone, point)
+}
+
+pub spec fn is_on_the_way(from: Point, point: Point, to: Point) -> Bool {
+  point != from and point != to and is_on_segment(point, Segment { from, to })
+}
+
+// Whether the wall has one end at the corner, and the other on that flank of the line of sight.
+pub spec fn leads_off(
+  wall: Wall,
+  corner: Point,
+  viewpoint: Point,
+  point: Point,
+  flank: Flank,
+) -> Bool {
+  (wall.from == corner and visibility.is_on_flank(bend(viewpoint, point, wall.to), flank))
+    or (wall.to == corner and visibility.is_on_flank(bend(viewpoint, point, wall.from), flank))
+}
+
+proof fn corner_blocks(wall: Wall, corner: Point, viewpoint: Point, point: Point, flank: Flank) {
+  require is_on_the_way(viewpoint, corner, point), leads_off(wall, corner, viewpoint, point, flank)
+  claim blocks(wall.from, wall.to, viewpoint, point, flank)
+
+  corner_separates(corner, if wall.from == corner { wall.to } else { wall.from }, viewpoint, point)
+  unfold blocks(wall.from, wall.to, viewpoint, point, flank)
+}
+
+proof fn corner_separates(corner: Point, tip: Point, viewpoint: Point, point: Point) {
+  spec (near, far) = (bend(corner, tip, viewpoint), bend(corner, tip, point))
+
+  require is_on_the_way(viewpoint, corner, point), bend(viewpoint, point, tip) != 0
+
+  claim are_opposite(near, far)
+
+  prove near != far
+  prove near * (point.x - corner.x) + far * (corner.x - viewpoint.x) == 0
+  prove near * (point.y - corner.y) + far * (corner.y - viewpoint.y) == 0
+}
+
+// Whether the second plan has the first one's room and all of its walls, in any order.
+pub spec fn is_extended(fewer: Plan, more: Plan) -> Bool {
+  fewer.room == more.room and every wall in fewer.walls { more.walls.has(wall) }
+}
+
+// Adding walls never brings a point into view.
+pub proof fn added_walls_reveal_nothing(
+  fewer: Plan,
+  more: Plan,
+  viewpoint: Point,
+  cone: Cone?,
+  point: Point,
+) {
+  require is_extended(fewer, more), more.allows(viewpoint, cone)
+  claim if more.view_from(viewpoint, cone).contains(point) {
+    fewer.view_from(viewpoint, cone).contains(point)
+  }
+
+  prove fewer.allows(viewpoint, cone)
+  prove if more.shows(viewpoint, cone, point) { fewer.shows(viewpoint, cone, point) }
+}
+
+// Adding walls that are seen edge-on hides no point either.
+pub proof fn edge_on_walls_hide_nothing(
+  fewer: Plan,
+  more: Plan,
+  viewpoint: Point,
+  cone: Cone?,
+  point: Point,
+) {
+  require is_extended(fewer, more), more.allows(viewpoint, cone)
+  require every wall in more.walls {
+    fewer.walls.has(wall) or bend(wall.from, wall.to, viewpoint) == 0
+  }
+
+  claim more.view_from(viewpoint, cone).contains(point)
+    == fewer.view_from(viewpoint, cone).contains(point)
+
+  prove fewer.allows(viewpoint, cone)
+  prove more.shows(viewpoint, cone, point) == fewer.shows(viewpoint, cone, point)
+}
+
+// A cone shows nothing that's outside it or that the full view hides, and all else that's inside
+// it. A point on one of its sides is left open here, since light may reach it only from outside the
+// cone.
+pub proof fn cone_is_part_of_full_view(plan: Plan, viewpoint: Point, cone: Cone, point: Point) {
+  spec has_left = cone_holds(cone, viewpoint.toward(point), :left)
+  spec has_right = cone_holds(cone, viewpoint.toward(point), :right)
+
+  require plan.allows(viewpoint, cone), point != viewpoint
+
+  claim if plan.view_from(viewpoint, cone).contains(point) {
+    plan.view_from(viewpoint).contains(point) and (has_left or has_right)
+  } else {
+    not (plan.view_from(viewpoint).contains(point) and has_left and has_right)
+  }
+
+  unfold plan.shows(viewpoint, cone, point)
+  unfold plan.shows(viewpoint, none, point)
+}
+
+// Those rules are about integer points. The rest are about how far each of the sweep's rays goes.
 
 // Where one wall ends at the start of another, no ray gets past the pair, even through their
 // corner.
