@@ -19,9 +19,15 @@ pub Fraction is Shown {
 internal fn Fraction.new(numerator: i128, denominator: i128) -> Fraction {
   require denominator > 0
   claim result.numerator * denominator == numerator * result.denominator
+  claim every factor: i128 {
+    if factor > 1 {
+      result.numerator % factor != 0 or result.denominator % factor != 0
+    }
+  }
 
   divisor = greatest_common_divisor(denominator, numerator.floor_mod(denominator))
   proof divides_both(divisor, numerator, denominator)
+  proof leaves_no_factor(divisor, numerator, denominator)
   Fraction { numerator: numerator / divisor, denominator: denominator / divisor }
 }
 
