@@ -59,6 +59,8 @@ pub proof fn corners_are_sealed(
   claim not plan.view_from(viewpoint, cone).contains(point)
 
   corner_blocks(a, corner, viewpoint, point, :left)
+
+  // The other wall closes the other flank.
   corner_blocks(b, corner, viewpoint, point, :right)
   prove not plan.shows(viewpoint, cone, point)
 }
@@ -84,7 +86,6 @@ proof fn corner_blocks(wall: Wall, corner: Point, viewpoint: Point, point: Point
   claim blocks(wall.from, wall.to, viewpoint, point, flank)
 
   corner_separates(corner, if wall.from == corner { wall.to } else { wall.from }, viewpoint, point)
-  unfold blocks(wall.from, wall.to, viewpoint, point, flank)
 }
 
 proof fn corner_separates(corner: Point, tip: Point, viewpoint: Point, point: Point) {
@@ -94,7 +95,6 @@ proof fn corner_separates(corner: Point, tip: Point, viewpoint: Point, point: Po
 
   claim are_opposite(near, far)
 
-  prove near != far
   prove near * (point.x - corner.x) + far * (corner.x - viewpoint.x) == 0
   prove near * (point.y - corner.y) + far * (corner.y - viewpoint.y) == 0
 }
@@ -117,7 +117,6 @@ pub proof fn added_walls_reveal_nothing(
     fewer.view_from(viewpoint, cone).contains(point)
   }
 
-  prove fewer.allows(viewpoint, cone)
   prove if more.shows(viewpoint, cone, point) { fewer.shows(viewpoint, cone, point) }
 }
 
@@ -137,7 +136,6 @@ pub proof fn edge_on_walls_hide_nothing(
   claim more.view_from(viewpoint, cone).contains(point)
     == fewer.view_from(viewpoint, cone).contains(point)
 
-  prove fewer.allows(viewpoint, cone)
   prove more.shows(viewpoint, cone, point) == fewer.shows(viewpoint, cone, point)
 }
 
@@ -155,9 +153,6 @@ pub proof fn cone_is_part_of_full_view(plan: Plan, viewpoint: Point, cone: Cone,
   } else {
     not (plan.view_from(viewpoint).contains(point) and has_left and has_right)
   }
-
-  unfold plan.shows(viewpoint, cone, point)
-  unfold plan.shows(viewpoint, none, point)
 }
 
 // Those rules are about integer points. The rest are about how far each of the sweep's rays goes.

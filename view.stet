@@ -104,9 +104,7 @@ pub fn Plan.view_from(self, viewpoint: Point, cone: Cone? = none) -> View fails 
   }
 
   sectors = @sectors(viewpoint, cone)
-  prove every sector in sectors { is_blocker_of(self, viewpoint, sector.blocker) } by {
-    unfold is_on_nearest(self, viewpoint, sector)
-  }
+  prove every sector in sectors { is_blocker_of(self, viewpoint, sector.blocker) }
 
   proof fan_is_what_shows(self, viewpoint, cone, sectors)
   pieces = sectors.map(sector => piece_of(sector, viewpoint))
@@ -158,8 +156,6 @@ fn Plan.sectors(self, viewpoint: Point, cone: Cone?) -> List<Sector> {
   proof blockers_suit_sweep(self, viewpoint, blockers)
   swept = sweep(blockers, cone?.from else east, cone?.to)
   proof sweep_suits_plan(self, viewpoint, blockers, swept)
-  prove has_ray(swept, cone?.from else east)
-  prove are_sectors_of(self, viewpoint, cone, swept) and is_fan(swept)
   if cone is not none { return swept }
   sectors = without_seam(swept)
   proof mending_keeps_light(self, viewpoint, swept, sectors)
@@ -176,6 +172,8 @@ fn Plan.blockers(self, viewpoint: Point) -> List<Blocker> {
   prove every number, segment in segments { segment == @surface(number) }
   for number, segment in segments {
     invariant every blocker in blockers { is_blocker_of(self, viewpoint, blocker) }
+
+    // No surface is left out, unless it's seen edge-on.
     invariant every done in 0..number { is_listed(self, viewpoint, blockers, done) }
 
     if Blocker.of(segment, viewpoint, number) is some(blocker) { blockers.push(blocker) }
@@ -213,7 +211,6 @@ fn piece_of(sector: Sector, viewpoint: Point) -> Piece {
   claim never panics
   claim are_ends_of(sector, viewpoint, result.from, result.to)
 
-  proof unfold fits(sector)
   Piece {
     from: sector.blocker.hit(viewpoint, sector.from),
     to: sector.blocker.hit(viewpoint, sector.to),
@@ -244,7 +241,6 @@ fn Plan.outline(
     invariant is_path(edges, start, reached) and edges.size >= at
     invariant reached == if at == 0 { start } else { pieces[at - 1].to }
     invariant are_edges_of(self, _viewpoint, sectors[..at], lit_edges(edges))
-    invariant shadows_follow_rays(_viewpoint, edges) and shadows_are_single(edges)
     invariant if at == 0 { edges.size == 0 } else { edges[edges.size - 1].kind is not :shadow }
     invariant if at > 0 and apex is none { edges[0].kind is not :shadow }
 

@@ -5,7 +5,7 @@ must not panic
 
 import ./exact { ExactPoint, Fraction }
 import ./geometry { Point, Segment, Vector, cross, is_between, turn }
-import ./proofs/signs { adds_up, fractions_are_ordered, have_same_sign, scaling_keeps_sign }
+import ./proofs/signs { adds_up, fractions_are_ordered, have_same_sign }
 
 // The vectors from the viewpoint to a wall's ends, in counterclockwise order. `wall` is the
 // caller's number for it.
@@ -83,9 +83,6 @@ pub fn Blocker.hit(self, viewpoint: Point, ray: Vector) -> ExactPoint {
   x = viewpoint.x * denominator + ray.x * numerator
   y = viewpoint.y * denominator + ray.y * numerator
   point = ExactPoint { x: Fraction.new(x, denominator), y: Fraction.new(y, denominator) }
-  proof stays_ahead(point.x, viewpoint.x, ray.x, numerator, denominator)
-  proof stays_ahead(point.y, viewpoint.y, ray.y, numerator, denominator)
-  proof stays_on_line(point, x, y, denominator, viewpoint.x, viewpoint.y, ray.x, ray.y)
   proof stays_on_line(
     point,
     x,

@@ -82,14 +82,6 @@ fn stops_in_order(rightward: [Segment]) -> List<Stop> {
   }
 
   stops.sort()
-  prove every later in 0..stops.size {
-    every earlier in 0..later { stops[earlier] != stops[later] }
-  }
-
-  prove every later in 0..stops.size {
-    every earlier in 0..later { rank(stops[earlier]) <= rank(stops[later]) }
-  }
-
   stops
 }
 

@@ -127,7 +127,6 @@ pub proof fn crossing_is_meeting_inside(a: Segment, b: Segment) {
   prove every places: Places {
     if meet_inside_at(a, b, places) and not are_parallel(a, b) { segments_cross(a, b) }
   } by {
-    meeting_separates(a, b, places)
     meeting_separates(b, a, Places { ..places, along_a: places.along_b, along_b: places.along_a })
   }
 }

@@ -40,7 +40,6 @@ pub fn Lineup.insert(edit self, item: Size, before: fn(Size, Size) -> Bool) -> N
   }
 
   at = @position_for(item, before)
-  prove place == offset(@blocks, at.block) + at.index
   edit block = @blocks[at.block]
   block.insert(at.index, item)
   proof block_grows(old @blocks, @blocks, at, item)
@@ -62,7 +61,6 @@ pub fn Lineup.remove(edit self, item: Size, before: fn(Size, Size) -> Bool) -> N
   claim result.previous == was.get(place - 1) and result.next == was.get(place + 1)
 
   at = @position_for(item, before)
-  prove place == offset(@blocks, at.block) + at.index
   proof around_block(@blocks, at.block)
   if @blocks[at.block].get(at.index) != item { panic("the item is missing, or the order changed") }
   neighbors = @neighbors(at)

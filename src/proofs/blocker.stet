@@ -18,18 +18,6 @@ proof fn stays_on_line(
   claim is_on_line(point, x, y, run, rise)
 }
 
-proof fn stays_ahead(reached: Fraction, from: Int, step: Int, above: Int, below: Int) {
-  spec moved = reached.numerator - from * reached.denominator
-
-  require above > 0, below > 0
-  require reached.numerator * below == (from * below + step * above) * reached.denominator
-
-  claim have_same_sign(moved, step)
-
-  scaling_keeps_sign(moved * below, moved, below)
-  scaling_keeps_sign(moved * below, step, above * reached.denominator)
-}
-
 spec fn is_in_line(a: Blocker, b: Blocker) -> Bool { side(a, b.from) == 0 and side(a, b.to) == 0 }
 
 // These two say which side of a's line b is on. It may touch the line, but not lie along it.
@@ -68,10 +56,7 @@ proof fn lines_are_shared(a: Blocker, b: Blocker) {
   require is_in_line(a, b)
   claim is_in_line(b, a)
 
-  lead_by_sides(a, b, a.from)
-  lead_by_sides(a, b, a.to)
   prove lead(a, b, a.from) == turn(a.from, a.to) * side(b, a.from)
-  prove lead(a, b, a.to) == turn(a.from, a.to) * side(b, a.to)
 }
 
 // A ray meets b at a weighted mean of b's ends, so that point is on the side that they're on.
@@ -131,7 +116,6 @@ pub proof fn rank_lasts(a: Blocker, b: Blocker, known: Vector, ray: Vector) {
 
   sides_decide_on_ray(a, b, known)
   sides_decide_on_ray(b, a, known)
-  prove not is_nearer(b, a, known)
   sides_decide_at_ends(a, b, ray)
   sides_decide_at_ends(b, a, ray)
 }

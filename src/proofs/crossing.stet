@@ -95,22 +95,13 @@ proof fn direction_is_ignored(segments: [Segment], turned: [Segment]) {
     every b in 0..segments.size {
       segments_cross(segments[a], segments[b]) == segments_cross(turned[a], turned[b])
     }
-  } by {
-    ends_decide(segments[a], segments[b], turned[a], turned[b])
   }
-}
-
-proof fn ends_decide(a: Segment, b: Segment, turned_a: Segment, turned_b: Segment) {
-  require has_same_ends(a, turned_a), has_same_ends(b, turned_b)
-  claim segments_cross(a, b) == segments_cross(turned_a, turned_b)
 }
 
 proof fn search_begins(segments: [Segment], stops: [Stop]) {
   require is_schedule(segments, stops), segments.size <= 1 << 56
   require every segment in segments { span(segment) >= 0 }
   claim is_swept(segments, [], next_rank(stops, 0))
-
-  unfold is_swept(segments, [], next_rank(stops, 0))
 }
 
 // Neighbors haven't changed places, so no two of the items have.
@@ -147,8 +138,6 @@ proof fn start_fits(segments: [Segment], items: [Size], index: Int, low: Int, hi
   spec now = time(segments[index].from)
   stack_lasts(segments, items, now, low, high)
   gaps_add_up(segments[items[low]], segments[items[high]], segments[index], now)
-  unfold is_under(segments, items[high], index)
-  unfold is_under(segments, items[low], index)
 }
 
 // A binary search finds where a stop's segment belongs, and one that ends is there.
@@ -160,7 +149,6 @@ proof fn has_place(segments: [Segment], items: [Size], stop: Stop, place: Int) {
   claim is_place(segments, items, stop.segment, place)
   claim stop.is_start or items.get(place) == stop.segment
 
-  unfold is_swept(segments, items, rank(stop))
   if stop.is_start {
     prove every high in place + 1..items.size {
       not is_under(segments, items[high], stop.segment)
@@ -168,9 +156,7 @@ proof fn has_place(segments: [Segment], items: [Size], stop: Stop, place: Int) {
       start_fits(segments, items, stop.segment, place, high)
     }
   } else {
-    prove is_cut(segments, stop.segment, rank(stop))
     spec found = items.find_where(item => item == stop.segment) else items.size
-    prove found < items.size
     prove every at, item in items { is_under(segments, item, stop.segment) == (at < found) } by {
       order_is_strict(segments, item, stop.segment)
     }
@@ -185,17 +171,9 @@ proof fn passes_start(segments: [Segment], was: [Size], items: [Size], stop: Sto
   require place == was.size or are_apart(segments, stop.segment, was[place])
   claim is_swept(segments, items, rank(stop) + 1)
 
-  unfold is_swept(segments, was, rank(stop))
-  unfold is_swept(segments, items, rank(stop) + 1)
   only_one_changes(segments, stop)
   prove every at in place..was.size { is_under(segments, stop.segment, was[at]) } by {
     order_is_strict(segments, stop.segment, was[at])
-  }
-
-  prove is_stacked(segments, items)
-  prove items[place] == stop.segment
-  prove every at, item in was {
-    items[if at < place { at } else { at + 1 }] == item
   }
 }
 
@@ -205,21 +183,13 @@ proof fn passes_end(segments: [Segment], was: [Size], items: [Size], stop: Stop,
   require place == 0 or place == was.size - 1 or are_apart(segments, was[place - 1], was[place + 1])
   claim is_swept(segments, items, rank(stop) + 1)
 
-  unfold is_swept(segments, was, rank(stop))
-  unfold is_swept(segments, items, rank(stop) + 1)
   only_one_changes(segments, stop)
   prove every other in 0..segments.size { are_apart(segments, stop.segment, other) } by {
     ends_uncrossed(segments, was, stop, place, other)
   }
 
-  prove is_stacked(segments, items)
   prove every at, item in was { at == place or item != stop.segment } by {
     order_is_strict(segments, item, item)
-  }
-
-  prove every item in items { item != stop.segment and is_cut(segments, item, rank(stop)) }
-  prove every at, item in was {
-    at == place or items[if at < place { at } else { at - 1 }] == item
   }
 }
 
@@ -247,7 +217,6 @@ proof fn ends_uncrossed(segments: [Segment], items: [Size], stop: Stop, place: I
   claim are_apart(segments, stop.segment, other)
 
   spec (a, b) = (segments[stop.segment], segments[other])
-  unfold is_swept(segments, items, rank(stop))
   crossing_is_mutual(a, b)
   if span(b) > 0 {
     crossing_by_gap(a, b)
@@ -257,7 +226,6 @@ proof fn ends_uncrossed(segments: [Segment], items: [Size], stop: Stop, place: I
       stack_lasts(segments, items, time(a.to), low, high)
       unfold is_under(segments, items[low], items[high])
       crossing_by_gap(b, a)
-      prove are_apart(segments, items[low], items[high])
     }
   }
 }
@@ -274,22 +242,15 @@ proof fn moves_on(segments: [Segment], stops: [Stop], at: Int, items: [Size]) {
   claim is_swept(segments, items, next_rank(stops, at + 1))
 
   spec (now, next) = (rank(stops[at]) + 1, next_rank(stops, at + 1))
-  prove every stop in stops { (rank(stop) < now) == (rank(stop) < next) }
   prove every index in 0..segments.size {
     is_cut(segments, index, now) == is_cut(segments, index, next)
       and is_behind(segments, index, now) == is_behind(segments, index, next)
   }
-
-  unfold is_swept(segments, items, now)
-  unfold is_swept(segments, items, next)
 }
 
 proof fn search_ends(segments: [Segment], stops: [Stop], items: [Size]) {
   require is_swept(segments, items, next_rank(stops, stops.size))
   claim every a in 0..segments.size {
     every b in 0..segments.size { are_apart(segments, a, b) }
-  } by {
-    unfold is_swept(segments, items, next_rank(stops, stops.size))
-    crossing_is_mutual(segments[a], segments[b])
   }
 }

@@ -23,28 +23,6 @@ proof fn pieces_meet_on_rays(
   require is_fan(sectors), are_pieces_of(viewpoint, sectors, pieces)
   require if apex is some(corner) { is_at(corner, viewpoint) } else { is_full_turn(sectors) }
   claim gaps_follow_rays(viewpoint, pieces, apex else pieces[0].from)
-
-  prove every at, piece in pieces {
-    is_on_ray(piece.from, viewpoint, sectors[at].from)
-      and is_on_ray(piece.to, viewpoint, sectors[at].to)
-  } by {
-    unfold are_ends_of(sectors[at], viewpoint, piece.from, piece.to)
-  }
-
-  spec (start, last) = (apex else pieces[0].from, pieces.size - 1)
-  ray_is_shared(viewpoint, start, pieces[0].from, sectors[0].from)
-  ray_is_shared(viewpoint, pieces[last].to, start, sectors[last].to)
-  prove every at in 1..pieces.size {
-    share_a_ray(viewpoint, pieces[at - 1].to, pieces[at].from)
-  } by {
-    ray_is_shared(viewpoint, pieces[at - 1].to, pieces[at].from, sectors[at].from)
-  }
-}
-
-proof fn ray_is_shared(viewpoint: Point, a: ExactPoint, b: ExactPoint, ray: Vector) {
-  require is_at(a, viewpoint) or is_on_ray(a, viewpoint, ray)
-  require is_at(b, viewpoint) or is_on_ray(b, viewpoint, ray)
-  claim share_a_ray(viewpoint, a, b)
 }
 
 spec fn has_no_repeats(positions: [Size]) -> Bool {
@@ -70,17 +48,6 @@ proof fn wall_has_one_blocker(
   require every sector in sectors { is_blocker_of(plan, viewpoint, sector.blocker) }
   require are_positions_of(sectors, wall, positions)
   claim share_a_blocker(sectors, positions)
-
-  prove every a in positions {
-    every b in positions { sectors[a].blocker == sectors[b].blocker }
-  } by {
-    seen_one_way(plan.surface(wall), viewpoint, sectors[a].blocker, sectors[b].blocker)
-  }
-}
-
-proof fn seen_one_way(segment: Segment, viewpoint: Point, a: Blocker, b: Blocker) {
-  require is_seen_as(segment, viewpoint, a), is_seen_as(segment, viewpoint, b), a.wall == b.wall
-  claim a == b
 }
 
 // A blocker spans less than half a turn, so the cross product can put its sectors in order.
@@ -98,7 +65,6 @@ proof fn one_blocker_orders(sectors: [Sector], blocker: Blocker, a: Int, b: Int)
   unfold fits(sectors[b])
   prove a == b or not is_between(sectors[a].from, sectors[a].to, sectors[b].from) by {
     prove a == b or share_no_ray(sectors[min(a, b)], sectors[max(a, b)])
-    prove is_between(sectors[b].from, sectors[b].to, sectors[b].from)
   }
 
   compare_with_sides(blocker.from, blocker.from, blocker.to, sectors[a].from)

@@ -37,8 +37,6 @@ proof fn leaves_no_factor(divisor: Int, numerator: Int, denominator: Int) {
       numerator / divisor % factor != 0 or denominator / divisor % factor != 0
     }
   } by {
-    prove numerator == numerator / divisor / factor * (divisor * factor)
-    prove denominator == denominator / divisor / factor * (divisor * factor)
     euclid_is_greatest(denominator, numerator.floor_mod(denominator), divisor * factor)
   }
 }

@@ -4,11 +4,9 @@ proof fn crossing_has_places(a: Segment, b: Segment) {
   require segments_cross(a, b)
   claim not are_parallel(a, b) and any places: Places { meet_inside_at(a, b, places) }
 
-  unfold segments_cross(a, b)
   spec along_a = bend(b.from, b.to, a.from)
   spec along_b = -bend(a.from, a.to, b.from)
   spec whole = along_a - bend(b.from, b.to, a.to)
-  prove whole == along_b + bend(a.from, a.to, b.to)
   if whole > 0 {
     prove meet_inside_at(a, b, Places { along_a, along_b, whole })
   } else {
@@ -24,16 +22,4 @@ proof fn meeting_separates(a: Segment, b: Segment, places: Places) {
   prove (places.whole - places.along_b) * bend(a.from, a.to, b.from)
       + places.along_b * bend(a.from, a.to, b.to)
     == 0
-
-  balance(
-    places.whole - places.along_b,
-    bend(a.from, a.to, b.from),
-    places.along_b,
-    bend(a.from, a.to, b.to),
-  )
-}
-
-proof fn balance(weight_a: Int, a: Int, weight_b: Int, b: Int) {
-  require weight_a > 0, weight_b > 0, weight_a * a + weight_b * b == 0
-  claim a == b or are_opposite(a, b)
 }

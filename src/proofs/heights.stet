@@ -59,7 +59,6 @@ proof fn gap_by_bend(a: Segment, b: Segment) {
 
   scaling_keeps_sign(gap(a, b, time(b.from)), bend(a.from, a.to, b.from), (1 << 42) * span(b))
   scaling_keeps_sign(gap(a, b, time(b.to)), bend(a.from, a.to, b.to), (1 << 42) * span(b))
-  scaling_keeps_sign(spread(a, b), bend(a.from, a.to, b.to) - bend(a.from, a.to, b.from), 1 << 42)
 }
 
 proof fn gap_is_mutual(a: Segment, b: Segment, now: Int) {
@@ -96,19 +95,14 @@ proof fn crossing_by_gap(a: Segment, b: Segment) {
   prove segments_cross(a, b)
       == (are_opposite(gap(a, b, time(a.from)), gap(a, b, time(a.to)))
         and are_opposite(gap(a, b, time(b.from)), gap(a, b, time(b.to)))) by {
-    unfold segments_cross(a, b)
     gap_by_bend(a, b)
     gap_by_bend(b, a)
-    gap_is_mutual(a, b, time(a.from))
-    gap_is_mutual(a, b, time(a.to))
   }
 
-  gap_is_steady(a, b, time(a.from), time(a.to))
   gap_is_steady(a, b, time(a.from), time(b.from))
   gap_is_steady(a, b, time(a.from), time(b.to))
   gap_is_steady(a, b, time(a.to), time(b.from))
   gap_is_steady(a, b, time(a.to), time(b.to))
-  gap_is_steady(a, b, time(b.from), time(b.to))
 }
 
 // Two that don't cross keep their order, though they may meet where one ends.
@@ -138,8 +132,4 @@ proof fn gaps_add_up(a: Segment, b: Segment, c: Segment, now: Int) {
 proof fn order_is_strict(segments: [Segment], a: Int, b: Int) {
   require has_length(segments, a), has_length(segments, b)
   claim is_under(segments, a, b) == (a != b and not is_under(segments, b, a))
-
-  unfold is_under(segments, a, b)
-  unfold is_under(segments, b, a)
-  gap_is_mutual(segments[a], segments[b], both_begun(segments[a], segments[b]))
 }

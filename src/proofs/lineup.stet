@@ -16,20 +16,6 @@ spec fn offset(blocks: [List<Size>], block: Int) -> Int {
   if 0 <= block <= blocks.size { joined(blocks[..block]).size } else { 0 }
 }
 
-proof fn joined_in_two(first: [List<Size>], second: [List<Size>]) {
-  claim joined(first + second) == joined(first) + joined(second)
-
-  if second.size > 0 { joined_in_two(first, second[..second.size - 1]) }
-}
-
-proof fn joined_in_three(blocks: [List<Size>], block: Int) {
-  require 0 <= block < blocks.size
-  claim joined(blocks) == joined(blocks[..block]) + blocks[block] + joined(blocks[block + 1..])
-  claim offset(blocks, block + 1) == offset(blocks, block) + blocks[block].size
-
-  joined_in_two(blocks[..block + 1], blocks[block + 1..])
-}
-
 proof fn around_block(blocks: [List<Size>], block: Int) {
   spec items = joined(blocks)
   spec start = offset(blocks, block)
@@ -40,22 +26,6 @@ proof fn around_block(blocks: [List<Size>], block: Int) {
   claim every at, item in blocks[block] { items[start + at] == item }
   claim items.get(start - 1) == blocks.get(block - 1)?.last()
   claim items.get(start + blocks[block].size) == blocks.get(block + 1)?.first()
-
-  joined_in_three(blocks, block)
-  if block > 0 { joined_in_three(blocks, block - 1) }
-  if block + 1 < blocks.size { joined_in_three(blocks, block + 1) }
-}
-
-proof fn block_changes(was: [List<Size>], now: [List<Size>], block: Int) {
-  require 0 <= block < was.size, now.size == was.size
-  require every other in 0..was.size { other == block or now[other] == was[other] }
-  claim joined(was) == joined(was[..block]) + was[block] + joined(was[block + 1..])
-  claim joined(now) == joined(was[..block]) + now[block] + joined(was[block + 1..])
-
-  prove now[..block] == was[..block] and now[block + 1..] == was[block + 1..]
-
-  joined_in_three(was, block)
-  joined_in_three(now, block)
 }
 
 proof fn block_grows(was: [List<Size>], now: [List<Size>], at: Position, item: Size) {
@@ -67,8 +37,6 @@ proof fn block_grows(was: [List<Size>], now: [List<Size>], at: Position, item: S
 
   claim place <= joined(was).size
     and joined(now) == joined(was)[..place] + [item] + joined(was)[place..]
-
-  block_changes(was, now, at.block)
 }
 
 proof fn block_shrinks(was: [List<Size>], now: [List<Size>], at: Position) {
@@ -79,16 +47,11 @@ proof fn block_shrinks(was: [List<Size>], now: [List<Size>], at: Position) {
   require now[at.block] == was[at.block].without(at.index)
 
   claim place < joined(was).size and joined(now) == joined(was).without(place)
-
-  block_changes(was, now, at.block)
 }
 
 proof fn block_goes(blocks: [List<Size>], block: Int) {
   require 0 <= block < blocks.size
   claim if blocks[block].size == 0 { joined(blocks.without(block)) == joined(blocks) }
-
-  joined_in_three(blocks, block)
-  joined_in_two(blocks[..block], blocks[block + 1..])
 }
 
 proof fn block_splits(was: [List<Size>], now: [List<Size>], block: Int) {
@@ -96,8 +59,4 @@ proof fn block_splits(was: [List<Size>], now: [List<Size>], block: Int) {
   require now[..block] == was[..block], now[block + 2..] == was[block + 1..]
   require now[block] + now[block + 1] == was[block]
   claim joined(now) == joined(was)
-
-  joined_in_three(was, block)
-  joined_in_three(now, block + 1)
-  prove joined(now[..block + 1]) == joined(now[..block]) + now[block]
 }

@@ -15,13 +15,6 @@ proof fn fan_is_in_order(sectors: [Sector]) {
   } by {
     headings_grow(sectors, earlier, later)
   }
-
-  prove every sector in sectors { is_direction(sector.from) } by { unfold fits(sector) }
-
-  bearing_by_half(sectors[0].from, sectors[0].from)
-  prove every ray: Vector { bearing(sectors[0].from, ray) >= 0 } by {
-    bearing_by_half(sectors[0].from, ray)
-  }
 }
 
 // If a sector wrapped around, it or the next one would share a ray with the first.
@@ -32,9 +25,6 @@ proof fn headings_grow(sectors: [Sector], earlier: Int, later: Int) {
 
   if earlier < later - 1 { headings_grow(sectors, earlier, later - 1) }
   spec (first, previous, next) = (sectors[0], sectors[later - 1], sectors[later])
-  unfold fits(first)
-  unfold fits(previous)
-  unfold fits(next)
   prove is_between(first.from, first.to, first.from)
   prove share_no_ray(first, next) and (later == 1 or share_no_ray(first, previous))
   compare_with_sides(first.from, previous.from, previous.to, first.from)
@@ -70,11 +60,7 @@ proof fn holder_is_near(sectors: [Sector], offset: Vector, at: Int, holder: Int)
 
   spec (first, sector) = (sectors[0], sectors[holder])
   fan_is_in_order(sectors)
-  unfold fits(first)
-  unfold fits(sector)
-  prove is_between(first.from, first.to, first.from)
   prove holder == 0 or not is_between(sector.from, sector.to, first.from)
   compare_with_sides(first.from, sector.from, sector.to, first.from)
   compare_with_sides(first.from, sector.from, sector.to, offset)
-  prove holder + 1 == sectors.size or heading(sectors, holder + 1) == bearing(first.from, sector.to)
 }

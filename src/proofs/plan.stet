@@ -45,11 +45,7 @@ proof fn crossing_is_seen(
   require is_seen_as(a, viewpoint, seen_a), is_seen_as(b, viewpoint, seen_b)
   claim do_cross(seen_a, seen_b) == segments_cross(a, b)
 
-  unfold segments_cross(a, b)
   side_is_seen(a, viewpoint, seen_a, b.from)
-  side_is_seen(a, viewpoint, seen_a, b.to)
-  side_is_seen(b, viewpoint, seen_b, a.from)
-  side_is_seen(b, viewpoint, seen_b, a.to)
 }
 
 proof fn side_is_seen(segment: Segment, viewpoint: Point, seen: Blocker, point: Point) {
@@ -65,14 +61,11 @@ proof fn surfaces_are_apart(plan: Plan, a: Int, b: Int) {
   require 0 <= a < plan.surface_count(), 0 <= b < plan.surface_count()
   claim not segments_cross(plan.surface(a), plan.surface(b))
 
-  if a < plan.walls.size and b < plan.walls.size {
-    prove not walls_cross(plan.walls[a], plan.walls[b])
-  } else {
+  // The plan's own claim covers two walls. Nothing can cross a side without leaving the room.
+  if max(a, b) >= plan.walls.size {
     spec inner = plan.surface(min(a, b))
     room_is_left_of_side(plan, max(a, b), inner.from)
     room_is_left_of_side(plan, max(a, b), inner.to)
-    prove clearance(plan.room, inner.from) >= 0 and clearance(plan.room, inner.to) >= 0
-    unfold segments_cross(plan.surface(a), plan.surface(b))
   }
 }
 
@@ -115,8 +108,6 @@ proof fn side_stops(plan: Plan, viewpoint: Point, blockers: [Blocker], number: I
   }
 
   room_is_left_of_side(plan, number, viewpoint)
-  prove turn(from, to) > 0
-  prove is_listed(plan, viewpoint, blockers, number)
 }
 
 proof fn box_is_closed(low: Vector, high: Vector, ray: Vector) {

@@ -14,9 +14,6 @@ proof fn right_sector_fits(blockers: [Blocker], sector: Sector) {
   require is_right(blockers, sector)
   claim fits(sector)
 
-  prove is_between(sector.from, sector.to, sector.from)
-  prove not blocker.is_nearest(blockers, sector.blocker, sector.blocker.to)
-
   wedge_is_inside(sector.from, sector.to, sector.blocker.from, sector.blocker.to)
 }
 
@@ -29,21 +26,9 @@ proof fn right_sector_is_nearest(
   require are_blockers_of(plan, viewpoint, blockers), is_right(blockers, sector)
   claim is_on_nearest(plan, viewpoint, sector)
 
-  prove blocker.is_nearest(blockers, sector.blocker, sector.from)
   prove every other: Blocker {
     if is_blocker_of(plan, viewpoint, other) { blockers.has(other) }
-  } by {
-    blocker_is_listed(plan, viewpoint, blockers, other)
   }
-
-  unfold is_on_nearest(plan, viewpoint, sector)
-}
-
-proof fn blocker_is_listed(plan: Plan, viewpoint: Point, blockers: [Blocker], other: Blocker) {
-  require are_blockers_of(plan, viewpoint, blockers), is_blocker_of(plan, viewpoint, other)
-  claim blockers.has(other)
-
-  prove is_listed(plan, viewpoint, blockers, other.wall)
 }
 
 // Whether the sector is the other two together.
@@ -69,23 +54,12 @@ proof fn sectors_join(last: Sector, first: Sector) {
 
   claim fits(joined) and is_join(joined, last, first) and last != first
 
-  unfold fits(last)
-  unfold fits(first)
   wedges_join(last.from, first.from, first.to, first.blocker.from, first.blocker.to)
 }
 
 proof fn mending_keeps_apart(swept: [Sector], sectors: [Sector]) {
   require is_mended(swept, sectors), are_disjoint(swept)
   claim are_disjoint(sectors)
-
-  prove every at in 1..sectors.size { share_no_ray(sectors[0], sectors[at]) } by {
-    prove share_no_ray(swept[0], swept[at]) and share_no_ray(swept[at], swept[swept.size - 1])
-  }
-}
-
-proof fn mending_keeps_rays(swept: [Sector], sectors: [Sector], ray: Vector) {
-  require is_mended(swept, sectors)
-  claim has_ray(sectors, ray) == has_ray(swept, ray)
 }
 
 proof fn join_is_nearest(plan: Plan, viewpoint: Point, joined: Sector, a: Sector, b: Sector) {
@@ -93,10 +67,6 @@ proof fn join_is_nearest(plan: Plan, viewpoint: Point, joined: Sector, a: Sector
     is_on_nearest(plan, viewpoint, a),
     is_on_nearest(plan, viewpoint, b)
   claim is_on_nearest(plan, viewpoint, joined)
-
-  unfold is_on_nearest(plan, viewpoint, a)
-  unfold is_on_nearest(plan, viewpoint, b)
-  unfold is_on_nearest(plan, viewpoint, joined)
 }
 
 proof fn mending_keeps_light(plan: Plan, viewpoint: Point, swept: [Sector], sectors: [Sector]) {
@@ -106,8 +76,5 @@ proof fn mending_keeps_light(plan: Plan, viewpoint: Point, swept: [Sector], sect
 
   if sectors != swept {
     join_is_nearest(plan, viewpoint, sectors[0], swept[swept.size - 1], swept[0])
-    prove every ray: Vector { has_ray(sectors, ray) == has_ray(swept, ray) } by {
-      mending_keeps_rays(swept, sectors, ray)
-    }
   }
 }

@@ -8,7 +8,6 @@ proof fn fan_is_what_shows(plan: Plan, viewpoint: Point, cone: Cone?, sectors: [
     plan.shows(viewpoint, cone, point)
       == (point == viewpoint or is_in_fan(sectors, viewpoint.toward(point)))
   } by {
-    unfold plan.shows(viewpoint, cone, point)
     if point != viewpoint {
       flank_is_lit(plan, viewpoint, cone, sectors, point, :left)
       flank_is_lit(plan, viewpoint, cone, sectors, point, :right)
@@ -61,7 +60,6 @@ proof fn fan_by_flanks(sectors: [Sector], offset: Vector) {
       == ((holds(sector, offset, :left) or holds(sector, offset, :right))
         and not is_beyond(sector.blocker, offset))
   } by {
-    unfold fits(sector)
     prove turn(sector.from, offset) != 0 or turn(offset, sector.to) != 0 by {
       compare_with_sides(offset, sector.from, sector.to, offset)
     }
@@ -107,12 +105,7 @@ proof fn fan_holds_cone(sectors: [Sector], cone: Cone?, ray: Vector, flank: Flan
   claim cone_holds(cone, ray, flank) == any sector in sectors { holds(sector, ray, flank) }
 
   fan_holds_arc(sectors, sectors.size, ray, flank)
-  if cone is some(given) {
-    cone_is_arc(given, ray, flank)
-  } else {
-    fan_is_in_order(sectors)
-    unfold cone_holds(cone, ray, flank)
-  }
+  if cone is some(given) { cone_is_arc(given, ray, flank) }
 }
 
 proof fn fan_holds_arc(sectors: [Sector], count: Int, ray: Vector, flank: Flank) {
@@ -122,11 +115,8 @@ proof fn fan_holds_arc(sectors: [Sector], count: Int, ray: Vector, flank: Flank)
   decreases count
 
   spec (first, last) = (sectors[0], sectors[count - 1])
-  unfold fits(first)
-  unfold fits(last)
   if count > 1 {
     fan_holds_arc(sectors, count - 1, ray, flank)
-    prove is_between(first.from, first.to, first.from)
     prove not is_between(last.from, last.to, first.from)
   }
 
@@ -140,8 +130,6 @@ proof fn arc_grows(start: Vector, sector: Sector, ray: Vector, flank: Flank) {
     == (holds(sector, ray, flank)
       or (sector.from != start and arc_holds(start, sector.from, ray, flank)))
 
-  unfold holds(sector, ray, flank)
-  compare_with_sides(start, sector.from, sector.to, start)
   compare_with_sides(start, sector.from, sector.to, ray)
 }
 
@@ -149,22 +137,8 @@ proof fn cone_is_arc(cone: Cone, ray: Vector, flank: Flank) {
   require has_width(cone), is_direction(ray)
   claim cone_holds(cone, ray, flank) == arc_holds(cone.from, cone.to, ray, flank)
 
-  unfold cone_holds(cone, ray, flank)
   if turn(cone.from, cone.to) > 0 { compare_with_sides(cone.from, cone.from, cone.to, ray) }
   if turn(cone.from, cone.to) < 0 { compare_with_sides(cone.from, cone.to, cone.from, ray) }
-  if turn(cone.from, cone.to) == 0 {
-    bearing_by_half(cone.from, cone.to)
-    bearing_by_half(cone.from, ray)
-    is_ahead_or_aside(cone.from, ray)
-  }
-}
-
-proof fn is_ahead_or_aside(a: Vector, b: Vector) {
-  require is_direction(a), is_direction(b)
-  claim turn(a, b) != 0 or along(a, b) != 0
-
-  prove along(a, a) > 0 and along(b, b) > 0
-  prove turn(a, b) * turn(a, b) + along(a, b) * along(a, b) == along(a, a) * along(b, b)
 }
 
 proof fn blocking_is_seen(
@@ -180,13 +154,6 @@ proof fn blocking_is_seen(
 
   claim blocks(segment.from, segment.to, viewpoint, point, flank)
     == (wedge_holds(seen.from, seen.to, offset, flank) and is_beyond(seen, offset))
-
-  unfold blocks(segment.from, segment.to, viewpoint, point, flank)
-  unfold is_beyond(seen, offset)
-  side_is_seen(segment, viewpoint, seen, point)
-  side_is_seen(segment, viewpoint, seen, viewpoint)
-  prove bend(viewpoint, point, segment.from) == turn(offset, viewpoint.toward(segment.from))
-  prove bend(viewpoint, point, segment.to) == turn(offset, viewpoint.toward(segment.to))
 }
 
 // If any surface blocks the way, the sector's own does.
@@ -200,14 +167,11 @@ proof fn nearest_decides(plan: Plan, viewpoint: Point, sector: Sector, point: Po
 
   blocker_holds(plan, viewpoint, sector, offset, flank)
   blocking_is_seen(plan.surface(nearest.wall), viewpoint, nearest, point, flank)
-  prove is_beyond(nearest, offset) == surface_blocks(plan, nearest.wall, viewpoint, point, flank)
   prove every number in 0..plan.surface_count() {
     if surface_blocks(plan, number, viewpoint, point, flank) { is_beyond(nearest, offset) }
   } by {
     nearest_blocks_too(plan, viewpoint, sector, point, flank, number)
   }
-
-  unfold is_blocked(plan, viewpoint, point, flank)
 }
 
 proof fn blocker_holds(plan: Plan, viewpoint: Point, sector: Sector, ray: Vector, flank: Flank) {
@@ -215,9 +179,6 @@ proof fn blocker_holds(plan: Plan, viewpoint: Point, sector: Sector, ray: Vector
   claim is_blocker_of(plan, viewpoint, sector.blocker)
   claim wedge_holds(sector.blocker.from, sector.blocker.to, ray, flank)
 
-  unfold fits(sector)
-  unfold holds(sector, ray, flank)
-  unfold is_on_nearest(plan, viewpoint, sector)
   if flank is :right {
     inner_ray_is_inside(sector.from, sector.to, sector.blocker.from, sector.blocker.to, ray)
   }
@@ -253,8 +214,6 @@ proof fn nearest_blocks_too(
   blocking_is_seen(surface, viewpoint, other, point, flank)
   nearest_leads(plan, viewpoint, sector, other, offset, flank)
   nearer_is_passed_first(sector.blocker, other, offset)
-  unfold is_beyond(other, offset)
-  unfold is_beyond(sector.blocker, offset)
 }
 
 proof fn nearest_leads(
@@ -272,10 +231,7 @@ proof fn nearest_leads(
 
   claim lead(nearest, other, ray) >= 0
 
-  unfold holds(sector, ray, flank)
-  if flank is :left {
-    nearest_outranks(plan, viewpoint, sector, other, ray)
-  } else {
+  if flank is :right {
     // The ray may be the one at which the sector ends, so the two are compared on an earlier one.
     unfold fits(sector)
     wedges_overlap(sector.from, sector.to, other.from, other.to, ray)
@@ -310,8 +266,6 @@ proof fn nearest_outranks(
   require is_blocker_of(plan, viewpoint, other), is_between(other.from, other.to, ray)
   claim is_between(sector.blocker.from, sector.blocker.to, ray)
     and outranks(sector.blocker, other, ray)
-
-  unfold is_on_nearest(plan, viewpoint, sector)
 }
 
 // The room's sides block just the points that are outside it.
@@ -322,12 +276,6 @@ proof fn walls_or_sides_block(plan: Plan, viewpoint: Point, point: Point, flank:
       or any wall in plan.walls { blocks(wall.from, wall.to, viewpoint, point, flank) })
 
   sides_block_outside(plan, viewpoint, point, flank)
-  prove every number, wall in plan.walls {
-    surface_blocks(plan, number, viewpoint, point, flank)
-      == blocks(wall.from, wall.to, viewpoint, point, flank)
-  }
-
-  unfold is_blocked(plan, viewpoint, point, flank)
 }
 
 proof fn sides_block_outside(plan: Plan, viewpoint: Point, point: Point, flank: Flank) {
@@ -368,12 +316,8 @@ proof fn side_blocks(plan: Plan, number: Int, viewpoint: Point, point: Point, fl
   claim surface_blocks(plan, number, viewpoint, point, flank)
     == shades(from, to, viewpoint.toward(point), flank)
 
-  room_is_left_of_side(plan, number, viewpoint)
-  prove turn(from, to) > 0
   spec seen = Blocker { from, to, wall: 0 }
   blocking_is_seen(plan.surface(number), viewpoint, seen, point, flank)
-  unfold is_beyond(seen, viewpoint.toward(point))
-  unfold shades(from, to, viewpoint.toward(point), flank)
 }
 
 proof fn box_shades_outside(low: Vector, high: Vector, offset: Vector, flank: Flank) {
@@ -387,15 +331,4 @@ proof fn box_shades_outside(low: Vector, high: Vector, offset: Vector, flank: Fl
       or shades(low_right, high, offset, flank)
       or shades(high, high_left, offset, flank)
       or shades(high_left, low, offset, flank))
-
-  unfold shades(low, low_right, offset, flank)
-  unfold shades(low_right, high, offset, flank)
-  unfold shades(high, high_left, offset, flank)
-  unfold shades(high_left, low, offset, flank)
-  prove (turn(low, offset) + turn(offset, low_right) > turn(low, low_right)) == (offset.y < low.y)
-  prove (turn(low_right, offset) + turn(offset, high) > turn(low_right, high))
-    == (offset.x > high.x)
-  prove (turn(high, offset) + turn(offset, high_left) > turn(high, high_left))
-    == (offset.y > high.y)
-  prove (turn(high_left, offset) + turn(offset, low) > turn(high_left, low)) == (offset.x < low.x)
 }

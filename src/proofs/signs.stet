@@ -18,6 +18,7 @@ pub proof fn fractions_are_ordered(
   require below_a > 0, below_b > 0, below_c > 0
   claim adds_up(b * below_a - a * below_b, c * below_b - b * below_c, c * below_a - a * below_c)
 
+  // This is c - a == (b - a) + (c - b), over a common denominator.
   prove (c * below_a - a * below_c) * below_b
     == (b * below_a - a * below_b) * below_c + (c * below_b - b * below_c) * below_a
 }

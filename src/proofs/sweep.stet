@@ -264,7 +264,6 @@ proof fn finish_sector(
     // One blocker covers the whole sector, so it's less than half a turn wide.
     spec blocker = sector.blocker
     prove not is_nearest(blockers, blocker, blocker.to)
-    bearing_by_half(start, sector.from)
     turn_by_bearing(start, sector.from, blocker.to)
     turn_by_bearing(start, sector.from, sector.to)
     prove turn(sector.from, sector.to) > 0

@@ -57,8 +57,6 @@ proof fn root_is_no_farther(tournament: Tournament, ray: Vector, node: Int) {
     root_is_no_farther(tournament, ray, node / 2)
     holder_is_entered(tournament, node)
     if tournament.nodes[node / 2] is some(parent) and tournament.nodes[1] is some(root) {
-      prove parent == index or is_in_front(blockers[parent], blockers[index])
-
       // The root is no farther than the parent, which is no farther than this node.
       nearness_is_transitive(blockers[root], blockers[parent], blockers[index], ray)
     }

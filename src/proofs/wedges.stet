@@ -25,8 +25,6 @@ pub proof fn compare_rays(start: Vector, a: Vector, b: Vector) {
 
   turn_by_bearing(start, a, b)
   turn_by_bearing(start, b, a)
-  bearing_by_half(start, a)
-  bearing_by_half(start, b)
 }
 
 pub proof fn compare_with_sides(start: Vector, from: Vector, to: Vector, ray: Vector) {
@@ -53,7 +51,6 @@ pub proof fn wedge_is_inside(from: Vector, to: Vector, outer_from: Vector, outer
   claim is_inside(from, to, outer_from, outer_to)
 
   compare_with_sides(outer_from, outer_from, outer_to, from)
-  compare_with_sides(outer_from, outer_from, outer_to, to)
   compare_with_sides(outer_from, from, to, outer_to)
 }
 
@@ -100,7 +97,6 @@ pub proof fn inner_ray_is_inside(
     is_up_to(from, to, ray)
   claim is_up_to(outer_from, outer_to, ray)
 
-  compare_with_sides(outer_from, outer_from, outer_to, from)
   compare_with_sides(outer_from, outer_from, outer_to, to)
   compare_with_sides(outer_from, outer_from, outer_to, ray)
   compare_with_sides(outer_from, from, to, ray)
