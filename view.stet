@@ -107,6 +107,7 @@ pub fn Plan.view_from(self, viewpoint: Point, cone: Cone? = none) -> View fails 
   prove every sector in sectors { is_blocker_of(self, viewpoint, sector.blocker) }
 
   proof fan_is_what_shows(self, viewpoint, cone, sectors)
+  proof sides_reach_blockers(sectors)
   pieces = sectors.map(sector => piece_of(sector, viewpoint))
   apex = cone.map(_ => ExactPoint.from_point(viewpoint))
   proof pieces_meet_on_rays(viewpoint, sectors, pieces, apex)
@@ -207,7 +208,8 @@ fn without_seam(sectors: [Sector]) -> List<Sector> {
 
 // Returns the piece of its blocker that a sector lights, in counterclockwise order.
 fn piece_of(sector: Sector, viewpoint: Point) -> Piece {
-  proved require fits(sector)
+  require sector.blocker.reach(sector.from).denominator > 0
+  require sector.blocker.reach(sector.to).denominator > 0
   claim never panics
   claim are_ends_of(sector, viewpoint, result.from, result.to)
 

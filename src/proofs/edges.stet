@@ -1,6 +1,14 @@
 // Why the outline and the lit pieces are the sectors' own.
 part of visibility
 
+proof fn sides_reach_blockers(sectors: [Sector]) {
+  require is_fan(sectors)
+  claim every sector in sectors {
+    sector.blocker.reach(sector.from).denominator > 0
+      and sector.blocker.reach(sector.to).denominator > 0
+  }
+}
+
 spec fn are_pieces_of(viewpoint: Point, sectors: [Sector], pieces: [Piece]) -> Bool {
   pieces.size == sectors.size
     and every at, piece in pieces { are_ends_of(sectors[at], viewpoint, piece.from, piece.to) }
