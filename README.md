@@ -64,26 +64,49 @@ Making a plan or a view takes about n log n steps for n walls. With a million wa
 layouts in test/large.stet took about 4 seconds to check and 3 to view, and memory peaked at 1.4 GB.
 
 ## What's proved
-The sweep divides the turn into sectors, and names a wall for each. These hold whenever it returns,
-for any walls that don't cross, and for every ray whose direction is a `Vector`:
-- A sector's wall is hit by each of its rays, and no other wall is nearer along any of them.
-- The sectors hold every ray of the cone, or of the full turn, and no others.
-- No ray passes between two walls that share an endpoint.
-- With more walls, no ray goes farther. A cone doesn't change how far its rays go.
+These hold for every input. The claims are on `Plan.new` and `Plan.view_from`, their terms are
+defined in terms.stet, and proved.stet derives the rules from them.
 
-These are proved too:
-- A wall is left out of the sweep exactly when it's seen edge-on.
-- The point that's worked out for a ray and a wall is exactly on both of their lines.
-- The outline is closed: each edge starts where the one before it ends.
-- The arithmetic that orders rays, compares walls and finds those points can't overflow.
-- Two walls that the search reports as crossing do pass the test for a crossing.
+**Refusals**
+- A plan is accepted exactly when its room has some area, every wall is in the room, and no two
+  walls cross. Two cross if they aren't parallel and meet at a point that's an end of neither.
+- A view is returned exactly when the viewpoint is strictly inside the room and on no wall, and the
+  cone, if there is one, has two different directions.
+- A refusal gives a true reason, and any wall that it names is at fault.
+- `Plan.new`, `view_from` and `contains` always finish. They never panic, and nor does `area`.
+
+**The outline and the lit pieces**
+- The rays in view are divided into sectors, with each ray in exactly one. A sector names the wall
+  or side of the room that its rays reach first. Where two overlap, that's the earlier wall, and a
+  side comes after every wall.
+- The outline has one lit edge for each sector, counterclockwise, with that side or that wall's
+  index and label. Its ends are exactly where the sector's two sides meet the wall.
+- The other edges are shadows, and each lies along a ray from the viewpoint. The outline is closed,
+  and a cone's starts at the viewpoint.
+- Each wall's lit pieces are those of the sectors that name it, in order along the wall.
+
+**Visible points.** `view.contains(point)` is true exactly when the point is the viewpoint, or is in
+the room and can be reached just beside the line of sight, within the cone and past no wall. So:
+- Nothing is seen through a wall, or through a corner from which a wall leads off to each side.
+- Adding walls never brings a point into view, and adding walls that are seen edge-on hides none.
+- A cone shows no point that's outside it or that the full view hides. It shows all the others that
+  are strictly inside it.
+
+**Where the proofs stop**
+- A ray is one whose direction is a `Vector`, and a point is a `Point`. Nothing is claimed of the
+  directions and points between those, apart from the outline's own corners.
+- They assume that there's enough memory, and that Stet's library does what it claims, as when it
+  sorts. `stet prove` also lists `find_crossing` as assumed to return, since claims call its
+  comparison. Its own claims say that it does.
+
+Your project's first `stet prove` checks the package's internal preconditions again, which takes
+about 15 seconds.
 
 ## What's only tested
-- That the test for a crossing is right, and that the search never misses one, which the sweep's
-  proofs take for granted. It's compared with solving for every pair.
-- Passing the plan's walls to the sweep, and turning its sectors into labeled edges and lit pieces,
-  including which of two overlapping walls is named. Whole views of random scenes are compared with
-  a slow model that shares no code with the package.
-- `contains`, `area`, lowest terms, and the other refusals.
-- That a view always returns. List indexes are checked at run time, as is the rule that every ray
-  meets some wall or side of the room.
+- That each lit piece is as long as it can be, and which piece a full view's outline starts with.
+- That corners are in lowest terms. It's proved of the function that reduces a fraction, but no
+  claim says that every corner goes through it.
+- The values of `area` and `to_float`, and how points and errors print.
+
+The tests also compare whole views with a slow model that shares no code with the package. They use
+oblong rooms, and scenes at the limit of coordinates whose corners miss lining up by one unit.
