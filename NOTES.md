@@ -26,6 +26,7 @@
 - A shadow edge is marked as shadow even where it runs along a wall that's seen edge-on.
 - The region has no parts of zero width. A gap that's only one ray wide lets no light through, and a
   wall that's lit at just one point has no lit piece.
+- So a point on a side of a cone is left out if light only gets to it from outside the cone.
 - Each lit piece is as long as it can be, so a wall's pieces never touch one another.
 - A cone's two sides are shadow edges, and its outline starts at the viewpoint. A full view's outline
   starts with the piece that's lit just counterclockwise of the +x direction.

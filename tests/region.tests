@@ -18,6 +18,13 @@ test "a cone contains both of its sides" {
   expect view.area() == 25.0
 }
 
+test "past a corner on a cone's side, a point is visible only if its light is inside the cone" {
+  plan = Plan.new(square(10), [wall("screen", 7, 5, 7, 7)])
+  expect plan.view_from(at(5, 5)).contains(at(9, 5))
+  expect plan.view_from(at(5, 5), cone(0, -1, 1, 0)).contains(at(9, 5))
+  expect not plan.view_from(at(5, 5), cone(1, 0, 0, 1)).contains(at(9, 5))
+}
+
 // The usual test for a point in a polygon, which counts how often the outline winds around it.
 fn is_within_outline(view: View, point: Point) -> Bool {
   var winding = 0
