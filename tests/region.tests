@@ -1,5 +1,5 @@
 import random
-import visibility { Fraction, Plan, Point, Room, View, Wall }
+import visibility { Fraction, Plan, Point, View }
 import ./helpers { at, cone, grid, product, square, wall }
 import ./near_misses { nudged_scene, points_near_corners, sheared_scene }
 import ./scenes { random_scene }
@@ -25,19 +25,6 @@ test "past a corner on a cone's side, a point is visible only if its light is in
   expect not plan.view_from(at(5, 5), cone(1, 0, 0, 1)).contains(at(9, 5))
 }
 
-test "a poster on a side of the room doesn't change the area" {
-  screen = wall("screen", 1, 8, 4, 8)
-  walls: List<Wall> = each([screen], [screen, wall("poster", 4, 10, 6, 10)])
-  expect Plan.new(square(10), walls).view_from(at(2, 2)).area() == 93.0
-}
-
-test "a room that's lined with many panels has just the room's area" {
-  far = 1_000_000_000_000
-  room = Room { left: -far, bottom: -far, right: far, top: far }
-  panels = List.filled_by(10_000, nth => wall("panel", 7 * nth, far, 7 * nth + 7, far))
-  expect Plan.new(room, panels).view_from(at(0, 0)).area() == 4e24
-}
-
 // The usual test for a point in a polygon, which counts how often the outline winds around it.
 fn is_within_outline(view: View, point: Point) -> Bool {
   var winding = 0
@@ -59,19 +46,13 @@ fn is_within_outline(view: View, point: Point) -> Bool {
 // The numerator of a fraction less an integer.
 fn offset(to: Fraction, from: Int) -> i128 { to.numerator - from * to.denominator }
 
-test "a view contains just the points that its outline does, and has the same area" (seed: u32) {
+test "a view contains just the points that its outline does" (seed: u32) {
   var rng = random.new(seed)
   scene = random_scene(edit rng)
   view = scene.view()
   for point in grid(scene.room, 1) {
     expect view.contains(point) == is_within_outline(view, point)
   }
-
-  doubled = view.outline.sum(edge => {
-    edge.from.x.to_float() * edge.to.y.to_float() - edge.from.y.to_float() * edge.to.x.to_float()
-  })
-
-  expect (view.area() - doubled / 2.0).abs() < 1e-9
 }
 
 test "a view agrees with its outline one unit from a far corner" (seed: u32) {

@@ -82,7 +82,7 @@ test "adding a wall never makes more visible" (seed: u32) {
     spread = stretched(scene, 3)
     after = spread.view()
     expect grid(spread.room).all(point => before.contains(point) or not after.contains(point))
-    expect after.area() <= before.area() + 1e-9
+    expect after.area() <= before.area()
   }
 }
 
