@@ -57,7 +57,7 @@ number from outside with `Coordinate.of(n)`.
 | `view.outline` | The region's edges, counterclockwise. Each has a `from`, a `to` and a `kind`. A wall is named by its `label`, and by its `index` in your list. |
 | `view.walls` | Each wall's `label` and lit `pieces`, in the order of your list. The pieces run the same way as their wall. |
 | `view.contains(point)` | Says exactly whether a point is visible. One on the outline is. |
-| `view.area()` | Returns the region's area, rounded to a float. |
+| `view.area()` | Returns the region's area. It's worked out to over 40 digits, and then rounded to the nearest float. |
 | `corner.x`, `corner.y` | Fractions in lowest terms, with a `numerator`, a `denominator` and `to_float()`. |
 
 Making a plan or a view takes about n log n steps for n walls. With a million walls, the worst of the

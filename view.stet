@@ -136,11 +136,12 @@ pub fn View.contains(self, point: Point) -> Bool {
   @sectors[at].contains(offset) or @sectors[(at - 1).floor_mod(@sectors.size)].contains(offset)
 }
 
-// Returns the area of the visible region. Unlike the outline, it's rounded.
+// Returns the area of the visible region. It's rounded just once, to the nearest float.
 pub fn View.area(self) -> F64 {
   claim never panics
 
-  @sectors.sum(sector => sector.area())
+  proof sides_reach_blockers(@sectors)
+  area_of(@sectors)
 }
 
 fn Cone.is_degenerate(self) -> Bool { cross(@from, @to) == 0 and dot(@from, @to) >= 0 }

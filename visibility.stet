@@ -7,6 +7,7 @@ pub module
 part view, terms
 part src/proofs/edges, src/proofs/lookup, src/proofs/plan, src/proofs/sectors, src/proofs/sight
 
+import ./src/area { area_of }
 import ./src/bearing { along, bearing, bearing_by_half, comes_before, is_direction }
 import ./src/blocker {
   Blocker, do_cross, is_on_line, is_on_ray, lead, nearer_is_passed_first, none_cross, outranks,

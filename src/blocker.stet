@@ -96,8 +96,6 @@ pub fn Blocker.hit(self, viewpoint: Point, ray: Vector) -> ExactPoint {
   point
 }
 
-pub fn Reach.to_float(self) -> F64 { F64(@numerator) / F64(@denominator) }
-
 // The claims about blockers are written in these terms.
 
 // Whether the ray meets this one of the blockers, reaches none of the others sooner, and gives it

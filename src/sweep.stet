@@ -18,11 +18,6 @@ pub fn Sector.contains(self, offset: Vector) -> Bool {
   cross(@from, offset) >= 0 and cross(offset, @to) >= 0 and @blocker.side_of(offset) >= 0
 }
 
-// No floats are subtracted here, so even a sliver that's far away keeps its precision.
-pub fn Sector.area(self) -> F64 {
-  @blocker.reach(@from).to_float() * @blocker.reach(@to).to_float() * F64(cross(@from, @to)) / 2.0
-}
-
 // A ray through one end of a blocker. Nothing can change between one stop and the next.
 data Stop { ray: Vector, blocker: Size }
 
