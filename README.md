@@ -73,7 +73,7 @@ defined in terms.stet, and proved.stet derives the rules from them.
 - A view is returned exactly when the viewpoint is strictly inside the room and on no wall, and the
   cone, if there is one, has two different directions.
 - A refusal gives a true reason, and any wall that it names is at fault.
-- `Plan.new`, `view_from` and `contains` always finish. They never panic, and nor does `area`.
+- `Plan.new`, `view_from` and `contains` always finish. No call of the package panics.
 
 **The outline and the lit pieces**
 - The rays in view are divided into sectors, with each ray in exactly one. A sector names the wall
@@ -100,7 +100,8 @@ the room and can be reached just beside the line of sight, within the cone and p
   comparison. Its own claims say that it does.
 
 Your project's first `stet prove` checks the package's internal preconditions again, which takes
-about 15 seconds.
+about 15 seconds. To prove that your own function doesn't panic, give it `claim never panics`. Stet
+refuses the package's calls in a file that says `must not panic`.
 
 ## What's only tested
 - That each lit piece is as long as it can be, and which piece a full view's outline starts with.

@@ -7,6 +7,8 @@ pub module
 part view, terms
 part src/proofs/edges, src/proofs/lookup, src/proofs/plan, src/proofs/sectors, src/proofs/sight
 
+must not panic
+
 import ./src/area { area_of }
 import ./src/bearing { along, bearing, bearing_by_half, comes_before, is_direction }
 import ./src/blocker {

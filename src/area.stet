@@ -17,7 +17,7 @@ const digit_count = 8
 const tie_margin = 1e-48
 
 pub fn area_of(sectors: [Sector]) -> F64 {
-  require every sector in sectors {
+  proved require every sector in sectors {
     sector.blocker.reach(sector.from).denominator > 0
       and sector.blocker.reach(sector.to).denominator > 0
   }

@@ -95,6 +95,8 @@ pub fn Tournament.winner(self) -> Size? {
 }
 
 fn nearer(blockers: [Blocker], left: Size?, right: Size?) -> Size? {
+  proved require (if left is some(a) { a < blockers.size }),
+    if right is some(b) { b < blockers.size }
   claim is_result(blockers, result, left, right)
 
   a = left else return right
