@@ -6,6 +6,9 @@ import ./geometry { Point }
 // A fraction in lowest terms, so two that have the same value are equal.
 pub type Fraction { pub readonly numerator: i128, pub readonly denominator: i128 }
   where denominator > 0
+  claim every factor: i128 {
+    if factor > 1 { @numerator % factor != 0 or @denominator % factor != 0 }
+  }
 
 Fraction is Equal
 
@@ -19,11 +22,6 @@ pub Fraction is Shown {
 internal fn Fraction.new(numerator: i128, denominator: i128) -> Fraction {
   require denominator > 0
   claim result.numerator * denominator == numerator * result.denominator
-  claim every factor: i128 {
-    if factor > 1 {
-      result.numerator % factor != 0 or result.denominator % factor != 0
-    }
-  }
 
   divisor = greatest_common_divisor(denominator, numerator.floor_mod(denominator))
   proof divides_both(divisor, numerator, denominator)
