@@ -84,7 +84,7 @@ defined in terms.stet, and proved.stet derives the rules from them.
 - The other edges are shadows, and each lies along a ray from the viewpoint. The outline is closed,
   and a cone's starts at the viewpoint.
 - Each wall's lit pieces are those of the sectors that name it, in order along the wall.
-- Every corner is in lowest terms.
+- Each lit piece is as long as it can be, and every corner is in lowest terms.
 
 **Visible points.** `view.contains(point)` is true exactly when the point is the viewpoint, or is in
 the room and can be reached just beside the line of sight, within the cone and past no wall. So:
@@ -105,7 +105,7 @@ about 15 seconds. To prove that your own function doesn't panic, give it `claim 
 refuses the package's calls in a file that says `must not panic`.
 
 ## What's only tested
-- That each lit piece is as long as it can be, and which piece a full view's outline starts with.
+- Which piece a full view's outline starts with.
 - The values of `area` and `to_float`, and how points and errors print.
 
 The tests also compare whole views with a slow model that shares no code with the package. They use

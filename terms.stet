@@ -115,6 +115,17 @@ spec fn fits(sector: Sector) -> Bool {
 
 spec fn is_full_turn(sectors: [Sector]) -> Bool { sectors.last()?.to == sectors.first()?.from }
 
+// Whether sectors that meet always name different surfaces. In a full turn, the last meets the
+// first.
+spec fn are_whole(sectors: [Sector], cone: Cone?) -> Bool {
+  opaque
+
+  (every at in 1..sectors.size { sectors[at - 1].blocker.wall != sectors[at].blocker.wall })
+    and if cone is none {
+      sectors.last()?.blocker.wall != sectors.first()?.blocker.wall
+    }
+}
+
 // Whether each edge starts where the one before it ends, and the last leads back to the first.
 pub spec fn is_closed(edges: [Edge]) -> Bool {
   edges.size > 0 and is_path(edges, edges[0].from, edges[0].from)

@@ -75,6 +75,9 @@ pub fn Plan.view_from(self, viewpoint: Point, cone: Cone? = none) -> View fails 
     result.viewpoint == viewpoint and are_sectors_of(self, viewpoint, cone, result.sectors)
   }
 
+  // No piece is cut in two, even where a full turn starts.
+  claim if succeeds { are_whole(result.sectors, cone) }
+
   // The outline has each sector's piece under its surface's name, and the shadows that join them.
   claim if succeeds { is_closed(result.outline) }
   claim if succeeds {
@@ -153,6 +156,7 @@ fn Plan.sectors(self, viewpoint: Point, cone: Cone?) -> List<Sector> {
   claim terminates
   claim are_sectors_of(self, viewpoint, cone, result)
   claim is_fan(result) and spans(result, cone)
+  claim are_whole(result, cone) by { changes_are_real(self, viewpoint, cone, result) }
 
   blockers = @blockers(viewpoint)
   proof blockers_suit_sweep(self, viewpoint, blockers)
@@ -167,13 +171,15 @@ fn Plan.sectors(self, viewpoint: Point, cone: Cone?) -> List<Sector> {
 // The room's sides are numbered after the walls, so a wall that follows a side hides it.
 fn Plan.blockers(self, viewpoint: Point) -> List<Blocker> {
   proved require clearance(@room, viewpoint) > 0
-  claim are_blockers_of(self, viewpoint, result)
+  claim are_blockers_of(self, viewpoint, result) and are_numbered_in_order(result)
 
   segments = @walls.map(wall => wall.segment()) + Side.all.map(side => @room.segment(side))
   var blockers = List<Blocker>()
   prove every number, segment in segments { segment == @surface(number) }
   for number, segment in segments {
     invariant every blocker in blockers { is_blocker_of(self, viewpoint, blocker) }
+    invariant are_numbered_in_order(blockers)
+      and every blocker in blockers { blocker.wall < number }
 
     // No surface is left out, unless it's seen edge-on.
     invariant every done in 0..number { is_listed(self, viewpoint, blockers, done) }
@@ -197,6 +203,9 @@ fn without_seam(sectors: [Sector]) -> List<Sector> {
   claim never panics
   claim is_fan(result) and is_full_turn(result)
   claim result == sectors or is_mended(sectors, result)
+  claim if change_blockers(sectors) {
+    change_blockers(result) and result[0].blocker != result[result.size - 1].blocker
+  }
 
   first = sectors[0]
   last = sectors[sectors.size - 1]

@@ -25,7 +25,8 @@ import ./src/proofs/wedges {
   wedges_join, wedges_overlap,
 }
 import ./src/sweep {
-  Sector, are_disjoint, enclose, has_ray, is_cone, is_in_cone, is_right, share_no_ray, sweep,
+  Sector, are_disjoint, are_numbered_in_order, change_blockers, enclose, has_ray, is_cone,
+  is_in_cone, is_right, share_no_ray, sweep,
 }
 
 // An integer from -10^12 to 10^12. For a number from outside, use `Coordinate.of(n)`.

@@ -43,6 +43,9 @@ pub fn sweep(blockers: [Blocker], start: Vector, end: Vector? = none) -> List<Se
   claim if none_cross(blockers) { are_disjoint(result) }
   claim leads(result, start, end else start)
 
+  // A sector only ends where another blocker takes over.
+  claim if are_numbered_in_order(blockers) { change_blockers(result) }
+
   var tournament = Tournament.new(blockers, start)
   var sectors = List<Sector>(), from = start, nearest = nearest_in(tournament)
   stops = stops_in_order(blockers, start, end)
@@ -61,6 +64,10 @@ pub fn sweep(blockers: [Blocker], start: Vector, end: Vector? = none) -> List<Se
         bearing(start, from),
         next_bearing(start, end, stops, at),
       ) and is_done(blockers, start, sectors, bearing(start, from))
+    }
+
+    invariant if are_numbered_in_order(blockers) {
+      change_blockers(sectors) and sectors.last()?.blocker != blockers[nearest]
     }
 
     spec before = tournament
@@ -168,6 +175,17 @@ pub spec fn share_no_ray(a: Sector, b: Sector) -> Bool {
   every ray: Vector {
     not (is_between(a.from, a.to, ray) and is_between(b.from, b.to, ray))
   }
+}
+
+pub spec fn are_numbered_in_order(blockers: [Blocker]) -> Bool {
+  every later in 0..blockers.size {
+    every earlier in 0..later { blockers[earlier].wall < blockers[later].wall }
+  }
+}
+
+// Whether each sector has a different blocker from the one before it.
+pub spec fn change_blockers(sectors: [Sector]) -> Bool {
+  every at in 1..sectors.size { sectors[at - 1].blocker != sectors[at].blocker }
 }
 
 // Whether the sectors lead from one ray to another, each starting where the one before it ends.

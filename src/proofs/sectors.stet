@@ -78,3 +78,22 @@ proof fn mending_keeps_light(plan: Plan, viewpoint: Point, swept: [Sector], sect
     join_is_nearest(plan, viewpoint, sectors[0], swept[swept.size - 1], swept[0])
   }
 }
+
+// A surface has only one blocker, so sectors with different blockers name different surfaces.
+proof fn changes_are_real(plan: Plan, viewpoint: Point, cone: Cone?, sectors: [Sector]) {
+  require every sector in sectors { is_on_nearest(plan, viewpoint, sector) }
+  require sectors.size > 0, change_blockers(sectors)
+  require if cone is none { sectors[0].blocker != sectors[sectors.size - 1].blocker }
+  claim are_whole(sectors, cone)
+
+  prove every a in sectors {
+    every b in sectors { a.blocker == b.blocker or a.blocker.wall != b.blocker.wall }
+  } by {
+    number_decides_blocker(plan, viewpoint, a.blocker, b.blocker)
+  }
+}
+
+proof fn number_decides_blocker(plan: Plan, viewpoint: Point, a: Blocker, b: Blocker) {
+  require is_blocker_of(plan, viewpoint, a), is_blocker_of(plan, viewpoint, b)
+  claim a == b or a.wall != b.wall
+}
