@@ -81,8 +81,8 @@ defined in terms.stet, and proved.stet derives the rules from them.
   side comes after every wall.
 - The outline has one lit edge for each sector, counterclockwise, with that side or that wall's
   index and label. Its ends are exactly where the sector's two sides meet the wall.
-- The other edges are shadows, and each lies along a ray from the viewpoint. The outline is closed,
-  and a cone's starts at the viewpoint.
+- The other edges are shadows, and each lies along a ray from the viewpoint. The outline is closed.
+  A cone's starts at the viewpoint, and a full view's with the piece that's lit in the +x direction.
 - Each wall's lit pieces are those of the sectors that name it, in order along the wall.
 - Each lit piece is as long as it can be, and every corner is in lowest terms.
 
@@ -105,7 +105,6 @@ about 15 seconds. To prove that your own function doesn't panic, give it `claim 
 refuses the package's calls in a file that says `must not panic`.
 
 ## What's only tested
-- Which piece a full view's outline starts with.
 - The values of `area` and `to_float`, and how points and errors print.
 
 The tests also compare whole views with a slow model that shares no code with the package. They use

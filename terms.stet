@@ -126,6 +126,10 @@ spec fn are_whole(sectors: [Sector], cone: Cone?) -> Bool {
     }
 }
 
+spec fn starts_at_positive_x(sectors: [Sector]) -> Bool {
+  sectors.first() is some(first) and is_between(first.from, first.to, Vector { x: 1, y: 0 })
+}
+
 // Whether each edge starts where the one before it ends, and the last leads back to the first.
 pub spec fn is_closed(edges: [Edge]) -> Bool {
   edges.size > 0 and is_path(edges, edges[0].from, edges[0].from)

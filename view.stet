@@ -92,6 +92,8 @@ pub fn Plan.view_from(self, viewpoint: Point, cone: Cone? = none) -> View fails 
     if cone is none { first.kind is not :shadow } else { is_at(first.from, viewpoint) }
   }
 
+  claim if succeeds and cone is none { starts_at_positive_x(result.sectors) }
+
   // Each wall has the pieces of just the sectors that name it, in order along the wall.
   claim if succeeds { are_lit_walls(self, viewpoint, result.sectors, result.walls) }
 
@@ -157,6 +159,7 @@ fn Plan.sectors(self, viewpoint: Point, cone: Cone?) -> List<Sector> {
   claim are_sectors_of(self, viewpoint, cone, result)
   claim is_fan(result) and spans(result, cone)
   claim are_whole(result, cone) by { changes_are_real(self, viewpoint, cone, result) }
+  claim if cone is none { starts_at_positive_x(result) }
 
   blockers = @blockers(viewpoint)
   proof blockers_suit_sweep(self, viewpoint, blockers)
