@@ -30,6 +30,8 @@ fn main() {
   for wall in view.walls {
     for piece in wall.pieces { Console.print("{wall.label} is lit from {piece.from} to {piece.to}") }
   }
+
+  Console.print("the lit area is {view.area()}")
 }
 ```
 ```text
@@ -39,6 +41,7 @@ fn main() {
 (7, 8) to (5, 8): screen
 (5, 8) to (5, 5): shadow
 screen is lit from (5, 8) to (7, 8)
+the lit area is 7.166666666666667
 ```
 
 demo/main.stet draws a flat with a lamp and a camera. `stet build demo/main.stet -o tmp/demo` builds
