@@ -145,6 +145,7 @@ pub fn View.contains(self, point: Point) -> Bool {
 pub fn View.area(self) -> F64 {
   claim never panics
 
+  // Both sides of each sector meet its wall, so nothing is divided by zero.
   proof sides_reach_blockers(@sectors)
   area_of(@sectors)
 }

@@ -66,6 +66,7 @@ pub fn sweep(blockers: [Blocker], start: Vector, end: Vector? = none) -> List<Se
       ) and is_done(blockers, start, sectors, bearing(start, from))
     }
 
+    // The sector that's still open has a different blocker from the last one that was closed.
     invariant if are_numbered_in_order(blockers) {
       change_blockers(sectors) and sectors.last()?.blocker != blockers[nearest]
     }

@@ -85,15 +85,4 @@ proof fn changes_are_real(plan: Plan, viewpoint: Point, cone: Cone?, sectors: [S
   require sectors.size > 0, change_blockers(sectors)
   require if cone is none { sectors[0].blocker != sectors[sectors.size - 1].blocker }
   claim are_whole(sectors, cone)
-
-  prove every a in sectors {
-    every b in sectors { a.blocker == b.blocker or a.blocker.wall != b.blocker.wall }
-  } by {
-    number_decides_blocker(plan, viewpoint, a.blocker, b.blocker)
-  }
-}
-
-proof fn number_decides_blocker(plan: Plan, viewpoint: Point, a: Blocker, b: Blocker) {
-  require is_blocker_of(plan, viewpoint, a), is_blocker_of(plan, viewpoint, b)
-  claim a == b or a.wall != b.wall
 }
