@@ -1,5 +1,5 @@
 import visibility { Plan, ViewError, Wall, WallName }
-import ./helpers { at, square, tall_room, walk, wall, wide_room }
+import ./helpers { at, cone, square, tall_room, walk, wall, wide_room }
 
 fn seen_from_center(walls: List<Wall>) -> Text {
   walk(Plan.new(square(10), walls).view_from(at(5, 5)))
@@ -85,4 +85,13 @@ test "a refused view says why" {
     == "the viewpoint is on wall 1 (door)"
   expect "{ViewError.viewpoint_not_inside_room}".contains("outside the room")
   expect "{ViewError.degenerate_cone}".contains("two different directions")
+}
+
+test "a corner that's just inside the room is still inside it as a float" {
+  far = 1_000_000_000_000
+  eye = at(10_251_976_792, 10_251_976_791)
+  view = Plan.new(square(far), []).view_from(eye, cone(989_748_023_207, 989_748_023_208, -1, 0))
+  corner = view.outline[0].to
+  expect "{corner.x}" == "989748023207999999999999/989748023208"
+  expect corner.x.to_float() == 1e12
 }
