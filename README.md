@@ -61,7 +61,7 @@ number from outside with `Coordinate.of(n)`.
 | `view.walls` | Each wall's `label` and lit `pieces`, in the order of your list. The pieces run the same way as their wall. |
 | `view.contains(point)` | Says exactly whether a point is visible. One on the outline is. |
 | `view.area()` | Returns the region's area. It's worked out to over 40 digits, and then rounded to the nearest float. |
-| `corner.x`, `corner.y` | Fractions in lowest terms, with a `numerator`, a `denominator` and `to_float()`. |
+| `corner.x`, `corner.y` | Fractions in lowest terms, with a `numerator` and a `denominator`. `to_float()` returns the nearest float. |
 
 Making a plan or a view takes about n log n steps for n walls. With a million walls, the worst of the
 layouts in test/large.stet took about 4 seconds to check and 3 to view, and memory peaked at 1.4 GB.

@@ -29,8 +29,26 @@ internal fn Fraction.new(numerator: i128, denominator: i128) -> Fraction {
   Fraction { numerator: numerator / divisor, denominator: denominator / divisor }
 }
 
-// Returns the value for drawing, which may be off in its last digit or two.
-pub fn Fraction.to_float(self) -> F64 { F64(@numerator) / F64(@denominator) }
+// Returns the nearest float. Dividing one float by another would round three times, so this divides
+// by hand until it has more bits than a float holds.
+pub fn Fraction.to_float(self) -> F64 {
+  var bits = @numerator.floor_div(@denominator), place = 1.0
+  var remainder = @numerator.floor_mod(@denominator)
+  while remainder > 0 and -(1 << 55) < bits < 1 << 55 {
+    invariant 0 <= remainder < @denominator
+
+    (bits, remainder) = if remainder < @denominator - remainder {
+      (2 * bits, 2 * remainder)
+    } else {
+      (2 * bits + 1, remainder - (@denominator - remainder))
+    }
+
+    place /= 2.0
+  }
+
+  // If anything is left over, setting the last bit keeps the value from being taken for a tie.
+  F64(if remainder > 0 { bits | 1 } else { bits }) * place
+}
 
 fn greatest_common_divisor(a: i128, b: i128) -> i128 {
   require a > 0, b >= 0
