@@ -108,7 +108,8 @@ about 15 seconds. To prove that your own function doesn't panic, give it `claim 
 refuses the package's calls in a file that says `must not panic`.
 
 ## What's only tested
-- The values of `area` and `to_float`, and how points and errors print.
+- That `area` and `to_float` return the nearest float, and so that adding a wall never raises `area`.
+- How points and errors print.
 
 The tests also compare whole views with a slow model that shares no code with the package. They use
 oblong rooms, and scenes at the limit of coordinates whose corners miss lining up by one unit.
