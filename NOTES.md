@@ -1,17 +1,7 @@
 # Notes
 
 ## Open questions about the spec
-- **May the viewpoint lie on a wall, or on a side of the room?** It's refused. Nothing says which
-  face of the wall the lamp hangs on, and treating the wall as edge-on would light both faces. So a
-  wall lamp has to stand one unit off its wall. Even a wall of no length refuses a viewpoint on it.
-- **Do walls that touch count as crossing?** No. Walls may share an endpoint, meet in a T or overlap
-  along one line. Only two walls that pass through each other are refused.
-- **Where walls overlap, are they all lit?** No, only the earliest in the list. So if two rooms each
-  list the wall between them, the second copy has no lit pieces, whichever room the lamp is in.
-- **Is a point on a cone's side visible if its light comes from just outside the cone?** No, although
-  the full view shows it. Counting it would give the region a spike of no width.
-- **What shape is the room?** A rectangle whose sides follow the axes. Any other shape can be built
-  from walls inside it.
+None.
 
 ## Rules that must always hold
 1. Each lit piece is on the nearest wall in its direction, and every direction in view has one.
@@ -19,18 +9,34 @@
 3. A wall that's seen exactly edge-on hides no area.
 4. Adding a wall never makes more of the room visible, or its reported area larger.
 5. The outline is exact and closed: no corner is rounded, and each edge starts where the last ended.
-6. A cone shows just the part of the full view that lies inside it.
+6. A cone shows just the part of the full view that lies inside it. Where there's no full view, a
+   narrower cone shows just the part of a wider one that lies inside it.
 7. Walls that cross are refused, and a plan that's sound never is.
+8. A lamp on a wall lights nothing behind that wall, and no light leaks at a corner that it stands
+   on.
 
 ## Other rules
+- The directions that a view "looks in" are those strictly inside its cone, or all if it has none.
+- A viewpoint on a side or corner of the room is accepted if every direction looked in leads into
+  the room, so the cone's sides may run along the room's. One outside the room is always refused.
+- A wall leads off from the viewpoint in two directions if it passes through it, in one if it ends
+  there, and in none if it has no length. It refuses the view only if it leads off in a direction
+  looked in, and the first such wall in the list is named.
+- A degenerate cone is reported first, then the room, then a wall. The messages for the last two say
+  that a viewpoint there needs a cone that faces away from the side or wall.
+- A wall or side that holds the viewpoint is seen edge-on.
+- The room is a rectangle whose sides follow the axes. Any other shape is built from walls inside it.
+- Walls may share an endpoint, meet in a T or overlap along one line. Only two that pass through each
+  other count as crossing.
 - A wall may touch or follow a side of the room, but one that reaches outside is refused.
-- Where walls overlap, the light goes to the one that's earlier in the list. A wall that follows a
+- Where walls overlap, only the earliest in the list is lit, from either side. A wall that follows a
   side of the room is named in place of that side.
 - Labels needn't be unique, and walls with the same label are still reported separately.
 - A wall of no length is accepted. Like any wall that's seen edge-on, it has no lit piece.
 - A shadow edge is marked as shadow even where it runs along a wall that's seen edge-on.
 - The region has no parts of zero width. A gap that's only one ray wide lets no light through, and a
   wall that's lit at just one point has no lit piece.
+- A point on a cone's side is hidden if its light comes only from outside the cone.
 - Each lit piece is as long as it can be, so a wall's pieces never touch one another.
 - A cone's two sides are shadow edges, and its outline starts at the viewpoint. A full view's outline
   starts with the piece that's lit just counterclockwise of the +x direction.
