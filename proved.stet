@@ -5,7 +5,7 @@ import ./src/geometry {
 }
 import ./src/sweep { enclose, is_cone, sweep }
 import ./visibility {
-  Cone, Flank, Plan, Room, Wall, blocks, clearance, cone_holds, has_width, is_on_wall, is_sound,
+  Cone, Flank, Plan, Room, Wall, blocks, clearance, cone_holds, has_width, is_sound, splits_view,
 }
 
 // A sound plan and a fair viewpoint always get a view.
@@ -16,7 +16,7 @@ pub fn gets_a_view(room: Room, walls: List<Wall>, viewpoint: Point, cone: Cone?)
     == (is_sound(room, walls)
       and has_width(cone)
       and clearance(room, viewpoint) > 0
-      and every wall in walls { not is_on_wall(viewpoint, wall) })
+      and every wall in walls { not splits_view(wall, viewpoint, cone) })
 
   _ = Plan.new(room, walls).view_from(viewpoint, cone)
 }
@@ -146,7 +146,7 @@ pub proof fn cone_is_part_of_full_view(plan: Plan, viewpoint: Point, cone: Cone,
   spec has_left = cone_holds(cone, viewpoint.toward(point), :left)
   spec has_right = cone_holds(cone, viewpoint.toward(point), :right)
 
-  require plan.allows(viewpoint, cone), point != viewpoint
+  require plan.allows(viewpoint, cone), plan.allows(viewpoint, none), point != viewpoint
 
   claim if plan.view_from(viewpoint, cone).contains(point) {
     plan.view_from(viewpoint).contains(point) and (has_left or has_right)

@@ -64,6 +64,31 @@ pub spec fn is_in_view(cone: Cone?, ray: Vector) -> Bool {
   if cone is some(given) { is_in_cone(given.from, given.to, ray) } else { true }
 }
 
+// Unlike a `Vector`, this can be of any length, so even the narrowest cone has one inside it.
+pub spec data Direction { x: Int, y: Int }
+
+pub spec fn direction_of(ray: Vector) -> Direction { Direction { x: ray.x, y: ray.y } }
+
+// Whether the direction is strictly inside the cone. With no cone, every direction is looked in.
+pub spec fn looks_in(cone: Cone?, way: Direction) -> Bool {
+  Cone { from, to } = cone else return way.x != 0 or way.y != 0
+  (after, before) = (from.x * way.y - from.y * way.x, way.x * to.y - way.y * to.x)
+  if turn(from, to) > 0 { return after > 0 and before > 0 }
+
+  // A wider cone has all but the wedge from its last side on to its first.
+  not (before <= 0 and after <= 0)
+}
+
+// Whether the wall leads off from the viewpoint in a direction that's looked in. It leads toward
+// each of its ends, apart from one that's at the viewpoint.
+pub spec fn splits_view(wall: Wall, viewpoint: Point, cone: Cone?) -> Bool {
+  opaque
+
+  is_on_wall(viewpoint, wall)
+    and (looks_in(cone, direction_of(viewpoint.toward(wall.from)))
+      or looks_in(cone, direction_of(viewpoint.toward(wall.to))))
+}
+
 pub spec fn is_on_wall(point: Point, wall: Wall) -> Bool {
   is_on_segment(point, Segment { from: wall.from, to: wall.to })
 }
@@ -71,7 +96,7 @@ pub spec fn is_on_wall(point: Point, wall: Wall) -> Bool {
 pub spec fn Plan.allows(self, viewpoint: Point, cone: Cone?) -> Bool {
   has_width(cone)
     and clearance(@room, viewpoint) > 0
-    and every wall in @walls { not is_on_wall(viewpoint, wall) }
+    and every wall in @walls { not splits_view(wall, viewpoint, cone) }
 }
 
 // Whether the sector's blocker is a surface of the plan, which each of its rays meets, and which

@@ -47,7 +47,8 @@ ViewError is Shown {
   fn text(self) -> Text {
     match self {
       :viewpoint_not_inside_room => "the viewpoint is outside the room, or on one of its sides"
-      :viewpoint_on_wall(wall) => "the viewpoint is on {wall}"
+      :viewpoint_on_wall(wall) =>
+        "the viewpoint is on {wall}, where it needs a cone that faces away from that wall"
       :degenerate_cone => "a cone needs two different directions, and neither can be (0, 0)"
     }
   }
@@ -56,8 +57,8 @@ ViewError is Shown {
 const east = Vector { x: 1, y: 0 }
 
 // Returns what can be seen from the viewpoint, all around or within a cone. A viewpoint on a wall
-// is refused, since it would see the rooms on both sides. So is a cone whose sides point the same
-// way, which could mean either nothing or everything.
+// needs a cone that faces away from it, or it would see the rooms on both sides. A cone whose sides
+// point the same way is refused, since it could mean either nothing or everything.
 pub fn Plan.view_from(self, viewpoint: Point, cone: Cone? = none) -> View fails ViewError {
   claim never panics
   claim terminates
@@ -67,7 +68,9 @@ pub fn Plan.view_from(self, viewpoint: Point, cone: Cone? = none) -> View fails 
   claim if fails :degenerate_cone { not has_width(cone) }
   claim if fails :viewpoint_not_inside_room { clearance(@room, viewpoint) <= 0 }
   claim if fails :viewpoint_on_wall(wall) {
-    is_name(@walls, wall) and is_on_wall(viewpoint, @walls[wall.index])
+    is_name(@walls, wall)
+      and splits_view(@walls[wall.index], viewpoint, cone)
+      and every earlier in 0..wall.index { not splits_view(@walls[earlier], viewpoint, cone) }
   }
 
   // Each ray that's in view is in one sector, which names the nearest of all the plan's surfaces.
@@ -104,7 +107,7 @@ pub fn Plan.view_from(self, viewpoint: Point, cone: Cone? = none) -> View fails 
 
   if cone is some(given) and given.is_degenerate() { fail :degenerate_cone }
   if not @room.surrounds(viewpoint) { fail :viewpoint_not_inside_room }
-  if @walls.find_where(wall => wall.segment().has(viewpoint)) is some(index) {
+  if @walls.find_where(wall => wall.splits(viewpoint, cone)) is some(index) {
     fail :viewpoint_on_wall(name_of(@walls, index))
   }
 
@@ -151,6 +154,25 @@ pub fn View.area(self) -> F64 {
 }
 
 fn Cone.is_degenerate(self) -> Bool { cross(@from, @to) == 0 and dot(@from, @to) >= 0 }
+
+// Whether the ray is strictly inside the cone. (0, 0) never is.
+fn Cone.surrounds(self, ray: Vector) -> Bool {
+  (is_after_first, is_before_last) = (cross(@from, ray) > 0, cross(ray, @to) > 0)
+  if cross(@from, @to) > 0 {
+    is_after_first and is_before_last
+  } else {
+    is_after_first or is_before_last
+  }
+}
+
+// Whether the wall leads off from the viewpoint with light on both of its faces.
+fn Wall.splits(self, viewpoint: Point, cone: Cone?) -> Bool {
+  claim result == splits_view(self, viewpoint, cone)
+
+  if not @segment().has(viewpoint) { return false }
+  given = cone else return @from != @to
+  given.surrounds(viewpoint.toward(@from)) or given.surrounds(viewpoint.toward(@to))
+}
 
 // Divides the rays that are in view by the surface that they reach.
 fn Plan.sectors(self, viewpoint: Point, cone: Cone?) -> List<Sector> {

@@ -62,6 +62,7 @@ fn cuts(scene: Scene) -> List<Ray> {
   var rays = Set.of([start])
   for target in walls_and_sides(scene) {
     for tip in [target.from, target.to] {
+      if tip == scene.viewpoint { continue }
       rays.add(ray(tip.x - scene.viewpoint.x, tip.y - scene.viewpoint.y))
     }
   }

@@ -72,7 +72,7 @@ test "an oblong room can be viewed from just inside each corner, and not from it
   expect plan.view_from(each(at(side_x, y), at(x, side_y))) fails :viewpoint_not_inside_room
 }
 
-test "the viewpoint can't be on a wall" {
+test "with no cone, the viewpoint can't be on a wall" {
   plan = Plan.new(square(10), [wall("far", 1, 9, 2, 9), wall("divider", 2, 2, 6, 6)])
   expect plan.view_from(each(at(2, 2), at(3, 3), at(6, 6))) fails :viewpoint_on_wall(WallName {
     index: 1,
@@ -82,7 +82,7 @@ test "the viewpoint can't be on a wall" {
 
 test "a refused view says why" {
   expect "{ViewError.viewpoint_on_wall(WallName { index: 1, label: "door" })}"
-    == "the viewpoint is on wall 1 (door)"
+    == "the viewpoint is on wall 1 (door), where it needs a cone that faces away from that wall"
   expect "{ViewError.viewpoint_not_inside_room}".contains("outside the room")
   expect "{ViewError.degenerate_cone}".contains("two different directions")
 }

@@ -1,27 +1,27 @@
 import random
 import visibility { Wall, WallName }
 import ./near_misses { points_near_corners, sheared_scene }
-import ./scenes { Scene, is_on_wall, meet_inside_both, random_scene }
+import ./scenes { Scene, meet_inside_both, random_scene }
 
 // Whether the package refuses the wall if it has to, for the right reason, and otherwise accepts
 // it.
 fn is_judged_rightly(scene: Scene, added: Wall) -> Bool {
   name = WallName { index: scene.walls.size, label: added.label }
   does_cross = scene.walls.any(other => meet_inside_both(added, other))
-  is_on_viewpoint = is_on_wall(scene.viewpoint, added)
+  does_split = scene.is_split_by(added)
   _ = Scene { ..scene, walls: scene.walls + [added] }.view() catch e {
     return match e {
       :walls_cross(first, second) =>
         second == name and meet_inside_both(added, scene.walls[first.index])
-      :viewpoint_on_wall(wall) => wall == name and is_on_viewpoint and not does_cross
+      :viewpoint_on_wall(wall) => wall == name and does_split and not does_cross
       else => false
     }
   }
 
-  not does_cross and not is_on_viewpoint
+  not does_cross and not does_split
 }
 
-test "a wall is refused just when it crosses another or has the viewpoint on it" (seed: u32) {
+test "a wall is refused just when it crosses another or leads off into the view" (seed: u32) {
   var rng = random.new(seed)
   scene = random_scene(edit rng)
   for _ in 0..10 { expect is_judged_rightly(scene, scene.random_wall(edit rng)) }

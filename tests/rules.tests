@@ -98,7 +98,8 @@ test "the outline is closed, and no edge is empty or continues the one before it
 
 test "a cone and the rest of the turn share the full view between them" (seed: u32) {
   var rng = random.new(seed)
-  scene = stretched(random_scene(edit rng), 2)
+  var scene = stretched(random_scene(edit rng), 2)
+  scene.walls = scene.walls.filter(wall => not Scene { ..scene, cone: none }.is_split_by(wall))
   cone = random_cone(edit rng)
   full = Scene { ..scene, cone: none }.view()
   inside = Scene { ..scene, cone }.view()

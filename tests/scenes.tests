@@ -1,6 +1,6 @@
 // Random scenes on grids so small that walls often touch, overlap and line up with the viewpoint.
 import random { Rng }
-import visibility { Cone, Plan, Point, Room, View, Wall }
+import visibility { Cone, Plan, Point, Room, Vector, View, Wall }
 import ./helpers { at, cone }
 
 pub data Scene { room: Room, walls: List<Wall>, viewpoint: Point, cone: Cone? }
@@ -22,11 +22,29 @@ pub fn random_scene(edit rng: Rng) -> Scene {
   scene
 }
 
-// Adds the wall, unless it would cross another or touch the viewpoint. The package isn't asked, or
-// a wall that it wrongly refused would never be tried.
+// Adds the wall, unless it would cross another or split the view. The package isn't asked, or a
+// wall that it wrongly refused would never be tried.
 pub fn Scene.add_if_allowed(edit self, added: Wall) {
-  if is_on_wall(@viewpoint, added) or @walls.any(other => meet_inside_both(added, other)) { return }
+  if @is_split_by(added) or @walls.any(other => meet_inside_both(added, other)) { return }
   @walls.push(added)
+}
+
+// Whether the wall leads off from the viewpoint in a direction that's looked in.
+pub fn Scene.is_split_by(self, wall: Wall) -> Bool {
+  is_on_wall(@viewpoint, wall)
+    and [wall.from, wall.to].any(tip => tip != @viewpoint and @looks_in(@viewpoint.toward(tip)))
+}
+
+// Whether the ray is strictly inside the cone, going by the order of their angles from +x.
+pub fn Scene.looks_in(self, ray: Vector) -> Bool {
+  Cone { from, to } = @cone else return true
+  (is_after, is_before) = (has_smaller_angle(from, ray), has_smaller_angle(ray, to))
+  if has_smaller_angle(from, to) { is_after and is_before } else { is_after or is_before }
+}
+
+fn has_smaller_angle(a: Vector, b: Vector) -> Bool {
+  (is_a_low, is_b_low) = ((a.y, a.x) < (0, 0), (b.y, b.x) < (0, 0))
+  if is_a_low == is_b_low { i128(a.x) * b.y > i128(a.y) * b.x } else { is_b_low }
 }
 
 pub fn is_on_wall(point: Point, wall: Wall) -> Bool {
