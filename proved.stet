@@ -5,7 +5,8 @@ import ./src/geometry {
 }
 import ./src/sweep { enclose, is_cone, sweep }
 import ./visibility {
-  Cone, Flank, Plan, Room, Wall, blocks, clearance, cone_holds, has_width, is_sound, splits_view,
+  Cone, Flank, Plan, Room, Wall, blocks, clearance, cone_holds, has_width, is_sound, looks_into,
+  splits_view,
 }
 
 // A sound plan and a fair viewpoint always get a view.
@@ -15,7 +16,7 @@ pub fn gets_a_view(room: Room, walls: List<Wall>, viewpoint: Point, cone: Cone?)
   claim succeeds
     == (is_sound(room, walls)
       and has_width(cone)
-      and clearance(room, viewpoint) > 0
+      and looks_into(room, viewpoint, cone)
       and every wall in walls { not splits_view(wall, viewpoint, cone) })
 
   _ = Plan.new(room, walls).view_from(viewpoint, cone)
@@ -168,7 +169,7 @@ pub proof fn no_light_leaks(
   ray: Vector,
 ) {
   require is_cone(start, end),
-    enclose(blockers),
+    enclose(blockers, start, end),
     none_cross(blockers),
     blockers.has(a),
     blockers.has(b),
@@ -210,7 +211,8 @@ pub proof fn more_walls_show_no_more(
   ray: Vector,
 ) {
   require is_cone(first_cone.0, first_cone.1), is_cone(second_cone.0, second_cone.1)
-  require enclose(fewer), none_cross(more), every blocker in fewer { more.has(blocker) }
+  require enclose(fewer, first_cone.0, first_cone.1), enclose(more, second_cone.0, second_cone.1)
+  require none_cross(more), every blocker in fewer { more.has(blocker) }
 
   claim every before in sweep(fewer, first_cone.0, first_cone.1) {
     every after in sweep(more, second_cone.0, second_cone.1) {

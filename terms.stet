@@ -79,6 +79,23 @@ pub spec fn looks_in(cone: Cone?, way: Direction) -> Bool {
   not (before <= 0 and after <= 0)
 }
 
+// Whether a short step in this direction ends strictly inside the room.
+pub spec fn leads_into(room: Room, point: Point, way: Direction) -> Bool {
+  clearance(room, point) >= 0
+    and (point.x > room.left or way.x > 0)
+    and (point.x < room.right or way.x < 0)
+    and (point.y > room.bottom or way.y > 0)
+    and (point.y < room.top or way.y < 0)
+}
+
+pub spec fn looks_into(room: Room, viewpoint: Point, cone: Cone?) -> Bool {
+  opaque
+
+  every way: Direction {
+    if looks_in(cone, way) { leads_into(room, viewpoint, way) }
+  }
+}
+
 // Whether the wall leads off from the viewpoint in a direction that's looked in. It leads toward
 // each of its ends, apart from one that's at the viewpoint.
 pub spec fn splits_view(wall: Wall, viewpoint: Point, cone: Cone?) -> Bool {
@@ -95,7 +112,7 @@ pub spec fn is_on_wall(point: Point, wall: Wall) -> Bool {
 
 pub spec fn Plan.allows(self, viewpoint: Point, cone: Cone?) -> Bool {
   has_width(cone)
-    and clearance(@room, viewpoint) > 0
+    and looks_into(@room, viewpoint, cone)
     and every wall in @walls { not splits_view(wall, viewpoint, cone) }
 }
 

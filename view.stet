@@ -46,7 +46,9 @@ pub type ViewError = viewpoint_not_inside_room | viewpoint_on_wall(WallName) | d
 ViewError is Shown {
   fn text(self) -> Text {
     match self {
-      :viewpoint_not_inside_room => "the viewpoint is outside the room, or on one of its sides"
+      :viewpoint_not_inside_room =>
+        "the viewpoint is outside the room, or on a side, where it needs a cone that faces away "
+          + "from that side"
       :viewpoint_on_wall(wall) =>
         "the viewpoint is on {wall}, where it needs a cone that faces away from that wall"
       :degenerate_cone => "a cone needs two different directions, and neither can be (0, 0)"
@@ -55,18 +57,22 @@ ViewError is Shown {
 }
 
 const east = Vector { x: 1, y: 0 }
+const north = Vector { x: 0, y: 1 }
+const west = Vector { x: -1, y: 0 }
+const south = Vector { x: 0, y: -1 }
 
 // Returns what can be seen from the viewpoint, all around or within a cone. A viewpoint on a wall
-// needs a cone that faces away from it, or it would see the rooms on both sides. A cone whose sides
-// point the same way is refused, since it could mean either nothing or everything.
+// or a side of the room needs a cone that faces away from it, or it would see both sides. A cone
+// whose sides point the same way is refused, since it could mean either nothing or everything.
 pub fn Plan.view_from(self, viewpoint: Point, cone: Cone? = none) -> View fails ViewError {
   claim never panics
   claim terminates
   claim succeeds == @allows(viewpoint, cone)
 
-  // A refusal gives a true reason.
-  claim if fails :degenerate_cone { not has_width(cone) }
-  claim if fails :viewpoint_not_inside_room { clearance(@room, viewpoint) <= 0 }
+  // A refusal gives the first reason that's true: the cone, the room, and then each wall in turn.
+  claim (fails :degenerate_cone) == not has_width(cone)
+  claim (fails :viewpoint_not_inside_room)
+    == (has_width(cone) and not looks_into(@room, viewpoint, cone))
   claim if fails :viewpoint_on_wall(wall) {
     is_name(@walls, wall)
       and splits_view(@walls[wall.index], viewpoint, cone)
@@ -106,7 +112,7 @@ pub fn Plan.view_from(self, viewpoint: Point, cone: Cone? = none) -> View fails 
   }
 
   if cone is some(given) and given.is_degenerate() { fail :degenerate_cone }
-  if not @room.surrounds(viewpoint) { fail :viewpoint_not_inside_room }
+  if not @room.admits(viewpoint, cone) { fail :viewpoint_not_inside_room }
   if @walls.find_where(wall => wall.splits(viewpoint, cone)) is some(index) {
     fail :viewpoint_on_wall(name_of(@walls, index))
   }
@@ -165,6 +171,27 @@ fn Cone.surrounds(self, ray: Vector) -> Bool {
   }
 }
 
+// Whether every direction inside the cone is less than a quarter turn from this one.
+fn Cone.faces(self, ahead: Vector) -> Bool {
+  width = cross(@from, @to)
+  dot(@from, ahead) >= 0
+    and dot(@to, ahead) >= 0
+    and (width > 0 or (width == 0 and cross(@from, ahead) > 0))
+}
+
+// Whether the viewpoint is in the room, and faces away from each side that it's on.
+fn Room.admits(self, viewpoint: Point, cone: Cone?) -> Bool {
+  proved require has_width(cone)
+  claim result == looks_into(self, viewpoint, cone)
+
+  given = cone else return @surrounds(viewpoint)
+  @has(viewpoint)
+    and (viewpoint.x > @left or given.faces(east))
+    and (viewpoint.y > @bottom or given.faces(north))
+    and (viewpoint.x < @right or given.faces(west))
+    and (viewpoint.y < @top or given.faces(south))
+}
+
 // Whether the wall leads off from the viewpoint with light on both of its faces.
 fn Wall.splits(self, viewpoint: Point, cone: Cone?) -> Bool {
   claim result == splits_view(self, viewpoint, cone)
@@ -176,7 +203,7 @@ fn Wall.splits(self, viewpoint: Point, cone: Cone?) -> Bool {
 
 // Divides the rays that are in view by the surface that they reach.
 fn Plan.sectors(self, viewpoint: Point, cone: Cone?) -> List<Sector> {
-  proved require clearance(@room, viewpoint) > 0, has_width(cone)
+  proved require looks_into(@room, viewpoint, cone), has_width(cone)
   claim never panics
   claim terminates
   claim are_sectors_of(self, viewpoint, cone, result)
@@ -185,7 +212,7 @@ fn Plan.sectors(self, viewpoint: Point, cone: Cone?) -> List<Sector> {
   claim if cone is none { starts_at_positive_x(result) }
 
   blockers = @blockers(viewpoint)
-  proof blockers_suit_sweep(self, viewpoint, blockers)
+  proof blockers_suit_sweep(self, viewpoint, cone, blockers)
   swept = sweep(blockers, cone?.from else east, cone?.to)
   proof sweep_suits_plan(self, viewpoint, blockers, swept)
   if cone is not none { return swept }
@@ -196,7 +223,6 @@ fn Plan.sectors(self, viewpoint: Point, cone: Cone?) -> List<Sector> {
 
 // The room's sides are numbered after the walls, so a wall that follows a side hides it.
 fn Plan.blockers(self, viewpoint: Point) -> List<Blocker> {
-  proved require clearance(@room, viewpoint) > 0
   claim are_blockers_of(self, viewpoint, result) and are_numbered_in_order(result)
 
   segments = @walls.map(wall => wall.segment()) + Side.all.map(side => @room.segment(side))

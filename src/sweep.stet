@@ -22,9 +22,9 @@ pub fn Sector.contains(self, offset: Vector) -> Bool {
 data Stop { ray: Vector, blocker: Size }
 
 // Returns the sectors from `start` around to `end`, or of a full turn if there's no end. Some
-// blocker has to cover every ray.
+// blocker has to cover each of those rays.
 pub fn sweep(blockers: [Blocker], start: Vector, end: Vector? = none) -> List<Sector> {
-  proved require is_cone(start, end), enclose(blockers)
+  proved require is_cone(start, end), enclose(blockers, start, end)
   claim never panics
   claim terminates
 
@@ -101,7 +101,7 @@ fn nearest_in(tournament: Tournament) -> Size {
   claim never panics
   claim result < tournament.blockers.size and is_winner(tournament, result)
 
-  tournament.winner() else panic("the room's sides surround the viewpoint")
+  tournament.winner() else panic("a side of the room stops each ray in view")
 }
 
 // Leaves out the stops on the starting ray, which the tournament begins with.
@@ -140,9 +140,9 @@ pub spec fn is_cone(start: Vector, end: Vector?) -> Bool {
   turn(start, last) != 0 or along(start, last) < 0
 }
 
-pub spec fn enclose(blockers: [Blocker]) -> Bool {
+pub spec fn enclose(blockers: [Blocker], start: Vector, end: Vector?) -> Bool {
   every ray: Vector {
-    if is_direction(ray) {
+    if is_direction(ray) and is_in_cone(start, end, ray) {
       any blocker in blockers { is_between(blocker.from, blocker.to, ray) }
     }
   }

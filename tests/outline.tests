@@ -54,12 +54,12 @@ test "where walls overlap, the earlier one is named, and a side of the room come
       + "left (0, 0) bottom"
 }
 
-test "the viewpoint has to be inside the room" {
+test "with no cone, the viewpoint has to be inside the room" {
   outside = each(at(11, 5), at(5, -1), at(0, 5), at(10, 5), at(5, 0), at(5, 10))
   expect Plan.new(square(10), []).view_from(outside) fails :viewpoint_not_inside_room
 }
 
-test "an oblong room can be viewed from just inside each corner, and not from its sides" {
+test "an oblong room can be viewed from just inside each corner, but not all around from a side" {
   (room, outline) = each(
     (wide_room, "(9, 2) right (9, 6) top (-3, 6) left (-3, 2) bottom"),
     (tall_room, "(6, -3) right (6, 9) top (2, 9) left (2, -3) bottom"),
@@ -83,7 +83,9 @@ test "with no cone, the viewpoint can't be on a wall" {
 test "a refused view says why" {
   expect "{ViewError.viewpoint_on_wall(WallName { index: 1, label: "door" })}"
     == "the viewpoint is on wall 1 (door), where it needs a cone that faces away from that wall"
-  expect "{ViewError.viewpoint_not_inside_room}".contains("outside the room")
+  expect "{ViewError.viewpoint_not_inside_room}"
+    == "the viewpoint is outside the room, or on a side, where it needs a cone that faces away "
+      + "from that side"
   expect "{ViewError.degenerate_cone}".contains("two different directions")
 }
 

@@ -1,4 +1,4 @@
-import visibility { Cone, Plan, Point, View, WallName }
+import visibility { Cone, Plan, Point, Room, View, WallName }
 import ./helpers { at, cone, lit, square, walk, wall }
 
 fn by_partition(viewpoint: Point, within: Cone? = none) -> View {
@@ -52,4 +52,55 @@ test "a wall of no length never refuses a viewpoint" {
   view = Plan.new(square(10), [wall("dot", 5, 5, 5, 5)]).view_from(at(5, 5))
   expect walk(view) == "(10, 0) right (10, 10) top (0, 10) left (0, 0) bottom"
   expect view.area() == 100.0
+}
+
+test "a camera in a corner of the room sees along both sides" {
+  view = by_partition(at(0, 0), cone(1, 0, 0, 1))
+  expect walk(view) == "(0, 0) shadow (4, 0) partition (4, 6) shadow (20/3, 10) top (0, 10) shadow"
+  expect lit(view) == ["partition: (4, 0)-(4, 6)"]
+  expect view.area() == 136.0 / 3.0
+  expect view.contains(at(4, 0)) and not view.contains(at(5, 0))
+}
+
+test "each corner and each side of an oblong room has a view of all of it" {
+  (viewpoint, within) = each(
+    (at(0, 0), cone(1, 0, 0, 1)),
+    (at(9000, 0), cone(0, 1, -1, 0)),
+    (at(9000, 6000), cone(-1, 0, 0, -1)),
+    (at(0, 6000), cone(0, -1, 1, 0)),
+    (at(1, 0), cone(1, 0, -1, 0)),
+    (at(9000, 1), cone(0, 1, 0, -1)),
+    (at(1, 6000), cone(-1, 0, 1, 0)),
+    (at(0, 1), cone(0, -1, 0, 1)),
+  )
+
+  plan = Plan.new(Room { left: 0, bottom: 0, right: 9000, top: 6000 }, [])
+  expect plan.view_from(viewpoint, within).area() == 54e6
+  rest = Cone { from: within.to, to: within.from }
+  expect plan.view_from(viewpoint, rest) fails :viewpoint_not_inside_room
+}
+
+test "a viewpoint on the room's edge is refused if it looks out, and one outside always is" {
+  expect by_partition(at(0, 5)) fails :viewpoint_not_inside_room
+  expect by_partition(at(0, 5), cone(0, 1, 0, -1)) fails :viewpoint_not_inside_room
+  expect by_partition(at(0, 0), cone(1, 0, -1, 1)) fails :viewpoint_not_inside_room
+  expect by_partition(at(-1, 5), cone(1, -1, 1, 1)) fails :viewpoint_not_inside_room
+}
+
+test "a cone with no `Vector` inside it still has to face into the room" {
+  far = 2_000_000_000_000
+  expect by_partition(at(0, 5), cone(0, 1, -1, far)) fails :viewpoint_not_inside_room
+  expect by_partition(at(0, 5), cone(1, far, 0, 1)).contains(at(0, 10))
+}
+
+test "where a wall meets a side, the cone has to face away from both" {
+  view = by_partition(at(4, 0), cone(1, 0, 0, 1))
+  expect walk(view) == "(4, 0) shadow (10, 0) right (10, 10) top (4, 10) shadow"
+  expect view.area() == 60.0
+  expect by_partition(at(4, 0), cone(1, 0, -1, 0)) fails :viewpoint_on_wall(partition)
+}
+
+test "a degenerate cone is reported first, then the room, then a wall" {
+  expect by_partition(at(4, 0), cone(0, -1, 0, -2)) fails :degenerate_cone
+  expect by_partition(at(4, 0)) fails :viewpoint_not_inside_room
 }

@@ -15,9 +15,10 @@ spec fn are_blockers_of(plan: Plan, viewpoint: Point, blockers: [Blocker]) -> Bo
     and every number in 0..plan.surface_count() { is_listed(plan, viewpoint, blockers, number) }
 }
 
-proof fn blockers_suit_sweep(plan: Plan, viewpoint: Point, blockers: [Blocker]) {
-  require clearance(plan.room, viewpoint) > 0, are_blockers_of(plan, viewpoint, blockers)
-  claim none_cross(blockers) and enclose(blockers)
+proof fn blockers_suit_sweep(plan: Plan, viewpoint: Point, cone: Cone?, blockers: [Blocker]) {
+  require looks_into(plan.room, viewpoint, cone), has_width(cone)
+  require are_blockers_of(plan, viewpoint, blockers)
+  claim none_cross(blockers) and enclose(blockers, cone?.from else east, cone?.to)
 
   prove every a in blockers {
     every b in blockers { not do_cross(a, b) }
