@@ -1,8 +1,8 @@
 // A slow model, which shares no code with the package. It cuts the turn at every wall's end, sends
 // one ray down the middle of each wedge, and measures the way to every wall.
 import random
-import visibility { Point, Room, Wall }
-import ./helpers { compare_products, lit, name, wall }
+import visibility { Point, Wall }
+import ./helpers { compare_products, lit, name }
 import ./near_misses { nudged_scene, sheared_scene }
 import ./scenes { Scene, random_scene }
 
@@ -17,16 +17,6 @@ fn ray(x: Int, y: Int) -> Ray { Ray { x: x / x.gcd(y), y: y / x.gcd(y) } }
 fn has_smaller_angle(a: Ray, b: Ray) -> Bool {
   (is_a_low, is_b_low) = ((a.y, a.x) < (0, 0), (b.y, b.x) < (0, 0))
   if is_a_low == is_b_low { i128(a.x) * b.y > i128(a.y) * b.x } else { is_b_low }
-}
-
-fn walls_and_sides(scene: Scene) -> List<Wall> {
-  Room { left, bottom, right, top } = scene.room
-  scene.walls + [
-    wall("bottom", left, bottom, right, bottom),
-    wall("right", right, bottom, right, top),
-    wall("top", left, top, right, top),
-    wall("left", left, bottom, left, top),
-  ]
 }
 
 // Solves eye + distance * toward = from + along * (to - from). Both are fractions of `whole`.
@@ -60,7 +50,7 @@ fn cuts(scene: Scene) -> List<Ray> {
   start = scene.cone.map(cone => ray(cone.from.x, cone.from.y)) else ray(1, 0)
   end = scene.cone.map(cone => ray(cone.to.x, cone.to.y)) else start
   var rays = Set.of([start])
-  for target in walls_and_sides(scene) {
+  for target in scene.walls_and_sides() {
     for tip in [target.from, target.to] {
       if tip == scene.viewpoint { continue }
       rays.add(ray(tip.x - scene.viewpoint.x, tip.y - scene.viewpoint.y))
@@ -81,7 +71,7 @@ fn wedges(scene: Scene) -> List<Wedge> {
   for at in 1..rays.size {
     (from, to) = (rays[at - 1], rays[at])
     middle = Ray { x: from.x + to.x, y: from.y + to.y }
-    hit = first_wall_hit(scene.viewpoint, middle, walls_and_sides(scene))
+    hit = first_wall_hit(scene.viewpoint, middle, scene.walls_and_sides())
     if found.last()?.wall == hit {
       found[found.size - 1].to = to
     } else {
@@ -117,7 +107,7 @@ fn spot(eye: Point, toward: Ray, target: Wall) -> Spot {
 }
 
 fn model_outline(scene: Scene) -> List<Text> {
-  walls = walls_and_sides(scene)
+  walls = scene.walls_and_sides()
 
   // Each corner is listed with the name of the edge that leaves it.
   var corners = List<(Text, Text)>()

@@ -2,14 +2,14 @@
 import random { Rng }
 import visibility { Point, Room, Wall }
 import ./helpers { at, cone }
-import ./scenes { Scene, random_scene }
+import ./scenes { Scene, sometimes_mounted, unmounted_scene }
 
 const far = 1_000_000_000_000
 
 // Stretches a small scene, and then moves some of its corners by one unit. That opens hairline gaps
 // between walls that met, and turns those that were seen edge-on.
 pub fn nudged_scene(edit rng: Rng) -> Scene {
-  small = random_scene(edit rng)
+  small = unmounted_scene(edit rng)
   Room { left, bottom, right, top } = small.room
   (across, up) = (2 * far / (right - left), 2 * far / (top - bottom))
   room = Room {
@@ -26,13 +26,13 @@ pub fn nudged_scene(edit rng: Rng) -> Scene {
     at(x.clamp(room.left, room.right), y.clamp(room.bottom, room.top))
   })
 
-  aimed(scene, edit rng)
+  sometimes_mounted(aimed(scene, edit rng), edit rng)
 }
 
 // Shears a small scene into a long sliver. That keeps every area, so the products that compare two
 // rays have over twenty digits, and may differ only in the last.
 pub fn sheared_scene(edit rng: Rng) -> Scene {
-  small = random_scene(edit rng)
+  small = unmounted_scene(edit rng)
   Room { left, bottom, right, top } = small.room
   step = 2 * far / (right - left + top - bottom + 1) - rng.below(1000)
   (flip_x, flip_y) = (2 * rng.below(2) - 1, 2 * rng.below(2) - 1)
@@ -41,7 +41,7 @@ pub fn sheared_scene(edit rng: Rng) -> Scene {
     at(flip_x * ((x + y) * step + x - far), flip_y * ((x + y) * step - y - far))
   })
 
-  aimed(scene, edit rng)
+  sometimes_mounted(aimed(scene, edit rng), edit rng)
 }
 
 // Moves each point of a scene, and leaves out the walls that are then not allowed.

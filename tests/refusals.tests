@@ -1,6 +1,6 @@
 import random
-import visibility { Wall, WallName }
-import ./near_misses { points_near_corners, sheared_scene }
+import visibility { ViewError, Wall, WallName }
+import ./near_misses { nudged_scene, points_near_corners, sheared_scene }
 import ./scenes { Scene, meet_inside_both, random_scene }
 
 // Whether the package refuses the wall if it has to, for the right reason, and otherwise accepts
@@ -33,5 +33,20 @@ test "a wall that ends one unit from a far corner is judged exactly" (seed: u32)
   for _ in 0..10 {
     [from, to] = rng.sample(points_near_corners(scene), 2) else return
     expect is_judged_rightly(scene, Wall { label: "added", from, to })
+  }
+}
+
+fn refusal_by_package(scene: Scene) -> ViewError? {
+  _ = scene.view() catch ViewError(e) { return e }
+  none
+}
+
+test "a viewpoint on a wall or a side is refused just when it has to be, and why" (seed: u32) {
+  var rng = random.new(seed)
+  for scene in [random_scene(edit rng), nudged_scene(edit rng), sheared_scene(edit rng)] {
+    for _ in 0..5 {
+      moved = scene.on_a_surface(edit rng)
+      expect refusal_by_package(moved) == moved.refusal()
+    }
   }
 }

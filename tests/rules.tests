@@ -2,7 +2,7 @@
 import random
 import visibility { Cone, ExactPoint, Plan, Point, Room, Vector, View, Wall }
 import ./helpers { at, grid, name, square, walk }
-import ./scenes { Scene, random_cone, random_scene }
+import ./scenes { Scene, random_cone, random_scene, unmounted_scene }
 
 // Spreads a scene out, so that the grid has points between its walls' ends.
 fn stretched(scene: Scene, factor: Int, shift: (Int, Int) = (0, 0)) -> Scene {
@@ -98,7 +98,7 @@ test "the outline is closed, and no edge is empty or continues the one before it
 
 test "a cone and the rest of the turn share the full view between them" (seed: u32) {
   var rng = random.new(seed)
-  var scene = stretched(random_scene(edit rng), 2)
+  var scene = stretched(unmounted_scene(edit rng), 2)
   scene.walls = scene.walls.filter(wall => not Scene { ..scene, cone: none }.is_split_by(wall))
   cone = random_cone(edit rng)
   full = Scene { ..scene, cone: none }.view()
@@ -132,5 +132,6 @@ test "a scene that fills the range of coordinates has the same view, stretched" 
 }
 
 fn lengthened(vector: Vector) -> Vector {
-  Vector { x: vector.x * 666_666_666_661, y: vector.y * 666_666_666_661 }
+  factor = 1_999_999_999_983 / max(3, max(vector.x.abs(), vector.y.abs()))
+  Vector { x: vector.x * factor, y: vector.y * factor }
 }
