@@ -1,7 +1,7 @@
 // Runs large plans of the shapes that are hardest on a sweep, with coordinates near their limit. It
 // prints how long each took. An argument sets the number of walls.
 import random
-import visibility { Plan, Point, Room, View, Wall }
+import visibility { Cone, Plan, Point, Room, Vector, View, Wall }
 
 const far = 1_000_000_000_000
 const room = Room { left: -far, bottom: -far, right: far, top: far }
@@ -33,12 +33,18 @@ fn fan(count: Size) -> List<Wall> {
   List.filled_by(count, at => wall(eye.x, 0, eye.x + 2 * at - count + 1, far))
 }
 
-fn run(name: Str, take walls: List<Wall>, expected_lit: Size) {
+fn run(
+  name: Str,
+  take walls: List<Wall>,
+  expected_lit: Size,
+  viewpoint: Point = eye,
+  cone: Cone? = none,
+) {
   count = walls.size
   start = Clock.monotonic()
   plan = Plan.new(room, walls)
   checked = Clock.monotonic()
-  view = plan.view_from(eye)
+  view = plan.view_from(viewpoint, cone)
   Console.print(
     "{name}: {count} walls checked in {checked - start}, and viewed in {Clock.monotonic() - checked}"
   )
@@ -64,4 +70,16 @@ fn main() {
   run("shelves", shelves(count), 1)
   run("fence", fence(count), count)
   run("fan", fan(count), 2)
+
+  // Every wall of the fan holds this lamp, and the camera's corner is below all of the fence.
+  (east, north) = (Vector { x: 1, y: 0 }, Vector { x: 0, y: 1 })
+  downward = Cone { from: Vector { x: -1, y: 1 }, to: east }
+  run("lamp on the fan", fan(count), 0, Point { x: eye.x, y: 0 }, downward)
+  run(
+    "corner camera",
+    fence(count),
+    count,
+    Point { x: -far, y: -far },
+    Cone { from: east, to: north },
+  )
 }

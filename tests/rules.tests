@@ -1,8 +1,8 @@
 // The rules in NOTES.md, each tried on its own terms and without the model.
-import random
+import random { Rng }
 import visibility { Cone, ExactPoint, Plan, Point, Room, Vector, View, Wall }
 import ./helpers { at, grid, name, square, walk }
-import ./scenes { Scene, random_cone, random_scene, unmounted_scene }
+import ./scenes { Scene, is_on_wall, mounted, random_cone, random_scene, unmounted_scene }
 
 // Spreads a scene out, so that the grid has points between its walls' ends.
 fn stretched(scene: Scene, factor: Int, shift: (Int, Int) = (0, 0)) -> Scene {
@@ -24,10 +24,8 @@ fn moved(point: Point, factor: Int, shift: (Int, Int)) -> Point {
   at(point.x * factor + shift.0, point.y * factor + shift.1)
 }
 
-test "no light leaks out of a closed ring of walls" (seed: u32) {
-  var rng = random.new(seed)
-
-  // One corner is chosen in each eighth of the turn, so the ring surrounds the viewpoint.
+// One corner is chosen in each eighth of the turn, so the ring surrounds the viewpoint.
+fn ring_scene(edit rng: Rng) -> Scene {
   var corners = List<Point>()
   for eighth in 0..8 {
     var x = 1 + rng.below(6), y = rng.below(x)
@@ -44,6 +42,12 @@ test "no light leaks out of a closed ring of walls" (seed: u32) {
   }
 
   rng.shuffle(edit scene.walls)
+  scene
+}
+
+test "no light leaks out of a closed ring of walls" (seed: u32) {
+  var rng = random.new(seed)
+  var scene = ring_scene(edit rng)
   expect scene.view().outline.map(edge => name(edge.kind)) == List.filled(8, Text("ring"))
 
   for _ in 0..20 { scene.add_if_allowed(scene.random_wall(edit rng)) }
@@ -107,6 +111,37 @@ test "a cone and the rest of the turn share the full view between them" (seed: u
   expect (inside.area() + outside.area() - full.area()).abs() < 1e-9
   for point in grid(scene.room) {
     expect full.contains(point) == (inside.contains(point) or outside.contains(point))
+  }
+}
+
+test "two narrower cones share a wider one's view between them" (seed: u32) {
+  var rng = random.new(seed)
+  scene = stretched(mounted(unmounted_scene(edit rng), edit rng), 2)
+  Cone { from, to } = scene.cone else return
+  rays = grid(scene.room).map(point => scene.viewpoint.toward(point))
+  cut = rng.choice(rays.filter(ray => scene.looks_in(ray))) else return
+  wide = scene.view()
+  first = Scene { ..scene, cone: Cone { from, to: cut } }.view()
+  second = Scene { ..scene, cone: Cone { from: cut, to } }.view()
+  expect (first.area() + second.area() - wide.area()).abs() < 1e-9
+  for point in grid(scene.room, 1) {
+    expect wide.contains(point) == (first.contains(point) or second.contains(point))
+  }
+}
+
+test "a lamp on a closed ring of walls never lights both its inside and its outside" (seed: u32) {
+  var rng = random.new(seed)
+  ring = stretched(ring_scene(edit rng), 2)
+  (from_center, scene) = (ring.view(), mounted(ring, edit rng))
+  view = scene.view()
+  lit = grid(scene.room).filter(point => {
+    view.contains(point) and not scene.walls.any(wall => is_on_wall(point, wall))
+  })
+
+  // The center sees all of the ring's inside, and nothing else.
+  expect lit.all(point => from_center.contains(point) == from_center.contains(lit[0]))
+  for index, wall in scene.walls {
+    if is_on_wall(scene.viewpoint, wall) { expect view.walls[index].pieces.is_empty() }
   }
 }
 

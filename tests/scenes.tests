@@ -26,9 +26,12 @@ pub fn unmounted_scene(edit rng: Rng) -> Scene {
   scene
 }
 
-// A third of the time, moves the viewpoint onto a wall or a side, with a cone that's allowed there.
 pub fn sometimes_mounted(scene: Scene, edit rng: Rng) -> Scene {
-  if rng.below(3) > 0 { return scene }
+  if rng.below(3) == 0 { mounted(scene, edit rng) } else { scene }
+}
+
+// Moves the viewpoint onto a wall or a side, with a cone that's allowed there.
+pub fn mounted(scene: Scene, edit rng: Rng) -> Scene {
   loop {
     moved = scene.on_a_surface(edit rng)
     if moved.refusal() is none { return moved }
@@ -110,11 +113,12 @@ pub fn Scene.add_if_allowed(edit self, added: Wall) {
 // Whether the wall leads off from the viewpoint in a direction that's looked in.
 pub fn Scene.is_split_by(self, held: Wall) -> Bool {
   is_on_wall(@viewpoint, held)
-    and [held.from, held.to].any(tip => tip != @viewpoint and @looks_in(@viewpoint.toward(tip)))
+    and [held.from, held.to].any(tip => @looks_in(@viewpoint.toward(tip)))
 }
 
 // Whether the ray is strictly inside the cone, going by the order of their angles from +x.
 pub fn Scene.looks_in(self, ray: Vector) -> Bool {
+  if (ray.x, ray.y) == (0, 0) { return false }
   Cone { from, to } = @cone else return true
   (is_after, is_before) = (has_smaller_angle(from, ray), has_smaller_angle(ray, to))
   if has_smaller_angle(from, to) { is_after and is_before } else { is_after or is_before }
