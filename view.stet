@@ -184,6 +184,7 @@ fn Room.admits(self, viewpoint: Point, cone: Cone?) -> Bool {
   proved require has_width(cone)
   claim result == looks_into(self, viewpoint, cone)
 
+  proof facing_is_looking_in(self, viewpoint, cone)
   given = cone else return @surrounds(viewpoint)
   @has(viewpoint)
     and (viewpoint.x > @left or given.faces(east))

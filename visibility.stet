@@ -5,7 +5,8 @@
 pub module
 
 part view, terms
-part src/proofs/edges, src/proofs/lookup, src/proofs/plan, src/proofs/sectors, src/proofs/sight
+part src/proofs/edges, src/proofs/facing, src/proofs/lookup, src/proofs/plan
+part src/proofs/sectors, src/proofs/sight
 
 must not panic
 

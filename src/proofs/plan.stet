@@ -28,11 +28,11 @@ proof fn blockers_suit_sweep(plan: Plan, viewpoint: Point, cone: Cone?, blockers
   }
 
   prove every ray: Vector {
-    if is_direction(ray) {
+    if is_direction(ray) and is_in_view(cone, ray) {
       any blocker in blockers { is_between(blocker.from, blocker.to, ray) }
     }
   } by {
-    some_side_stops(plan, viewpoint, blockers, ray)
+    some_side_stops(plan, viewpoint, cone, blockers, ray)
   }
 }
 
@@ -76,16 +76,22 @@ proof fn room_is_left_of_side(plan: Plan, number: Int, point: Point) {
   require number >= plan.walls.size
 
   claim if clearance(plan.room, point) >= 0 { bend(side.from, side.to, point) >= 0 }
-  claim if clearance(plan.room, point) > 0 { bend(side.from, side.to, point) > 0 }
 }
 
-proof fn some_side_stops(plan: Plan, viewpoint: Point, blockers: [Blocker], ray: Vector) {
-  require clearance(plan.room, viewpoint) > 0,
-    are_blockers_of(plan, viewpoint, blockers),
-    is_direction(ray)
+proof fn some_side_stops(
+  plan: Plan,
+  viewpoint: Point,
+  cone: Cone?,
+  blockers: [Blocker],
+  ray: Vector,
+) {
+  require looks_into(plan.room, viewpoint, cone), has_width(cone)
+  require are_blockers_of(plan, viewpoint, blockers), is_direction(ray), is_in_view(cone, ray)
   claim any blocker in blockers { is_between(blocker.from, blocker.to, ray) }
 
   spec first = plan.walls.size
+  unfold cone_holds(cone, ray, :left)
+  held_flank_enters(plan, viewpoint, cone, ray, :left)
   box_is_closed(
     viewpoint.toward(plan.surface(first).from),
     viewpoint.toward(plan.surface(first + 2).from),
@@ -97,28 +103,31 @@ proof fn some_side_stops(plan: Plan, viewpoint: Point, blockers: [Blocker], ray:
   side_stops(plan, viewpoint, blockers, first + 3, ray)
 }
 
+// A side that holds the viewpoint makes no wedge.
+spec fn is_in_wedge(from: Vector, to: Vector, ray: Vector) -> Bool {
+  turn(from, to) > 0 and is_between(from, to, ray)
+}
+
 proof fn side_stops(plan: Plan, viewpoint: Point, blockers: [Blocker], number: Int, ray: Vector) {
   spec from = viewpoint.toward(plan.surface(number).from)
   spec to = viewpoint.toward(plan.surface(number).to)
 
-  require clearance(plan.room, viewpoint) > 0, are_blockers_of(plan, viewpoint, blockers)
+  require are_blockers_of(plan, viewpoint, blockers)
   require plan.walls.size <= number < plan.surface_count()
 
-  claim if is_between(from, to, ray) {
+  claim if is_in_wedge(from, to, ray) {
     any blocker in blockers { is_between(blocker.from, blocker.to, ray) }
   }
-
-  room_is_left_of_side(plan, number, viewpoint)
 }
 
 proof fn box_is_closed(low: Vector, high: Vector, ray: Vector) {
   spec low_right = Vector { x: high.x, y: low.y }
   spec high_left = Vector { x: low.x, y: high.y }
 
-  require low.x < 0 < high.x, low.y < 0 < high.y, is_direction(ray)
+  require flank_enters(low, high, ray, :left), is_direction(ray)
 
-  claim is_between(low, low_right, ray)
-    or is_between(low_right, high, ray)
-    or is_between(high, high_left, ray)
-    or is_between(high_left, low, ray)
+  claim is_in_wedge(low, low_right, ray)
+    or is_in_wedge(low_right, high, ray)
+    or is_in_wedge(high, high_left, ray)
+    or is_in_wedge(high_left, low, ray)
 }

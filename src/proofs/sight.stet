@@ -2,7 +2,7 @@
 part of visibility
 
 proof fn fan_is_what_shows(plan: Plan, viewpoint: Point, cone: Cone?, sectors: [Sector]) {
-  require clearance(plan.room, viewpoint) > 0, has_width(cone)
+  require looks_into(plan.room, viewpoint, cone), has_width(cone)
   require is_fan(sectors), spans(sectors, cone), are_sectors_of(plan, viewpoint, cone, sectors)
   claim every point: Point {
     plan.shows(viewpoint, cone, point)
@@ -76,14 +76,14 @@ proof fn flank_is_lit(
 ) {
   spec offset = viewpoint.toward(point)
 
-  require clearance(plan.room, viewpoint) > 0, has_width(cone), point != viewpoint
+  require looks_into(plan.room, viewpoint, cone), has_width(cone), point != viewpoint
   require is_fan(sectors), spans(sectors, cone), are_sectors_of(plan, viewpoint, cone, sectors)
 
   claim lights(sectors, offset, flank)
     == (clearance(plan.room, point) >= 0 and is_clear(plan.walls, viewpoint, cone, point, flank))
 
   fan_holds_cone(sectors, cone, offset, flank)
-  walls_or_sides_block(plan, viewpoint, point, flank)
+  if cone_holds(cone, offset, flank) { walls_or_sides_block(plan, viewpoint, cone, point, flank) }
   prove every sector in sectors {
     if holds(sector, offset, flank) {
       is_beyond(sector.blocker, offset) == is_blocked(plan, viewpoint, point, flank)
@@ -268,20 +268,34 @@ proof fn nearest_outranks(
     and outranks(sector.blocker, other, ray)
 }
 
-// The room's sides block just the points that are outside it.
-proof fn walls_or_sides_block(plan: Plan, viewpoint: Point, point: Point, flank: Flank) {
-  require clearance(plan.room, viewpoint) > 0
+// Within the cone, the room's sides block just the points that are outside the room.
+proof fn walls_or_sides_block(
+  plan: Plan,
+  viewpoint: Point,
+  cone: Cone?,
+  point: Point,
+  flank: Flank,
+) {
+  require looks_into(plan.room, viewpoint, cone), has_width(cone)
+  require point != viewpoint, cone_holds(cone, viewpoint.toward(point), flank)
   claim is_blocked(plan, viewpoint, point, flank)
     == (clearance(plan.room, point) < 0
       or any wall in plan.walls { blocks(wall.from, wall.to, viewpoint, point, flank) })
 
-  sides_block_outside(plan, viewpoint, point, flank)
+  sides_block_outside(plan, viewpoint, cone, point, flank)
 }
 
-proof fn sides_block_outside(plan: Plan, viewpoint: Point, point: Point, flank: Flank) {
+proof fn sides_block_outside(
+  plan: Plan,
+  viewpoint: Point,
+  cone: Cone?,
+  point: Point,
+  flank: Flank,
+) {
   spec first = plan.walls.size
 
-  require clearance(plan.room, viewpoint) > 0
+  require looks_into(plan.room, viewpoint, cone), has_width(cone)
+  require point != viewpoint, cone_holds(cone, viewpoint.toward(point), flank)
 
   claim (clearance(plan.room, point) < 0)
     == (surface_blocks(plan, first, viewpoint, point, flank)
@@ -289,6 +303,7 @@ proof fn sides_block_outside(plan: Plan, viewpoint: Point, point: Point, flank: 
       or surface_blocks(plan, first + 2, viewpoint, point, flank)
       or surface_blocks(plan, first + 3, viewpoint, point, flank))
 
+  held_flank_enters(plan, viewpoint, cone, viewpoint.toward(point), flank)
   side_blocks(plan, first, viewpoint, point, flank)
   side_blocks(plan, first + 1, viewpoint, point, flank)
   side_blocks(plan, first + 2, viewpoint, point, flank)
@@ -304,27 +319,32 @@ proof fn sides_block_outside(plan: Plan, viewpoint: Point, point: Point, flank: 
 spec fn shades(from: Vector, to: Vector, offset: Vector, flank: Flank) -> Bool {
   opaque
 
-  wedge_holds(from, to, offset, flank) and turn(from, offset) + turn(offset, to) > turn(from, to)
+  turn(from, to) > 0
+    and wedge_holds(from, to, offset, flank)
+    and turn(from, offset) + turn(offset, to) > turn(from, to)
 }
 
 proof fn side_blocks(plan: Plan, number: Int, viewpoint: Point, point: Point, flank: Flank) {
   spec from = viewpoint.toward(plan.surface(number).from)
   spec to = viewpoint.toward(plan.surface(number).to)
 
-  require clearance(plan.room, viewpoint) > 0, plan.walls.size <= number < plan.surface_count()
+  require clearance(plan.room, viewpoint) >= 0, plan.walls.size <= number < plan.surface_count()
 
   claim surface_blocks(plan, number, viewpoint, point, flank)
     == shades(from, to, viewpoint.toward(point), flank)
 
-  spec seen = Blocker { from, to, wall: 0 }
-  blocking_is_seen(plan.surface(number), viewpoint, seen, point, flank)
+  room_is_left_of_side(plan, number, viewpoint)
+  if turn(from, to) > 0 {
+    spec seen = Blocker { from, to, wall: 0 }
+    blocking_is_seen(plan.surface(number), viewpoint, seen, point, flank)
+  }
 }
 
 proof fn box_shades_outside(low: Vector, high: Vector, offset: Vector, flank: Flank) {
   spec low_right = Vector { x: high.x, y: low.y }
   spec high_left = Vector { x: low.x, y: high.y }
 
-  require low.x < 0 < high.x, low.y < 0 < high.y
+  require flank_enters(low, high, offset, flank)
 
   claim (low.x <= offset.x <= high.x and low.y <= offset.y <= high.y)
     != (shades(low, low_right, offset, flank)

@@ -198,12 +198,16 @@ proof fn catch_up(
 
 // Once the stops on a ray are done, the blocker that covers it has been entered.
 proof fn has_entrant(tournament: Tournament, start: Vector, end: Vector?, stops: [Stop], at: Int) {
-  require 0 <= at < stops.size, is_schedule(tournament.blockers, start, end, stops)
+  require is_cone(start, end),
+    0 <= at < stops.size,
+    is_schedule(tournament.blockers, start, end, stops)
   require is_caught_up(tournament, start, end, stops, at + 1),
     enclose(tournament.blockers, start, end)
   require bearing(start, stops[at].ray) < next_bearing(start, end, stops, at + 1)
   claim any index in 0..tournament.blockers.size { tournament.is_entered(index) }
 
+  cone_by_bearing(start, end)
+  prove is_in_cone(start, end, stops[at].ray)
   prove every index in 0..tournament.blockers.size {
     is_quiet(start, end, stops, at + 1, index, stops[at].ray)
   }
