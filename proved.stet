@@ -3,10 +3,11 @@ import ./src/blocker { Blocker, is_nearest, is_no_farther, none_cross }
 import ./src/geometry {
   Point, Segment, Vector, are_opposite, bend, is_between, is_on_segment, segments_cross, turn,
 }
+import ./src/proofs/cones { flank_is_looked_in, view_stays_in_corner }
 import ./src/sweep { enclose, is_cone, sweep }
 import ./visibility {
-  Cone, Flank, Plan, Room, Wall, blocks, clearance, cone_holds, has_width, is_sound, looks_into,
-  splits_view,
+  Cone, Direction, Flank, Plan, Room, Wall, blocks, clearance, cone_holds, direction_of, has_width,
+  is_on_wall, leads_into, looks_in, is_sound, looks_into, splits_view,
 }
 
 // A sound plan and a fair viewpoint always get a view.
@@ -100,6 +101,45 @@ proof fn corner_separates(corner: Point, tip: Point, viewpoint: Point, point: Po
   prove near * (point.y - corner.y) + far * (corner.y - viewpoint.y) == 0
 }
 
+// Whether a wall leads off from the viewpoint along the ray, or the ray doesn't lead into the room.
+pub spec fn is_barrier(plan: Plan, viewpoint: Point, ray: Vector) -> Bool {
+  not leads_into(plan.room, viewpoint, direction_of(ray)) or any wall in plan.walls {
+    is_on_wall(viewpoint, wall)
+      and (ray == viewpoint.toward(wall.from) or ray == viewpoint.toward(wall.to))
+  }
+}
+
+// Two walls or sides that lead off from the viewpoint make a corner, and light never falls both
+// inside and outside it. A wall that passes through the viewpoint is a corner of half a turn.
+pub proof fn lamp_lights_one_side(
+  plan: Plan,
+  viewpoint: Point,
+  cone: Cone?,
+  corner: Cone,
+  inner: Point,
+  outer: Point,
+) {
+  spec (inward, outward) = (viewpoint.toward(inner), viewpoint.toward(outer))
+
+  require plan.allows(viewpoint, cone), has_width(corner)
+  require is_barrier(plan, viewpoint, corner.from), is_barrier(plan, viewpoint, corner.to)
+  require looks_in(corner, direction_of(inward))
+  require looks_in(Cone { from: corner.to, to: corner.from }, direction_of(outward))
+
+  claim not (plan.view_from(viewpoint, cone).contains(inner)
+    and plan.view_from(viewpoint, cone).contains(outer))
+
+  barrier_is_dark(plan, viewpoint, cone, corner.from)
+  barrier_is_dark(plan, viewpoint, cone, corner.to)
+  if cone is some(given) { view_stays_in_corner(given, corner, inward, outward) }
+  prove not (plan.shows(viewpoint, cone, inner) and plan.shows(viewpoint, cone, outer))
+}
+
+proof fn barrier_is_dark(plan: Plan, viewpoint: Point, cone: Cone?, ray: Vector) {
+  require plan.allows(viewpoint, cone), is_barrier(plan, viewpoint, ray)
+  claim not looks_in(cone, direction_of(ray))
+}
+
 // Whether the second plan has the first one's room and all of its walls, in any order.
 pub spec fn is_extended(fewer: Plan, more: Plan) -> Bool {
   fewer.room == more.room and every wall in fewer.walls { more.walls.has(wall) }
@@ -154,6 +194,42 @@ pub proof fn cone_is_part_of_full_view(plan: Plan, viewpoint: Point, cone: Cone,
   } else {
     not (plan.view_from(viewpoint).contains(point) and has_left and has_right)
   }
+}
+
+// Whether the second cone looks in every direction that the first does.
+pub spec fn is_within(narrow: Cone, wide: Cone?) -> Bool {
+  every way: Direction {
+    if looks_in(narrow, way) { looks_in(wide, way) }
+  }
+}
+
+// The same goes for a cone within a wider one, where there may be no full view. It's never refused
+// if the wider one isn't.
+pub proof fn cone_is_part_of_wider_one(
+  plan: Plan,
+  viewpoint: Point,
+  narrow: Cone,
+  wide: Cone,
+  point: Point,
+) {
+  spec ray = viewpoint.toward(point)
+  spec (has_left, has_right) = (cone_holds(narrow, ray, :left), cone_holds(narrow, ray, :right))
+
+  require plan.allows(viewpoint, wide), has_width(narrow), is_within(narrow, wide)
+  require point != viewpoint
+
+  claim plan.allows(viewpoint, narrow)
+  claim if plan.view_from(viewpoint, narrow).contains(point) {
+    plan.view_from(viewpoint, wide).contains(point) and (has_left or has_right)
+  } else {
+    not (plan.view_from(viewpoint, wide).contains(point) and has_left and has_right)
+  }
+
+  prove plan.allows(viewpoint, narrow)
+  flank_is_looked_in(narrow, ray, :left)
+  flank_is_looked_in(narrow, ray, :right)
+  flank_is_looked_in(wide, ray, :left)
+  flank_is_looked_in(wide, ray, :right)
 }
 
 // Those rules are about integer points. The rest are about how far each of the sweep's rays goes.

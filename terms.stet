@@ -320,6 +320,14 @@ spec fn are_lit_walls(plan: Plan, viewpoint: Point, sectors: [Sector], walls: [L
     and every index, lit in walls { is_lit_wall(plan, viewpoint, sectors, index, lit) }
 }
 
+spec fn are_own_walls_unlit(plan: Plan, viewpoint: Point, walls: [LitWall]) -> Bool {
+  opaque
+
+  walls.size == plan.walls.size and every index, wall in plan.walls {
+    if is_on_wall(viewpoint, wall) { walls[index].pieces.size == 0 }
+  }
+}
+
 // Whether a sector's triangle has the point at this offset from the viewpoint, counting its edges.
 spec fn is_in_triangle(sector: Sector, offset: Vector) -> Bool {
   turn(sector.from, offset) >= 0

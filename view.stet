@@ -106,6 +106,11 @@ pub fn Plan.view_from(self, viewpoint: Point, cone: Cone? = none) -> View fails 
   // Each wall has the pieces of just the sectors that name it, in order along the wall.
   claim if succeeds { are_lit_walls(self, viewpoint, result.sectors, result.walls) }
 
+  // A wall that holds the viewpoint has none.
+  claim if succeeds { are_own_walls_unlit(self, viewpoint, result.walls) } by {
+    own_walls_are_unlit(self, viewpoint, result.sectors, result.walls)
+  }
+
   // The view contains just the points that have a clear line of sight.
   claim if succeeds {
     every point: Point { result.contains(point) == @shows(viewpoint, cone, point) }

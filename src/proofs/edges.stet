@@ -80,3 +80,18 @@ proof fn one_blocker_orders(sectors: [Sector], blocker: Blocker, a: Int, b: Int)
   compare_with_sides(blocker.from, sectors[a].from, sectors[a].to, sectors[b].from)
   compare_rays(blocker.from, sectors[a].from, sectors[b].from)
 }
+
+// A wall that holds the viewpoint is seen edge-on, so it's no sector's blocker.
+proof fn own_walls_are_unlit(plan: Plan, viewpoint: Point, sectors: [Sector], walls: [LitWall]) {
+  require every sector in sectors { is_blocker_of(plan, viewpoint, sector.blocker) }
+  require are_lit_walls(plan, viewpoint, sectors, walls)
+  claim are_own_walls_unlit(plan, viewpoint, walls)
+
+  prove every index, wall in plan.walls {
+    if is_on_wall(viewpoint, wall) { walls[index].pieces.size == 0 }
+  } by {
+    prove is_edge_on(plan.surface(index), viewpoint)
+    prove every sector in sectors { sector.blocker.wall != index }
+    unfold is_lit_wall(plan, viewpoint, sectors, index, walls[index])
+  }
+}
