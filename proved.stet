@@ -130,6 +130,8 @@ pub proof fn lamp_lights_one_side(
     and plan.view_from(viewpoint, cone).contains(outer))
 
   barrier_is_dark(plan, viewpoint, cone, corner.from)
+
+  // The corner's other arm isn't looked along either.
   barrier_is_dark(plan, viewpoint, cone, corner.to)
   if cone is some(given) { view_stays_in_corner(given, corner, inward, outward) }
   prove not (plan.shows(viewpoint, cone, inner) and plan.shows(viewpoint, cone, outer))

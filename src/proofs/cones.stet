@@ -22,6 +22,8 @@ pub proof fn flank_is_looked_in(cone: Cone, ray: Vector, flank: Flank) {
 
   unfold cone_holds(cone, ray, flank)
   side_decides(cone.from, ray, flank)
+
+  // The cone's last side goes the same way.
   side_decides(cone.to, ray, flank)
   sides_agree(cone, ray)
 }
@@ -37,7 +39,6 @@ proof fn side_decides(side: Vector, ray: Vector, flank: Flank) {
     == (turn(side, ray) > 0 or (turn(side, ray) == 0 and is_on_flank(along(side, ray), flank)))
 
   prove turn(side, ray) != 0 or along(side, ray) != 0
-  prove -(1 << 83) <= along(side, ray) <= 1 << 83
 }
 
 // Where a ray is in line with one side of a cone, the other side tells which way it points.

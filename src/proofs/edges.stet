@@ -89,9 +89,5 @@ proof fn own_walls_are_unlit(plan: Plan, viewpoint: Point, sectors: [Sector], wa
 
   prove every index, wall in plan.walls {
     if is_on_wall(viewpoint, wall) { walls[index].pieces.size == 0 }
-  } by {
-    prove is_edge_on(plan.surface(index), viewpoint)
-    prove every sector in sectors { sector.blocker.wall != index }
-    unfold is_lit_wall(plan, viewpoint, sectors, index, walls[index])
   }
 }

@@ -21,35 +21,13 @@ proof fn facing_is_looking_in(room: Room, viewpoint: Point, cone: Cone?) {
   require has_width(cone)
   claim looks_into(room, viewpoint, cone) == faces_inward(room, viewpoint, cone)
 
-  unfold looks_into(room, viewpoint, cone)
-  if faces_inward(room, viewpoint, cone) {
-    prove every way: Direction {
-      if looks_in(cone, way) { leads_into(room, viewpoint, way) }
-    } by {
-      if cone is some(given) {
-        all_head_on(given, east, way)
-        all_head_on(given, north, way)
-        all_head_on(given, west, way)
-        all_head_on(given, south, way)
-      }
-    }
-  } else {
+  // A side that the cone doesn't face has a direction that's looked in and doesn't lead inward.
+  if not faces_inward(room, viewpoint, cone) {
     side_is_faced(room, viewpoint, cone, east)
     side_is_faced(room, viewpoint, cone, north)
     side_is_faced(room, viewpoint, cone, west)
     side_is_faced(room, viewpoint, cone, south)
   }
-}
-
-proof fn all_head_on(cone: Cone, ahead: Vector, way: Direction) {
-  require has_width(cone), is_axis(ahead)
-  claim if cone.faces(ahead) and looks_in(cone, way) { heads(way, ahead) }
-
-  // The direction is a weighted sum of the cone's sides.
-  spec (after, before) =
-    (cone.from.x * way.y - cone.from.y * way.x, way.x * cone.to.y - way.y * cone.to.x)
-  prove turn(cone.from, cone.to) * way.x == before * cone.from.x + after * cone.to.x
-  prove turn(cone.from, cone.to) * way.y == before * cone.from.y + after * cone.to.y
 }
 
 // A direction that's looked in. If the cone doesn't face ahead, this doesn't head that way.
@@ -85,8 +63,6 @@ proof fn side_is_faced(room: Room, viewpoint: Point, cone: Cone?, ahead: Vector)
   }
 
   stray_is_looked_in(cone, ahead)
-  unfold looks_into(room, viewpoint, cone)
-  prove if looks_into(room, viewpoint, cone) { leads_into(room, viewpoint, stray(cone, ahead)) }
 }
 
 // Whether the rays on that flank of this one, and close enough to it, head the given way.
@@ -124,6 +100,8 @@ proof fn held_flank_enters(plan: Plan, viewpoint: Point, cone: Cone?, ray: Vecto
   claim flank_enters(low, high, ray, flank) and clearance(plan.room, viewpoint) >= 0
 
   facing_is_looking_in(plan.room, viewpoint, cone)
+
+  // Any of the four sides may hold the viewpoint.
   if cone is some(given) {
     held_flank_heads_on(given, east, ray, flank)
     held_flank_heads_on(given, north, ray, flank)

@@ -90,13 +90,14 @@ proof fn some_side_stops(
   claim any blocker in blockers { is_between(blocker.from, blocker.to, ray) }
 
   spec first = plan.walls.size
-  unfold cone_holds(cone, ray, :left)
   held_flank_enters(plan, viewpoint, cone, ray, :left)
   box_is_closed(
     viewpoint.toward(plan.surface(first).from),
     viewpoint.toward(plan.surface(first + 2).from),
     ray,
   )
+
+  // Whichever side the ray meets is among the blockers.
   side_stops(plan, viewpoint, blockers, first, ray)
   side_stops(plan, viewpoint, blockers, first + 1, ray)
   side_stops(plan, viewpoint, blockers, first + 2, ray)

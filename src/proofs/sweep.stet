@@ -207,7 +207,6 @@ proof fn has_entrant(tournament: Tournament, start: Vector, end: Vector?, stops:
   claim any index in 0..tournament.blockers.size { tournament.is_entered(index) }
 
   cone_by_bearing(start, end)
-  prove is_in_cone(start, end, stops[at].ray)
   prove every index in 0..tournament.blockers.size {
     is_quiet(start, end, stops, at + 1, index, stops[at].ray)
   }
