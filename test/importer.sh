@@ -1,18 +1,27 @@
 #!/bin/sh
-# Runs and proves the README's example in a project of its own. An importer proves the package's
+# Runs and proves the README's examples in a project of their own. An importer proves the package's
 # `proved require` lines again, and that can fail even though the package's own proofs pass.
 set -eu
 package=$PWD
 app=$(mktemp -d)
 trap 'rm -rf "$app"' EXIT
 
-readme_block() { sed -n "/^\`\`\`$1\$/,/^\`\`\`\$/p" "$package/README.md" | sed '1d;$d'; }
+# Prints the nth block in the given language.
+readme_block() {
+  awk -v fence="\`\`\`$1" -v nth="$2" '
+    /^```/ { is_wanted = $0 == fence && ++seen == nth; next }
+    is_wanted
+  ' "$package/README.md"
+}
 
 cd "$app"
 cp "$package/package.stet" .
 mkdir src
-readme_block stet > src/main.stet
+readme_block stet 1 > src/main.stet
 stet add "$package" local/visibility
-stet run src/main.stet > printed
-readme_block text | diff - printed
-stet prove
+for nth in 1 2; do
+  readme_block stet $nth > src/main.stet
+  stet run src/main.stet > printed
+  readme_block text $nth | diff - printed
+  stet prove
+done
