@@ -25,9 +25,9 @@ None.
 - A degenerate cone is reported first, then the room, then a wall. The messages for the last two say
   that a viewpoint there needs a cone that faces away from the side or wall.
 - A wall or side that holds the viewpoint is seen edge-on.
-- The room is a rectangle whose sides follow the axes. Any other shape is built from walls inside it.
-- Walls may share an endpoint, meet in a T or overlap along one line. Only two that pass through each
-  other count as crossing.
+- The room is a rectangle whose sides follow the axes. Build any other shape from walls inside it.
+- Walls may share an endpoint, meet in a T or overlap along one line. Only two that pass through
+  each other count as crossing.
 - A wall may touch or follow a side of the room, but one that reaches outside is refused.
 - Where walls overlap, only the earliest in the list is lit, from either side. A wall that follows a
   side of the room is named in place of that side.

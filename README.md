@@ -7,6 +7,11 @@ wall. Corners are exact fractions, so there's no tolerance to tune.
 
 Add it to your project with `stet add DIR local/visibility`, where DIR is this folder.
 
+**Allow about 70 seconds to add it and build for the first time,** since Stet checks the package on
+your machine. On four cores with nothing cached, `stet add` took 40 to 60 seconds and the first
+`stet build` 4 more. A fresh checkout that already has the package took 12 seconds to build. Later
+builds take under a second. Your first `stet prove` takes another 15 to 30 seconds.
+
 ```stet
 import local/visibility { Cone, Plan, Point, Room, Vector, Wall }
 
@@ -97,7 +102,7 @@ List a wall that two rooms share just once. Where walls overlap, only the earlie
 lit, whichever side the lamp is on.
 
 Making a plan or a view takes about n log n steps for n walls. With a million walls, the worst of the
-layouts in test/large.stet took about 4 seconds to check and 3 to view, and memory peaked at 1.4 GB.
+layouts in test/large.stet took about 5 seconds to check and 3 to view, and memory peaked at 1.4 GB.
 
 ## What's proved
 These hold for every input. The claims are on `Plan.new` and `Plan.view_from`, their terms are
@@ -143,9 +148,9 @@ the room and can be reached just beside the line of sight, within the cone and p
   sorts. `stet prove` also lists `find_crossing` as assumed to return, since claims call its
   comparison. Its own claims say that it does.
 
-Your project's first `stet prove` checks the package's internal preconditions again, which takes
-about 15 seconds. To prove that your own function doesn't panic, give it `claim never panics`. Stet
-refuses the package's calls in a file that says `must not panic`.
+Your project's first `stet prove` checks the package's internal preconditions again. To prove that
+your own function doesn't panic, give it `claim never panics`. Stet refuses the package's calls in a
+file that says `must not panic`.
 
 ## What's only tested
 - That `area` and `to_float` return the nearest float, and so that adding a wall never raises `area`.
