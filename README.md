@@ -159,3 +159,6 @@ file that says `must not panic`.
 The tests also compare whole views with a slow model that shares no code with the package. They use
 oblong rooms, viewpoints on walls and sides, and scenes at the limit of coordinates whose corners
 miss lining up by one unit.
+
+`sh slow/importer.sh` adds the package to a new project, and runs and proves the examples there. It
+takes over a minute, so `stet test` leaves it out. Run it after changing a `proved require`.
