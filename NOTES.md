@@ -14,6 +14,11 @@ None.
 7. Walls that cross are refused, and a plan that's sound never is.
 8. A lamp on a wall lights nothing behind that wall, and no light leaks at a corner that it stands
    on.
+9. The dark patches are exactly the floor that no lamp lights. None is lost for being thin, and none
+   appears where two lamps' light just meets.
+10. Adding a lamp never darkens anything or raises the dark area. Adding a wall never lights any
+    floor or lowers the dark area.
+11. Reordering the lamps changes no patch, and neither the lit nor the dark area.
 
 ## Other rules
 - The directions that a view "looks in" are those strictly inside its cone, or all if it has none.
@@ -40,3 +45,10 @@ None.
 - Each lit piece is as long as it can be, so a wall's pieces never touch one another.
 - A cone's two sides are shadow edges, and its outline starts at the viewpoint. A full view's outline
   starts with the piece that's lit just counterclockwise of the +x direction.
+- A lamp lights a wall's face where its view has a lit piece of that wall, if it stands on that
+  face's side. So a face that's seen edge-on is dark, even where the floor beside it is lit.
+- A side under a wall, or a wall under an earlier one, is dark there whatever the lamps.
+- A view contains its outline, so a point on the rim of a dark patch may be lit.
+- Two lamps that are just alike each light no area alone, though only one of them can be spared.
+- Dark floor that touches only at points makes separate patches, and a wall with dark floor on both
+  sides doesn't divide a patch.
