@@ -144,15 +144,24 @@ pub fn View.contains(self, point: Point) -> Bool {
   claim terminates
   claim result == (point == @viewpoint or is_in_fan(@sectors, @viewpoint.toward(point)))
 
-  if point == @viewpoint { return true }
-  offset = @viewpoint.toward(point)
-  start = @sectors[0].from
-  proof fan_is_in_order(@sectors)
-  at = @sectors.partition_point(sector => not comes_before(start, offset, sector.from)) - 1
-  proof only_two_can_hold(@sectors, offset, at)
+  fan_contains(@viewpoint, @sectors, point)
+}
+
+fn fan_contains(viewpoint: Point, sectors: [Sector], point: Point) -> Bool {
+  proved require is_fan(sectors)
+  claim never panics
+  claim terminates
+  claim result == (point == viewpoint or is_in_fan(sectors, viewpoint.toward(point)))
+
+  if point == viewpoint { return true }
+  offset = viewpoint.toward(point)
+  start = sectors[0].from
+  proof fan_is_in_order(sectors)
+  at = sectors.partition_point(sector => not comes_before(start, offset, sector.from)) - 1
+  proof only_two_can_hold(sectors, offset, at)
 
   // A point on a sector's first ray may be lit by the sector that ends there.
-  @sectors[at].contains(offset) or @sectors[(at - 1).floor_mod(@sectors.size)].contains(offset)
+  sectors[at].contains(offset) or sectors[(at - 1).floor_mod(sectors.size)].contains(offset)
 }
 
 // Returns the area of the visible region. It's rounded just once, to the nearest float.

@@ -1,10 +1,11 @@
-// Works out exactly what can be seen from one point of a floor plan.
+// Works out exactly what can be seen from one point of a floor plan, and what several lamps leave
+// dark.
 //
 // x grows to the right and y grows upward, and "counterclockwise" is meant in those terms.
 
 pub module
 
-part view, terms
+part view, lighting, terms
 part src/proofs/edges, src/proofs/facing, src/proofs/lookup, src/proofs/plan
 part src/proofs/sectors, src/proofs/sight
 

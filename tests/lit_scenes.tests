@@ -1,0 +1,122 @@
+// Plans with several lamps: the ticket's, and random ones.
+import random { Rng }
+import visibility { Cone, Lamp, LampName, Lighting, Plan, Room, View, Wall }
+import ./helpers { at, cone, square, wall }
+import ./near_misses { nudged_scene, points_near_corners, sheared_scene }
+import ./scenes { Scene, mounted, random_cone, random_scene }
+
+pub data LitScene { room: Room = square(10), walls: List<Wall> = [], lamps: List<Lamp> }
+
+pub fn LitScene.lighting(self) -> Lighting { Plan.new(@room, @walls).light(@lamps) }
+
+pub fn LitScene.views(self) -> List<View> {
+  plan = Plan.new(@room, @walls)
+  @lamps.map(each_lamp => plan.view_from(each_lamp.viewpoint, each_lamp.cone))
+}
+
+pub fn LitScene.name(self, index: Size) -> LampName {
+  LampName { index, label: @lamps[index].label }
+}
+
+pub fn lamp(label: Str, x: Int, y: Int, aim: Cone? = none) -> Lamp {
+  Lamp { label, viewpoint: at(x, y), cone: aim }
+}
+
+pub fn labels(lamps: [LampName]) -> Text { lamps.map(name => name.label).join("") }
+
+// The ticket's seven cases, in order.
+
+pub fn screen() -> LitScene {
+  LitScene { walls: [wall("screen", 4, 6, 6, 6)], lamps: [lamp("A", 2, 2), lamp("B", 8, 2)] }
+}
+
+pub fn back_to_back() -> LitScene {
+  LitScene {
+    walls: [wall("partition", 4, 0, 4, 6)],
+    lamps: [lamp("A", 4, 3, cone(0, 1, 0, -1)), lamp("B", 4, 3, cone(0, -1, 0, 1))],
+  }
+}
+
+pub fn quarters() -> LitScene {
+  LitScene { lamps: [lamp("A", 5, 5, cone(1, 0, 0, 1)), lamp("B", 5, 5, cone(-1, 0, 0, -1))] }
+}
+
+pub fn booth() -> LitScene {
+  LitScene {
+    walls: [wall("east", 5, 0, 7, 3), wall("north", 7, 3, 3, 3), wall("west", 3, 3, 5, 0)],
+    lamps: [lamp("A", 5, 2)],
+  }
+}
+
+pub fn overlaps() -> LitScene {
+  LitScene {
+    walls: [wall("first", 2, 0, 6, 0), wall("second", 2, 5, 6, 5), wall("third", 8, 5, 4, 5)],
+    lamps: [lamp("A", 5, 2), lamp("B", 5, 8)],
+  }
+}
+
+pub fn flat() -> LitScene {
+  LitScene {
+    room: Room { left: 0, bottom: 0, right: 9000, top: 6000 },
+    walls: [
+      wall("first", 4000, 0, 4000, 2500),
+      wall("second", 4000, 3400, 4000, 6000),
+      wall("third", 4000, 4000, 6000, 4000),
+      wall("fourth", 6800, 4000, 9000, 4000),
+    ],
+    lamps: [lamp("A", 2000, 3000), lamp("B", 6500, 2000), lamp("C", 0, 0, cone(1, 0, 0, 1))],
+  }
+}
+
+// Without the gap, A's cone ends just where B's begins.
+pub fn hairline(has_gap: Bool) -> LitScene {
+  m = 1_000_000_000_000
+  first = if has_gap { cone(1, 0, m, m - 1) } else { cone(1, 0, m + 1, m) }
+  LitScene {
+    room: square(m),
+    lamps: [lamp("A", 0, 0, first), lamp("B", 0, 0, cone(m + 1, m, 0, 1))],
+  }
+}
+
+pub type Scale = small | nudged | sheared
+
+pub fn random_lit_scene(edit rng: Rng, scale: Scale = :small) -> LitScene {
+  first = match scale {
+    :small => random_scene(edit rng)
+    :nudged => nudged_scene(edit rng)
+    :sheared => sheared_scene(edit rng)
+  }
+
+  var scene = LitScene {
+    room: first.room,
+    walls: first.walls,
+    lamps: [Lamp { label: "lamp", viewpoint: first.viewpoint, cone: first.cone }],
+  }
+
+  for _ in 0..rng.below(5) { scene.lamps.push(scene.random_lamp(edit rng)) }
+  scene
+}
+
+// Returns a lamp that's allowed. It's often on a wall, beside a corner, or where another lamp is.
+pub fn LitScene.random_lamp(self, edit rng: Rng) -> Lamp {
+  Room { left, bottom, right, top } = @room
+  loop {
+    var seen = Scene {
+      room: @room,
+      walls: @walls,
+      viewpoint: at(left + rng.below(right - left + 1), bottom + rng.below(top - bottom + 1)),
+      cone: if rng.chance(0.5) { random_cone(edit rng) } else { none },
+    }
+
+    match rng.below(4) {
+      0 => seen = mounted(seen, edit rng)
+      1 => seen.viewpoint = rng.choice(points_near_corners(seen)) else continue
+      2 => seen.viewpoint = rng.choice(@lamps)?.viewpoint else continue
+      else => {}
+    }
+
+    if seen.refusal() is none {
+      return Lamp { label: "lamp{rng.below(3)}", viewpoint: seen.viewpoint, cone: seen.cone }
+    }
+  }
+}
