@@ -1,0 +1,30 @@
+// Compares products that are too large for 128 bits, without allocating as a big integer would.
+
+pub type Factor = i128 where -(1 << 125) < it < 1 << 125
+
+const base: i128 = 1 << 63
+
+// Returns the sign of a * b - c * d, by long multiplication with two digits to each factor.
+pub fn compare_products(a: Factor, b: Factor, c: Factor, d: Factor) -> Int {
+  claim result == if a * b < c * d { -1 } else if a * b > c * d { 1 } else { 0 }
+
+  (a1, a0) = digits(a)
+  (b1, b0) = digits(b)
+  (c1, c0) = digits(c)
+  (d1, d0) = digits(d)
+  proof multiplies_out(a, a1, a0, b, b1, b0)
+  proof multiplies_out(c, c1, c0, d, d1, d0)
+  low = a0 * b0 - c0 * d0
+  middle = a1 * b0 + a0 * b1 - c1 * d0 - c0 * d1 + low.floor_div(base)
+  high = a1 * b1 - c1 * d1 + middle.floor_div(base)
+  prove a * b - c * d == (high * base + middle.floor_mod(base)) * base + low.floor_mod(base)
+  if high != 0 { return Int(high.sign()) }
+  if middle.floor_mod(base) > 0 or low.floor_mod(base) > 0 { 1 } else { 0 }
+}
+
+fn digits(n: Factor) -> (i128, i128) { (n.floor_div(base), n.floor_mod(base)) }
+
+proof fn multiplies_out(a: Int, a1: Int, a0: Int, b: Int, b1: Int, b0: Int) {
+  require a == a1 * base + a0, b == b1 * base + b0
+  claim a * b == (a1 * b1 * base + a1 * b0 + a0 * b1) * base + a0 * b0
+}
