@@ -18,7 +18,25 @@ LampError is Shown {
   fn text(self) -> Text { "{@lamp}: {@reason}" }
 }
 
-pub type Lighting { lights: List<Light> }
+// A part of a face that has some length, and the lamps that light it. A dark one has none.
+pub data Stretch { from: ExactPoint, to: ExactPoint, lamps: List<LampName> }
+
+// The faces are left and right as one goes from the wall's `from` to its `to`. The stretches run
+// that way on both, cover the face, and differ in their lamps from their neighbors.
+pub data WallFaces { label: Text, left: List<Stretch>, right: List<Stretch> }
+
+// The inner face of a side of the room. Its stretches run counterclockwise around the room.
+pub data SideFace { side: Side, stretches: List<Stretch> }
+
+pub type Lighting {
+  // The faces of every wall, in the same order as the plan's walls.
+  pub readonly walls: List<WallFaces>,
+
+  // The room's bottom, right, top and left sides, in that order.
+  pub readonly sides: List<SideFace>,
+
+  lights: List<Light>,
+}
 
 // What's kept of a lamp's view. The whole of one has an entry for every wall.
 type Light { lamp: LampName, viewpoint: Point, sectors: List<Sector> }
@@ -36,7 +54,13 @@ pub fn Plan.light(self, lamps: [Lamp]) -> Lighting fails LampError {
     lights.push(Light { lamp: name, viewpoint: lamp.viewpoint, sectors: view.sectors })
   }
 
-  Lighting { lights }
+  fans = lights.map(light => Fan.new(light.viewpoint, light.sectors))
+  pieces = lit_pieces(@walls.size + Side.all.size, lights, fans)
+  Lighting {
+    walls: List.filled_by(@walls.size, index => @walls[index].faces(pieces[index])),
+    sides: Side.all.map(side => @room.face(side, pieces[@walls.size + Int(side)])),
+    lights,
+  }
 }
 
 // Returns the lamps whose views contain the point, in the order of your list.
@@ -44,6 +68,52 @@ pub fn Lighting.lamps_at(self, point: Point) -> List<LampName> {
   var found = List<LampName>()
   for light in @lights {
     if fan_contains(light.viewpoint, light.sectors, point) { found.push(light.lamp) }
+  }
+
+  found
+}
+
+// The light of one lamp, and where that comes from.
+data Source { lamp: LampName, viewpoint: Point }
+
+// Gathers the lit pieces of each surface, which is a wall or a side, with their lamps in order.
+fn lit_pieces(surface_count: Size, lights: [Light], fans: [Fan]) -> List<List<Span<Source>>> {
+  var pieces = List.filled(surface_count, List<Span<Source>>())
+  for index, fan in fans {
+    source = Source { lamp: lights[index].lamp, viewpoint: fan.apex }
+    for beam in fan.beams {
+      pieces[beam.surface].push(Span.between(beam.first, beam.last, source))
+    }
+  }
+
+  pieces
+}
+
+fn Wall.faces(self, pieces: [Span<Source>]) -> WallFaces {
+  segment = @segment()
+  WallFaces {
+    label: @label,
+    left: stretches(segment, pieces.filter(piece => segment.side_of(piece.value.viewpoint) > 0)),
+    right: stretches(segment, pieces.filter(piece => segment.side_of(piece.value.viewpoint) < 0)),
+  }
+}
+
+fn Room.face(self, side: Side, pieces: [Span<Source>]) -> SideFace {
+  SideFace { side, stretches: stretches(@segment(side), pieces) }
+}
+
+// One lamp's pieces never touch, so the lamps change wherever a piece ends.
+fn stretches(face: Segment, pieces: [Span<Source>]) -> List<Stretch> {
+  if face.from == face.to { return [] }
+  (start, end) = (Corner.at(face.from), Corner.at(face.to))
+  dark = Span.between(start, end, List<LampName>())
+  var spans = overlay([dark], pieces, (edit lamps, source) => lamps.push(source.lamp))
+  is_forward = start.is_before(end)
+  if not is_forward { spans.reverse() }
+  var found = List<Stretch>()
+  for span in take spans {
+    (from, to) = if is_forward { (span.from, span.to) } else { (span.to, span.from) }
+    found.push(Stretch { from: from.exact(), to: to.exact(), lamps: take span.value })
   }
 
   found

@@ -17,8 +17,10 @@ import ./src/blocker {
   Blocker, do_cross, is_on_line, is_on_ray, lead, nearer_is_passed_first, none_cross, outranks,
   rank_lasts,
 }
+import ./src/corner { Corner }
 import ./src/crossing { find_crossing }
 import ./src/exact
+import ./src/fan { Fan }
 import ./src/geometry {
   Segment, are_opposite, bend, cross, dot, is_between, is_on_segment, segments_cross, turn,
 }
@@ -26,6 +28,7 @@ import ./src/proofs/wedges {
   compare_rays, compare_with_sides, inner_ray_is_inside, is_inside, is_up_to, wedge_is_inside,
   wedges_join, wedges_overlap,
 }
+import ./src/span { Span, overlay }
 import ./src/sweep {
   Sector, are_disjoint, are_numbered_in_order, change_blockers, enclose, has_ray, is_cone,
   is_in_cone, is_right, share_no_ray, sweep,
