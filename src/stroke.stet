@@ -11,6 +11,22 @@ pub fn Stroke.along(segment: Segment) -> Stroke {
   Stroke { line: Line.along(segment), from: Corner.at(segment.from), to: Corner.at(segment.to) }
 }
 
+// Returns the part of the line that's between two of its corners, which may be in either order.
+pub fn Stroke.between(line: Line, a: Corner, b: Corner) -> Stroke {
+  if a.is_before(b) == is_rising(line) {
+    Stroke { line, from: a, to: b }
+  } else {
+    Stroke { line, from: b, to: a }
+  }
+}
+
+// Returns the stroke running the way that corners are ordered: upward, or else to the right.
+pub fn Stroke.rising(self) -> Stroke {
+  if is_rising(@line) { self } else { @reversed() }
+}
+
+fn is_rising(line: Line) -> Bool { (line.way.y, line.way.x) > (0, 0) }
+
 pub fn Stroke.reversed(self) -> Stroke { Stroke { line: @line.reversed(), from: @to, to: @from } }
 
 // No three lines enclose less than 2^-250, so this many binary places leave any area with far more

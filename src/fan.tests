@@ -1,0 +1,63 @@
+import arrays
+import ./blocker { Blocker }
+import ./geometry { Segment }
+import ./sweep { sweep }
+
+fn segment(x1: Int, y1: Int, x2: Int, y2: Int) -> Segment {
+  Segment { from: Point { x: x1, y: y1 }, to: Point { x: x2, y: y2 } }
+}
+
+// The view from (2, 2) of a room from (0, 0) to (10, 10), with a screen from (4, 6) to (6, 6).
+fn fan(start: Vector = Vector { x: 1, y: 0 }, end: Vector? = none) -> Fan {
+  apex = Point { x: 2, y: 2 }
+  walls = [
+    segment(4, 6, 6, 6),
+    segment(0, 0, 10, 0),
+    segment(10, 0, 10, 10),
+    segment(10, 10, 0, 10),
+    segment(0, 10, 0, 0),
+  ]
+
+  blockers = List.filled_by(5, at => Blocker.of(walls[at], apex, at) else panic("none is edge-on"))
+  Fan.new(apex, sweep(blockers, start, end))
+}
+
+fn light_on(view: Fan, along: Segment) -> List<Text> {
+  spans = view.light_on(Stroke.along(along).rising()).filter(span => span.from.is_before(span.to))
+  Set.of(spans.map(span => "{span.from.exact()} {span.value.name} {span.to.exact()}"))
+    .keys()
+    .sorted()
+}
+
+test "a stroke that crosses a shadow is lit on both flanks, apart from there" {
+  expect light_on(fan(), segment(3, 8, 9, 8)) == ["(3, 8) both (5, 8)", "(8, 8) both (9, 8)"]
+}
+
+test "a stroke along a wall or the edge of a shadow is lit on one flank" {
+  expect light_on(fan(), segment(4, 6, 6, 6)) == ["(4, 6) right (6, 6)"]
+  expect light_on(fan(), segment(4, 6, 6, 10)) == ["(4, 6) left (6, 10)"]
+}
+
+test "a cone's apex touches a stroke that passes through it" {
+  cone = fan(Vector { x: 1, y: 1 }, Vector { x: 0, y: 1 })
+  touches = cone.light_on(Stroke.along(segment(0, 2, 5, 2)))
+  expect Set.of(touches.map(span => "{span.from.exact()} {span.to.exact()}")).keys()
+    == ["(2, 2) (2, 2)"]
+}
+
+test "the search skips no beam that lights a stroke" (ends: [u8; 4], is_cone: Bool) {
+  [x1, y1, x2, y2] = arrays.map(ends, end => Int(end) % 11)
+  if (x1, y1) == (x2, y2) { return }
+  view = if is_cone { fan(Vector { x: 1, y: 2 }, Vector { x: 2, y: 1 }) } else { fan() }
+  stroke = Stroke.along(segment(x1, y1, x2, y2)).rising()
+  var all = List<Span<Flanks>>()
+  view.clip_beams(edit all, 0, view.beams.size, stroke)
+  found = view.light_on(stroke)
+  expect all.all(span => span.from.is_at(span.to) or found.has(span))
+}
+
+test "a cone's edges are its walls, its shadows and its two sides" {
+  edges = fan(Vector { x: 1, y: 1 }, Vector { x: 0, y: 1 }).edges().map(edge => edge.rising())
+  expect edges.map(edge => "{edge.from.exact()} {edge.to.exact()}")
+    == ["(4, 6) (6, 6)", "(4, 6) (6, 10)", "(2, 10) (6, 10)", "(2, 2) (2, 10)", "(2, 2) (6, 6)"]
+}
