@@ -28,7 +28,17 @@ pub data WallFaces { label: Text, left: List<Stretch>, right: List<Stretch> }
 // The inner face of a side of the room. Its stretches run counterclockwise around the room.
 pub data SideFace { side: Side, stretches: List<Stretch> }
 
+// The area of the floor that this lamp lights and no other does.
+pub data LampArea { lamp: LampName, area: F64 }
+
+// Each area is the float that's nearest to the exact one.
 pub type Lighting {
+  pub readonly lit_area: F64,
+  pub readonly dark_area: F64,
+
+  // One for every lamp, in the order of your list.
+  pub readonly lit_alone: List<LampArea>,
+
   // The faces of every wall, in the same order as the plan's walls.
   pub readonly walls: List<WallFaces>,
 
@@ -56,7 +66,15 @@ pub fn Plan.light(self, lamps: [Lamp]) -> Lighting fails LampError {
 
   fans = lights.map(light => Fan.new(light.viewpoint, light.sectors))
   pieces = lit_pieces(@walls.size + Side.all.size, lights, fans)
+  sides = Side.all.map(side => Stroke.along(@room.segment(side)))
+  rims = find_rims(sides, fans)
   Lighting {
+    lit_area: area_within(sides + rims.dark.map(border => border.reversed())),
+    dark_area: area_within(rims.dark),
+    lit_alone: lights.map(light => LampArea {
+      lamp: light.lamp,
+      area: rims.alone.get(light.lamp.index).map(rim => area_within(rim)) else 0.0,
+    }),
     walls: List.filled_by(@walls.size, index => @walls[index].faces(pieces[index])),
     sides: Side.all.map(side => @room.face(side, pieces[@walls.size + Int(side)])),
     lights,

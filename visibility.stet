@@ -21,6 +21,7 @@ import ./src/corner { Corner }
 import ./src/crossing { find_crossing }
 import ./src/exact
 import ./src/fan { Fan }
+import ./src/floor { find_rims }
 import ./src/geometry {
   Segment, are_opposite, bend, cross, dot, is_between, is_on_segment, segments_cross, turn,
 }
@@ -29,6 +30,7 @@ import ./src/proofs/wedges {
   wedges_join, wedges_overlap,
 }
 import ./src/span { Span, overlay }
+import ./src/stroke { Stroke, area_within }
 import ./src/sweep {
   Sector, are_disjoint, are_numbered_in_order, change_blockers, enclose, has_ray, is_cone,
   is_in_cone, is_right, share_no_ray, sweep,

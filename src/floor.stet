@@ -1,0 +1,125 @@
+// Overlays the lamps' views, to find the borders between floor that's dark, that one lamp lights
+// alone, and that several light.
+//
+// A border can only lie along an edge of some view, or a side of the room. So this lays each lamp's
+// light along each of those, and looks at the floor just to the left and just to the right. Light
+// that only meets other light then leaves no dark between, and the thinnest gap still does.
+
+import ./fan { Fan, Flanks }
+import ./geometry { cross }
+import ./span { Span, overlay }
+import ./stroke { Stroke }
+
+type Shade = dark | alone(Size) | several | outside
+
+// The floor on each flank of a line.
+data Shades { left: Shade, right: Shade }
+
+// The borders of the dark floor, and of the floor that each lamp lights alone. Each stroke has that
+// floor on its left.
+pub data Rims { dark: List<Stroke>, alone: Map<Size, List<Stroke>> }
+
+// A lamp is known by its fan's position.
+pub fn find_rims(sides: [Stroke], fans: [Fan]) -> Rims {
+  var rims = Rims { dark: [], alone: Map() }
+  for stroke in joined(sides + fans.flat_map(fan => fan.edges())) {
+    unlit = Shades {
+      left: unlit_shade(sides, stroke),
+      right: unlit_shade(sides, stroke.reversed()),
+    }
+
+    for span in shades_along(stroke, unlit, fans) {
+      border = Stroke { ..stroke, from: span.from, to: span.to }
+      rims.add(border, span.value.left)
+      rims.add(border.reversed(), span.value.right)
+    }
+  }
+
+  rims
+}
+
+fn Rims.add(edit self, border: Stroke, on_left: Shade) {
+  match on_left {
+    :dark => @dark.push(border)
+    :alone(lamp) => @alone.get_or_insert(lamp, []).push(border)
+    :several | :outside => {}
+  }
+}
+
+// Makes each stroke rise, and joins those that overlap or touch along a line.
+fn joined(strokes: [Stroke]) -> List<Stroke> {
+  var sorted = strokes.map(stroke => stroke.rising())
+  sorted.sort_with((a, b) => {
+    order = compare_lines(a, b)
+    if order == 0 { a.from.is_before(b.from) } else { order < 0 }
+  })
+
+  var whole = List<Stroke>()
+  for stroke in sorted {
+    if edit whole.last() is some(last)
+        and compare_lines(last, stroke) == 0
+        and not last.to.is_before(stroke.from) {
+      if last.to.is_before(stroke.to) { last.to = stroke.to }
+    } else {
+      whole.push(stroke)
+    }
+  }
+
+  whole
+}
+
+// Orders the lines of rising strokes by their slopes, and then from left to right.
+fn compare_lines(a: Stroke, b: Stroke) -> Int {
+  slant = cross(b.line.way, a.line.way)
+  if slant != 0 { Int(slant.sign()) } else { a.line.side_of(b.from) }
+}
+
+// Returns the shade of the floor to the left of the stroke, before any lamp is lit.
+fn unlit_shade(sides: [Stroke], stroke: Stroke) -> Shade {
+  if sides.any(side => stroke.line.side_of(side.from) > 0) { :dark } else { :outside }
+}
+
+// Returns the parts of a rising stroke that have different shades on their two flanks.
+fn shades_along(stroke: Stroke, unlit: Shades, fans: [Fan]) -> List<Span<Shades>> {
+  var open: List<Span<Shades>> = [Span { from: stroke.from, to: stroke.to, value: unlit }]
+  for lamp, fan in fans {
+    (first, last) = (open.first() else break, open.last() else break)
+    light = fan.light_on(Stroke { ..stroke, from: first.from, to: last.to })
+    if light.is_empty() { continue }
+    open = still_open(overlay(open, light, (edit shades, flanks) => shades.light(lamp, flanks)))
+  }
+
+  open.filter(span => span.value.left != span.value.right)
+}
+
+fn Shades.light(edit self, lamp: Size, flanks: Flanks) {
+  if flanks is not :right { @left = @left.lit_by(lamp) }
+  if flanks is not :left { @right = @right.lit_by(lamp) }
+}
+
+fn Shade.lit_by(self, lamp: Size) -> Shade {
+  match self {
+    :dark => :alone(lamp)
+    :alone(other) => if other == lamp { self } else { :several }
+    :several | :outside => self
+  }
+}
+
+// Drops the spans that no more light can change, and joins neighbors that are alike. Where lamps
+// are many, that ends the search after a few of them.
+fn still_open(spans: [Span<Shades>]) -> List<Span<Shades>> {
+  var open = List<Span<Shades>>()
+  for span in spans {
+    if span.value.left is :several | :outside and span.value.right is :several | :outside {
+      continue
+    }
+
+    if edit open.last() is some(last) and last.value == span.value and last.to.is_at(span.from) {
+      last.to = span.to
+    } else {
+      open.push(span)
+    }
+  }
+
+  open
+}
