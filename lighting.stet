@@ -31,6 +31,9 @@ pub data SideFace { side: Side, stretches: List<Stretch> }
 // The area of the floor that this lamp lights and no other does.
 pub data LampArea { lamp: LampName, area: F64 }
 
+// One connected piece of dark floor, with an `outline`, any `holes` and its `area` without them.
+pub type Patch = patch.Patch
+
 // Each area is the float that's nearest to the exact one.
 pub type Lighting {
   pub readonly lit_area: F64,
@@ -38,6 +41,10 @@ pub type Lighting {
 
   // One for every lamp, in the order of your list.
   pub readonly lit_alone: List<LampArea>,
+
+  // The floor that no lamp lights. Patches are in order of their first corners, lowest and then
+  // leftmost first, and at a tie in that of their second corners. So are a patch's holes.
+  pub readonly dark_patches: List<Patch>,
 
   // The faces of every wall, in the same order as the plan's walls.
   pub readonly walls: List<WallFaces>,
@@ -75,6 +82,7 @@ pub fn Plan.light(self, lamps: [Lamp]) -> Lighting fails LampError {
       lamp: light.lamp,
       area: rims.alone.get(light.lamp.index).map(rim => area_within(rim)) else 0.0,
     }),
+    dark_patches: patches_within(rims.dark),
     walls: List.filled_by(@walls.size, index => @walls[index].faces(pieces[index])),
     sides: Side.all.map(side => @room.face(side, pieces[@walls.size + Int(side)])),
     lights,

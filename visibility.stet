@@ -25,6 +25,7 @@ import ./src/floor { find_rims }
 import ./src/geometry {
   Segment, are_opposite, bend, cross, dot, is_between, is_on_segment, segments_cross, turn,
 }
+import ./src/patch { patches_within }
 import ./src/proofs/wedges {
   compare_rays, compare_with_sides, inner_ray_is_inside, is_inside, is_up_to, wedge_is_inside,
   wedges_join, wedges_overlap,

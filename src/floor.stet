@@ -16,7 +16,7 @@ type Shade = dark | alone(Size) | several | outside
 data Shades { left: Shade, right: Shade }
 
 // The borders of the dark floor, and of the floor that each lamp lights alone. Each stroke has that
-// floor on its left.
+// floor on its left, and those of the dark floor only meet at their ends.
 pub data Rims { dark: List<Stroke>, alone: Map<Size, List<Stroke>> }
 
 // A lamp is known by its fan's position.
@@ -82,14 +82,17 @@ fn unlit_shade(sides: [Stroke], stroke: Stroke) -> Shade {
 // Returns the parts of a rising stroke that have different shades on their two flanks.
 fn shades_along(stroke: Stroke, unlit: Shades, fans: [Fan]) -> List<Span<Shades>> {
   var open: List<Span<Shades>> = [Span { from: stroke.from, to: stroke.to, value: unlit }]
+  var touches = List<Span<Flanks>>()
   for lamp, fan in fans {
     (first, last) = (open.first() else break, open.last() else break)
     light = fan.light_on(Stroke { ..stroke, from: first.from, to: last.to })
     if light.is_empty() { continue }
+    touches.append(light.filter(span => span.from.is_at(span.to)))
     open = still_open(overlay(open, light, (edit shades, flanks) => shades.light(lamp, flanks)))
   }
 
-  open.filter(span => span.value.left != span.value.right)
+  // Light that only touches a border can still divide the dark floor there, so it cuts the border.
+  overlay(open.filter(span => span.value.left != span.value.right), touches, (edit _, _) => {})
 }
 
 fn Shades.light(edit self, lamp: Size, flanks: Flanks) {

@@ -5,7 +5,7 @@ import ./corner { Corner }
 import ./geometry { Vector, cross }
 import ./stroke { Stroke }
 
-// Each stroke leads to the next, and the first is the one that leaves the lowest corner.
+// Each stroke turns into the next, and the first is the one that leaves the lowest corner.
 pub data Ring { strokes: List<Stroke> } where strokes.size > 0
 
 // Returns the rings in the order of their first strokes. The rim's strokes have the region on their
@@ -75,6 +75,7 @@ fn links_of(leaving: [Stroke]) -> List<Link> {
   links
 }
 
+// Starts the ring at its lowest corner, and joins the strokes that go straight on.
 fn ring_of(strokes: [Stroke]) -> Ring {
   require strokes.size > 0
 
@@ -83,22 +84,20 @@ fn ring_of(strokes: [Stroke]) -> Ring {
     if stroke.from.is_before(strokes[lowest].from) { lowest = at }
   }
 
-  Ring { strokes: strokes[lowest..] + strokes[..lowest] }
-}
-
-// Returns the corners at which the ring turns, starting with its lowest.
-pub fn Ring.corners(self) -> List<Corner> {
-  claim result.size > 0
-
-  var corners: List<Corner> = [@strokes[0].from]
-  for at in 1..@strokes.size {
-    if cross(@strokes[at - 1].line.way, @strokes[at].line.way) != 0 {
-      corners.push(@strokes[at].from)
+  var sides: List<Stroke> = [strokes[lowest]]
+  for stroke in strokes[lowest + 1..] + strokes[..lowest] {
+    edit last = sides[sides.size - 1]
+    if cross(last.line.way, stroke.line.way) == 0 {
+      last.to = stroke.to
+    } else {
+      sides.push(stroke)
     }
   }
 
-  corners
+  Ring { strokes: sides }
 }
+
+pub fn Ring.corners(self) -> List<Corner> { @strokes.map(stroke => stroke.from) }
 
 // Whether the ring turns left at its lowest corner.
 pub fn Ring.is_counterclockwise(self) -> Bool {
