@@ -120,3 +120,11 @@ pub fn area_of(cells: [Cell]) -> F64 {
   for cell in cells { total = total.plus(cell.twice_area) }
   total.above.divide_to_float(total.below.mul_int(2)) else panic("no room is too large for a float")
 }
+
+// Whether the cells share more than a point of their edges. The first mustn't be in a later strip.
+pub fn are_joined(a: Cell, b: Cell) -> Bool {
+  if a.strip == b.strip { return a.roof == b.floor or b.roof == a.floor }
+  a.strip + 1 == b.strip and [a.floor.right, b.floor.left].all(low => {
+    low.is_under(a.roof.right) and low.is_under(b.roof.left)
+  })
+}

@@ -120,3 +120,31 @@ pub fn LitScene.random_lamp(self, edit rng: Rng) -> Lamp {
     }
   }
 }
+
+// A grid of small cells, most of them walled in and some cut by a diagonal, with lamps in a few.
+// That makes holes, patches within holes, and rings that touch.
+pub fn tiled_scene(edit rng: Rng) -> LitScene {
+  count = 3 + rng.below(3)
+  var scene = LitScene { room: square(4 * count), lamps: [] }
+  for y in 0..4 * count by 4 {
+    for x in 0..4 * count by 4 {
+      if rng.chance(0.9) { scene.walls.push(wall("across", x, y, x + 4, y)) }
+      if rng.chance(0.9) { scene.walls.push(wall("up", x, y, x, y + 4)) }
+      match rng.below(4) {
+        0 => scene.walls.push(wall("rising", x, y, x + 4, y + 4))
+        1 => scene.walls.push(wall("falling", x, y + 4, x + 4, y))
+        else => {}
+      }
+
+      is_inner = 0 < min(x, y) and max(x, y) < 4 * count - 4
+      for (dx, dy) in [(2, 1), (2, 3)] {
+        if rng.chance(if is_inner { 0.5 } else { 0.1 }) {
+          aim = if rng.chance(0.2) { random_cone(edit rng) } else { none }
+          scene.lamps.push(lamp("lamp", x + dx, y + dy, aim))
+        }
+      }
+    }
+  }
+
+  scene
+}
