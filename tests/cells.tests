@@ -47,6 +47,17 @@ fn widened(n: Fraction) -> Ratio {
   Ratio { above: Integer.from_i128(n.numerator), below: Integer.from_i128(n.denominator) }
 }
 
+// Whether this is lower than the other, or level with it and to its left.
+pub fn Spot.is_lower(self, other: Spot) -> Bool {
+  if @y == other.y { @x.is_under(other.x) } else { @y.is_under(other.y) }
+}
+
+pub fn bend(a: Spot, b: Spot, c: Spot) -> Ratio {
+  b.x.minus(a.x).times(c.y.minus(a.y)).minus(b.y.minus(a.y).times(c.x.minus(a.x)))
+}
+
+pub fn turn(a: Spot, b: Spot, c: Spot) -> Int { bend(a, b, c).above.sign() }
+
 // An edge of one of the polygons that isn't upright, where y = slope * x + height.
 data Slope { polygon: Size, left: Ratio, right: Ratio, slope: Ratio, height: Ratio }
 

@@ -1,7 +1,7 @@
 // Compares the floor's areas and patches with a slow overlay of the views' outlines.
 import random
 import visibility { ExactPoint, Patch, Room }
-import ./cells { Cell, Ratio, Spot, are_joined, area_of, cells_of, spot, whole }
+import ./cells { Cell, are_joined, area_of, bend, cells_of, spot, turn, whole }
 import ./helpers { at }
 import ./lit_scenes { LitScene, random_lit_scene, tiled_scene }
 
@@ -69,30 +69,20 @@ fn connected(cells: [Cell]) -> List<List<Cell>> {
   pieces.values()
 }
 
-fn is_lower(a: Spot, b: Spot) -> Bool {
-  if a.y == b.y { a.x.is_under(b.x) } else { a.y.is_under(b.y) }
-}
-
 fn are_in_order(rings: [List<ExactPoint>]) -> Bool {
   for nth in 1..rings.size {
     (a, b) = (rings[nth - 1], rings[nth])
     deciding = if a[0] == b[0] { 1 } else { 0 }
-    if not is_lower(spot(a[deciding]), spot(b[deciding])) { return false }
+    if not spot(a[deciding]).is_lower(spot(b[deciding])) { return false }
   }
 
   true
 }
 
-fn bend(a: Spot, b: Spot, c: Spot) -> Ratio {
-  b.x.minus(a.x).times(c.y.minus(a.y)).minus(b.y.minus(a.y).times(c.x.minus(a.x)))
-}
-
-fn turn(a: Spot, b: Spot, c: Spot) -> Int { bend(a, b, c).above.sign() }
-
 // The winding is 1 for a ring that has to run counterclockwise, and -1 for clockwise.
 fn check_ring(ring: [ExactPoint], winding: Int) {
   corners = ring.map(spot)
-  expect corners.size >= 3 and corners[1..].all(corner => is_lower(corners[0], corner))
+  expect corners.size >= 3 and corners[1..].all(corner => corners[0].is_lower(corner))
   var twice_area = whole(0)
   for nth, from in corners {
     onward = corners[nth + 1..] + corners[..nth]
@@ -101,7 +91,7 @@ fn check_ring(ring: [ExactPoint], winding: Int) {
     expect turn(from, to, others[0]) != 0
     for step, other in others {
       expect other != from and other != to
-      expect is_lower(from, other) != is_lower(other, to) or turn(from, to, other) != 0
+      expect from.is_lower(other) != other.is_lower(to) or turn(from, to, other) != 0
       next = others.get(step + 1) else break
       expect turn(from, to, other) * turn(from, to, next) >= 0
         or turn(other, next, from) * turn(other, next, to) >= 0
