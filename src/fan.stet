@@ -14,7 +14,7 @@ pub data Fan { apex: Point, beams: List<Beam> } where beams.size > 0
 pub data Beam { from: Vector, to: Vector, wall: Line, surface: Size, first: Corner, last: Corner }
 
 pub fn Fan.new(apex: Point, sectors: [Sector]) -> Fan {
-  require sectors.size > 0, every sector in sectors { is_placeable(apex, sector) }
+  proved require sectors.size > 0, every sector in sectors { is_placeable(apex, sector) }
 
   Fan { apex, beams: sectors.map(sector => beam_of(apex, sector)) }
 }

@@ -5,6 +5,7 @@
 // light along each of those, and looks at the floor just to the left and just to the right. Light
 // that only meets other light then leaves no dark between, and the thinnest gap still does.
 
+import ./corner { Corner }
 import ./fan { Fan, Flanks }
 import ./geometry { cross }
 import ./span { Span, overlay }
@@ -22,20 +23,43 @@ pub data Rims { dark: List<Stroke>, alone: Map<Size, List<Stroke>> }
 // A lamp is known by its fan's position.
 pub fn find_rims(sides: [Stroke], fans: [Fan]) -> Rims {
   var rims = Rims { dark: [], alone: Map() }
-  for stroke in joined(sides + fans.flat_map(fan => fan.edges())) {
-    unlit = Shades {
-      left: unlit_shade(sides, stroke),
-      right: unlit_shade(sides, stroke.reversed()),
-    }
+  strokes = joined(sides + fans.flat_map(fan => fan.edges()))
 
-    for span in shades_along(stroke, unlit, fans) {
-      border = Stroke { ..stroke, from: span.from, to: span.to }
-      rims.add(border, span.value.left)
-      rims.add(border.reversed(), span.value.right)
+  // The nearest lamps settle a stroke soonest, so they're tried first, in an order that's shared by
+  // the strokes around one lamp. No answer depends on that order, so floats will do.
+  places = fans.map(fan => Place.of(Corner.at(fan.apex)))
+  for _, group in strokes.group_by(stroke => nearest(places, Place.of(stroke.from))) {
+    here = Place.of(group[0].from)
+    var order: List<Size> = List.filled_by(fans.size, lamp => lamp)
+    order.sort_by(lamp => places[lamp].distance(here))
+    for stroke in group {
+      unlit = Shades {
+        left: unlit_shade(sides, stroke),
+        right: unlit_shade(sides, stroke.reversed()),
+      }
+
+      for span in shades_along(stroke, unlit, fans, order) {
+        border = Stroke { ..stroke, from: span.from, to: span.to }
+        rims.add(border, span.value.left)
+        rims.add(border.reversed(), span.value.right)
+      }
     }
   }
 
   rims
+}
+
+// Roughly where a corner is.
+data Place { x: F64, y: F64 }
+
+fn Place.of(corner: Corner) -> Place {
+  Place { x: F64(corner.x) / F64(corner.scale), y: F64(corner.y) / F64(corner.scale) }
+}
+
+fn Place.distance(self, other: Place) -> F64 { (@x - other.x).abs() + (@y - other.y).abs() }
+
+fn nearest(places: [Place], here: Place) -> Int? {
+  places.find_min_by(place => place.distance(here))
 }
 
 fn Rims.add(edit self, border: Stroke, on_left: Shade) {
@@ -80,12 +104,12 @@ fn unlit_shade(sides: [Stroke], stroke: Stroke) -> Shade {
 }
 
 // Returns the parts of a rising stroke that have different shades on their two flanks.
-fn shades_along(stroke: Stroke, unlit: Shades, fans: [Fan]) -> List<Span<Shades>> {
+fn shades_along(stroke: Stroke, unlit: Shades, fans: [Fan], order: [Size]) -> List<Span<Shades>> {
   var open: List<Span<Shades>> = [Span { from: stroke.from, to: stroke.to, value: unlit }]
   var touches = List<Span<Flanks>>()
-  for lamp, fan in fans {
+  for lamp in order {
     (first, last) = (open.first() else break, open.last() else break)
-    light = fan.light_on(Stroke { ..stroke, from: first.from, to: last.to })
+    light = fans[lamp].light_on(Stroke { ..stroke, from: first.from, to: last.to })
     if light.is_empty() { continue }
     touches.append(light.filter(span => span.from.is_at(span.to)))
     open = still_open(overlay(open, light, (edit shades, flanks) => shades.light(lamp, flanks)))

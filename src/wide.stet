@@ -15,14 +15,15 @@ pub fn compare_products(a: Factor, b: Factor, c: Factor, d: Factor) -> Int {
   proof multiplies_out(a, a1, a0, b, b1, b0)
   proof multiplies_out(c, c1, c0, d, d1, d0)
   low = a0 * b0 - c0 * d0
-  middle = a1 * b0 + a0 * b1 - c1 * d0 - c0 * d1 + low.floor_div(base)
-  high = a1 * b1 - c1 * d1 + middle.floor_div(base)
-  prove a * b - c * d == (high * base + middle.floor_mod(base)) * base + low.floor_mod(base)
+  middle = a1 * b0 + a0 * b1 - c1 * d0 - c0 * d1 + (low >> 63)
+  high = a1 * b1 - c1 * d1 + (middle >> 63)
+  prove a * b - c * d == (high * base + (middle & (base - 1))) * base + (low & (base - 1))
   if high != 0 { return Int(high.sign()) }
-  if middle.floor_mod(base) > 0 or low.floor_mod(base) > 0 { 1 } else { 0 }
+  if (middle & (base - 1)) > 0 or (low & (base - 1)) > 0 { 1 } else { 0 }
 }
 
-fn digits(n: Factor) -> (i128, i128) { (n.floor_div(base), n.floor_mod(base)) }
+// Each digit fits in an Int, so that a product of two takes one instruction.
+fn digits(n: Factor) -> (i128, i128) { (i128(Int(n >> 63)), i128(Int(n & (base - 1)))) }
 
 proof fn multiplies_out(a: Int, a1: Int, a0: Int, b: Int, b1: Int, b0: Int) {
   require a == a1 * base + a0, b == b1 * base + b0

@@ -1,0 +1,78 @@
+// Lights floors of 400 rooms, with a doorway between neighbors and a lamp in each, and prints how
+// long each took. An argument sets the number of rooms along each side.
+import arrays
+import random
+import visibility { Cone, Lamp, Plan, Point, Room, Vector, Wall }
+
+// The rooms are squares of this size, so that 400 of them fill the range of coordinates.
+const pitch = 100_000_000_000
+
+data WrongAnswer { floor: Text }
+
+// `door` is a doorway's width, as a percentage of a room's. If the floor `is_ragged`, the doorways
+// and lamps are at random places. Otherwise they all line up, and each lamp sees right across.
+data Floor { name: Text, door: Int, is_ragged: Bool = false, cone: Cone? = none }
+
+fn point(x: Int, y: Int) -> Point { Point { x, y } }
+
+fn run(floor: Floor, count: Int) {
+  size = 20 * pitch / count
+  (low, high, door) = (-10 * pitch, count * size - 10 * pitch, size / 100 * floor.door)
+  var rng = random.new(1), walls = List<Wall>(), lamps = List<Lamp>()
+  for y in low..high by size {
+    for x in low..high by size {
+      [across, up, east, north] = arrays.map([size - door, size - door, size, size], most => {
+        if floor.is_ragged { 1 + rng.below(most - 1) } else { most / 2 }
+      })
+
+      lamps.push(Lamp {
+        label: "lamp {lamps.size}",
+        viewpoint: point(x + east, y + north),
+        cone: floor.cone,
+      })
+
+      if y > low {
+        walls.push(Wall { label: "wall", from: point(x, y), to: point(x + across, y) })
+        walls.push(Wall {
+          label: "wall",
+          from: point(x + across + door, y),
+          to: point(x + size, y),
+        })
+      }
+
+      if x > low {
+        walls.push(Wall { label: "wall", from: point(x, y), to: point(x, y + up) })
+        walls.push(Wall { label: "wall", from: point(x, y + up + door), to: point(x, y + size) })
+      }
+    }
+  }
+
+  start = Clock.monotonic()
+  lighting = Plan.new(Room { left: low, bottom: low, right: high, top: high }, walls).light(lamps)
+  patches = lighting.dark_patches
+  Console.print(
+    "{floor.name}: {lamps.size} lamps left {patches.size} patches, in {Clock.monotonic() - start}"
+  )
+
+  // A lamp with no cone lights all of its own room.
+  whole = F64(high - low) * F64(high - low)
+  if patches.is_empty() != (floor.cone is none)
+      or (lighting.lit_area + lighting.dark_area - whole).abs() > whole * 1e-15
+      or (patches.sum(patch => patch.area) - lighting.dark_area).abs() > whole * 1e-12 {
+    fail WrongAnswer { floor: floor.name }
+  }
+}
+
+fn main() {
+  count = match Env.args() {
+    [given] => given.to_int() else panic("the argument is a number of rooms")
+    else => 20
+  }
+
+  camera = Cone { from: Vector { x: 3, y: -1 }, to: Vector { x: -1, y: 3 } }
+  run(Floor { name: "scattered doors", door: 20, is_ragged: true }, count)
+  run(Floor { name: "doors in line", door: 20 }, count)
+  run(Floor { name: "cameras", door: 20, is_ragged: true, cone: camera }, count)
+  run(Floor { name: "wide doors", door: 50 }, count)
+  run(Floor { name: "wide scattered doors", door: 50, is_ragged: true }, count)
+}
