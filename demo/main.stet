@@ -1,6 +1,7 @@
-// Draws a flat that's lit by a lamp and watched by a camera, and prints the picture as SVG.
+// Draws a flat that's lit by a lamp and watched by a camera, and prints the picture as SVG. The
+// patches that neither reaches are black, with a red rim.
 import markup
-import visibility { Cone, ExactPoint, Plan, Point, Room, View, Wall }
+import visibility { Cone, ExactPoint, Lamp, Patch, Plan, Point, Room, View, Wall }
 
 const room = Room { left: 0, bottom: 0, right: 120, top: 80 }
 const lamp = Point { x: 34, y: 34 }
@@ -50,6 +51,14 @@ fn draw_lit_pieces(view: View, color: Str) -> List<Html> {
   view.walls.flat_map(wall => wall.pieces.map(piece => line(piece.from, piece.to, color)))
 }
 
+// A hole runs the other way from its outline, so it's left unfilled.
+fn draw_patch(patch: Patch) -> Html {
+  rings = ([patch.outline] + patch.holes).map(ring => "M {ring.map(position).join(" L ")} Z")
+  """
+    <path d="{rings.join(" ")}" fill="black" stroke="crimson" stroke-width="0.4"/>
+    """
+}
+
 fn main() {
   plan = flat()
   lit = plan.view_from(lamp)
@@ -61,6 +70,11 @@ fn main() {
   watched = plan.view_from(camera, cone)
 
   var shapes: List<Html> = [draw_region(lit, "gold"), draw_region(watched, "deepskyblue")]
+  lamps = [
+    Lamp { label: "lamp", viewpoint: lamp },
+    Lamp { label: "camera", viewpoint: camera, cone },
+  ]
+  shapes.append(plan.light(lamps).dark_patches.map(draw_patch))
   for wall in plan.walls {
     shapes.push(line(ExactPoint.from_point(wall.from), ExactPoint.from_point(wall.to), "slategray"))
   }
