@@ -58,21 +58,18 @@ pub type Lighting {
 // What's kept of a lamp's view. The whole of one has an entry for every wall.
 type Light { lamp: LampName, viewpoint: Point, sectors: List<Sector> }
   claim is_fan(@sectors)
+  claim every sector in @sectors { is_placeable(@viewpoint, sector) }
 
 // Lights the plan with any number of lamps. If some lamps' views are refused, it names the first.
 pub fn Plan.light(self, lamps: [Lamp]) -> Lighting fails LampError {
-  var lights = List<Light>()
-  for index, lamp in lamps {
-    name = LampName { index, label: lamp.label }
-    view = @view_from(lamp.viewpoint, lamp.cone) catch reason {
-      fail LampError { lamp: name, reason }
-    }
+  // The library's big integers multiply and divide by halves, which is a recursion of log n levels.
+  claim never panics except ["deep recursion"]
+  claim succeeds == every lamp in lamps { @allows(lamp.viewpoint, lamp.cone) }
+  claim if fails LampError { lamp, .. } { is_first_refused(self, lamps, lamp) }
 
-    lights.push(Light { lamp: name, viewpoint: lamp.viewpoint, sectors: view.sectors })
-  }
-
-  fans = lights.map(light => Fan.new(light.viewpoint, light.sectors))
-  pieces = lit_pieces(@walls.size + Side.all.size, lights, fans)
+  lights = @lights(lamps)
+  fans = lights.map(light => light.fan())
+  pieces = lit_pieces(lights, fans)
   sides = Side.all.map(side => Stroke.along(@room.segment(side)))
   rims = find_rims(sides, fans)
   Lighting {
@@ -83,11 +80,52 @@ pub fn Plan.light(self, lamps: [Lamp]) -> Lighting fails LampError {
       area: rims.alone.get(light.lamp.index).map(rim => area_within(rim)) else 0.0,
     }),
     dark_patches: patches_within(rims.dark),
-    walls: List.filled_by(@walls.size, index => @walls[index].faces(pieces[index])),
-    sides: Side.all.map(side => @room.face(side, pieces[@walls.size + Int(side)])),
+    walls: List.filled_by(@walls.size, index => @walls[index].faces(pieces.get(index) else [])),
+    sides: Side.all.map(side => @room.face(side, pieces.get(@walls.size + Int(side)) else [])),
     lights,
   }
 }
+
+fn Plan.lights(self, lamps: [Lamp]) -> List<Light> fails LampError {
+  claim succeeds == every lamp in lamps { @allows(lamp.viewpoint, lamp.cone) }
+  claim if fails LampError { lamp, .. } { is_first_refused(self, lamps, lamp) }
+
+  var lights = List<Light>()
+  for index, lamp in lamps {
+    invariant every done in lamps[..index] { @allows(done.viewpoint, done.cone) }
+
+    name = LampName { index, label: lamp.label }
+    light = @light_of(name, lamp) catch reason { fail LampError { lamp: name, reason } }
+    lights.push(light)
+  }
+
+  lights
+}
+
+spec fn is_first_refused(plan: Plan, lamps: [Lamp], name: LampName) -> Bool {
+  lamp = lamps.get(name.index) else return false
+  lamp.label == name.label
+    and not plan.allows(lamp.viewpoint, lamp.cone)
+    and every earlier in lamps[..name.index] { plan.allows(earlier.viewpoint, earlier.cone) }
+}
+
+fn Plan.light_of(self, name: LampName, lamp: Lamp) -> Light fails ViewError {
+  claim succeeds == @allows(lamp.viewpoint, lamp.cone)
+
+  sectors = @view_from(lamp.viewpoint, lamp.cone).sectors
+  proof sectors_are_placeable(self, lamp.viewpoint, sectors)
+  Light { lamp: name, viewpoint: lamp.viewpoint, sectors }
+}
+
+proof fn sectors_are_placeable(plan: Plan, viewpoint: Point, sectors: [Sector]) {
+  require is_fan(sectors), every sector in sectors { is_on_nearest(plan, viewpoint, sector) }
+  claim every sector in sectors { is_placeable(viewpoint, sector) }
+
+  sides_reach_blockers(sectors)
+  prove every sector in sectors { is_blocker_of(plan, viewpoint, sector.blocker) }
+}
+
+fn Light.fan(self) -> Fan { Fan.new(@viewpoint, @sectors) }
 
 // Returns the lamps whose views contain the point, in the order of your list.
 pub fn Lighting.lamps_at(self, point: Point) -> List<LampName> {
@@ -103,12 +141,14 @@ pub fn Lighting.lamps_at(self, point: Point) -> List<LampName> {
 data Source { lamp: LampName, viewpoint: Point }
 
 // Gathers the lit pieces of each surface, which is a wall or a side, with their lamps in order.
-fn lit_pieces(surface_count: Size, lights: [Light], fans: [Fan]) -> List<List<Span<Source>>> {
-  var pieces = List.filled(surface_count, List<Span<Source>>())
+fn lit_pieces(lights: [Light], fans: [Fan]) -> Map<Size, List<Span<Source>>> {
+  require lights.size == fans.size
+
+  var pieces = Map<Size, List<Span<Source>>>()
   for index, fan in fans {
     source = Source { lamp: lights[index].lamp, viewpoint: fan.apex }
     for beam in fan.beams {
-      pieces[beam.surface].push(Span.between(beam.first, beam.last, source))
+      pieces.get_or_insert(beam.surface, []).push(Span.between(beam.first, beam.last, source))
     }
   }
 

@@ -20,7 +20,7 @@ import ./src/blocker {
 import ./src/corner { Corner }
 import ./src/crossing { find_crossing }
 import ./src/exact
-import ./src/fan { Fan }
+import ./src/fan { Fan, is_placeable }
 import ./src/floor { find_rims }
 import ./src/geometry {
   Segment, are_opposite, bend, cross, dot, is_between, is_on_segment, segments_cross, turn,

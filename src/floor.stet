@@ -30,8 +30,7 @@ pub fn find_rims(sides: [Stroke], fans: [Fan]) -> Rims {
   places = fans.map(fan => Place.of(Corner.at(fan.apex)))
   for _, group in strokes.group_by(stroke => nearest(places, Place.of(stroke.from))) {
     here = Place.of(group[0].from)
-    var order: List<Size> = List.filled_by(fans.size, lamp => lamp)
-    order.sort_by(lamp => places[lamp].distance(here))
+    order = nearest_first(places, here)
     for stroke in group {
       unlit = Shades {
         left: unlit_shade(sides, stroke),
@@ -60,6 +59,14 @@ fn Place.distance(self, other: Place) -> F64 { (@x - other.x).abs() + (@y - othe
 
 fn nearest(places: [Place], here: Place) -> Int? {
   places.find_min_by(place => place.distance(here))
+}
+
+fn nearest_first(places: [Place], here: Place) -> List<Size> {
+  claim every lamp in result { lamp < places.size }
+
+  var order: List<Size> = List.filled_by(places.size, lamp => lamp)
+  order.sort_by(lamp => places[lamp].distance(here))
+  order
 }
 
 fn Rims.add(edit self, border: Stroke, on_left: Shade) {
@@ -105,6 +112,8 @@ fn unlit_shade(sides: [Stroke], stroke: Stroke) -> Shade {
 
 // Returns the parts of a rising stroke that have different shades on their two flanks.
 fn shades_along(stroke: Stroke, unlit: Shades, fans: [Fan], order: [Size]) -> List<Span<Shades>> {
+  proved require every lamp in order { lamp < fans.size }
+
   var open: List<Span<Shades>> = [Span { from: stroke.from, to: stroke.to, value: unlit }]
   var touches = List<Span<Flanks>>()
   for lamp in order {

@@ -13,32 +13,52 @@ pub data Ring { strokes: List<Stroke> } where strokes.size > 0
 pub fn rings_of(rim: [Stroke]) -> List<Ring> {
   var strokes = copy rim
   strokes.sort_with(leaves_before)
-  links = links_of(strokes)
+  var rings = walk(strokes)
+  rings.sort_with((a, b) => leaves_before(a.strokes[0], b.strokes[0]))
+  rings
+}
 
-  // A walk comes back to a corner where a hole touches the outline or another hole. The part of the
-  // walk since it was last there is a ring of its own.
-  var rings = List<Ring>(), path = List<Size>()
-  var is_walked = List.filled(strokes.size, false), is_on_path = List.filled(strokes.size, false)
-  for start in 0..strokes.size {
-    var at = start
+fn walk(strokes: [Stroke]) -> List<Ring> {
+  links = strokes.map(stroke => link_of(strokes, stroke))
+  loops_of(links).map(steps => ring_of(steps.map(step => strokes[step])))
+}
+
+// A walk comes back to a corner where a hole touches the outline or another hole. The part of the
+// walk since it was last there is a loop of its own.
+fn loops_of(links: [Link]) -> List<List<Size>> {
+  require every link in links { link.next < links.size and link.corner < links.size }
+  claim every steps in result { steps.size > 0 and are_below(steps, links.size) }
+
+  var loops = List<List<Size>>()
+  var is_walked = List.filled(links.size, false), is_on_path = List.filled(links.size, false)
+  for start in 0..links.size {
+    invariant every steps in loops { steps.size > 0 and are_below(steps, links.size) }
+
+    var at = start, path = List<Size>()
     while not is_walked[at] {
+      invariant 0 <= at < links.size and are_below(path, links.size)
+      invariant every steps in loops { steps.size > 0 and are_below(steps, links.size) }
       decreases is_walked.count(is_done => not is_done)
 
-      (is_walked[at], is_on_path[links[at].corner]) = (true, true)
+      is_walked[at] = true
+      is_on_path[links[at].corner] = true
       path.push(at)
       at = links[at].next
       corner = links[at].corner
-      if is_on_path[corner]
-          and path.find_last_where(step => links[step].corner == corner) is some(since) {
+      if not is_on_path[corner] { continue }
+      if path.find_last_where(step => links[step].corner == corner) is some(since) {
         steps = path.split_off(since)
         for step in steps { is_on_path[links[step].corner] = false }
-        rings.push(ring_of(steps.map(step => strokes[step])))
+        loops.push(steps)
       }
     }
   }
 
-  rings.sort_with((a, b) => leaves_before(a.strokes[0], b.strokes[0]))
-  rings
+  loops
+}
+
+spec fn are_below(steps: [Size], count: Int) -> Bool {
+  every step in steps { step < count }
 }
 
 // Orders strokes by the corners that they leave, and then counterclockwise from +x.
@@ -50,29 +70,27 @@ fn leaves_before(a: Stroke, b: Stroke) -> Bool {
 // The stroke that follows one, and a number for the corner that it leaves.
 data Link { next: Size, corner: Size }
 
-// Around a corner, the strokes that leave take turns with those that arrive. Each that arrives goes
-// on by the next one clockwise, which bounds the same wedge of the region. So a walk never passes
-// between two pieces that only touch there.
-fn links_of(leaving: [Stroke]) -> List<Link> {
-  claim result.size == leaving.size
-  claim every link in result { link.next < leaving.size and link.corner < leaving.size }
+// A stroke that arrives at a corner goes on by the next one clockwise, which bounds the same wedge
+// of the region. So a walk never passes between two pieces that only touch there.
+fn link_of(strokes: [Stroke], stroke: Stroke) -> Link {
+  require strokes.size > 0
+  claim result.next < strokes.size and result.corner < strokes.size
 
-  // As many arrive at a corner as leave it, so a corner has the same positions in both lists.
-  var arriving = List.filled_by(leaving.size, at => at)
-  arriving.sort_with((a, b) => leaves_before(leaving[a].reversed(), leaving[b].reversed()))
-  var links = List.filled(leaving.size, Link { next: 0, corner: 0 }), first = 0
-  for last in 0..leaving.size {
-    if leaving.get(last + 1) is some(after) and after.from.is_at(leaving[last].from) { continue }
-    is_in_step = leaves_before(leaving[first], leaving[arriving[first]].reversed())
-    for at in first..last + 1 {
-      links[arriving[at]].next = if is_in_step { at } else if at == first { last } else { at - 1 }
-      links[at].corner = first
-    }
-
-    first = last + 1
+  back = stroke.reversed()
+  next = strokes[1..].partition_point(other => leaves_before(other, back))
+  is_found = strokes[next].from.is_at(stroke.to) and leaves_before(strokes[next], back)
+  Link {
+    next: if is_found { next } else { last_leaving(strokes, stroke.to) },
+    corner: last_leaving(strokes, stroke.from),
   }
+}
 
-  links
+// Returns the position of the last stroke that leaves one of the rim's corners.
+fn last_leaving(strokes: [Stroke], corner: Corner) -> Size {
+  require strokes.size > 0
+  claim result < strokes.size
+
+  strokes[1..].partition_point(other => not corner.is_before(other.from))
 }
 
 // Starts the ring at its lowest corner, and joins the strokes that go straight on.

@@ -4,6 +4,9 @@ pub type Factor = i128 where -(1 << 125) < it < 1 << 125
 
 const base: i128 = 1 << 63
 
+type High = i128 where -(1 << 62) <= it < 1 << 62
+type Low = i128 where 0 <= it < base
+
 // Returns the sign of a * b - c * d, by long multiplication with two digits to each factor.
 pub fn compare_products(a: Factor, b: Factor, c: Factor, d: Factor) -> Int {
   claim result == if a * b < c * d { -1 } else if a * b > c * d { 1 } else { 0 }
@@ -15,7 +18,7 @@ pub fn compare_products(a: Factor, b: Factor, c: Factor, d: Factor) -> Int {
   proof multiplies_out(a, a1, a0, b, b1, b0)
   proof multiplies_out(c, c1, c0, d, d1, d0)
   low = a0 * b0 - c0 * d0
-  middle = a1 * b0 + a0 * b1 - c1 * d0 - c0 * d1 + (low >> 63)
+  middle = mixed(a1, b0) + mixed(b1, a0) - mixed(c1, d0) - mixed(d1, c0) + (low >> 63)
   high = a1 * b1 - c1 * d1 + (middle >> 63)
   prove a * b - c * d == (high * base + (middle & (base - 1))) * base + (low & (base - 1))
   if high != 0 { return Int(high.sign()) }
@@ -23,7 +26,17 @@ pub fn compare_products(a: Factor, b: Factor, c: Factor, d: Factor) -> Int {
 }
 
 // Each digit fits in an Int, so that a product of two takes one instruction.
-fn digits(n: Factor) -> (i128, i128) { (i128(Int(n >> 63)), i128(Int(n & (base - 1)))) }
+fn digits(n: Factor) -> (High, Low) {
+  claim n == result.0 * base + result.1
+
+  (i128(Int(n >> 63)), i128(Int(n & (base - 1))))
+}
+
+fn mixed(high: High, low: Low) -> i128 {
+  claim result == high * low and -(1 << 125) + (1 << 62) <= result <= (1 << 125) - (1 << 62)
+
+  high * low
+}
 
 proof fn multiplies_out(a: Int, a1: Int, a0: Int, b: Int, b1: Int, b0: Int) {
   require a == a1 * base + a0, b == b1 * base + b0
