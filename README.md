@@ -3,7 +3,8 @@
 Works out exactly what can be seen from one point of a floor plan. You give it a room, labeled walls
 that don't cross, a viewpoint and perhaps a viewing cone. It returns the outline of the visible
 region, with each edge marked as a piece of wall or a shadow boundary, and the lit pieces of every
-wall. Corners are exact fractions, so there's no tolerance to tune.
+wall. Corners are exact fractions, so there's no tolerance to tune. It can also light a
+plan with several lamps, and find what stays dark.
 
 Add it to your project with `stet add DIR local/visibility`, where DIR is this folder.
 
@@ -74,8 +75,42 @@ lit in front: true
 lit behind: false
 ```
 
-demo/main.stet draws a flat with a lamp and a camera. `stet build demo/main.stet -o tmp/demo` builds
-it, and `tmp/demo > flat.svg` saves the picture.
+Several lamps give one result, which says what stays dark and what each lamp adds. A lamp that lights
+no area alone can be spared, though only one such lamp at a time.
+
+```stet
+import local/visibility { Lamp, Plan, Point, Room, Wall }
+
+fn main() {
+  room = Room { left: 0, bottom: 0, right: 10, top: 10 }
+  screen = Wall { label: "screen", from: Point { x: 4, y: 6 }, to: Point { x: 6, y: 6 } }
+  lamps = [
+    Lamp { label: "desk", viewpoint: Point { x: 2, y: 2 } },
+    Lamp { label: "sofa", viewpoint: Point { x: 8, y: 2 } },
+  ]
+
+  lighting = Plan.new(room, [screen]).light(lamps)
+  Console.print("{lighting.lit_area} is lit, and {lighting.dark_area} is dark")
+  for alone in lighting.lit_alone { Console.print("{alone.lamp} alone lights {alone.area}") }
+  for patch in lighting.dark_patches { Console.print("dark within {patch.outline}") }
+  for stretch in lighting.walls[0].right {
+    Console.print("{stretch.from} to {stretch.to} is lit by {stretch.lamps}")
+  }
+
+  Console.print("(8, 9) is lit by {lighting.lamps_at(Point { x: 8, y: 9 })}")
+}
+```
+```text
+98 is lit, and 2 is dark
+lamp 0 (desk) alone lights 10
+lamp 1 (sofa) alone lights 10
+dark within [(4, 6), (6, 6), (5, 8)]
+(4, 6) to (6, 6) is lit by [lamp 0 (desk), lamp 1 (sofa)]
+(8, 9) is lit by [lamp 1 (sofa)]
+```
+
+demo/main.stet draws a flat with a lamp and a camera, and the patches that neither reaches.
+`stet build demo/main.stet -o tmp/demo` builds it, and `tmp/demo > flat.svg` saves the picture.
 
 ## Calls
 x grows to the right and y grows upward. Coordinates are integers from -10^12 to 10^12, which is
@@ -91,6 +126,12 @@ number from outside with `Coordinate.of(n)`.
 | `view.walls` | Each wall's `label` and lit `pieces`, in the order of your list. The pieces run the same way as their wall. |
 | `view.contains(point)` | Says exactly whether a point is visible. One on the outline is. |
 | `view.area()` | Returns the region's area. It's worked out to over 40 digits, and then rounded to the nearest float. |
+| `plan.light(lamps)` | Lights the plan with any number of lamps, each with a `label`, a `viewpoint` and perhaps a `cone`. It fails with a `LampError`, which has the first `lamp` whose view is refused, and that view's `reason`. A lamp is named by its `index` and `label`, and lamps are always listed in your order. |
+| `lighting.lamps_at(point)` | Returns the lamps whose views contain the point. |
+| `lighting.walls` | Each wall's `label`, and the stretches of its `left` and `right` faces, from the wall's `from` to its `to`. A stretch has a `from`, a `to` and its `lamps`, which differ from its neighbors' and are none if it's dark. A wall of no length has no stretches. |
+| `lighting.sides` | The bottom, right, top and left `side`, each with the `stretches` of its inner face, counterclockwise around the room. |
+| `lighting.lit_area`, `dark_area`, `lit_alone` | The floor's areas, each the float that's nearest to the exact one. `lit_alone` has each `lamp`, and the `area` that no other lights. |
+| `lighting.dark_patches` | The connected pieces of dark floor. Each has an `outline` that runs counterclockwise, `holes` that run clockwise, and its `area` without them. Each ring starts at its lowest corner, or the leftmost of those, turns at every corner and never touches itself. Patches and holes are in order of their first corners, and then their second. |
 | `corner.x`, `corner.y` | Fractions in lowest terms, with a `numerator` and a `denominator`. `to_float()` returns the nearest float. |
 
 A viewpoint on a wall or a side is accepted if no wall leads off from it strictly inside the cone,
@@ -103,6 +144,11 @@ lit, whichever side the lamp is on.
 
 Making a plan or a view takes about n log n steps for n walls. With a million walls, the worst of the
 layouts in test/large.stet took about 5 seconds to check and 3 to view, and memory peaked at 1.4 GB.
+
+Lighting a floor of 400 rooms, with a doorway between neighbors and a lamp in each, took 1 to 4
+seconds in test/many_lamps.stet, with coordinates that fill their range. Those doorways are a fifth
+to a half of a wall. The time grows with how far the lamps see: with scattered doorways that take up
+80% of each wall it was 12 seconds, and with aligned ones that take up 90%, about 50.
 
 ## What's proved
 These hold for every input. The claims are on `Plan.new` and `Plan.view_from`, their terms are
@@ -140,13 +186,18 @@ the room and can be reached just beside the line of sight, within the cone and p
   are strictly inside it. The same goes for a narrower cone within a wider one, and it's accepted
   wherever the wider one is.
 
+**Several lamps.** The claims are on `Plan.light`.
+- Lighting a plan succeeds exactly when every lamp's view would. A refusal names the first lamp
+  whose view is refused.
+
 **Where the proofs stop**
 - A ray is one whose direction is a `Vector`, and a point is a `Point`. Nothing is claimed of the
   directions and points between those, apart from the outline's own corners and the directions
   looked in.
 - They assume that there's enough memory, and that Stet's library does what it claims, as when it
-  sorts. `stet prove` also lists `find_crossing` as assumed to return, since claims call its
-  comparison. Its own claims say that it does.
+  sorts. For `plan.light`, they also assume enough stack for the library's big integers, and don't
+  say that it finishes. `stet prove` also lists `find_crossing` as assumed to return, since claims
+  call its comparison. Its own claims say that it does.
 
 Your project's first `stet prove` checks the package's internal preconditions again. To prove that
 your own function doesn't panic, give it `claim never panics`. Stet refuses the package's calls in a
@@ -155,6 +206,10 @@ file that says `must not panic`.
 ## What's only tested
 - That `area` and `to_float` return the nearest float, and so that adding a wall never raises `area`.
 - How points and errors print.
+- With several lamps: the reason that a refusal gives, a point's lamps, the stretches, the areas and
+  the dark patches, and so what adding a lamp or a wall or reordering the lamps does to them. Areas
+  and patches are compared with a slow overlay of the views in fractions of any size, and stretches
+  with each view's lit pieces.
 
 The tests also compare whole views with a slow model that shares no code with the package. They use
 oblong rooms, viewpoints on walls and sides, and scenes at the limit of coordinates whose corners
