@@ -1,4 +1,3 @@
-import arrays
 import ./blocker { Blocker }
 import ./geometry { Segment }
 import ./sweep { sweep }
@@ -46,7 +45,7 @@ test "a cone's apex touches a stroke that passes through it" {
 }
 
 test "the search skips no beam that lights a stroke" (ends: [u8; 4], is_cone: Bool) {
-  [x1, y1, x2, y2] = arrays.map(ends, end => Int(end) % 11)
+  [x1, y1, x2, y2] = ends.map(end => Int(end) % 11) else panic("there are four")
   if (x1, y1) == (x2, y2) { return }
   view = if is_cone { fan(Vector { x: 1, y: 2 }, Vector { x: 2, y: 1 }) } else { fan() }
   stroke = Stroke.along(segment(x1, y1, x2, y2)).rising()

@@ -1,6 +1,5 @@
 // Lights floors of 400 rooms, with a doorway between neighbors and a lamp in each, and prints how
 // long each took. An argument sets the number of rooms along each side.
-import arrays
 import random
 import visibility { Cone, Lamp, Plan, Point, Room, Vector, Wall }
 
@@ -15,16 +14,18 @@ data Floor { name: Text, door: Int, is_ragged: Bool = false, cone: Cone? = none 
 
 fn point(x: Int, y: Int) -> Point { Point { x, y } }
 
+fn Floor.offset(self, edit rng: random.Rng, most: Int) -> Int {
+  if @is_ragged { 1 + rng.below(most - 1) } else { most / 2 }
+}
+
 fn run(floor: Floor, count: Int) {
   size = 20 * pitch / count
   (low, high, door) = (-10 * pitch, count * size - 10 * pitch, size / 100 * floor.door)
   var rng = random.new(1), walls = List<Wall>(), lamps = List<Lamp>()
   for y in low..high by size {
     for x in low..high by size {
-      [across, up, east, north] = arrays.map([size - door, size - door, size, size], most => {
-        if floor.is_ragged { 1 + rng.below(most - 1) } else { most / 2 }
-      })
-
+      (across, up) = (floor.offset(edit rng, size - door), floor.offset(edit rng, size - door))
+      (east, north) = (floor.offset(edit rng, size), floor.offset(edit rng, size))
       lamps.push(Lamp {
         label: "lamp {lamps.size}",
         viewpoint: point(x + east, y + north),
