@@ -1,7 +1,12 @@
 # Notes
 
 ## Open questions about the spec
-None.
+- Should an optional lamp be left off if it lights no area alone, but is the only light on part of a
+  face? That happens where the other lamps see the face edge-on. The ticket says that it's off, but
+  then adding one of those lamps would darken the face, against rule 10. For now it stays on.
+- Which optional lamp is left off, where several could each be spared but not all together? The
+  ticket doesn't say, and leaving them all off would darken the floor. For now they're decided one
+  at a time, from the last in the list to the first, so the earlier of two alike stays on.
 
 ## Rules that must always hold
 1. Each lit piece is on the nearest wall in its direction, and every direction in view has one.
@@ -19,6 +24,9 @@ None.
 10. Adding a lamp never darkens anything or raises the dark area. Adding a wall never lights any
     floor or lowers the dark area.
 11. Reordering the lamps changes no patch, and neither the lit nor the dark area.
+12. A lamp that isn't optional is never left off.
+13. A lighting is just what the lamps that are on would give by themselves, apart from their indexes
+    and the entries for the lamps that are off.
 
 ## Other rules
 - The directions that a view "looks in" are those strictly inside its cone, or all if it has none.
@@ -49,6 +57,10 @@ None.
   face's side. So a face that's seen edge-on is dark, even where the floor beside it is lit.
 - A side under a wall, or a wall under an earlier one, is dark there whatever the lamps.
 - A view contains its outline, so a point on the rim of a dark patch may be lit.
-- Two lamps that are just alike each light no area alone, though only one of them can be spared.
+- Two lamps that are just alike each light no area alone while both are on, though only one of them
+  can be spared.
+- An optional lamp is left off if the other lamps that are still on light all of its floor, and all
+  that it lights of any face. Reordering optional lamps may change which of them are off.
+- An optional lamp whose view is refused fails the call, even if it would have been left off.
 - Dark floor that touches only at points makes separate patches, and a wall with dark floor on both
   sides doesn't divide a patch.
