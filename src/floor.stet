@@ -8,6 +8,7 @@
 import ./corner { Corner }
 import ./fan { Fan, Flanks }
 import ./geometry { cross }
+import ./place { Place, nearest, nearest_first }
 import ./span { Span, overlay }
 import ./stroke { Stroke }
 
@@ -46,27 +47,6 @@ pub fn find_rims(sides: [Stroke], fans: [Fan]) -> Rims {
   }
 
   rims
-}
-
-// Roughly where a corner is.
-data Place { x: F64, y: F64 }
-
-fn Place.of(corner: Corner) -> Place {
-  Place { x: F64(corner.x) / F64(corner.scale), y: F64(corner.y) / F64(corner.scale) }
-}
-
-fn Place.distance(self, other: Place) -> F64 { (@x - other.x).abs() + (@y - other.y).abs() }
-
-fn nearest(places: [Place], here: Place) -> Int? {
-  places.find_min_by(place => place.distance(here))
-}
-
-fn nearest_first(places: [Place], here: Place) -> List<Size> {
-  claim every lamp in result { lamp < places.size }
-
-  var order: List<Size> = List.filled_by(places.size, lamp => lamp)
-  order.sort_by(lamp => places[lamp].distance(here))
-  order
 }
 
 fn Rims.add(edit self, border: Stroke, on_left: Shade) {
