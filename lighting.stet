@@ -1,8 +1,9 @@
 // What several lamps light between them, and what they leave dark.
 part of visibility
 
-// A lamp lights just what its view shows. Several may have the same label or position.
-pub data Lamp { label: Text, viewpoint: Point, cone: Cone? = none }
+// A lamp lights just what its view shows. Several may have the same label or position. One that
+// `is_optional` is left off where it adds nothing, and any other is always on.
+pub data Lamp { label: Text, viewpoint: Point, cone: Cone? = none, is_optional: Bool = false }
 
 // Names a lamp by its label, and by its position in the list that the plan was lit with.
 pub data LampName { index: Size, label: Text }
@@ -39,7 +40,10 @@ pub type Lighting {
   pub readonly lit_area: F64,
   pub readonly dark_area: F64,
 
-  // One for every lamp, in the order of your list.
+  // The optional lamps that were left off, in the order of your list. They light nothing.
+  pub readonly left_off: List<LampName>,
+
+  // One for every lamp, in the order of your list. It's 0 for a lamp that's off.
   pub readonly lit_alone: List<LampArea>,
 
   // The floor that no lamp lights. Patches are in order of their first corners, lowest and then
@@ -52,6 +56,7 @@ pub type Lighting {
   // The room's bottom, right, top and left sides, in that order.
   pub readonly sides: List<SideFace>,
 
+  // Just the lamps that are on.
   lights: List<Light>,
 }
 
@@ -67,18 +72,17 @@ pub fn Plan.light(self, lamps: [Lamp]) -> Lighting fails LampError {
   claim succeeds == every lamp in lamps { @allows(lamp.viewpoint, lamp.cone) }
   claim if fails LampError { lamp, .. } { is_first_refused(self, lamps, lamp) }
 
-  lights = @lights(lamps)
-  fans = lights.map(light => light.fan())
+  var lights = @lights(lamps)
+  var fans = lights.map(light => light.fan())
+  left_off = leave_off(lamps, edit lights, edit fans)
   pieces = lit_pieces(lights, fans)
   sides = Side.all.map(side => Stroke.along(@room.segment(side)))
   rims = find_rims(sides, fans)
   Lighting {
     lit_area: area_within(sides + rims.dark.map(border => border.reversed())),
     dark_area: area_within(rims.dark),
-    lit_alone: lights.map(light => LampArea {
-      lamp: light.lamp,
-      area: rims.alone.get(light.lamp.index).map(rim => area_within(rim)) else 0.0,
-    }),
+    left_off,
+    lit_alone: areas_alone(lamps, lights, rims.alone),
     dark_patches: patches_within(rims.dark),
     walls: List.filled_by(@walls.size, index => @walls[index].faces(pieces.get(index) else [])),
     sides: Side.all.map(side => @room.face(side, pieces.get(@walls.size + Int(side)) else [])),
@@ -126,6 +130,36 @@ proof fn sectors_are_placeable(plan: Plan, viewpoint: Point, sectors: [Sector]) 
 }
 
 fn Light.fan(self) -> Fan { Fan.new(@viewpoint, @sectors) }
+
+// Removes the light and the fan of each optional lamp that adds nothing, and names those lamps.
+// They go one at a time, last first, since two may each add nothing only while the other is on.
+fn leave_off(lamps: [Lamp], edit lights: List<Light>, edit fans: List<Fan>) -> List<LampName> {
+  require lights.size == lamps.size, fans.size == lamps.size
+
+  var left_off = List<LampName>()
+  for index, lamp in reverse lamps {
+    if lamp.is_optional and is_covered(fans, index) {
+      left_off.insert(0, LampName { index, label: lamp.label })
+      _ = lights.remove(index)
+      _ = fans.remove(index)
+    }
+  }
+
+  left_off
+}
+
+// The rims are known by their lamps' positions among the lights, and not by those lamps' indexes.
+fn areas_alone(lamps: [Lamp], lights: [Light], rims: Map<Size, List<Stroke>>) -> List<LampArea> {
+  var areas = Map<Size, F64>()
+  for position, light in lights {
+    if rims.get(position) is some(rim) { areas[light.lamp.index] = area_within(rim) }
+  }
+
+  List.filled_by(lamps.size, index => LampArea {
+    lamp: LampName { index, label: lamps[index].label },
+    area: areas.get(index) else 0.0,
+  })
+}
 
 // Returns the lamps whose views contain the point, in the order of your list.
 pub fn Lighting.lamps_at(self, point: Point) -> List<LampName> {

@@ -18,6 +18,7 @@ import ./src/blocker {
   rank_lasts,
 }
 import ./src/corner { Corner }
+import ./src/cover { is_covered }
 import ./src/crossing { find_crossing }
 import ./src/exact
 import ./src/fan { Fan, is_placeable }

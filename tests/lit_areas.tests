@@ -1,13 +1,7 @@
 import visibility { LampArea, LampName, Lighting }
 import ./helpers { cone }
 import ./lit_scenes {
-  LitScene, back_to_back, booth, flat, hairline, lamp, overlaps, quarters, screen,
-}
-
-// Returns the lit area, the dark area, and then what each lamp lights alone.
-fn areas(scene: LitScene) -> List<F64> {
-  lighting = scene.lighting()
-  [lighting.lit_area, lighting.dark_area] + lighting.lit_alone.map(alone => alone.area)
+  LitScene, areas, back_to_back, booth, flat, hairline, lamp, overlaps, quarters, screen,
 }
 
 test "only the floor that's in both lamps' shadows is dark" {

@@ -1,6 +1,6 @@
 // Plans with several lamps: the ticket's, and random ones.
 import random { Rng }
-import visibility { Cone, Lamp, LampName, Lighting, Plan, Room, View, Wall }
+import visibility { Cone, Lamp, LampName, Lighting, Plan, Room, Stretch, View, Wall }
 import ./helpers { at, cone, square, wall }
 import ./near_misses { nudged_scene, points_near_corners, sheared_scene }
 import ./scenes { Scene, mounted, random_cone, random_scene }
@@ -22,7 +22,24 @@ pub fn lamp(label: Str, x: Int, y: Int, aim: Cone? = none) -> Lamp {
   Lamp { label, viewpoint: at(x, y), cone: aim }
 }
 
+pub fn optional(fixed: Lamp) -> Lamp { Lamp { ..fixed, is_optional: true } }
+
 pub fn labels(lamps: [LampName]) -> Text { lamps.map(name => name.label).join("") }
+
+// Writes a face as a walk from corner to corner, with the lamps between them.
+pub fn along(face: [Stretch]) -> Text {
+  steps = face.map(stretch => {
+    "{stretch.from} {if stretch.lamps.is_empty() { "dark" } else { labels(stretch.lamps) }} "
+  })
+
+  steps.join("") + (face.last().map(stretch => "{stretch.to}") else "")
+}
+
+// Returns the lit area, the dark area, and then what each lamp lights alone.
+pub fn areas(scene: LitScene) -> List<F64> {
+  lighting = scene.lighting()
+  [lighting.lit_area, lighting.dark_area] + lighting.lit_alone.map(alone => alone.area)
+}
 
 // The ticket's seven cases, in order.
 

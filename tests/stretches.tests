@@ -2,17 +2,8 @@ import random
 import visibility { ExactPoint, Fraction, Piece, Point, Room, Side, Stretch }
 import ./helpers { at, compare_products, wall }
 import ./lit_scenes {
-  LitScene, Scale, back_to_back, booth, flat, hairline, labels, lamp, overlaps, random_lit_scene,
-  screen,
-}
-
-// Writes a face as a walk from corner to corner, with the lamps between them.
-fn along(face: [Stretch]) -> Text {
-  steps = face.map(stretch => {
-    "{stretch.from} {if stretch.lamps.is_empty() { "dark" } else { labels(stretch.lamps) }} "
-  })
-
-  steps.join("") + (face.last().map(stretch => "{stretch.to}") else "")
+  LitScene, Scale, along, back_to_back, booth, flat, hairline, labels, lamp, overlaps,
+  random_lit_scene, screen,
 }
 
 test "a screen is lit on one face, and its two shadows divide the far side" {
