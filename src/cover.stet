@@ -2,18 +2,21 @@
 // views.
 
 import ./corner { Corner }
-import ./fan { Fan, Flanks }
+import ./fan { Beam, Fan, Flanks }
 import ./place { Place, nearest_first }
 import ./span { Span, overlay }
 import ./stroke { Stroke }
 
-// Whether the other lamps light all that this one does. A lamp is known by its fan's position.
+// Whether the other lamps light all that this one does, of the floor and of every face. A lamp is
+// known by its fan's position.
 pub fn is_covered(fans: [Fan], lamp: Size) -> Bool {
   proved require lamp < fans.size
 
   places = fans.map(fan => Place.of(Corner.at(fan.apex)))
   others = nearest_first(places, places[lamp]).filter(other => other != lamp)
-  is_floor_covered(fans[lamp], fans, others)
+  fan = fans[lamp]
+  is_floor_covered(fan, fans, others)
+    and fan.beams.all(beam => is_face_covered(beam, fan, fans, others))
 }
 
 // If some lamps leave part of the fan's floor uncovered, that part has a rim, which lies along the
@@ -30,6 +33,14 @@ fn is_floor_covered(fan: Fan, fans: [Fan], others: [Size]) -> Bool {
   }
 
   true
+}
+
+// A lamp lights a face wherever it lights the floor beside it, unless it sees that face edge-on.
+fn is_face_covered(beam: Beam, fan: Fan, fans: [Fan], others: [Size]) -> Bool {
+  proved require every other in others { other < fans.size }
+
+  in_front = others.filter(other => beam.wall.side_of(Corner.at(fans[other].apex)) > 0)
+  cover_along(beam.far_side().rising(), fan, fans, in_front) is not none
 }
 
 // The flanks of a line that still want light.

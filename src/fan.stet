@@ -46,11 +46,13 @@ fn beam_of(apex: Point, sector: Sector) -> Beam {
   Beam { from, to, wall, surface: blocker.wall, first, last }
 }
 
+pub fn Beam.far_side(self) -> Stroke { Stroke { line: @wall, from: @first, to: @last } }
+
 // Returns the edges of the view's outline, in no special order or direction.
 pub fn Fan.edges(self) -> List<Stroke> {
   var edges = List<Stroke>()
   for at, beam in @beams {
-    edges.push(Stroke { line: beam.wall, from: beam.first, to: beam.last })
+    edges.push(beam.far_side())
     next = @beams[(at + 1) % @beams.size]
     if beam.to == next.from {
       @add_shadow(edit edges, beam.to, beam.last, next.first)

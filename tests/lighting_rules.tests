@@ -30,8 +30,23 @@ test "adding a lamp never darkens a face or raises the dark area" (seed: u32) {
   before = scene.lighting()
   scene.lamps.push(scene.random_lamp(edit rng))
   after = scene.lighting()
-  expect after.dark_area <= before.dark_area and after.lit_area >= before.lit_area
+  check_nothing_darkens(before, after)
   for index, alone in before.lit_alone { expect after.lit_alone[index].area <= alone.area }
+}
+
+test "nor does it where lamps are optional, wherever it's added in the list" (seed: u32) {
+  var rng = random.new(seed)
+  scene = any_scene(edit rng).marked(edit rng)
+  lighting = scene.lighting()
+  for index in 0..scene.lamps.size {
+    var fewer = copy scene
+    _ = fewer.lamps.remove(index)
+    check_nothing_darkens(fewer.lighting(), lighting)
+  }
+}
+
+fn check_nothing_darkens(before: Lighting, after: Lighting) {
+  expect after.dark_area <= before.dark_area and after.lit_area >= before.lit_area
   earlier = faces(before).map(dark_parts)
   for nth, face in faces(after) {
     for (from, to) in dark_parts(face) {

@@ -114,6 +114,11 @@ pub fn random_lit_scene(edit rng: Rng, scale: Scale = :small) -> LitScene {
   scene
 }
 
+// Returns the scene with most of its lamps made optional.
+pub fn LitScene.marked(self, edit rng: Rng) -> LitScene {
+  LitScene { ..self, lamps: @lamps.map(given => Lamp { ..given, is_optional: rng.chance(0.7) }) }
+}
+
 // Returns a lamp that's allowed. It's often on a wall, beside a corner, or where another lamp is.
 pub fn LitScene.random_lamp(self, edit rng: Rng) -> Lamp {
   Room { left, bottom, right, top } = @room

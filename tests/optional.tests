@@ -1,6 +1,8 @@
 import visibility { LampError, LampName }
 import ./helpers { at, cone, wall }
-import ./lit_scenes { LitScene, along, areas, hairline, labels, lamp, optional, screen }
+import ./lit_scenes {
+  LitScene, along, areas, back_to_back, hairline, labels, lamp, optional, screen,
+}
 
 fn left_off(scene: LitScene) -> Text { labels(scene.lighting().left_off) }
 
@@ -103,4 +105,32 @@ test "an optional lamp is on for dark floor that touches none of its own edges" 
   }
 
   expect left_off(scene) == "" and areas(scene) == [100.0, 0.0, 0.0, 0.0, 0.0, 0.0, 4.0]
+}
+
+test "an optional lamp stays on for a face that the others see edge-on" {
+  // A and B hang on the partition, and light all of the floor but neither of its faces.
+  var scene = back_to_back()
+  scene.lamps += [lamp("C", 1, 3), lamp("D", 2, 3)].map(optional)
+  expect left_off(scene) == "D" and scene.lighting().lit_alone[2].area == 0.0
+  expect along(scene.lighting().walls[0].left) == "(4, 0) C (4, 6)"
+}
+
+test "so it does for a side of the room" {
+  scene = LitScene { lamps: [optional(lamp("A", 5, 5)), lamp("B", 5, 0, cone(1, 0, -1, 0))] }
+  expect left_off(scene) == "" and areas(scene) == [100.0, 0.0, 0.0, 0.0]
+  expect along(scene.lighting().sides[0].stretches) == "(0, 0) A (10, 0)"
+}
+
+test "it's off if other lamps light that face between them" {
+  scene = LitScene {
+    lamps: [
+      optional(lamp("A", 5, 5)),
+      lamp("B", 5, 0, cone(1, 0, -1, 0)),
+      lamp("C", 5, 1, cone(-1, 0, 0, -1)),
+      lamp("D", 5, 1, cone(0, -1, 1, 0)),
+    ],
+  }
+
+  expect left_off(scene) == "A"
+  expect along(scene.lighting().sides[0].stretches) == "(0, 0) C (5, 0) D (10, 0)"
 }
