@@ -1,20 +1,10 @@
 // The rules in NOTES.md for several lamps, each tried on its own terms and without the model.
-import random { Rng }
+import random
 import visibility { ExactPoint, Lighting, Patch, Point, Stretch }
 import ./cells { Spot, spot, turn }
 import ./helpers { grid }
-import ./lit_scenes { LitScene, Scale, random_lit_scene, tiled_scene }
+import ./lit_scenes { LitScene, any_scene, faces, random_lit_scene }
 import ./scenes { Scene, meet_inside_both }
-
-fn any_scene(edit rng: Rng) -> LitScene {
-  scale = Scale.all.get(rng.below(4)) else return tiled_scene(edit rng)
-  random_lit_scene(edit rng, scale)
-}
-
-fn faces(lighting: Lighting) -> List<List<Stretch>> {
-  lighting.walls.flat_map(wall => [wall.left, wall.right])
-    + lighting.sides.map(side => side.stretches)
-}
 
 // Lists the ends of a face's dark stretches, each pair with the lower one first.
 fn dark_parts(face: [Stretch]) -> List<(Spot, Spot)> {

@@ -26,6 +26,11 @@ pub fn optional(fixed: Lamp) -> Lamp { Lamp { ..fixed, is_optional: true } }
 
 pub fn labels(lamps: [LampName]) -> Text { lamps.map(name => name.label).join("") }
 
+pub fn faces(lighting: Lighting) -> List<List<Stretch>> {
+  lighting.walls.flat_map(wall => [wall.left, wall.right])
+    + lighting.sides.map(side => side.stretches)
+}
+
 // Writes a face as a walk from corner to corner, with the lamps between them.
 pub fn along(face: [Stretch]) -> Text {
   steps = face.map(stretch => {
@@ -169,4 +174,9 @@ pub fn tiled_scene(edit rng: Rng) -> LitScene {
   }
 
   scene
+}
+
+pub fn any_scene(edit rng: Rng) -> LitScene {
+  scale = Scale.all.get(rng.below(4)) else return tiled_scene(edit rng)
+  random_lit_scene(edit rng, scale)
 }
