@@ -10,7 +10,14 @@ data WrongAnswer { floor: Text }
 
 // `door` is a doorway's width, as a percentage of a room's. If the floor `is_ragged`, the doorways
 // and lamps are at random places. Otherwise they all line up, and each lamp sees right across.
-data Floor { name: Text, door: Int, is_ragged: Bool = false, cone: Cone? = none }
+data Floor {
+  name: Text,
+  door: Int,
+  is_ragged: Bool = false,
+  cone: Cone? = none,
+  is_optional: Bool = false,
+  lamps_in_room: Int = 1,
+}
 
 fn point(x: Int, y: Int) -> Point { Point { x, y } }
 
@@ -25,12 +32,15 @@ fn run(floor: Floor, count: Int) {
   for y in low..high by size {
     for x in low..high by size {
       (across, up) = (floor.offset(edit rng, size - door), floor.offset(edit rng, size - door))
-      (east, north) = (floor.offset(edit rng, size), floor.offset(edit rng, size))
-      lamps.push(Lamp {
-        label: "lamp {lamps.size}",
-        viewpoint: point(x + east, y + north),
-        cone: floor.cone,
-      })
+      for _ in 0..floor.lamps_in_room {
+        (east, north) = (floor.offset(edit rng, size), floor.offset(edit rng, size))
+        lamps.push(Lamp {
+          label: "lamp {lamps.size}",
+          viewpoint: point(x + east, y + north),
+          cone: floor.cone,
+          is_optional: floor.is_optional,
+        })
+      }
 
       if y > low {
         walls.push(Wall { label: "wall", from: point(x, y), to: point(x + across, y) })
@@ -51,15 +61,20 @@ fn run(floor: Floor, count: Int) {
   start = Clock.monotonic()
   lighting = Plan.new(Room { left: low, bottom: low, right: high, top: high }, walls).light(lamps)
   patches = lighting.dark_patches
-  Console.print(
-    "{floor.name}: {lamps.size} lamps left {patches.size} patches, in {Clock.monotonic() - start}"
-  )
+  (off, time) = (lighting.left_off.size, Clock.monotonic() - start)
+  Console.print("{floor.name}: {lamps.size} lamps, {off} off, {patches.size} patches, in {time}")
 
   // A lamp with no cone lights all of its own room.
   whole = F64(high - low) * F64(high - low)
   if patches.is_empty() != (floor.cone is none)
       or (lighting.lit_area + lighting.dark_area - whole).abs() > whole * 1e-15
       or (patches.sum(patch => patch.area) - lighting.dark_area).abs() > whole * 1e-12 {
+    fail WrongAnswer { floor: floor.name }
+  }
+
+  // No lamp sees a wall edge-on here, so an optional one is on just if it lights some floor alone.
+  unneeded = lighting.lit_alone.filter(alone => floor.is_optional and alone.area == 0.0)
+  if lighting.left_off != unneeded.map(alone => alone.lamp) {
     fail WrongAnswer { floor: floor.name }
   }
 }
@@ -76,4 +91,9 @@ fn main() {
   run(Floor { name: "cameras", door: 20, is_ragged: true, cone: camera }, count)
   run(Floor { name: "wide doors", door: 50 }, count)
   run(Floor { name: "wide scattered doors", door: 50, is_ragged: true }, count)
+
+  optional = Floor { name: "optional lamps", door: 20, is_ragged: true, is_optional: true }
+  run(optional, count)
+  run(Floor { ..optional, name: "optional lamps in line", is_ragged: false }, count)
+  run(Floor { ..optional, name: "three optional lamps to a room", lamps_in_room: 3 }, count)
 }
