@@ -72,6 +72,11 @@ pub fn Plan.light(self, lamps: [Lamp]) -> Lighting fails LampError {
   claim succeeds == every lamp in lamps { @allows(lamp.viewpoint, lamp.cone) }
   claim if fails LampError { lamp, .. } { is_first_refused(self, lamps, lamp) }
 
+  // A lamp that isn't optional is never left off.
+  claim if succeeds {
+    are_optional(lamps, result.left_off) and are_in_order(result.left_off)
+  }
+
   var lights = @lights(lamps)
   var fans = lights.map(light => light.fan())
   left_off = leave_off(lamps, edit lights, edit fans)
@@ -135,9 +140,13 @@ fn Light.fan(self) -> Fan { Fan.new(@viewpoint, @sectors) }
 // They go one at a time, last first, since two may each add nothing only while the other is on.
 fn leave_off(lamps: [Lamp], edit lights: List<Light>, edit fans: List<Fan>) -> List<LampName> {
   require lights.size == lamps.size, fans.size == lamps.size
+  claim are_optional(lamps, result) and are_in_order(result)
 
   var left_off = List<LampName>()
   for index, lamp in reverse lamps {
+    invariant are_optional(lamps, left_off) and are_in_order(left_off)
+    invariant every name in left_off { name.index >= index }
+
     if lamp.is_optional and is_covered(fans, index) {
       left_off.insert(0, LampName { index, label: lamp.label })
       _ = lights.remove(index)
@@ -146,6 +155,16 @@ fn leave_off(lamps: [Lamp], edit lights: List<Light>, edit fans: List<Fan>) -> L
   }
 
   left_off
+}
+
+spec fn are_optional(lamps: [Lamp], names: [LampName]) -> Bool {
+  every name in names {
+    lamps.get(name.index) is some(lamp) and lamp.label == name.label and lamp.is_optional
+  }
+}
+
+spec fn are_in_order(names: [LampName]) -> Bool {
+  every at in 1..names.size { names[at - 1].index < names[at].index }
 }
 
 // The rims are known by their lamps' positions among the lights, and not by those lamps' indexes.
