@@ -77,6 +77,15 @@ pub fn Plan.light(self, lamps: [Lamp]) -> Lighting fails LampError {
     are_optional(lamps, result.left_off) and are_in_order(result.left_off)
   }
 
+  // Every other lamp is on.
+  claim if succeeds { are_the_rest(lamps, result.left_off, result.lights) }
+
+  // Every lamp keeps its entry among the areas lit alone, which is 0 if it's off.
+  claim if succeeds { has_every_lamp(lamps, result.lit_alone) }
+  claim if succeeds {
+    every name in result.left_off { result.lit_alone[name.index].area == 0.0 }
+  }
+
   var lights = @lights(lamps)
   var fans = lights.map(light => light.fan())
   left_off = leave_off(lamps, edit lights, edit fans)
@@ -98,10 +107,14 @@ pub fn Plan.light(self, lamps: [Lamp]) -> Lighting fails LampError {
 fn Plan.lights(self, lamps: [Lamp]) -> List<Light> fails LampError {
   claim succeeds == every lamp in lamps { @allows(lamp.viewpoint, lamp.cone) }
   claim if fails LampError { lamp, .. } { is_first_refused(self, lamps, lamp) }
+  claim if succeeds {
+    result.size == lamps.size and are_in_place(result, lamps.size)
+  }
 
   var lights = List<Light>()
   for index, lamp in lamps {
     invariant every done in lamps[..index] { @allows(done.viewpoint, done.cone) }
+    invariant lights.size == index and are_in_place(lights, index)
 
     name = LampName { index, label: lamp.label }
     light = @light_of(name, lamp) catch reason { fail LampError { lamp: name, reason } }
@@ -140,12 +153,16 @@ fn Light.fan(self) -> Fan { Fan.new(@viewpoint, @sectors) }
 // They go one at a time, last first, since two may each add nothing only while the other is on.
 fn leave_off(lamps: [Lamp], edit lights: List<Light>, edit fans: List<Fan>) -> List<LampName> {
   require lights.size == lamps.size, fans.size == lamps.size
+  proved require are_in_place(lights, lamps.size)
   claim are_optional(lamps, result) and are_in_order(result)
+  claim are_the_rest(lamps, result, lights)
 
   var left_off = List<LampName>()
   for index, lamp in reverse lamps {
     invariant are_optional(lamps, left_off) and are_in_order(left_off)
     invariant every name in left_off { name.index >= index }
+    invariant are_in_place(lights, index) and are_the_rest(lamps, left_off, lights)
+    invariant every light in lights[index..] { light.lamp.index >= index }
 
     if lamp.is_optional and is_covered(fans, index) {
       left_off.insert(0, LampName { index, label: lamp.label })
@@ -167,10 +184,36 @@ spec fn are_in_order(names: [LampName]) -> Bool {
   every at in 1..names.size { names[at - 1].index < names[at].index }
 }
 
+// Whether the first few lights are each at their lamp's index.
+spec fn are_in_place(lights: [Light], count: Int) -> Bool {
+  count <= lights.size and every at in 0..count { lights[at].lamp.index == at }
+}
+
+spec fn is_on(lights: [Light], index: Int) -> Bool {
+  any light in lights { light.lamp.index == index }
+}
+
+spec fn are_the_rest(lamps: [Lamp], left_off: [LampName], lights: [Light]) -> Bool {
+  every index in 0..lamps.size {
+    is_on(lights, index) == every name in left_off { name.index != index }
+  }
+}
+
+spec fn has_every_lamp(lamps: [Lamp], areas: [LampArea]) -> Bool {
+  areas.size == lamps.size and every index, alone in areas {
+    alone.lamp.index == index and alone.lamp.label == lamps[index].label
+  }
+}
+
 // The rims are known by their lamps' positions among the lights, and not by those lamps' indexes.
 fn areas_alone(lamps: [Lamp], lights: [Light], rims: Map<Size, List<Stroke>>) -> List<LampArea> {
+  claim has_every_lamp(lamps, result)
+  claim every index, alone in result { is_on(lights, index) or alone.area == 0.0 }
+
   var areas = Map<Size, F64>()
   for position, light in lights {
+    invariant every index, _ in areas { is_on(lights, index) }
+
     if rims.get(position) is some(rim) { areas[light.lamp.index] = area_within(rim) }
   }
 
