@@ -109,6 +109,43 @@ dark within [(4, 6), (6, 6), (5, 8)]
 (8, 9) is lit by [lamp 1 (sofa)]
 ```
 
+Mark a lamp as optional to have it left off where it adds nothing. Every lamp keeps its index, and
+the rest of the result is what the lamps that are on would give by themselves.
+
+```stet
+import local/visibility { Lamp, Plan, Point, Room, Wall }
+
+fn main() {
+  room = Room { left: 0, bottom: 0, right: 10, top: 10 }
+  screen = Wall { label: "screen", from: Point { x: 4, y: 6 }, to: Point { x: 6, y: 6 } }
+  lamps = [
+    Lamp { label: "desk", viewpoint: Point { x: 2, y: 2 } },
+    Lamp { label: "shelf", viewpoint: Point { x: 5, y: 2 }, is_optional: true },
+    Lamp { label: "sofa", viewpoint: Point { x: 8, y: 2 }, is_optional: true },
+  ]
+
+  lighting = Plan.new(room, [screen]).light(lamps)
+  Console.print("left off: {lighting.left_off}")
+  for alone in lighting.lit_alone { Console.print("{alone.lamp} alone lights {alone.area}") }
+  Console.print("(5, 3) is lit by {lighting.lamps_at(Point { x: 5, y: 3 })}")
+}
+```
+```text
+left off: [lamp 1 (shelf)]
+lamp 0 (desk) alone lights 10
+lamp 1 (shelf) alone lights 0
+lamp 2 (sofa) alone lights 10
+(5, 3) is lit by [lamp 0 (desk), lamp 2 (sofa)]
+```
+
+An optional lamp is left off if it would light no area alone, with one exception. It stays on if
+it's the only light on part of a wall or side, as when the other lamps see that edge-on. So leaving
+lamps off never darkens anything.
+
+Where optional lamps could stand in for one another, list the ones that you prefer first. They're
+decided one at a time from the last to the first, each against the lamps that are still on. No
+optional lamp that stays on could be spared, but another choice might need fewer.
+
 demo/main.stet draws a flat with a lamp and a camera, and the patches that neither reaches.
 `stet build demo/main.stet -o tmp/demo` builds it, and `tmp/demo > flat.svg` saves the picture.
 
@@ -126,11 +163,12 @@ number from outside with `Coordinate.of(n)`.
 | `view.walls` | Each wall's `label` and lit `pieces`, in the order of your list. The pieces run the same way as their wall. |
 | `view.contains(point)` | Says exactly whether a point is visible. One on the outline is. |
 | `view.area()` | Returns the region's area. It's worked out to over 40 digits, and then rounded to the nearest float. |
-| `plan.light(lamps)` | Lights the plan with any number of lamps, each with a `label`, a `viewpoint` and perhaps a `cone`. It fails with a `LampError`, which has the first `lamp` whose view is refused, and that view's `reason`. A lamp is named by its `index` and `label`, and lamps are always listed in your order. |
-| `lighting.lamps_at(point)` | Returns the lamps whose views contain the point. |
+| `plan.light(lamps)` | Lights the plan with any number of lamps, each with a `label`, a `viewpoint`, perhaps a `cone` and perhaps `is_optional: true`. It fails with a `LampError`, which has the first `lamp` whose view is refused, optional or not, and that view's `reason`. A lamp is named by its `index` and `label`, and lamps are always listed in your order. |
+| `lighting.left_off` | The optional lamps that were left off. They're among no point's lamps and no stretch's. |
+| `lighting.lamps_at(point)` | Returns the lamps that are on and whose views contain the point. |
 | `lighting.walls` | Each wall's `label`, and the stretches of its `left` and `right` faces, from the wall's `from` to its `to`. A stretch has a `from`, a `to` and its `lamps`, which differ from its neighbors' and are none if it's dark. A wall of no length has no stretches. |
 | `lighting.sides` | The bottom, right, top and left `side`, each with the `stretches` of its inner face, counterclockwise around the room. |
-| `lighting.lit_area`, `dark_area`, `lit_alone` | The floor's areas, each the float that's nearest to the exact one. `lit_alone` has each `lamp`, and the `area` that no other lights. |
+| `lighting.lit_area`, `dark_area`, `lit_alone` | The floor's areas, each the float that's nearest to the exact one. `lit_alone` has each `lamp`, and the `area` that it lights and no other does, which is 0 if it's off. |
 | `lighting.dark_patches` | The connected pieces of dark floor. Each has an `outline` that runs counterclockwise, `holes` that run clockwise, and its `area` without them. Each ring starts at its lowest corner, or the leftmost of those, turns at every corner and never touches itself. Patches and holes are in order of their first corners, and then their second. |
 | `corner.x`, `corner.y` | Fractions in lowest terms, with a `numerator` and a `denominator`. `to_float()` returns the nearest float. |
 
@@ -149,6 +187,9 @@ Lighting a floor of 400 rooms, with a doorway between neighbors and a lamp in ea
 seconds in test/many_lamps.stet, with coordinates that fill their range. Those doorways are a fifth
 to a half of a wall. The time grows with how far the lamps see: with scattered doorways that take up
 80% of each wall it was 12 seconds, and with aligned ones that take up 90%, about 50.
+
+With doorways a fifth of a wall wide and every lamp optional, the 400 rooms took about 2 seconds.
+With three optional lamps in each room they took 3 to 4, and 806 of the 1,200 were left off.
 
 ## What's proved
 These hold for every input. The claims are on `Plan.new` and `Plan.view_from`, their terms are
@@ -189,6 +230,9 @@ the room and can be reached just beside the line of sight, within the cone and p
 **Several lamps.** The claims are on `Plan.light`.
 - Lighting a plan succeeds exactly when every lamp's view would. A refusal names the first lamp
   whose view is refused.
+- Only optional lamps are listed as off, each just once and in the order of your list.
+- Every lamp keeps its index and its entry among the areas lit alone, which is 0 if it's listed as
+  off.
 
 **Where the proofs stop**
 - A ray is one whose direction is a `Vector`, and a point is a `Point`. Nothing is claimed of the
@@ -210,6 +254,9 @@ file that says `must not panic`.
   the dark patches, and so what adding a lamp or a wall or reordering the lamps does to them. Areas
   and patches are compared with a slow overlay of the views in fractions of any size, and stretches
   with each view's lit pieces.
+- Which optional lamps are left off, that this darkens nothing, and that the result is what the
+  other lamps would give by themselves. Those are compared with taking lamps out of the list by
+  hand.
 
 The tests also compare whole views with a slow model that shares no code with the package. They use
 oblong rooms, viewpoints on walls and sides, and scenes at the limit of coordinates whose corners

@@ -19,7 +19,7 @@ cp "$package/package.stet" .
 mkdir src
 readme_block stet 1 > src/main.stet
 stet add "$package" local/visibility
-for nth in 1 2 3; do
+for nth in 1 2 3 4; do
   readme_block stet $nth > src/main.stet
   stet run src/main.stet > printed
   readme_block text $nth | diff - printed

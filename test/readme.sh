@@ -12,7 +12,7 @@ readme_block() {
   ' README.md
 }
 
-for nth in 1 2 3; do
+for nth in 1 2 3 4; do
   readme_block stet $nth | sed 's|^import local/|import |' > tmp/readme/main.stet
   stet run tmp/readme/main.stet > tmp/readme/printed
   readme_block text $nth | diff - tmp/readme/printed
