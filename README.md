@@ -188,8 +188,9 @@ seconds in test/many_lamps.stet, with coordinates that fill their range. Those d
 to a half of a wall. The time grows with how far the lamps see: with scattered doorways that take up
 80% of each wall it was 12 seconds, and with aligned ones that take up 90%, about 50.
 
-With doorways a fifth of a wall wide and every lamp optional, the 400 rooms took about 2 seconds.
-With three optional lamps in each room they took 3 to 4, and 806 of the 1,200 were left off.
+With doorways a fifth of a wall wide and every lamp optional, the 400 rooms took about 2 seconds in
+test/optional_lamps.stet. With three optional lamps in each room they took 3 to 4, and 806 of the
+1,200 were left off.
 
 ## What's proved
 These hold for every input. The claims are on `Plan.new` and `Plan.view_from`, their terms are
