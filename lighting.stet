@@ -113,7 +113,6 @@ fn Plan.lights(self, lamps: [Lamp]) -> List<Light> fails LampError {
 
   var lights = List<Light>()
   for index, lamp in lamps {
-    invariant every done in lamps[..index] { @allows(done.viewpoint, done.cone) }
     invariant lights.size == index and are_in_place(lights, index)
 
     name = LampName { index, label: lamp.label }
@@ -142,9 +141,6 @@ fn Plan.light_of(self, name: LampName, lamp: Lamp) -> Light fails ViewError {
 proof fn sectors_are_placeable(plan: Plan, viewpoint: Point, sectors: [Sector]) {
   require is_fan(sectors), every sector in sectors { is_on_nearest(plan, viewpoint, sector) }
   claim every sector in sectors { is_placeable(viewpoint, sector) }
-
-  sides_reach_blockers(sectors)
-  prove every sector in sectors { is_blocker_of(plan, viewpoint, sector.blocker) }
 }
 
 fn Light.fan(self) -> Fan { Fan.new(@viewpoint, @sectors) }
@@ -159,7 +155,6 @@ fn leave_off(lamps: [Lamp], edit lights: List<Light>, edit fans: List<Fan>) -> L
 
   var left_off = List<LampName>()
   for index, lamp in reverse lamps {
-    invariant are_optional(lamps, left_off) and are_in_order(left_off)
     invariant every name in left_off { name.index >= index }
     invariant are_in_place(lights, index) and are_the_rest(lamps, left_off, lights)
     invariant every light in lights[index..] { light.lamp.index >= index }

@@ -129,6 +129,7 @@ pub proof fn lamp_lights_one_side(
   claim not (plan.view_from(viewpoint, cone).contains(inner)
     and plan.view_from(viewpoint, cone).contains(outer))
 
+  // The view doesn't look along the corner's first arm.
   barrier_is_dark(plan, viewpoint, cone, corner.from)
 
   // The corner's other arm isn't looked along either.

@@ -242,7 +242,6 @@ fn Plan.blockers(self, viewpoint: Point) -> List<Blocker> {
 
   segments = @walls.map(wall => wall.segment()) + Side.all.map(side => @room.segment(side))
   var blockers = List<Blocker>()
-  prove every number, segment in segments { segment == @surface(number) }
   for number, segment in segments {
     invariant every blocker in blockers { is_blocker_of(self, viewpoint, blocker) }
     invariant are_numbered_in_order(blockers)

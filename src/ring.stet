@@ -32,12 +32,9 @@ fn loops_of(links: [Link]) -> List<List<Size>> {
   var loops = List<List<Size>>()
   var is_walked = List.filled(links.size, false), is_on_path = List.filled(links.size, false)
   for start in 0..links.size {
-    invariant every steps in loops { steps.size > 0 and are_below(steps, links.size) }
-
     var at = start, path = List<Size>()
     while not is_walked[at] {
       invariant 0 <= at < links.size and are_below(path, links.size)
-      invariant every steps in loops { steps.size > 0 and are_below(steps, links.size) }
       decreases is_walked.count(is_done => not is_done)
 
       is_walked[at] = true

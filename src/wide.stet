@@ -20,6 +20,8 @@ pub fn compare_products(a: Factor, b: Factor, c: Factor, d: Factor) -> Int {
   low = a0 * b0 - c0 * d0
   middle = mixed(a1, b0) + mixed(b1, a0) - mixed(c1, d0) - mixed(d1, c0) + (low >> 63)
   high = a1 * b1 - c1 * d1 + (middle >> 63)
+
+  // These are the three digits of the difference, and only the highest can be negative.
   prove a * b - c * d == (high * base + (middle & (base - 1))) * base + (low & (base - 1))
   if high != 0 { return Int(high.sign()) }
   if (middle & (base - 1)) > 0 or (low & (base - 1)) > 0 { 1 } else { 0 }

@@ -97,9 +97,11 @@ proof fn some_side_stops(
     ray,
   )
 
-  // Whichever side the ray meets is among the blockers.
+  // Whichever side the ray meets is among the blockers, be it the bottom or the right,
   side_stops(plan, viewpoint, blockers, first, ray)
   side_stops(plan, viewpoint, blockers, first + 1, ray)
+
+  // or else the top or the left.
   side_stops(plan, viewpoint, blockers, first + 2, ray)
   side_stops(plan, viewpoint, blockers, first + 3, ray)
 }
