@@ -193,8 +193,9 @@ test/optional_lamps.stet. With three optional lamps in each room they took 3 to 
 1,200 were left off.
 
 ## What's proved
-These hold for every input. The claims are on `Plan.new` and `Plan.view_from`, their terms are
-defined in terms.stet, and proved.stet derives the rules from them.
+These hold for every input. Most are about a single view: with several lamps, what's lit and which
+lamps are left off are only tested. The claims are on `Plan.new`, `Plan.view_from` and `Plan.light`.
+terms.stet defines a view's terms, and proved.stet derives its rules from the claims.
 
 **Refusals**
 - A plan is accepted exactly when its room has some area, every wall is in the room, and no two
@@ -202,8 +203,8 @@ defined in terms.stet, and proved.stet derives the rules from them.
 - A view is returned exactly when the cone, if there is one, has two different directions, every
   direction looked in leads into the room, and no wall leads off from the viewpoint in such a
   direction. The directions looked in are those strictly inside the cone, or all if there's none.
-- A refusal gives a true reason, and any wall that it names is at fault. A view's is the first that
-  applies: the cone, the room, and then each wall in the order of your list.
+- A refusal gives a true reason, and any wall that it names is at fault. A view gives the first
+  reason that applies: the cone, the room, and then each wall in the order of your list.
 - `Plan.new`, `view_from` and `contains` always finish. No call of the package panics.
 
 **The outline and the lit pieces**
@@ -213,36 +214,40 @@ defined in terms.stet, and proved.stet derives the rules from them.
 - The outline has one lit edge for each sector, counterclockwise, with that side or that wall's
   index and label. Its ends are exactly where the sector's two sides meet the wall.
 - The other edges are shadows, and each lies along a ray from the viewpoint. The outline is closed.
-  A cone's starts at the viewpoint, and a full view's with the piece that's lit in the +x direction.
+  With a cone it starts at the viewpoint, and otherwise with the piece that's lit in the +x
+  direction.
 - Each wall's lit pieces are those of the sectors that name it, in order along the wall. A wall that
   holds the viewpoint has none.
 - Each lit piece is as long as it can be, and every corner is in lowest terms.
 
 **Visible points.** `view.contains(point)` is true exactly when the point is the viewpoint, or is in
-the room and can be reached just beside the line of sight, within the cone and past no wall. So:
+the room and has a clear line of sight. That line is clear if light can pass just to its left or
+just to its right, staying inside the cone and meeting no wall on the way. So:
 - Nothing is seen through a wall, or through a corner from which a wall leads off to each side.
 - A lamp partway along a wall never lights points on both sides of it. Where two walls or sides of
   the room lead off from the lamp, it never lights points both inside and outside their corner.
 - Adding walls never brings a point into view, and adding walls that are seen edge-on hides none.
-- A cone shows no point that's outside it or that the full view hides. It shows all the others that
-  are strictly inside it. The same goes for a narrower cone within a wider one, and it's accepted
-  wherever the wider one is.
+- Strictly inside a cone, you see just the points that the full view shows. You see none outside it,
+  and none on its sides that the full view hides. The same goes for a narrower cone within a wider
+  one, and the narrower one is accepted wherever the wider one is.
 
-**Several lamps.** The claims are on `Plan.light`.
+**Several lamps**
 - Lighting a plan succeeds exactly when every lamp's view would. A refusal names the first lamp
   whose view is refused.
-- Only optional lamps are listed as off, each just once and in the order of your list.
-- Every lamp keeps its index and its entry among the areas lit alone, which is 0 if it's listed as
-  off.
+- `left_off` lists only optional lamps, each just once and in the order of your list.
+- `lit_alone` has one entry for each lamp, in order, with its index and label. The area is 0 for a
+  lamp in `left_off`.
 
 **Where the proofs stop**
-- A ray is one whose direction is a `Vector`, and a point is a `Point`. Nothing is claimed of the
-  directions and points between those, apart from the outline's own corners and the directions
-  looked in.
-- They assume that there's enough memory, and that Stet's library does what it claims, as when it
-  sorts. For `plan.light`, they also assume enough stack for the library's big integers, and don't
-  say that it finishes. `stet prove` also lists `find_crossing` as assumed to return, since claims
-  call its comparison. Its own claims say that it does.
+- The rules about points and rays cover those that you can write as a `Point` or a `Vector`, in
+  integers, and not those in between. The outline's corners and the rules for refusals have no such
+  limit.
+- The proofs assume that there's enough memory, and that Stet's library does what it claims, as when
+  it sorts.
+- `plan.light` isn't proved to finish, and it's assumed to have enough stack for the library's big
+  integers. Nothing is proved about how long any call takes.
+- `stet prove` lists `find_crossing` as assumed to return, since claims call its comparison. Its own
+  claims say that it does.
 
 Your project's first `stet prove` checks the package's internal preconditions again. To prove that
 your own function doesn't panic, give it `claim never panics`. Stet refuses the package's calls in a
@@ -256,8 +261,8 @@ file that says `must not panic`.
   and patches are compared with a slow overlay of the views in fractions of any size, and stretches
   with each view's lit pieces.
 - Which optional lamps are left off, that this darkens nothing, and that the result is what the
-  other lamps would give by themselves. Those are compared with taking lamps out of the list by
-  hand.
+  other lamps would give by themselves. That includes each lamp keeping its index in `lamps_at` and
+  the stretches. Those are compared with taking lamps out of the list by hand.
 
 The tests also compare whole views with a slow model that shares no code with the package. They use
 oblong rooms, viewpoints on walls and sides, and scenes at the limit of coordinates whose corners
