@@ -55,3 +55,86 @@ Both are deliberate, and are open questions in NOTES.md.
 - What README.md calls proved. It said that every lamp keeps its index, but in a scratch copy whose
   `lamps_at` renumbered the lamps that are on, `stet prove` still passed. The program's indexes are
   right. A panic put into `lamps_at` was caught.
+
+## 2027-01-07, at cc47cd8
+This looked where the review above didn't: at speed and memory with no lamp marked, and at the
+answers for larger plans. Two bugs, both in speed. No wrong answer and no panic. No code has changed
+since that review, so its bug and its two questions still stand.
+
+The times are from a `stet build`, with nothing else running. Where a plan was timed more than once,
+they varied by up to a factor of two.
+
+### Bug 1: fixed lamps in a hall with round pillars take three minutes
+**Input.** A car park of 126 m by 126 m, in millimetres, with a lamp in each bay.
+- The room is from (0, 0) to (126000, 126000).
+- There are 400 round pillars, centered at (6000 i, 6000 j), for i and j from 1 to 20. Each is 32
+  walls, whose corners are 300 from the center at equal angles from +x, rounded to integers.
+- There are 441 lamps, none optional and none with a cone, at (3000 + 6000 a, 3000 + 6000 b), for a
+  and b from 0 to 20.
+
+**The right answer** is a lighting within seconds. Finding what stays dark among pillars is what
+`plan.light` is for, and `view_from` gives all 441 views in 4 seconds. The answer is large, with 21
+million lamps named in its stretches, but that doesn't explain the time: the row of rooms below
+names twice as many in 9 to 16 seconds.
+
+**What it did.** `plan.light` took 186 seconds, and found 400 patches, one for each pillar.
+README.md's timings are all for rooms with doorways, and the slowest is 50 seconds.
+
+| Pillars | Lamps | All the views | `plan.light` |
+|-|-|-|-|
+| 100 round | 121 | 0.3 s | 8 s |
+| 225 round | 256 | 1 s | 52 s |
+| 400 round | 441 | 4 s | 186 s |
+| 400 round | 49, in every third bay each way | 0.4 s | 27 s |
+| 400 square, 400 wide | 441 | 0.7 s | 40 to 53 s |
+
+### Bug 2: 400 rooms along a lit corridor take over half a minute, or 2.5 minutes if optional
+**Input.** The room is from (0, 0) to (800000, 12000). For each i from 0 to 199, with x = 4000 i:
+- At y = 5000 and at y = 7000, there's a wall from x to x + 1600, and one from x + 2400 to x + 4000.
+  So each doorway is a fifth of a wall wide.
+- Unless i is 0, there's a wall from (x, 0) to (x, 5000), and one from (x, 7000) to (x, 12000).
+- There are lamps with no cone at (x + 2000, 2500), (x + 2000, 9500) and (x + 2000, 6000), in that
+  order. The last is in the corridor.
+
+**The right answer** is a lighting within seconds, which both tickets on lamps ask of 400 rooms.
+This floor only adds the corridor's 200 lamps. Without them it takes half a second, and so do all
+600 views. It's a very long corridor, so fewer users will meet this than bug 1.
+
+**What it did.** Twice the length takes seven to ten times as long. With no lamp marked, 100, 200
+and 400 rooms took 0.5, 5 and 36 seconds. With every lamp optional, the 400 rooms took 150 seconds,
+and 199 lamps were left off.
+
+### For the owner to decide
+1. **A floor of 400 rooms can take gigabytes,** and README.md gives no figure for a lighting's
+   memory. Take rooms of 5000 by 5000, with a doorway of 1000 in the middle of each inner wall and a
+   fixed lamp at each center. As 20 by 20 they take 3 seconds and 40 MB. As 200 by 2 they take about
+   15 seconds and 0.7 GB, and in one row, 9 to 16 seconds and 2.8 GB. With labels of 35 letters in
+   place of one, that row takes 4.1 GB. It isn't counted as a bug, since the ticket asks for every
+   stretch's lamps, and here those come to 43 million.
+2. **Lamps that see very little are still slow in a large plan.** README.md says that the time grows
+   with how far the lamps see. But 4,900 closed huts of eight walls, with a lamp in each, took about
+   three minutes, and 900 took 6 seconds. Those two were timed beside other runs. It isn't counted
+   as a bug, since it's far beyond the 400 rooms that were asked for.
+
+### What was tried
+- 3,269 random scenes full of ties, with up to 292 lamps, 2,170 walls, 349 patches and 103 holes.
+  About half were stretched toward the limit of coordinates. Another 4,703 had lit and dark rings
+  inside one another, up to seven deep and often touching. All passed these checks, which were
+  written for this review in exact fractions, and take each lamp's outline from `view_from`:
+  - The patches are the floor that no view covers. That was checked over the whole floor in 2,451 of
+    the random scenes and half of the nested ones, along with each area lit alone. In the rest it
+    was checked along up to 60 lines across the room.
+  - Each patch is connected and has its own holes, rings never touch themselves, the order is right,
+    and the areas of views, patches and the floor are the nearest floats.
+  - Optional lamps give what the lamps that are on give unmarked, darken nothing, and leave none on
+    that could be spared. With up to 45 lamps, the same ones go when they're taken out by hand.
+  - Shuffling the lamps that are on changes no patch, and neither the lit nor the dark area.
+- Two slips planted in a scratch copy, to try those checks. Both were caught, though a hole given to
+  the wrong patch was only caught by the nested scenes.
+- A round room of 200,000 walls whose area is exactly halfway between two floats. It was rounded
+  correctly, in 3 seconds.
+- Times for 400 rooms with wall lamps, corner cameras, lamps in the doorways or furniture, both fixed
+  and optional, for 720 cones at one spot, and for 4,000 cameras in an empty room. Each took under 20
+  seconds. A railing of 2,000 posts with 20 lamps took 42, and 4,000 beams of one degree took 33.
+- Labels that are empty, aren't ASCII, hold a newline or look like a message, in results, a crossing
+  and each of a lamp's three refusals.
