@@ -1,12 +1,7 @@
 # Notes
 
 ## Open questions about the spec
-- Should an optional lamp be left off if it lights no area alone, but is the only light on part of a
-  face? That happens where the other lamps see the face edge-on. The ticket says that it's off, but
-  then adding one of those lamps would darken the face, against rule 10. For now it stays on.
-- Which optional lamp is left off, where several could each be spared but not all together? The
-  ticket doesn't say, and leaving them all off would darken the floor. For now they're decided one
-  at a time, from the last in the list to the first, so the earlier of two alike stays on.
+None.
 
 ## Rules that must always hold
 1. Each lit piece is on the nearest wall in its direction, and every direction in view has one.
@@ -27,6 +22,7 @@
 12. A lamp that isn't optional is never left off.
 13. A lighting is just what the lamps that are on would give by themselves, apart from their indexes
     and the entries for the lamps that are off.
+14. No light is missed for coming from far away.
 
 ## Other rules
 - The directions that a view "looks in" are those strictly inside its cone, or all if it has none.
@@ -60,7 +56,10 @@
 - Two lamps that are just alike each light no area alone while both are on, though only one of them
   can be spared.
 - An optional lamp is left off if the other lamps that are still on light all of its floor, and all
-  that it lights of any face. Reordering optional lamps may change which of them are off.
+  that it lights of any face. So it stays on if it's the only light on part of a face, even where it
+  lights no area alone.
+- Optional lamps are decided one at a time, from the last in the list to the first, so the earlier of
+  two alike stays on. Reordering them may change which are off.
 - An optional lamp whose view is refused fails the call, even if it would have been left off.
 - Dark floor that touches only at points makes separate patches, and a wall with dark floor on both
   sides doesn't divide a patch.
