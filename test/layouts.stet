@@ -1,0 +1,150 @@
+// Kinds of floor that people light, in any size. Lengths are in millimetres.
+import math { tau }
+import random { Rng }
+import visibility { Lamp, Lighting, Plan, Point, Room, Wall }
+
+pub data Layout { room: Room, walls: List<Wall> = [], lamps: List<Lamp> = [] }
+
+pub fn Layout.lighting(self) -> Lighting { Plan.new(@room, @walls).light(@lamps) }
+
+pub fn Layout.all_optional(self) -> Layout {
+  Layout { ..self, lamps: @lamps.map(lamp => Lamp { ..lamp, is_optional: true }) }
+}
+
+// Returns the layout with every point moved. The move has to keep the room's sides along the axes.
+pub fn Layout.moved(self, move: fn(Point) -> Point) -> Layout {
+  a = move(Point { x: @room.left, y: @room.bottom })
+  b = move(Point { x: @room.right, y: @room.top })
+  Layout {
+    room: Room {
+      left: min(a.x, b.x),
+      bottom: min(a.y, b.y),
+      right: max(a.x, b.x),
+      top: max(a.y, b.y),
+    },
+    walls: @walls.map(wall => Wall { ..wall, from: move(wall.from), to: move(wall.to) }),
+    lamps: @lamps.map(lamp => Lamp { ..lamp, viewpoint: move(lamp.viewpoint) }),
+  }
+}
+
+fn empty(right: Int, top: Int) -> Layout {
+  Layout { room: Room { left: 0, bottom: 0, right, top } }
+}
+
+fn Layout.add_lamp(edit self, x: Int, y: Int) {
+  @lamps.push(Lamp { label: "lamp", viewpoint: Point { x, y } })
+}
+
+fn Layout.add_wall(edit self, x1: Int, y1: Int, x2: Int, y2: Int) {
+  @walls.push(Wall { label: "wall", from: Point { x: x1, y: y1 }, to: Point { x: x2, y: y2 } })
+}
+
+// The corners of a ring of walls.
+pub type Shape = List<(Int, Int)>
+
+fn Layout.add_ring(edit self, shape: Shape, x: Int, y: Int) {
+  for at, (x1, y1) in shape {
+    (x2, y2) = shape[(at + 1) % shape.size]
+    @add_wall(x + x1, y + y1, x + x2, y + y2)
+  }
+}
+
+pub fn square_pillar(side: Int) -> Shape { [(0, 0), (side, 0), (side, side), (0, side)] }
+
+pub fn round_pillar(wall_count: Size = 32, radius: Int = 300) -> Shape {
+  List.filled_by(wall_count, at => {
+    angle = tau * F64(at) / F64(wall_count)
+    (rounded(F64(radius) * angle.cos()), rounded(F64(radius) * angle.sin()))
+  })
+}
+
+fn rounded(n: F64) -> Int { n.round().to_int() else panic("a pillar is small") }
+
+// A square floor with `count` by `count` pillars, and lamps in a grid from (`first`, `first`).
+pub fn hall(pillar: Shape, count: Int, pitch: Int, first: Int, lamp_pitch: Int) -> Layout {
+  size = (count + 1) * pitch
+  var layout = empty(size, size)
+  for i in 1..=count {
+    for j in 1..=count { layout.add_ring(pillar, pitch * i, pitch * j) }
+  }
+
+  for x in first..size by lamp_pitch {
+    for y in first..size by lamp_pitch { layout.add_lamp(x, y) }
+  }
+
+  layout
+}
+
+// A hall with four lamps to each bay.
+pub fn square_hall(count: Int) -> Layout { hall(square_pillar(400), count, 6000, 1500, 3000) }
+
+// A car park with a lamp in each bay.
+pub fn round_car_park(count: Int) -> Layout { hall(round_pillar(), count, 6000, 3000, 6000) }
+
+// Rooms of side 5000, with a doorway in the middle of each inner wall. Each has a lamp at its
+// center, or anywhere if there's a source of random numbers.
+pub fn rooms(columns: Int, rows: Int, door: Int, take rng: Rng? = none) -> Layout {
+  var layout = empty(5000 * columns, 5000 * rows)
+  jamb = (5000 - door) / 2
+  for x in 0..5000 * columns by 5000 {
+    for y in 0..5000 * rows by 5000 {
+      for start in [0, 5000 - jamb] {
+        if x > 0 { layout.add_wall(x, y + start, x, y + start + jamb) }
+        if y > 0 { layout.add_wall(x + start, y, x + start + jamb, y) }
+      }
+
+      if edit rng is some(source) {
+        layout.add_lamp(x + 1 + source.below(4999), y + 1 + source.below(4999))
+      } else {
+        layout.add_lamp(x + 2500, y + 2500)
+      }
+    }
+  }
+
+  layout
+}
+
+// A corridor with `count` rooms on each side, a lamp in each room, and one between each two doors.
+pub fn corridor(count: Int, door: Int = 800) -> Layout {
+  var layout = empty(4000 * count, 12000)
+  jamb = (4000 - door) / 2
+  for x in 0..4000 * count by 4000 {
+    for y in [5000, 7000] {
+      layout.add_wall(x, y, x + jamb, y)
+      layout.add_wall(x + 4000 - jamb, y, x + 4000, y)
+    }
+
+    if x > 0 {
+      layout.add_wall(x, 0, x, 5000)
+      layout.add_wall(x, 7000, x, 12000)
+    }
+
+    for y in [2500, 9500, 6000] { layout.add_lamp(x + 2000, y) }
+  }
+
+  layout
+}
+
+const octagon: Shape = [
+  (2000, 1000),
+  (3000, 1000),
+  (4000, 2000),
+  (4000, 3000),
+  (3000, 4000),
+  (2000, 4000),
+  (1000, 3000),
+  (1000, 2000),
+]
+
+// `count` by `count` closed huts, each with a lamp.
+pub fn huts(count: Int, hut: Shape = octagon) -> Layout {
+  var layout = empty(4000 * count + 1000, 4000 * count + 1000)
+  for x in 0..4000 * count by 4000 {
+    for y in 0..4000 * count by 4000 {
+      layout.add_ring(hut, x, y)
+      layout.add_lamp(x + 2500, y + 2500)
+    }
+  }
+
+  layout
+}
