@@ -1,0 +1,63 @@
+// Checks that a lighting's time is in proportion to the job, on floors that are drawn at random.
+// Each limit is a multiple of another time on the same machine. An argument sets the seed.
+import random { Rng }
+import visibility { Plan, Point }
+import ./layouts { Layout, hall, round_pillar }
+import ./timing { check_time, time_used }
+
+data Drawn { name: Text, layout: Layout }
+
+// Turns or mirrors the floor, and lists its lamps forward, backward or in no order.
+fn drawn(edit rng: Rng, name: Str, layout: Layout) -> Drawn {
+  (is_swapped, is_mirrored) = (rng.chance(0.5), rng.chance(0.5))
+  var moved = layout.moved(point => {
+    x = if is_mirrored { -point.x } else { point.x }
+    if is_swapped { Point { x: point.y, y: x } } else { Point { x, y: point.y } }
+  })
+
+  match rng.below(3) {
+    0 => moved.lamps.reverse()
+    1 => rng.shuffle(edit moved.lamps)
+    else => {}
+  }
+
+  Drawn { name, layout: moved }
+}
+
+fn any_hall(edit rng: Rng) -> Drawn {
+  (count, wall_count, radius) = (rng.between(10, 13), rng.between(3, 24), rng.between(200, 500))
+  lamp_pitch = 2000 * rng.between(2, 3)
+  layout = hall(round_pillar(wall_count, radius), count, 6000, 1000, lamp_pitch)
+  drawn(
+    edit rng,
+    "{layout.lamps.size} lamps among {count * count} pillars of {wall_count} walls",
+    layout,
+  )
+}
+
+fn time_to_light(layout: Layout) -> Duration {
+  start = time_used()
+  _ = layout.lighting()
+  time_used() - start
+}
+
+fn time_to_view(layout: Layout) -> Duration {
+  start = time_used()
+  plan = Plan.new(layout.room, layout.walls)
+  for lamp in layout.lamps { _ = plan.view_from(lamp.viewpoint, lamp.cone) }
+  time_used() - start
+}
+
+// However far the lamps see, putting their views together costs a few times what the views do.
+fn check_against_views(floor: Drawn) {
+  check_time(floor.name, time_to_light(floor.layout), time_to_view(floor.layout) * 15)
+}
+
+fn main() {
+  var rng = random.new(match Env.args() {
+    [given] => given.to_int() else panic("the argument is a seed")
+    else => 1
+  })
+
+  for _ in 0..3 { check_against_views(any_hall(edit rng)) }
+}
