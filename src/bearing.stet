@@ -17,7 +17,7 @@ pub fn comes_before(start: Vector, a: Vector, b: Vector) -> Bool {
 }
 
 // Whether the ray is less than half a turn counterclockwise from `start`.
-fn is_in_first_half(start: Vector, ray: Vector) -> Bool {
+pub fn is_in_first_half(start: Vector, ray: Vector) -> Bool {
   side = cross(start, ray)
   side > 0 or (side == 0 and dot(start, ray) > 0)
 }

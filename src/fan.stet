@@ -1,13 +1,17 @@
 // A view as a fan of triangles, in the plan's own coordinates.
 
-import ./bearing { comes_before }
+import ./bearing { comes_before, is_in_first_half }
+import ./bounds { Bounds }
 import ./corner { Corner, Line }
 import ./geometry { Point, Vector, cross, dot, max_coordinate }
 import ./span { Span }
 import ./stroke { Stroke }
 import ./sweep { Sector }
+import ./tree { Tree }
 
-pub data Fan { apex: Point, beams: List<Beam> } where beams.size > 0
+// The tree has the beams' far sides.
+pub type Fan { pub readonly apex: Point, pub readonly beams: List<Beam>, far_sides: Tree }
+  where beams.size > 0
 
 // The triangle that one sector lights. Its far side leads from `first` to `last` along the wall,
 // with the apex on its left. `surface` is the number of that wall, or side of the room.
@@ -16,7 +20,8 @@ pub data Beam { from: Vector, to: Vector, wall: Line, surface: Size, first: Corn
 pub fn Fan.new(apex: Point, sectors: [Sector]) -> Fan {
   proved require sectors.size > 0, every sector in sectors { is_placeable(apex, sector) }
 
-  Fan { apex, beams: sectors.map(sector => beam_of(apex, sector)) }
+  beams = sectors.map(sector => beam_of(apex, sector))
+  Fan { apex, beams, far_sides: Tree.new(beams.map(beam => beam.far_side().bounds())) }
 }
 
 // Whether the sector's wall has its ends on the grid, and meets both of the sector's sides.
@@ -66,9 +71,7 @@ pub fn Fan.edges(self) -> List<Stroke> {
 }
 
 fn Fan.add_shadow(self, edit edges: List<Stroke>, ray: Vector, a: Corner, b: Corner) {
-  if not a.is_at(b) {
-    edges.push(Stroke.between(Line { through: @apex, way: ray }, a, b))
-  }
+  if not a.is_at(b) { edges.push(Stroke.between(@ray(ray), a, b)) }
 }
 
 // The floor just to the left of a line, just to its right, or both.
@@ -87,10 +90,13 @@ pub fn Fan.light_on(self, stroke: Stroke) -> List<Span<Flanks>> {
     }
   } else {
     around = if winding > 0 { stroke } else { stroke.reversed() }
-    origin = @first_after(around.line.reversed().way)
-    first = origin + @count_before(origin, around.line, around.from)
-    end = origin + @count_before(origin, around.line, around.to)
-    @clip_beams(edit lit, first - 1, end, stroke)
+    start = @ray(@beams[0].from)
+    is_wrapped = start.side_of(around.from) < 0 and start.side_of(around.to) >= 0
+    end = @first_past(around.to) + if is_wrapped { @beams.size } else { 0 }
+
+    // The stroke starts in one beam or after it, and may touch the one before.
+    first = @first_past(around.from) - 2
+    @clip_runs(edit lit, first.floor_mod(@beams.size), end - first, around)
   }
 
   lit
@@ -105,31 +111,56 @@ fn Fan.first_after(self, ray: Vector) -> Size {
   @beams.partition_point(beam => not comes_before(start, ray, beam.from))
 }
 
-// Counts the beams whose first sides meet the line before the corner. The line has to run
-// counterclockwise about the apex, and `origin` is the first beam whose side could meet it.
-fn Fan.count_before(self, origin: Size, line: Line, corner: Corner) -> Size {
-  require origin <= @beams.size
+// Does the same for the ray through a corner other than the apex, which no Vector could hold.
+fn Fan.first_past(self, corner: Corner) -> Size {
   claim result <= @beams.size
 
-  count = @beams[origin..].partition_point(beam => @meets_before(beam.from, line, corner))
-  if origin + count < @beams.size { return count }
-  count + @beams[..origin].partition_point(beam => @meets_before(beam.from, line, corner))
+  start = @beams[0].from
+  side = @ray(start).side_of(corner)
+  is_early =
+    side > 0 or (side == 0 and @ray(Vector { x: start.y, y: -start.x }).side_of(corner) > 0)
+  @beams.partition_point(beam => {
+    if is_in_first_half(start, beam.from) != is_early { return not is_early }
+    @ray(beam.from).side_of(corner) >= 0
+  })
 }
 
-fn Fan.meets_before(self, ray: Vector, line: Line, corner: Corner) -> Bool {
-  cross(ray, line.way) > 0 and Line { through: @apex, way: ray }.side_of(corner) > 0
+fn Fan.ray(self, way: Vector) -> Line { Line { through: @apex, way } }
+
+// Adds the light of some beams from the first on, which may wrap around. The stroke has to run
+// counterclockwise about the apex. It can cross thousands of beams, so a run of them that all end
+// short of its line is passed over, and one that all end beyond it counts as a single wedge.
+fn Fan.clip_runs(self, edit lit: List<Span<Flanks>>, first: Size, count: Int, around: Stroke) {
+  stroke = around.rising()
+  end = first + count
+  var wedges = List<(Size, Size)>()
+  @far_sides.walk(run => {
+    if not (first < run.end and run.first < end) and run.first >= end - @beams.size { return false }
+    side = run.bounds.side_of(around.line)
+    if side < 0 {
+      if edit wedges.last() is some(last) and last.1 == run.first {
+        last.1 = run.end
+      } else {
+        wedges.push((run.first, run.end))
+      }
+    } else if side == 0 and run.is_single() {
+      @clip_beams(edit lit, run.first, run.end, stroke)
+    }
+
+    side == 0
+  })
+
+  for (from, to) in wedges {
+    sides = [@ray(@beams[from].from), @ray(@beams[to - 1].to).reversed()]
+    if clip(stroke, sides) is some(span) { lit.push(span) }
+  }
 }
 
 // Adds the light of a range of the beams, which may wrap around.
 fn Fan.clip_beams(self, edit lit: List<Span<Flanks>>, first: Int, end: Int, stroke: Stroke) {
   for at in first..end {
     beam = @beams[at.floor_mod(@beams.size)]
-    sides = [
-      beam.wall,
-      Line { through: @apex, way: beam.from },
-      Line { through: @apex, way: beam.to }.reversed(),
-    ]
-
+    sides = [beam.wall, @ray(beam.from), @ray(beam.to).reversed()]
     if clip(stroke, sides) is some(span) { lit.push(span) }
   }
 }

@@ -1,3 +1,4 @@
+import random
 import ./blocker { Blocker }
 import ./geometry { Segment }
 import ./sweep { sweep }
@@ -49,10 +50,68 @@ test "the search skips no beam that lights a stroke" (ends: [u8; 4], is_cone: Bo
   if (x1, y1) == (x2, y2) { return }
   view = if is_cone { fan(Vector { x: 1, y: 2 }, Vector { x: 2, y: 1 }) } else { fan() }
   stroke = Stroke.along(segment(x1, y1, x2, y2)).rising()
+  check_search(view, stroke)
+}
+
+test "nor does it among many walls, where it takes whole runs of beams at once" (seed: u32) {
+  var rng = random.new(seed)
+  var walls: List<Segment> = [
+    segment(0, 0, 20, 0),
+    segment(20, 0, 20, 20),
+    segment(20, 20, 0, 20),
+    segment(0, 20, 0, 0),
+  ]
+  for _ in 0..rng.below(80) {
+    (x, y) = (rng.between(1, 19), rng.between(1, 19))
+    added = segment(x, y, x + rng.between(-1, 1), y + rng.between(-1, 1))
+    if not walls.any(wall => wall.crosses(added)) { walls.push(added) }
+  }
+
+  apex = Point { x: rng.between(1, 19), y: rng.between(1, 19) }
+  blockers = List.filled_by(walls.size, at => Blocker.of(walls[at], apex, at)).filter_map(b => b)
+  start = Vector { x: rng.between(-3, 3), y: 1 }
+  end: Vector? = if rng.chance(0.5) { Vector { x: rng.between(-3, 3), y: -1 } } else { none }
+  view = Fan.new(apex, sweep(blockers, start, end))
+  drawn =
+    List.filled_by(20, _ => segment(rng.below(21), rng.below(21), rng.below(21), rng.below(21)))
+  for stroke in view.edges() + drawn.filter(s => s.from != s.to).map(s => Stroke.along(s)) {
+    check_search(view, stroke.rising())
+  }
+}
+
+// The search has to find the same light as trying every beam, and each point that it touches.
+fn check_search(view: Fan, stroke: Stroke) {
   var all = List<Span<Flanks>>()
   view.clip_beams(edit all, 0, view.beams.size, stroke)
   found = view.light_on(stroke)
-  expect all.all(span => span.from.is_at(span.to) or found.has(span))
+  expect lit_parts(found) == lit_parts(all)
+  for (some_spans, others) in [(all, found), (found, all)] {
+    for touch in some_spans.filter(span => span.from.is_at(span.to)) {
+      expect others.any(
+        span => not touch.from.is_before(span.from) and not span.to.is_before(touch.to)
+      )
+    }
+  }
+}
+
+// Lists the spans that have some length, with those that are alike and meet joined into one.
+fn lit_parts(spans: [Span<Flanks>]) -> List<Text> {
+  var parts = List<Span<Flanks>>()
+  for flanks in Flanks.all {
+    var alike = spans.filter(span => span.value == flanks and span.from.is_before(span.to))
+    alike.sort_with((a, b) => a.from.is_before(b.from))
+    for span in alike {
+      if edit parts.last() is some(last)
+          and last.value == flanks
+          and not last.to.is_before(span.from) {
+        if last.to.is_before(span.to) { last.to = span.to }
+      } else {
+        parts.push(span)
+      }
+    }
+  }
+
+  parts.map(span => "{span.from.exact()} {span.value.name} {span.to.exact()}")
 }
 
 test "a cone's edges are its walls, its shadows and its two sides" {

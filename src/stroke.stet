@@ -1,6 +1,7 @@
 // The edges of a region, and the area that they enclose.
 
 import big { Integer }
+import ./bounds { Bounds }
 import ./corner { Corner, Line }
 import ./geometry { Segment }
 
@@ -28,6 +29,8 @@ pub fn Stroke.rising(self) -> Stroke {
 fn is_rising(line: Line) -> Bool { (line.way.y, line.way.x) > (0, 0) }
 
 pub fn Stroke.reversed(self) -> Stroke { Stroke { line: @line.reversed(), from: @to, to: @from } }
+
+pub fn Stroke.bounds(self) -> Bounds { Bounds.around(@from).join(Bounds.around(@to)) }
 
 // No three lines enclose less than 2^-250, so this many binary places leave any area with far more
 // digits than a float holds.
