@@ -2,7 +2,7 @@
 // Each limit is a multiple of another time on the same machine. An argument sets the seed.
 import random { Rng }
 import visibility { Plan, Point }
-import ./layouts { Layout, hall, round_pillar }
+import ./layouts { Layout, corridor, hall, round_pillar }
 import ./timing { check_time, time_used }
 
 data Drawn { name: Text, layout: Layout }
@@ -35,6 +35,11 @@ fn any_hall(edit rng: Rng) -> Drawn {
   )
 }
 
+fn any_corridor(edit rng: Rng) -> Drawn {
+  (count, door) = (rng.between(100, 140), 100 * rng.between(4, 20))
+  drawn(edit rng, "a corridor of {2 * count} doors that are {door} wide", corridor(count, door))
+}
+
 fn time_to_light(layout: Layout) -> Duration {
   start = time_used()
   _ = layout.lighting()
@@ -60,4 +65,5 @@ fn main() {
   })
 
   for _ in 0..3 { check_against_views(any_hall(edit rng)) }
+  for _ in 0..3 { check_against_views(any_corridor(edit rng)) }
 }
