@@ -6,6 +6,10 @@ import ./geometry { Coordinate, Point, cross, max_coordinate }
 // A rectangle on the grid, counting its sides. It may have no width or height.
 pub data Bounds { left: Coordinate, bottom: Coordinate, right: Coordinate, top: Coordinate }
 
+pub fn Bounds.at(point: Point) -> Bounds {
+  Bounds { left: point.x, bottom: point.y, right: point.x, top: point.y }
+}
+
 // Rounds outward to the grid.
 pub fn Bounds.around(corner: Corner) -> Bounds {
   Corner { x, y, scale } = corner
@@ -29,6 +33,15 @@ pub fn Bounds.join(self, other: Bounds) -> Bounds {
     top: max(@top, other.top),
   }
 }
+
+// How far one would have to move, across and then up, to touch the other.
+pub fn Bounds.distance(self, other: Bounds) -> Int {
+  across = max(@left - other.right, other.left - @right)
+  up = max(@bottom - other.top, other.bottom - @top)
+  max(across, 0) + max(up, 0)
+}
+
+pub fn Bounds.meets(self, other: Bounds) -> Bool { @distance(other) == 0 }
 
 // This is 1 if all of the rectangle is to the left of the line, -1 if it's all to the right, and 0
 // if they so much as touch.

@@ -10,7 +10,7 @@ import ./sweep { Sector }
 import ./tree { Tree }
 
 // The tree has the beams' far sides.
-pub type Fan { pub readonly apex: Point, pub readonly beams: List<Beam>, far_sides: Tree }
+pub type Fan { pub readonly apex: Point, pub readonly beams: List<Beam>, far_sides: Tree<Bounds> }
   where beams.size > 0
 
 // The triangle that one sector lights. Its far side leads from `first` to `last` along the wall,
@@ -21,7 +21,11 @@ pub fn Fan.new(apex: Point, sectors: [Sector]) -> Fan {
   proved require sectors.size > 0, every sector in sectors { is_placeable(apex, sector) }
 
   beams = sectors.map(sector => beam_of(apex, sector))
-  Fan { apex, beams, far_sides: Tree.new(beams.map(beam => beam.far_side().bounds())) }
+  Fan {
+    apex,
+    beams,
+    far_sides: Tree.new(beams.map(beam => beam.far_side().bounds()), (a, b) => a.join(b)),
+  }
 }
 
 // Whether the sector's wall has its ends on the grid, and meets both of the sector's sides.
@@ -52,6 +56,17 @@ fn beam_of(apex: Point, sector: Sector) -> Beam {
 }
 
 pub fn Beam.far_side(self) -> Stroke { Stroke { line: @wall, from: @first, to: @last } }
+
+// Returns a rectangle that holds all of the light.
+pub fn Fan.bounds(self) -> Bounds {
+  var bounds = Bounds.at(@apex)
+  @far_sides.walk(all => {
+    bounds = bounds.join(all.extent)
+    false
+  })
+
+  bounds
+}
 
 // Returns the edges of the view's outline, in no special order or direction.
 pub fn Fan.edges(self) -> List<Stroke> {
@@ -136,7 +151,7 @@ fn Fan.clip_runs(self, edit lit: List<Span<Flanks>>, first: Size, count: Int, ar
   var wedges = List<(Size, Size)>()
   @far_sides.walk(run => {
     if not (first < run.end and run.first < end) and run.first >= end - @beams.size { return false }
-    side = run.bounds.side_of(around.line)
+    side = run.extent.side_of(around.line)
     if side < 0 {
       if edit wedges.last() is some(last) and last.1 == run.first {
         last.1 = run.end

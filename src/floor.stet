@@ -5,10 +5,10 @@
 // light along each of those, and looks at the floor just to the left and just to the right. Light
 // that only meets other light then leaves no dark between, and the thinnest gap still does.
 
-import ./corner { Corner }
+import ./atlas { Atlas, neighbors_together }
 import ./fan { Fan, Flanks }
 import ./geometry { cross }
-import ./place { Place, nearest, nearest_first }
+import ./lamps { atlas_of, next_lamp }
 import ./span { Span, overlay }
 import ./stroke { Stroke }
 
@@ -24,25 +24,21 @@ pub data Rims { dark: List<Stroke>, alone: Map<Size, List<Stroke>> }
 // A lamp is known by its fan's position.
 pub fn find_rims(sides: [Stroke], fans: [Fan]) -> Rims {
   var rims = Rims { dark: [], alone: Map() }
+  atlas = atlas_of(fans)
   strokes = joined(sides + fans.flat_map(fan => fan.edges()))
 
-  // The nearest lamps settle a stroke soonest, so they're tried first, in an order that's shared by
-  // the strokes around one lamp. No answer depends on that order, so floats will do.
-  places = fans.map(fan => Place.of(Corner.at(fan.apex)))
-  for _, group in strokes.group_by(stroke => nearest(places, Place.of(stroke.from))) {
-    here = Place.of(group[0].from)
-    order = nearest_first(places, here)
-    for stroke in group {
-      unlit = Shades {
-        left: unlit_shade(sides, stroke),
-        right: unlit_shade(sides, stroke.reversed()),
-      }
+  // Strokes that are close together meet the same beams, which are then still in the cache.
+  for at in neighbors_together(strokes.map(stroke => stroke.bounds())) {
+    stroke = strokes[at]
+    unlit = Shades {
+      left: unlit_shade(sides, stroke),
+      right: unlit_shade(sides, stroke.reversed()),
+    }
 
-      for span in shades_along(stroke, unlit, fans, order) {
-        border = Stroke { ..stroke, from: span.from, to: span.to }
-        rims.add(border, span.value.left)
-        rims.add(border.reversed(), span.value.right)
-      }
+    for span in shades_along(stroke, unlit, fans, atlas) {
+      border = Stroke { ..stroke, from: span.from, to: span.to }
+      rims.add(border, span.value.left)
+      rims.add(border.reversed(), span.value.right)
     }
   }
 
@@ -91,14 +87,13 @@ fn unlit_shade(sides: [Stroke], stroke: Stroke) -> Shade {
 }
 
 // Returns the parts of a rising stroke that have different shades on their two flanks.
-fn shades_along(stroke: Stroke, unlit: Shades, fans: [Fan], order: [Size]) -> List<Span<Shades>> {
-  proved require every lamp in order { lamp < fans.size }
-
+fn shades_along(stroke: Stroke, unlit: Shades, fans: [Fan], atlas: Atlas) -> List<Span<Shades>> {
   var open: List<Span<Shades>> = [Span { from: stroke.from, to: stroke.to, value: unlit }]
-  var touches = List<Span<Flanks>>()
-  for lamp in order {
-    (first, last) = (open.first() else break, open.last() else break)
-    light = fans[lamp].light_on(Stroke { ..stroke, from: first.from, to: last.to })
+  var touches = List<Span<Flanks>>(), lamps = atlas.nearby()
+  while open.first() is some(first) and open.last() is some(last) {
+    rest = Stroke { ..stroke, from: first.from, to: last.to }
+    lamp = next_lamp(edit lamps, rest) else break
+    light = fans[lamp].light_on(rest)
     if light.is_empty() { continue }
     touches.append(light.filter(span => span.from.is_at(span.to)))
     open = still_open(overlay(open, light, (edit shades, flanks) => shades.light(lamp, flanks)))

@@ -1,9 +1,7 @@
-// Rectangles around ever longer runs of a list, so that a search can pass over a whole run at once.
+// The extents of ever longer runs of a list, so that a search can pass over a whole run at once.
 
-import ./bounds { Bounds }
-
-// The items from `first` up to `end`, and a rectangle that holds them all.
-pub data Run { bounds: Bounds, first: Size, end: Size } where first < end
+// The items from `first` up to `end`, and an extent that holds them all.
+pub data Run<Extent: Plain> { extent: Extent, first: Size, end: Size } where first < end
 
 pub fn Run.is_single(self) -> Bool { @end - @first == 1 }
 
@@ -11,14 +9,15 @@ pub fn Run.is_single(self) -> Bool { @end - @first == 1 }
 pub const branching = 4
 
 // A run's parts are the nodes from `parts` up to `parts_end`.
-data Node { run: Run, parts: Size = 0, parts_end: Size = 0 }
+data Node<Extent: Plain> { run: Run<Extent>, parts: Size = 0, parts_end: Size = 0 }
 
 // The single items come first, and the run of all of them comes last.
-pub type Tree { nodes: List<Node> }
+pub type Tree<Extent: Plain> { nodes: List<Node<Extent>> }
 
-pub fn Tree.new(items: [Bounds]) -> Tree {
+// `join` returns an extent that holds two others.
+pub fn Tree.new(items: [Extent], join: fn(Extent, Extent) -> Extent) -> Tree<Extent> {
   var nodes = List.filled_by(items.size, at => Node {
-    run: Run { bounds: items[at], first: at, end: at + 1 },
+    run: Run { extent: items[at], first: at, end: at + 1 },
   })
 
   var level = 0
@@ -27,7 +26,14 @@ pub fn Tree.new(items: [Bounds]) -> Tree {
     for parts in level..level_end by branching {
       parts_end = min(parts + branching, level_end)
       var run = nodes[parts].run
-      for part in nodes[parts..parts_end] { run = run.join(part.run) }
+      for part in nodes[parts + 1..parts_end] {
+        run = Run {
+          ..run,
+          extent: join(run.extent, part.run.extent),
+          end: max(run.end, part.run.end),
+        }
+      }
+
       nodes.push(Node { run, parts, parts_end })
     }
 
@@ -37,16 +43,8 @@ pub fn Tree.new(items: [Bounds]) -> Tree {
   Tree { nodes }
 }
 
-fn Run.join(self, other: Run) -> Run {
-  Run {
-    bounds: @bounds.join(other.bounds),
-    first: min(@first, other.first),
-    end: max(@end, other.end),
-  }
-}
-
 // Offers the run of all the items, and then, in order, the parts of each run that's entered.
-pub fn Tree.walk(self, enter: fn(Run) -> Bool) {
+pub fn Tree.walk(self, enter: fn(Run<Extent>) -> Bool) {
   if @nodes.is_empty() { return }
   var waiting: List<Size> = [@nodes.size - 1]
   while waiting.pop() is some(at) {
@@ -55,4 +53,36 @@ pub fn Tree.walk(self, enter: fn(Run) -> Bool) {
       for part in reverse node.parts..node.parts_end { waiting.push(part) }
     }
   }
+}
+
+// Goes through the items from the nearest on, and does no work for those that it doesn't get to.
+pub type Search<Extent: Plain> { nodes: [Node<Extent>], waiting: Heap<Waiting>, has_begun: Bool }
+
+data Waiting { distance: Int, at: Size }
+
+fn is_nearer(a: Waiting, b: Waiting) -> Bool { a.distance < b.distance }
+
+pub fn Tree.search(self) -> Search<Extent> {
+  Search { nodes: @nodes, waiting: Heap(), has_begun: false }
+}
+
+// Returns the next item's position. An extent that has no distance is passed over, with all that it
+// holds. Distances only decide the order, so they may change from one call to the next.
+pub fn Search.next(edit self, distance_of: fn(Extent) -> Int?) -> Size? {
+  if not @has_begun and not @nodes.is_empty() { @offer(@nodes.size - 1, distance_of) }
+  @has_begun = true
+  while @waiting.pop(is_nearer) is some(nearest) {
+    Node { run, parts, parts_end } = @nodes[nearest.at]
+    if parts == parts_end { return run.first }
+    for part in parts..parts_end { @offer(part, distance_of) }
+  }
+
+  none
+}
+
+fn Search.offer(edit self, at: Size, distance_of: fn(Extent) -> Int?) {
+  require at < @nodes.size
+
+  distance = distance_of(@nodes[at].run.extent) else return
+  @waiting.push(Waiting { distance, at }, is_nearer)
 }

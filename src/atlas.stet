@@ -1,0 +1,55 @@
+// Files things by where they are, to find those that reach some place without looking at the rest.
+
+import ./bounds { Bounds }
+import ./tree { Search, Tree, branching }
+
+// Where a thing is, and how far it reaches. A lamp's home is a point, and its reach is its light.
+pub data Site { home: Bounds, reach: Bounds }
+
+fn join(a: Site, b: Site) -> Site {
+  Site { home: a.home.join(b.home), reach: a.reach.join(b.reach) }
+}
+
+// The tree has the sites in the order of their `numbers`, which are their positions as given.
+pub type Atlas { numbers: List<Size>, tree: Tree<Site> }
+
+pub fn Atlas.new(sites: [Site]) -> Atlas {
+  numbers = neighbors_together(sites.map(site => site.home))
+  Atlas { numbers, tree: Tree.new(numbers.map(number => sites[number]), join) }
+}
+
+// Returns the places' positions, in an order that keeps each of a tree's runs close together. To do
+// that, it sorts each run along its longer side, before it goes on to that run's parts.
+pub fn neighbors_together(places: [Bounds]) -> List<Size> {
+  var numbers: List<Size> = List.filled_by(places.size, number => number)
+  var length = 1
+  while length < places.size { length *= branching }
+  while length > branching {
+    for first in 0..places.size by length {
+      sort_lengthwise(edit numbers[first..min(first + length, places.size)], places)
+    }
+
+    length /= branching
+  }
+
+  numbers
+}
+
+fn sort_lengthwise(edit numbers: [Size], places: [Bounds]) {
+  var all = places[numbers.first() else return]
+  for number in numbers { all = all.join(places[number]) }
+  is_wide = all.right - all.left > all.top - all.bottom
+  numbers.sort_by_int(number => {
+    place = places[number]
+    if is_wide { place.left + place.right } else { place.bottom + place.top }
+  })
+}
+
+pub type Nearby { numbers: [Size], search: Search<Site> }
+
+pub fn Atlas.nearby(self) -> Nearby { Nearby { numbers: @numbers, search: @tree.search() } }
+
+// Returns the number of the nearest thing that's left, as `Search.next` does.
+pub fn Nearby.next(edit self, distance_of: fn(Site) -> Int?) -> Size? {
+  @numbers[try @search.next(distance_of)]
+}

@@ -1,0 +1,21 @@
+// Chooses the lamps to try on a stroke. No answer depends on their order, but the time does.
+
+import ./atlas { Atlas, Nearby, Site }
+import ./bounds { Bounds }
+import ./corner { Corner }
+import ./fan { Fan }
+import ./stroke { Stroke }
+
+pub fn atlas_of(fans: [Fan]) -> Atlas {
+  Atlas.new(fans.map(fan => Site { home: Bounds.at(fan.apex), reach: fan.bounds() }))
+}
+
+// Returns the next lamp whose light could touch the stroke, which may have shrunk since the last.
+pub fn next_lamp(edit lamps: Nearby, stroke: Stroke) -> Size? {
+  (from, to) = (Bounds.around(stroke.from), Bounds.around(stroke.to))
+  (whole, source) = (from.join(to), Bounds.at(stroke.line.through))
+  lamps.next(site => {
+    if not site.reach.meets(whole) or site.reach.side_of(stroke.line) != 0 { return none }
+    min(min(site.home.distance(from), site.home.distance(to)), site.home.distance(source))
+  })
+}
