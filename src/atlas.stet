@@ -18,6 +18,11 @@ pub fn Atlas.new(sites: [Site]) -> Atlas {
   Atlas { numbers, tree: Tree.new(numbers.map(number => sites[number]), join) }
 }
 
+// Files things that reach no farther than their homes.
+pub fn Atlas.of(places: [Bounds]) -> Atlas {
+  Atlas.new(places.map(place => Site { home: place, reach: place }))
+}
+
 // Returns the places' positions, in an order that keeps each of a tree's runs close together. To do
 // that, it sorts each run along its longer side, before it goes on to that run's parts.
 pub fn neighbors_together(places: [Bounds]) -> List<Size> {
@@ -43,6 +48,19 @@ fn sort_lengthwise(edit numbers: [Size], places: [Bounds]) {
     place = places[number]
     if is_wide { place.left + place.right } else { place.bottom + place.top }
   })
+}
+
+// Returns the things whose reach passes the test, in order. It has to pass any larger reach too.
+pub fn Atlas.find(self, test: fn(Bounds) -> Bool) -> List<Size> {
+  var found = List<Size>()
+  @tree.walk(run => {
+    if not test(run.extent.reach) { return false }
+    if run.is_single() { found.push(@numbers[run.first]) }
+    true
+  })
+
+  found.sort()
+  found
 }
 
 pub type Nearby { numbers: [Size], search: Search<Site> }

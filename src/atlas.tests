@@ -20,6 +20,7 @@ test "a search finds just the things that reach a place, each once and nearest f
   }
 
   expect found.map(number => sites[number].home.distance(place)).is_sorted()
+  expect found.sorted() == atlas.find(reach => reach.meets(place))
   expect found.sorted() == List
     .filled_by(sites.size, number => number)
     .filter(number => sites[number].reach.meets(place))

@@ -41,6 +41,11 @@ pub fn Bounds.distance(self, other: Bounds) -> Int {
   max(across, 0) + max(up, 0)
 }
 
+// Whether this touches both the other rectangle and the line, as it must to touch a stroke there.
+pub fn Bounds.meets_along(self, other: Bounds, line: Line) -> Bool {
+  @meets(other) and @side_of(line) == 0
+}
+
 pub fn Bounds.meets(self, other: Bounds) -> Bool { @distance(other) == 0 }
 
 // This is 1 if all of the rectangle is to the left of the line, -1 if it's all to the right, and 0

@@ -68,26 +68,30 @@ pub fn Fan.bounds(self) -> Bounds {
   bounds
 }
 
-// Returns the edges of the view's outline, in no special order or direction.
-pub fn Fan.edges(self) -> List<Stroke> {
-  var edges = List<Stroke>()
+// Returns the edges of the view's outline that aren't far sides. Each has the light on its left.
+pub fn Fan.shadows(self) -> List<Stroke> {
+  var shadows = List<Stroke>()
   for at, beam in @beams {
-    edges.push(beam.far_side())
     next = @beams[(at + 1) % @beams.size]
     if beam.to == next.from {
-      @add_shadow(edit edges, beam.to, beam.last, next.first)
+      @add_shadow(edit shadows, beam.to, beam.last, next.first)
     } else {
-      @add_shadow(edit edges, beam.to, Corner.at(@apex), beam.last)
-      @add_shadow(edit edges, next.from, Corner.at(@apex), next.first)
+      @add_shadow(edit shadows, beam.to, beam.last, Corner.at(@apex))
+      @add_shadow(edit shadows, next.from, Corner.at(@apex), next.first)
     }
   }
 
-  edges
+  shadows
 }
 
-fn Fan.add_shadow(self, edit edges: List<Stroke>, ray: Vector, a: Corner, b: Corner) {
-  if not a.is_at(b) { edges.push(Stroke.between(@ray(ray), a, b)) }
+fn Fan.add_shadow(self, edit shadows: List<Stroke>, ray: Vector, from: Corner, to: Corner) {
+  if from.is_at(to) { return }
+  outward = Stroke.between(@ray(ray), from, to)
+  shadows.push(if outward.from.is_at(from) { outward } else { outward.reversed() })
 }
+
+// Returns all the edges of the view's outline, in no special order.
+pub fn Fan.edges(self) -> List<Stroke> { @beams.map(beam => beam.far_side()) + @shadows() }
 
 // The floor just to the left of a line, just to its right, or both.
 pub type Flanks = left | right | both

@@ -114,8 +114,8 @@ fn lit_parts(spans: [Span<Flanks>]) -> List<Text> {
   parts.map(span => "{span.from.exact()} {span.value.name} {span.to.exact()}")
 }
 
-test "a cone's edges are its walls, its shadows and its two sides" {
-  edges = fan(Vector { x: 1, y: 1 }, Vector { x: 0, y: 1 }).edges().map(edge => edge.rising())
+test "a cone's edges are its walls, its shadows and its two sides, with the light on their left" {
+  edges = fan(Vector { x: 1, y: 1 }, Vector { x: 0, y: 1 }).edges()
   expect edges.map(edge => "{edge.from.exact()} {edge.to.exact()}")
-    == ["(4, 6) (6, 6)", "(4, 6) (6, 10)", "(2, 10) (6, 10)", "(2, 2) (2, 10)", "(2, 2) (6, 6)"]
+    == ["(6, 6) (4, 6)", "(6, 10) (2, 10)", "(4, 6) (6, 10)", "(2, 10) (2, 2)", "(2, 2) (6, 6)"]
 }

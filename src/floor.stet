@@ -1,11 +1,12 @@
 // Overlays the lamps' views, to find the borders between floor that's dark, that one lamp lights
 // alone, and that several light.
 //
-// A border can only lie along an edge of some view, or a side of the room. So this lays each lamp's
+// A border can only lie along an edge of some view, or a side of the room. So this lays the lamps'
 // light along each of those, and looks at the floor just to the left and just to the right. Light
 // that only meets other light then leaves no dark between, and the thinnest gap still does.
 
 import ./atlas { Atlas, neighbors_together }
+import ./bounds { Bounds }
 import ./fan { Fan, Flanks }
 import ./geometry { cross }
 import ./lamps { atlas_of, next_lamp }
@@ -14,8 +15,15 @@ import ./stroke { Stroke }
 
 type Shade = dark | alone(Size) | several | outside
 
-// The floor on each flank of a line.
-data Shades { left: Shade, right: Shade }
+// The floor on each flank of a line, and whether a wall or a side is known to stand between them.
+data Shades { left: Shade, right: Shade, is_wall: Bool }
+
+// One lamp's light on a face.
+data Lit { lamp: Size, flanks: Flanks }
+
+// A rising stroke along which there may be a border, and the lit pieces of any walls that it
+// follows.
+data Seam { stroke: Stroke, pieces: List<Span<Lit>> }
 
 // The borders of the dark floor, and of the floor that each lamp lights alone. Each stroke has that
 // floor on its left, and those of the dark floor only meet at their ends.
@@ -25,24 +33,21 @@ pub data Rims { dark: List<Stroke>, alone: Map<Size, List<Stroke>> }
 pub fn find_rims(sides: [Stroke], fans: [Fan]) -> Rims {
   var rims = Rims { dark: [], alone: Map() }
   atlas = atlas_of(fans)
-  strokes = joined(sides + fans.flat_map(fan => fan.edges()))
+  seams = seams_of(sides, fans)
 
-  // Strokes that are close together meet the same beams, which are then still in the cache.
-  for at in neighbors_together(strokes.map(stroke => stroke.bounds())) {
-    stroke = strokes[at]
-    unlit = Shades {
-      left: unlit_shade(sides, stroke),
-      right: unlit_shade(sides, stroke.reversed()),
-    }
-
-    for span in shades_along(stroke, unlit, fans, atlas) {
+  // Seams that are close together meet the same beams, which are then still in the cache.
+  for at in neighbors_together(seams.map(seam => seam.stroke.bounds())) {
+    stroke = seams[at].stroke
+    (left, right) = (unlit_shade(sides, stroke), unlit_shade(sides, stroke.reversed()))
+    unlit = Shades { left, right, is_wall: left != right }
+    for span in shades_along(seams[at], unlit, fans, atlas) {
       border = Stroke { ..stroke, from: span.from, to: span.to }
       rims.add(border, span.value.left)
       rims.add(border.reversed(), span.value.right)
     }
   }
 
-  rims
+  Rims { ..rims, dark: cut_at_corners(rims.dark) }
 }
 
 fn Rims.add(edit self, border: Stroke, on_left: Shade) {
@@ -53,26 +58,44 @@ fn Rims.add(edit self, border: Stroke, on_left: Shade) {
   }
 }
 
-// Makes each stroke rise, and joins those that overlap or touch along a line.
-fn joined(strokes: [Stroke]) -> List<Stroke> {
-  var sorted = strokes.map(stroke => stroke.rising())
-  sorted.sort_with((a, b) => {
-    order = compare_lines(a, b)
-    if order == 0 { a.from.is_before(b.from) } else { order < 0 }
-  })
+// A rising stroke, and its light if it's a lit piece of a wall.
+data Edge { stroke: Stroke, lit: Lit? = none }
 
-  var whole = List<Stroke>()
-  for stroke in sorted {
-    if edit whole.last() is some(last)
-        and compare_lines(last, stroke) == 0
-        and not last.to.is_before(stroke.from) {
-      if last.to.is_before(stroke.to) { last.to = stroke.to }
-    } else {
-      whole.push(stroke)
+// Joins the sides and the views' edges, where they overlap or touch along a line.
+fn seams_of(sides: [Stroke], fans: [Fan]) -> List<Seam> {
+  var edges = sides.map(side => Edge { stroke: side.rising() })
+  for lamp, fan in fans {
+    for shadow in fan.shadows() { edges.push(Edge { stroke: shadow.rising() }) }
+    for beam in fan.beams {
+      flanks: Flanks = if beam.first.is_before(beam.last) { :left } else { :right }
+      edges.push(Edge { stroke: beam.far_side().rising(), lit: Lit { lamp, flanks } })
     }
   }
 
-  whole
+  edges.sort_with((a, b) => {
+    order = compare_lines(a.stroke, b.stroke)
+    if order == 0 { a.stroke.from.is_before(b.stroke.from) } else { order < 0 }
+  })
+
+  var seams = List<Seam>()
+  for Edge { stroke, lit } in edges {
+    if seams.last() is none or not seams[seams.size - 1].is_met_by(stroke) {
+      seams.push(Seam { stroke, pieces: [] })
+    }
+
+    edit seam = seams[seams.size - 1]
+    if seam.stroke.to.is_before(stroke.to) { seam.stroke.to = stroke.to }
+    if lit is some(value) {
+      seam.pieces.push(Span { from: stroke.from, to: stroke.to, value })
+    }
+  }
+
+  seams
+}
+
+// Whether a stroke that doesn't start before the seam overlaps it, or carries it on.
+fn Seam.is_met_by(self, stroke: Stroke) -> Bool {
+  compare_lines(@stroke, stroke) == 0 and not @stroke.to.is_before(stroke.from)
 }
 
 // Orders the lines of rising strokes by their slopes, and then from left to right.
@@ -86,21 +109,41 @@ fn unlit_shade(sides: [Stroke], stroke: Stroke) -> Shade {
   if sides.any(side => stroke.line.side_of(side.from) > 0) { :dark } else { :outside }
 }
 
-// Returns the parts of a rising stroke that have different shades on their two flanks.
-fn shades_along(stroke: Stroke, unlit: Shades, fans: [Fan], atlas: Atlas) -> List<Span<Shades>> {
-  var open: List<Span<Shades>> = [Span { from: stroke.from, to: stroke.to, value: unlit }]
-  var touches = List<Span<Flanks>>(), lamps = atlas.nearby()
+// Returns the parts of a seam that have different shades on their two flanks.
+fn shades_along(seam: Seam, unlit: Shades, fans: [Fan], atlas: Atlas) -> List<Span<Shades>> {
+  whole = Span { from: seam.stroke.from, to: seam.stroke.to, value: unlit }
+  var open = still_open(overlay([whole], seam.pieces, (edit shades, lit) => {
+    shades.light(lit.lamp, lit.flanks)
+    shades.is_wall = true
+  }))
+
+  var lamps = atlas.nearby()
   while open.first() is some(first) and open.last() is some(last) {
-    rest = Stroke { ..stroke, from: first.from, to: last.to }
-    lamp = next_lamp(edit lamps, rest) else break
+    // Beside a wall, the only light that's still to come is from lamps that see it edge-on.
+    rest = Stroke { ..seam.stroke, from: first.from, to: last.to }
+    lamp = next_lamp(edit lamps, rest, in_line: open.all(span => span.value.is_wall)) else break
     light = fans[lamp].light_on(rest)
     if light.is_empty() { continue }
-    touches.append(light.filter(span => span.from.is_at(span.to)))
     open = still_open(overlay(open, light, (edit shades, flanks) => shades.light(lamp, flanks)))
   }
 
-  // Light that only touches a border can still divide the dark floor there, so it cuts the border.
-  overlay(open.filter(span => span.value.left != span.value.right), touches, (edit _, _) => {})
+  open.filter(span => span.value.left != span.value.right)
+}
+
+// Light that only touches a border can still divide the dark floor there. So this cuts each border
+// wherever another starts on it.
+fn cut_at_corners(borders: [Stroke]) -> List<Stroke> {
+  starts = Atlas.of(borders.map(border => Bounds.around(border.from)))
+  borders.flat_map(border => {
+    bounds = border.bounds()
+    cuts = starts
+      .find(start => start.meets_along(bounds, border.line))
+      .map(other => borders[other].from)
+      .filter(corner => border.line.side_of(corner) == 0)
+      .map(corner => Span { from: corner, to: corner, value: () })
+    parts = overlay([Span.between(border.from, border.to, ())], cuts, (edit _, _) => {})
+    parts.map(part => Stroke.between(border.line, part.from, part.to))
+  })
 }
 
 fn Shades.light(edit self, lamp: Size, flanks: Flanks) {

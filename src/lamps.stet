@@ -11,11 +11,15 @@ pub fn atlas_of(fans: [Fan]) -> Atlas {
 }
 
 // Returns the next lamp whose light could touch the stroke, which may have shrunk since the last.
-pub fn next_lamp(edit lamps: Nearby, stroke: Stroke) -> Size? {
+// If they have to be `in_line` with it, it passes over the lamps that aren't on its line.
+pub fn next_lamp(edit lamps: Nearby, stroke: Stroke, in_line: Bool) -> Size? {
   (from, to) = (Bounds.around(stroke.from), Bounds.around(stroke.to))
   (whole, source) = (from.join(to), Bounds.at(stroke.line.through))
   lamps.next(site => {
-    if not site.reach.meets(whole) or site.reach.side_of(stroke.line) != 0 { return none }
+    if not site.reach.meets_along(whole, stroke.line) { return none }
+    if in_line and site.home.side_of(stroke.line) != 0 { return none }
+
+    // A shadow's line is given through the lamp that casts it, whose neighbors see along it too.
     min(min(site.home.distance(from), site.home.distance(to)), site.home.distance(source))
   })
 }

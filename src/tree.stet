@@ -34,7 +34,8 @@ pub fn Tree.new(items: [Extent], join: fn(Extent, Extent) -> Extent) -> Tree<Ext
         }
       }
 
-      nodes.push(Node { run, parts, parts_end })
+      // A lone part moves up as it is, so that no run is offered twice.
+      nodes.push(if parts_end - parts == 1 { nodes[parts] } else { Node { run, parts, parts_end } })
     }
 
     level = level_end

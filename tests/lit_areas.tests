@@ -1,5 +1,5 @@
 import visibility { LampArea, LampName, Lighting }
-import ./helpers { cone }
+import ./helpers { cone, wall }
 import ./lit_scenes {
   LitScene, areas, back_to_back, booth, flat, hairline, lamp, overlaps, quarters, screen,
 }
@@ -42,4 +42,13 @@ test "one of the flat's lamps adds no lit floor" {
 
 test "a hairline gap in the largest room has just its own area" {
   expect hairline(true).lighting().dark_area == 1e12 / (2e12 + 2.0)
+}
+
+test "a lamp that sees a wall edge-on lights the floor on both sides of it" {
+  scene = LitScene {
+    walls: [wall("screen", 4, 5, 6, 5)],
+    lamps: [lamp("A", 5, 0, cone(1, 0, -1, 0)), lamp("B", 1, 5)],
+  }
+
+  expect areas(scene) == [100.0, 0.0, 0.0, 15.0]
 }
