@@ -1,5 +1,5 @@
 // Lights large floors, each within the time that someone who's trying layouts will wait for it.
-import ./layouts { Layout, corridor, round_car_park }
+import ./layouts { Layout, corridor, huts, round_car_park }
 import ./timing { check_time, time_used }
 
 data Counts { off: Size = 0, patches: Size = 0 }
@@ -18,4 +18,5 @@ fn run(name: Str, layout: Layout, limit: Duration, expected: Counts) {
 fn main() {
   run("round pillars", round_car_park(20), 30s, Counts { patches: 400 })
   run("corridor", corridor(200), 15s, Counts {})
+  run("huts", huts(70), 20s, Counts { patches: 1 })
 }
