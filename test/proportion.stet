@@ -2,7 +2,7 @@
 // Each limit is a multiple of another time on the same machine. An argument sets the seed.
 import random { Rng }
 import visibility { Plan, Point }
-import ./layouts { Layout, corridor, hall, round_pillar }
+import ./layouts { Layout, corridor, hall, huts, rooms, round_pillar }
 import ./timing { check_time, time_used }
 
 data Drawn { name: Text, layout: Layout }
@@ -58,6 +58,16 @@ fn check_against_views(floor: Drawn) {
   check_time(floor.name, time_to_light(floor.layout), time_to_view(floor.layout) * 15)
 }
 
+// Where lamps see little, one large floor costs about what sixteen small ones do.
+fn check_against_parts(edit rng: Rng, name: Str, floor_of: fn(Int) -> Layout) {
+  count = rng.between(8, 12)
+  (small, large) =
+    (drawn(edit rng, name, floor_of(count)), drawn(edit rng, name, floor_of(4 * count)))
+  var parts = 0s
+  for _ in 0..16 { parts += time_to_light(small.layout) }
+  check_time("{large.layout.lamps.size} {name}", time_to_light(large.layout), parts * 4)
+}
+
 fn main() {
   var rng = random.new(match Env.args() {
     [given] => given.to_int() else panic("the argument is a seed")
@@ -66,4 +76,10 @@ fn main() {
 
   for _ in 0..3 { check_against_views(any_hall(edit rng)) }
   for _ in 0..3 { check_against_views(any_corridor(edit rng)) }
+
+  hut = round_pillar(rng.between(3, 12), rng.between(500, 1400))
+    .map(((x, y)) => (x + 2500, y + 2500))
+  check_against_parts(edit rng, "huts of {hut.size} walls", count => huts(count, hut))
+  places = random.new(rng.below(1000))
+  check_against_parts(edit rng, "closed rooms", count => rooms(count, count, 0, places))
 }
