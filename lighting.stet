@@ -111,12 +111,13 @@ fn Plan.lights(self, lamps: [Lamp]) -> List<Light> fails LampError {
     result.size == lamps.size and are_in_place(result, lamps.size)
   }
 
+  atlas = @atlas()
   var lights = List<Light>()
   for index, lamp in lamps {
     invariant lights.size == index and are_in_place(lights, index)
 
     name = LampName { index, label: lamp.label }
-    light = @light_of(name, lamp) catch reason { fail LampError { lamp: name, reason } }
+    light = @light_of(atlas, name, lamp) catch reason { fail LampError { lamp: name, reason } }
     lights.push(light)
   }
 
@@ -130,17 +131,12 @@ spec fn is_first_refused(plan: Plan, lamps: [Lamp], name: LampName) -> Bool {
     and every earlier in lamps[..name.index] { plan.allows(earlier.viewpoint, earlier.cone) }
 }
 
-fn Plan.light_of(self, name: LampName, lamp: Lamp) -> Light fails ViewError {
+fn Plan.light_of(self, atlas: Atlas, name: LampName, lamp: Lamp) -> Light fails ViewError {
   claim succeeds == @allows(lamp.viewpoint, lamp.cone)
 
-  sectors = @view_from(lamp.viewpoint, lamp.cone).sectors
-  proof sectors_are_placeable(self, lamp.viewpoint, sectors)
+  @check_viewpoint(lamp.viewpoint, lamp.cone)
+  sectors = @sectors_in_reach(atlas, lamp.viewpoint, lamp.cone)
   Light { lamp: name, viewpoint: lamp.viewpoint, sectors }
-}
-
-proof fn sectors_are_placeable(plan: Plan, viewpoint: Point, sectors: [Sector]) {
-  require is_fan(sectors), every sector in sectors { is_on_nearest(plan, viewpoint, sector) }
-  claim every sector in sectors { is_placeable(viewpoint, sector) }
 }
 
 fn Light.fan(self) -> Fan { Fan.new(@viewpoint, @sectors) }

@@ -116,12 +116,7 @@ pub fn Plan.view_from(self, viewpoint: Point, cone: Cone? = none) -> View fails 
     every point: Point { result.contains(point) == @shows(viewpoint, cone, point) }
   }
 
-  if cone is some(given) and given.is_degenerate() { fail :degenerate_cone }
-  if not @room.admits(viewpoint, cone) { fail :viewpoint_not_inside_room }
-  if @walls.find_where(wall => wall.splits(viewpoint, cone)) is some(index) {
-    fail :viewpoint_on_wall(name_of(@walls, index))
-  }
-
+  @check_viewpoint(viewpoint, cone)
   sectors = @sectors(viewpoint, cone)
   prove every sector in sectors { is_blocker_of(self, viewpoint, sector.blocker) }
 
@@ -135,6 +130,14 @@ pub fn Plan.view_from(self, viewpoint: Point, cone: Cone? = none) -> View fails 
     outline: @outline(proof_only(viewpoint), sectors, pieces, apex),
     walls: @lit_walls(viewpoint, sectors, pieces),
     sectors,
+  }
+}
+
+fn Plan.check_viewpoint(self, viewpoint: Point, cone: Cone?) fails ViewError {
+  if cone is some(given) and given.is_degenerate() { fail :degenerate_cone }
+  if not @room.admits(viewpoint, cone) { fail :viewpoint_not_inside_room }
+  if @walls.find_where(wall => wall.splits(viewpoint, cone)) is some(index) {
+    fail :viewpoint_on_wall(name_of(@walls, index))
   }
 }
 

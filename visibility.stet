@@ -5,18 +5,20 @@
 
 pub module
 
-part view, lighting, terms
+part view, lighting, terms, src/reach
 part src/proofs/edges, src/proofs/facing, src/proofs/lookup, src/proofs/plan
 part src/proofs/sectors, src/proofs/sight
 
 must not panic
 
 import ./src/area { area_of }
+import ./src/atlas { Atlas }
 import ./src/bearing { along, bearing, bearing_by_half, comes_before, is_direction }
 import ./src/blocker {
   Blocker, do_cross, is_on_line, is_on_ray, lead, nearer_is_passed_first, none_cross, outranks,
   rank_lasts,
 }
+import ./src/bounds { Bounds }
 import ./src/corner { Corner }
 import ./src/cover { is_covered }
 import ./src/crossing { find_crossing }

@@ -150,8 +150,8 @@ pub fn LitScene.random_lamp(self, edit rng: Rng) -> Lamp {
 
 // A grid of small cells, most of them walled in and some cut by a diagonal, with lamps in a few.
 // That makes holes, patches within holes, and rings that touch.
-pub fn tiled_scene(edit rng: Rng) -> LitScene {
-  count = 3 + rng.below(3)
+pub fn tiled_scene(edit rng: Rng, least: Int = 3) -> LitScene {
+  count = least + rng.below(3)
   var scene = LitScene { room: square(4 * count), lamps: [] }
   for y in 0..4 * count by 4 {
     for x in 0..4 * count by 4 {

@@ -3,7 +3,7 @@ import visibility { ExactPoint, Fraction, Piece, Point, Room, Side, Stretch }
 import ./helpers { at, compare_products, wall }
 import ./lit_scenes {
   LitScene, Scale, along, back_to_back, booth, flat, hairline, labels, lamp, overlaps,
-  random_lit_scene, screen,
+  random_lit_scene, screen, tiled_scene,
 }
 
 test "a screen is lit on one face, and its two shadows divide the far side" {
@@ -89,7 +89,26 @@ fn check_division(scene: LitScene, face: [Stretch], start: Point, end: Point) {
 
 test "stretches divide each face, and hold just the pieces of each lamp's view" (seed: u32) {
   var rng = random.new(seed)
-  scene = random_lit_scene(edit rng, each(Scale.all))
+  check_against_views(random_lit_scene(edit rng, each(Scale.all)))
+}
+
+// A lighting leaves out the walls that are beyond a lamp's reach, and a view never does.
+test "so they do among hundreds of walls, however far each lamp sees" (seed: u32) {
+  set_time_limit(120s)
+  var rng = random.new(seed)
+  var scene = tiled_scene(edit rng, if rng.chance(0.2) { 24 } else { 10 })
+  kept = rng.float()
+  scene.walls.retain(_ => rng.chance(0.3 + kept))
+
+  // Some walls are listed twice, and then only the earlier one is lit.
+  scene.walls += rng.sample(scene.walls, 40)
+  rng.shuffle(edit scene.walls)
+  scene.lamps = rng.sample(scene.lamps, 3)
+  scene.lamps.push(scene.random_lamp(edit rng))
+  check_against_views(scene)
+}
+
+fn check_against_views(scene: LitScene) {
   (lighting, views) = (scene.lighting(), scene.views())
   expect lighting.walls.map(faces => faces.label) == scene.walls.map(given => given.label)
   for number, faces in lighting.walls {

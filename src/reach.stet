@@ -1,0 +1,71 @@
+// Works out a lamp's view from just the walls that are within its reach.
+part of visibility
+
+// Each guess at the reach uses this many times the walls of the last, and the plan has at least
+// this many times more again. So guesses that don't help add little to the cost.
+const growth = 8
+
+// Returns the same sectors as `sectors` does. The atlas has this plan's walls.
+fn Plan.sectors_in_reach(self, atlas: Atlas, viewpoint: Point, cone: Cone?) -> List<Sector> {
+  proved require looks_into(@room, viewpoint, cone), has_width(cone)
+  claim is_light(viewpoint, result)
+
+  // A wall can only hide light, so the view among some of the walls holds the view among them all.
+  // The reach never gets too small, then, whichever walls are tried.
+  Room { left, bottom, right, top } = @room
+  var reach = Bounds { left, bottom, right, top }, count = 2 * growth
+  while count <= @walls.size / growth {
+    nearest = nearest_within(atlas, reach, viewpoint, count)
+    if nearest.size < count { break }
+    reach = Fan.new(viewpoint, @sectors_among(nearest, viewpoint, cone)).bounds()
+    count *= growth
+  }
+
+  @sectors_among(atlas.find(wall => wall.meets(reach)), viewpoint, cone)
+}
+
+fn Plan.atlas(self) -> Atlas {
+  Atlas.of(@walls.map(wall => Bounds.at(wall.from).join(Bounds.at(wall.to))))
+}
+
+fn nearest_within(atlas: Atlas, reach: Bounds, viewpoint: Point, most: Size) -> List<Size> {
+  var found = List<Size>(), nearby = atlas.nearby()
+  while found.size < most {
+    found.push(
+      nearby.next(wall => if wall.reach.meets(reach) {
+        wall.home.distance(Bounds.at(viewpoint))
+      } else {
+        none
+      }) else break
+    )
+  }
+
+  found
+}
+
+// Returns the sectors that there would be with just these walls, which keep their own numbers.
+// Where some overlap, the first in this list is lit.
+fn Plan.sectors_among(self, numbers: [Size], viewpoint: Point, cone: Cone?) -> List<Sector> {
+  proved require looks_into(@room, viewpoint, cone), has_width(cone)
+  claim is_light(viewpoint, result)
+
+  walls =
+    numbers.map(number => Wall { label: "", from: @walls[number].from, to: @walls[number].to })
+  part = Plan { room: @room, walls }
+  sectors = part.sectors(viewpoint, cone)
+  proof sectors_are_placeable(part, viewpoint, sectors)
+  sectors.map(sector => {
+    at = sector.blocker.wall
+    wall = numbers.get(at) else (@walls.size + at - numbers.size)
+    Sector { ..sector, blocker: Blocker { ..sector.blocker, wall } }
+  })
+}
+
+spec fn is_light(viewpoint: Point, sectors: [Sector]) -> Bool {
+  is_fan(sectors) and every sector in sectors { is_placeable(viewpoint, sector) }
+}
+
+proof fn sectors_are_placeable(plan: Plan, viewpoint: Point, sectors: [Sector]) {
+  require is_fan(sectors), every sector in sectors { is_on_nearest(plan, viewpoint, sector) }
+  claim every sector in sectors { is_placeable(viewpoint, sector) }
+}
