@@ -40,6 +40,12 @@ fn any_corridor(edit rng: Rng) -> Drawn {
   drawn(edit rng, "a corridor of {2 * count} doors that are {door} wide", corridor(count, door))
 }
 
+fn any_rooms(edit rng: Rng) -> Drawn {
+  (count, door) = (rng.between(10, 14), 100 * rng.between(25, 45))
+  layout = rooms(count, count, door, random.new(rng.below(1000)))
+  drawn(edit rng, "{count * count} rooms with doors that are {door} wide", layout)
+}
+
 fn time_to_light(layout: Layout) -> Duration {
   start = time_used()
   _ = layout.lighting()
@@ -53,9 +59,12 @@ fn time_to_view(layout: Layout) -> Duration {
   time_used() - start
 }
 
-// However far the lamps see, putting their views together costs a few times what the views do.
+// However far the lamps see, putting their views together costs a few times what the views do. And
+// choosing among optional lamps costs at most a few times that again.
 fn check_against_views(floor: Drawn) {
-  check_time(floor.name, time_to_light(floor.layout), time_to_view(floor.layout) * 15)
+  unmarked = time_to_light(floor.layout)
+  check_time(floor.name, unmarked, time_to_view(floor.layout) * 15)
+  check_time("the same, all optional", time_to_light(floor.layout.all_optional()), unmarked * 4)
 }
 
 // Where lamps see little, one large floor costs about what sixteen small ones do.
@@ -76,6 +85,7 @@ fn main() {
 
   for _ in 0..3 { check_against_views(any_hall(edit rng)) }
   for _ in 0..3 { check_against_views(any_corridor(edit rng)) }
+  for _ in 0..3 { check_against_views(any_rooms(edit rng)) }
 
   hut = round_pillar(rng.between(3, 12), rng.between(500, 1400))
     .map(((x, y)) => (x + 2500, y + 2500))
