@@ -142,20 +142,20 @@ fn Plan.light_of(self, atlas: Atlas, name: LampName, lamp: Lamp) -> Light fails 
 fn Light.fan(self) -> Fan { Fan.new(@viewpoint, @sectors) }
 
 // Removes the light and the fan of each optional lamp that adds nothing, and names those lamps.
-// They go one at a time, last first, since two may each add nothing only while the other is on.
 fn leave_off(lamps: [Lamp], edit lights: List<Light>, edit fans: List<Fan>) -> List<LampName> {
   require lights.size == lamps.size, fans.size == lamps.size
   proved require are_in_place(lights, lamps.size)
   claim are_optional(lamps, result) and are_in_order(result)
   claim are_the_rest(lamps, result, lights)
 
+  is_spare = find_spare(fans, lamps.map(lamp => lamp.is_optional))
   var left_off = List<LampName>()
   for index, lamp in reverse lamps {
     invariant every name in left_off { name.index >= index }
     invariant are_in_place(lights, index) and are_the_rest(lamps, left_off, lights)
     invariant every light in lights[index..] { light.lamp.index >= index }
 
-    if lamp.is_optional and is_covered(fans, index) {
+    if lamp.is_optional and is_spare[index] {
       left_off.insert(0, LampName { index, label: lamp.label })
       _ = lights.remove(index)
       _ = fans.remove(index)

@@ -20,7 +20,7 @@ import ./src/blocker {
 }
 import ./src/bounds { Bounds }
 import ./src/corner { Corner }
-import ./src/cover { is_covered }
+import ./src/cover { find_spare }
 import ./src/crossing { find_crossing }
 import ./src/exact
 import ./src/fan { Fan, is_placeable }

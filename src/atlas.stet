@@ -10,12 +10,23 @@ fn join(a: Site, b: Site) -> Site {
   Site { home: a.home.join(b.home), reach: a.reach.join(b.reach) }
 }
 
-// The tree has the sites in the order of their `numbers`, which are their positions as given.
-pub type Atlas { numbers: List<Size>, tree: Tree<Site> }
+// A thing's number is its position among the sites. The tree has those in `numbers`, in that order.
+pub type Atlas { sites: List<Site>, numbers: List<Size>, tree: Tree<Site> }
 
-pub fn Atlas.new(sites: [Site]) -> Atlas {
-  numbers = neighbors_together(sites.map(site => site.home))
-  Atlas { numbers, tree: Tree.new(numbers.map(number => sites[number]), join) }
+pub fn Atlas.new(take sites: List<Site>) -> Atlas {
+  filed(sites, List.filled_by(sites.size, number => number))
+}
+
+// Returns an atlas of just some of the things, which keep their numbers.
+pub fn Atlas.filter(self, keep: fn(Size) -> Bool) -> Atlas { filed(@sites, @numbers.filter(keep)) }
+
+// How many things it has.
+pub fn Atlas.size(self) -> Size { @numbers.size }
+
+fn filed(take sites: List<Site>, chosen: [Size]) -> Atlas {
+  numbers = neighbors_together(chosen.map(number => sites[number].home)).map(at => chosen[at])
+  tree = Tree.new(numbers.map(number => sites[number]), join)
+  Atlas { sites, numbers, tree }
 }
 
 // Files things that reach no farther than their homes.

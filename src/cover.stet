@@ -1,85 +1,93 @@
-// Finds whether a lamp adds anything to the light of the others, without overlaying all their
-// views.
+// Finds the optional lamps that add nothing to the light of the others, without overlaying all
+// their views for each one.
+//
+// If a lamp lights some floor alone, that floor has a rim. The rim lies inside the lamp's own
+// edges, or just outside those of another lamp that's on. So each lit verge outside an edge is left
+// in the charge of one lamp that lights it. A lamp can go off if others light its own verges, and
+// take over those in its charge.
 
-import ./corner { Corner }
-import ./fan { Beam, Fan, Flanks }
-import ./place { Place, nearest_first }
-import ./span { Span, overlay }
-import ./stroke { Stroke }
+import ./atlas { Atlas }
+import ./fan { Fan }
+import ./lamps { atlas_of }
+import ./verge { Verge }
 
-// Whether the other lamps light all that this one does, of the floor and of every face. A lamp is
-// known by its fan's position.
-pub fn is_covered(fans: [Fan], lamp: Size) -> Bool {
-  proved require lamp < fans.size
+// A verge outside an edge of the caster's view. It only matters while the caster is on.
+data Charge { caster: Size, verge: Verge }
 
-  places = fans.map(fan => Place.of(Corner.at(fan.apex)))
-  others = nearest_first(places, places[lamp]).filter(other => other != lamp)
-  fan = fans[lamp]
-  is_floor_covered(fan, fans, others)
-    and fan.beams.all(beam => is_face_covered(beam, fan, fans, others))
+// Each lamp has a list of its charges, until it's known to stay on.
+type Cover { fans: [Fan], atlas: Atlas, is_off: List<Bool>, charges: List<List<Charge>?> }
+
+// Returns whether each lamp is left off, where a lamp is known by its fan's position. They go one
+// at a time, last first, since two may each add nothing only while the other is on.
+pub fn find_spare(fans: [Fan], is_optional: [Bool]) -> List<Bool> {
+  require is_optional.size == fans.size
+  claim result.size == fans.size
+
+  is_off = List.filled(fans.size, false)
+  if not is_optional.has(true) { return is_off }
+  charges: List<List<Charge>?> =
+    is_optional.map(may_go => if may_go { List<Charge>() } else { none })
+  var cover = Cover { fans, atlas: atlas_of(fans), is_off, charges }
+  for caster, fan in fans {
+    for verge in take outer_verges(fan) { _ = cover.hand_over(Charge { caster, verge }, caster) }
+  }
+
+  var newly_off = 0
+  for lamp in reverse 0..fans.size {
+    held = cover.charges[lamp].take() else continue
+    if not cover.can_spare(lamp, held) { continue }
+    cover.is_off[lamp] = true
+
+    // Searches would waste their time on lamps that are off, so those are cleared out now and then.
+    newly_off += 1
+    if newly_off > cover.atlas.size() / 32 {
+      cover.atlas = cover.atlas.filter(other => not cover.is_off[other])
+      newly_off = 0
+    }
+  }
+
+  cover.is_off
 }
 
-// If some lamps leave part of the fan's floor uncovered, that part has a rim, which lies along the
-// fan's edges or theirs. So this covers the floor beside the fan's own edges, and then beside the
-// edges of each lamp that it needed, until it needs no more.
-fn is_floor_covered(fan: Fan, fans: [Fan], others: [Size]) -> Bool {
-  proved require every other in others { other < fans.size }
-
-  var edges = fan.edges(), needed = Set<Size>()
-  while edges.pop() is some(edge) {
-    for other in cover_along(edge.rising(), fan, fans, others) else return false {
-      if needed.add(other) { edges.append(fans[other].edges()) }
+fn Cover.can_spare(edit self, lamp: Size, take held: List<Charge>) -> Bool {
+  var own = inner_verges(@fans[lamp])
+  for edit verge in own {
+    var lamps = @atlas.nearby()
+    while verge.next_lamp(edit lamps) is some(other) {
+      if other != lamp and not @is_off[other] { _ = verge.light(@fans[other]) }
     }
+
+    if not verge.is_lit() { return false }
+  }
+
+  for charge in take held {
+    if not @is_off[charge.caster] and not @hand_over(charge, lamp) { return false }
   }
 
   true
 }
 
-// A lamp lights a face wherever it lights the floor beside it, unless it sees that face edge-on.
-fn is_face_covered(beam: Beam, fan: Fan, fans: [Fan], others: [Size]) -> Bool {
-  proved require every other in others { other < fans.size }
-
-  in_front = others.filter(other => beam.wall.side_of(Corner.at(fans[other].apex)) > 0)
-  cover_along(beam.far_side().rising(), fan, fans, in_front) is not none
-}
-
-// The flanks of a line that still want light.
-data Wants { left: Bool, right: Bool }
-
-// Returns some of the others, which between them light all that the fan does beside a rising
-// stroke. It's none if even all of them don't.
-fn cover_along(stroke: Stroke, fan: Fan, fans: [Fan], others: [Size]) -> List<Size>? {
-  proved require every other in others { other < fans.size }
-  claim if result is some(needed) {
-    every other in needed { other < fans.size }
+// Shares a verge among the lamps that are on, apart from one, and returns whether they light it
+// all.
+fn Cover.hand_over(edit self, take charge: Charge, lamp: Size) -> Bool {
+  var lamps = @atlas.nearby()
+  while charge.verge.next_lamp(edit lamps) is some(other) {
+    if other == lamp or @is_off[other] { continue }
+    lit = charge.verge.light(@fans[other]) else continue
+    if edit @charges[other] is some(held) {
+      held.push(Charge { caster: charge.caster, verge: lit })
+    }
   }
 
-  whole = Span { from: stroke.from, to: stroke.to, value: Wants { left: false, right: false } }
-  var open =
-    wanting(overlay([whole], fan.light_on(stroke), (edit wants, lit) => wants.set(lit, true)))
-  var needed = List<Size>()
-  for other in others {
-    (first, last) = (open.first() else break, open.last() else break)
-    light = fans[other].light_on(Stroke { ..stroke, from: first.from, to: last.to })
-    if light.is_empty() { continue }
-    var is_needed = false
-    open = wanting(overlay(open, light, (edit wants, lit) => {
-      before = copy wants
-      wants.set(lit, false)
-      if wants != before { is_needed = true }
-    }))
-
-    if is_needed { needed.push(other) }
-  }
-
-  if open.is_empty() { needed } else { none }
+  charge.verge.is_lit()
 }
 
-fn Wants.set(edit self, flanks: Flanks, is_wanted: Bool) {
-  if flanks is not :right { @left = is_wanted }
-  if flanks is not :left { @right = is_wanted }
+fn inner_verges(fan: Fan) -> List<Verge> {
+  fan.beams.map(beam => Verge.new(beam.far_side(), :face))
+    + fan.shadows().map(shadow => Verge.new(shadow, :floor))
 }
 
-fn wanting(spans: [Span<Wants>]) -> List<Span<Wants>> {
-  spans.filter(span => span.value.left or span.value.right)
+fn outer_verges(fan: Fan) -> List<Verge> {
+  fan.beams.map(beam => Verge.new(beam.far_side().reversed(), :back))
+    + fan.shadows().map(shadow => Verge.new(shadow.reversed(), :floor))
 }
