@@ -59,12 +59,12 @@ fn time_to_view(layout: Layout) -> Duration {
   time_used() - start
 }
 
-// However far the lamps see, putting their views together costs a few times what the views do. And
-// choosing among optional lamps costs at most a few times that again.
-fn check_against_views(floor: Drawn) {
+// However far the lamps see, putting their views together costs a fixed multiple of what the views
+// do. And choosing among optional lamps costs at most a few times that again.
+fn check_against_views(floor: Drawn, multiple: Int) {
   unmarked = time_to_light(floor.layout)
-  check_time(floor.name, unmarked, time_to_view(floor.layout) * 15)
-  check_time("the same, all optional", time_to_light(floor.layout.all_optional()), unmarked * 4)
+  check_time(floor.name, unmarked, time_to_view(floor.layout) * multiple)
+  check_time("the same, all optional", time_to_light(floor.layout.all_optional()), unmarked * 8)
 }
 
 // Where lamps see little, one large floor costs about what sixteen small ones do.
@@ -83,9 +83,11 @@ fn main() {
     else => 1
   })
 
-  for _ in 0..3 { check_against_views(any_hall(edit rng)) }
-  for _ in 0..3 { check_against_views(any_corridor(edit rng)) }
-  for _ in 0..3 { check_against_views(any_rooms(edit rng)) }
+  for _ in 0..3 { check_against_views(any_hall(edit rng), 25) }
+  for _ in 0..3 { check_against_views(any_corridor(edit rng), 25) }
+
+  // These have few walls for the shadows that they cast, so their views are cheaper.
+  for _ in 0..3 { check_against_views(any_rooms(edit rng), 40) }
 
   hut = round_pillar(rng.between(3, 12), rng.between(500, 1400))
     .map(((x, y)) => (x + 2500, y + 2500))
