@@ -132,6 +132,7 @@ spec fn is_first_refused(plan: Plan, lamps: [Lamp], name: LampName) -> Bool {
 }
 
 fn Plan.light_of(self, atlas: Atlas, name: LampName, lamp: Lamp) -> Light fails ViewError {
+  proved require atlas.limit() == @walls.size
   claim succeeds == @allows(lamp.viewpoint, lamp.cone)
 
   @check_viewpoint(lamp.viewpoint, lamp.cone)

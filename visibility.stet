@@ -12,7 +12,7 @@ part src/proofs/sectors, src/proofs/sight
 must not panic
 
 import ./src/area { area_of }
-import ./src/atlas { Atlas }
+import ./src/atlas { Atlas, are_below }
 import ./src/bearing { along, bearing, bearing_by_half, comes_before, is_direction }
 import ./src/blocker {
   Blocker, do_cross, is_on_line, is_on_ray, lead, nearer_is_passed_first, none_cross, outranks,

@@ -12,18 +12,35 @@ fn join(a: Site, b: Site) -> Site {
 
 // A thing's number is its position among the sites. The tree has those in `numbers`, in that order.
 pub type Atlas { sites: List<Site>, numbers: List<Size>, tree: Tree<Site> }
+  claim @tree.size == @numbers.size and are_below(@numbers, @sites.size)
+
+// Every thing's number is below this.
+pub spec fn Atlas.limit(self) -> Int { @sites.size }
+
+pub spec fn are_below(numbers: [Size], limit: Int) -> Bool {
+  every number in numbers { number < limit }
+}
 
 pub fn Atlas.new(take sites: List<Site>) -> Atlas {
+  claim result.limit() == sites.size
+
   filed(sites, List.filled_by(sites.size, number => number))
 }
 
 // Returns an atlas of just some of the things, which keep their numbers.
-pub fn Atlas.filter(self, keep: fn(Size) -> Bool) -> Atlas { filed(@sites, @numbers.filter(keep)) }
+pub fn Atlas.filter(self, keep: fn(Size) -> Bool) -> Atlas {
+  claim result.limit() == @limit()
+
+  filed(copy @sites, @numbers.filter(keep))
+}
 
 // How many things it has.
 pub fn Atlas.size(self) -> Size { @numbers.size }
 
 fn filed(take sites: List<Site>, chosen: [Size]) -> Atlas {
+  proved require are_below(chosen, sites.size)
+  claim result.limit() == sites.size
+
   numbers = neighbors_together(chosen.map(number => sites[number].home)).map(at => chosen[at])
   tree = Tree.new(numbers.map(number => sites[number]), join)
   Atlas { sites, numbers, tree }
@@ -31,12 +48,16 @@ fn filed(take sites: List<Site>, chosen: [Size]) -> Atlas {
 
 // Files things that reach no farther than their homes.
 pub fn Atlas.of(places: [Bounds]) -> Atlas {
+  claim result.limit() == places.size
+
   Atlas.new(places.map(place => Site { home: place, reach: place }))
 }
 
 // Returns the places' positions, in an order that keeps each of a tree's runs close together. To do
 // that, it sorts each run along its longer side, before it goes on to that run's parts.
 pub fn neighbors_together(places: [Bounds]) -> List<Size> {
+  claim are_below(result, places.size)
+
   var numbers: List<Size> = List.filled_by(places.size, number => number)
   var length = 1
   while length < places.size { length *= branching }
@@ -52,6 +73,8 @@ pub fn neighbors_together(places: [Bounds]) -> List<Size> {
 }
 
 fn sort_lengthwise(edit numbers: [Size], places: [Bounds]) {
+  proved require are_below(numbers, places.size)
+
   var all = places[numbers.first() else return]
   for number in numbers { all = all.join(places[number]) }
   is_wide = all.right - all.left > all.top - all.bottom
@@ -63,6 +86,8 @@ fn sort_lengthwise(edit numbers: [Size], places: [Bounds]) {
 
 // Returns the things whose reach passes the test, in order. It has to pass any larger reach too.
 pub fn Atlas.find(self, test: fn(Bounds) -> Bool) -> List<Size> {
+  claim are_below(result, @limit())
+
   var found = List<Size>()
   @tree.walk(run => {
     if not test(run.extent.reach) { return false }
@@ -74,11 +99,21 @@ pub fn Atlas.find(self, test: fn(Bounds) -> Bool) -> List<Size> {
   found
 }
 
-pub type Nearby { numbers: [Size], search: Search<Site> }
+pub type Nearby { atlas: read Atlas, search: Search<Site> }
+  claim @search.size() == @atlas.numbers.size
 
-pub fn Atlas.nearby(self) -> Nearby { Nearby { numbers: @numbers, search: @tree.search() } }
+pub spec fn Nearby.limit(self) -> Int { @atlas.limit() }
+
+pub fn Atlas.nearby(self) -> Nearby {
+  claim result.limit() == @limit()
+
+  Nearby { atlas: self, search: @tree.search() }
+}
 
 // Returns the number of the nearest thing that's left, as `Search.next` does.
 pub fn Nearby.next(edit self, distance_of: fn(Site) -> Int?) -> Size? {
-  @numbers[try @search.next(distance_of)]
+  claim @limit() == (old self).limit()
+  claim if result is some(number) { number < @limit() }
+
+  @atlas.numbers[try @search.next(distance_of)]
 }

@@ -16,6 +16,14 @@ data Charge { caster: Size, verge: Verge }
 
 // Each lamp has a list of its charges, until it's known to stay on.
 type Cover { fans: [Fan], atlas: Atlas, is_off: List<Bool>, charges: List<List<Charge>?> }
+  claim @atlas.limit() == @fans.size and @is_off.size == @fans.size and @charges.size == @fans.size
+  claim every held in @charges {
+    if held is some(list) { are_cast_by(list, @fans.size) }
+  }
+
+spec fn are_cast_by(charges: [Charge], count: Int) -> Bool {
+  every charge in charges { charge.caster < count }
+}
 
 // Returns whether each lamp is left off, where a lamp is known by its fan's position. They go one
 // at a time, last first, since two may each add nothing only while the other is on.
@@ -50,6 +58,9 @@ pub fn find_spare(fans: [Fan], is_optional: [Bool]) -> List<Bool> {
 }
 
 fn Cover.can_spare(edit self, lamp: Size, take held: List<Charge>) -> Bool {
+  proved require lamp < @fans.size, are_cast_by(held, @fans.size)
+  claim @fans.size == old @fans.size
+
   var own = inner_verges(@fans[lamp])
   for edit verge in own {
     var lamps = @atlas.nearby()
@@ -70,6 +81,9 @@ fn Cover.can_spare(edit self, lamp: Size, take held: List<Charge>) -> Bool {
 // Shares a verge among the lamps that are on, apart from one, and returns whether they light it
 // all.
 fn Cover.hand_over(edit self, take charge: Charge, lamp: Size) -> Bool {
+  proved require charge.caster < @fans.size
+  claim @fans.size == old @fans.size
+
   var lamps = @atlas.nearby()
   while charge.verge.next_lamp(edit lamps) is some(other) {
     if other == lamp or @is_off[other] { continue }

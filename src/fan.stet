@@ -12,6 +12,7 @@ import ./tree { Tree }
 // The tree has the beams' far sides.
 pub type Fan { pub readonly apex: Point, pub readonly beams: List<Beam>, far_sides: Tree<Bounds> }
   where beams.size > 0
+  claim @far_sides.size == @beams.size
 
 // The triangle that one sector lights. Its far side leads from `first` to `last` along the wall,
 // with the apex on its left. `surface` is the number of that wall, or side of the room.
@@ -150,10 +151,14 @@ fn Fan.ray(self, way: Vector) -> Line { Line { through: @apex, way } }
 // counterclockwise about the apex. It can cross thousands of beams, so a run of them that all end
 // short of its line is passed over, and one that all end beyond it counts as a single wedge.
 fn Fan.clip_runs(self, edit lit: List<Span<Flanks>>, first: Size, count: Int, around: Stroke) {
+  require -@beams.size <= count <= 2 * @beams.size + 2
+
   stroke = around.rising()
   end = first + count
   var wedges = List<(Size, Size)>()
   @far_sides.walk(run => {
+    invariant every wedge in wedges { wedge.0 < wedge.1 <= @beams.size }
+
     if not (first < run.end and run.first < end) and run.first >= end - @beams.size { return false }
     side = run.extent.side_of(around.line)
     if side < 0 {

@@ -111,6 +111,8 @@ fn unlit_shade(sides: [Stroke], stroke: Stroke) -> Shade {
 
 // Returns the parts of a seam that have different shades on their two flanks.
 fn shades_along(seam: Seam, unlit: Shades, fans: [Fan], atlas: Atlas) -> List<Span<Shades>> {
+  proved require atlas.limit() == fans.size
+
   whole = Span { from: seam.stroke.from, to: seam.stroke.to, value: unlit }
   var open = still_open(overlay([whole], seam.pieces, (edit shades, lit) => {
     shades.light(lit.lamp, lit.flanks)

@@ -7,12 +7,17 @@ import ./fan { Fan }
 import ./stroke { Stroke }
 
 pub fn atlas_of(fans: [Fan]) -> Atlas {
+  claim result.limit() == fans.size
+
   Atlas.new(fans.map(fan => Site { home: Bounds.at(fan.apex), reach: fan.bounds() }))
 }
 
 // Returns the next lamp whose light could touch the stroke, which may have shrunk since the last.
 // If they have to be `in_line` with it, it passes over the lamps that aren't on its line.
 pub fn next_lamp(edit lamps: Nearby, stroke: Stroke, in_line: Bool) -> Size? {
+  claim lamps.limit() == (old lamps).limit()
+  claim if result is some(lamp) { lamp < lamps.limit() }
+
   (from, to) = (Bounds.around(stroke.from), Bounds.around(stroke.to))
   (whole, source) = (from.join(to), Bounds.at(stroke.line.through))
   lamps.next(site => {

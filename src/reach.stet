@@ -7,7 +7,7 @@ const growth = 8
 
 // Returns the same sectors as `sectors` does. The atlas has this plan's walls.
 fn Plan.sectors_in_reach(self, atlas: Atlas, viewpoint: Point, cone: Cone?) -> List<Sector> {
-  proved require looks_into(@room, viewpoint, cone), has_width(cone)
+  proved require looks_into(@room, viewpoint, cone), has_width(cone), atlas.limit() == @walls.size
   claim is_light(viewpoint, result)
 
   // A wall can only hide light, so the view among some of the walls holds the view among them all.
@@ -25,10 +25,14 @@ fn Plan.sectors_in_reach(self, atlas: Atlas, viewpoint: Point, cone: Cone?) -> L
 }
 
 fn Plan.atlas(self) -> Atlas {
+  claim result.limit() == @walls.size
+
   Atlas.of(@walls.map(wall => Bounds.at(wall.from).join(Bounds.at(wall.to))))
 }
 
 fn nearest_within(atlas: Atlas, reach: Bounds, viewpoint: Point, most: Size) -> List<Size> {
+  claim are_below(result, atlas.limit())
+
   var found = List<Size>(), nearby = atlas.nearby()
   while found.size < most {
     found.push(
@@ -46,7 +50,9 @@ fn nearest_within(atlas: Atlas, reach: Bounds, viewpoint: Point, most: Size) -> 
 // Returns the sectors that there would be with just these walls, which keep their own numbers.
 // Where some overlap, the first in this list is lit.
 fn Plan.sectors_among(self, numbers: [Size], viewpoint: Point, cone: Cone?) -> List<Sector> {
-  proved require looks_into(@room, viewpoint, cone), has_width(cone)
+  proved require looks_into(@room, viewpoint, cone),
+    has_width(cone),
+    are_below(numbers, @walls.size)
   claim is_light(viewpoint, result)
 
   walls =

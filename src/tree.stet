@@ -12,10 +12,13 @@ pub const branching = 4
 data Node<Extent: Plain> { run: Run<Extent>, parts: Size = 0, parts_end: Size = 0 }
 
 // The single items come first, and the run of all of them comes last.
-pub type Tree<Extent: Plain> { nodes: List<Node<Extent>> }
+pub type Tree<Extent: Plain> { pub readonly size: Size, nodes: List<Node<Extent>> }
+  claim every node in @nodes { node.run.end <= @size and node.parts_end <= @nodes.size }
 
 // `join` returns an extent that holds two others.
 pub fn Tree.new(items: [Extent], join: fn(Extent, Extent) -> Extent) -> Tree<Extent> {
+  claim result.size == items.size
+
   var nodes = List.filled_by(items.size, at => Node {
     run: Run { extent: items[at], first: at, end: at + 1 },
   })
@@ -41,7 +44,7 @@ pub fn Tree.new(items: [Extent], join: fn(Extent, Extent) -> Extent) -> Tree<Ext
     level = level_end
   }
 
-  Tree { nodes }
+  Tree { size: items.size, nodes }
 }
 
 // Offers the run of all the items, and then, in order, the parts of each run that's entered.
@@ -49,6 +52,8 @@ pub fn Tree.walk(self, enter: fn(Run<Extent>) -> Bool) {
   if @nodes.is_empty() { return }
   var waiting: List<Size> = [@nodes.size - 1]
   while waiting.pop() is some(at) {
+    invariant every other in waiting { other < @nodes.size }
+
     node = @nodes[at]
     if enter(node.run) {
       for part in reverse node.parts..node.parts_end { waiting.push(part) }
@@ -57,23 +62,31 @@ pub fn Tree.walk(self, enter: fn(Run<Extent>) -> Bool) {
 }
 
 // Goes through the items from the nearest on, and does no work for those that it doesn't get to.
-pub type Search<Extent: Plain> { nodes: [Node<Extent>], waiting: Heap<Waiting>, has_begun: Bool }
+pub type Search<Extent: Plain> { tree: read Tree<Extent>, waiting: Heap<Waiting>, has_begun: Bool }
+  claim every entry in @waiting.items() { entry.at < @tree.nodes.size }
+
+pub spec fn Search.size(self) -> Int { @tree.size }
 
 data Waiting { distance: Int, at: Size }
 
 fn is_nearer(a: Waiting, b: Waiting) -> Bool { a.distance < b.distance }
 
 pub fn Tree.search(self) -> Search<Extent> {
-  Search { nodes: @nodes, waiting: Heap(), has_begun: false }
+  claim result.size() == @size
+
+  Search { tree: self, waiting: Heap(), has_begun: false }
 }
 
 // Returns the next item's position. An extent that has no distance is passed over, with all that it
 // holds. Distances only decide the order, so they may change from one call to the next.
 pub fn Search.next(edit self, distance_of: fn(Extent) -> Int?) -> Size? {
-  if not @has_begun and not @nodes.is_empty() { @offer(@nodes.size - 1, distance_of) }
+  claim @size() == (old self).size()
+  claim if result is some(at) { at < @size() }
+
+  if not @has_begun and not @tree.nodes.is_empty() { @offer(@tree.nodes.size - 1, distance_of) }
   @has_begun = true
   while @waiting.pop(is_nearer) is some(nearest) {
-    Node { run, parts, parts_end } = @nodes[nearest.at]
+    Node { run, parts, parts_end } = @tree.nodes[nearest.at]
     if parts == parts_end { return run.first }
     for part in parts..parts_end { @offer(part, distance_of) }
   }
@@ -82,8 +95,8 @@ pub fn Search.next(edit self, distance_of: fn(Extent) -> Int?) -> Size? {
 }
 
 fn Search.offer(edit self, at: Size, distance_of: fn(Extent) -> Int?) {
-  require at < @nodes.size
+  require at < @tree.nodes.size
 
-  distance = distance_of(@nodes[at].run.extent) else return
+  distance = distance_of(@tree.nodes[at].run.extent) else return
   @waiting.push(Waiting { distance, at }, is_nearer)
 }
