@@ -6,13 +6,14 @@
 // in the charge of one lamp that lights it. A lamp can go off if others light its own verges, and
 // take over those in its charge.
 
-import ./atlas { Atlas }
-import ./fan { Fan }
+import ./atlas { Atlas, are_below }
+import ./fan { Fan, Flanks }
 import ./lamps { atlas_of }
+import ./seam { Seam, seams_of }
 import ./verge { Verge }
 
-// A verge outside an edge of the caster's view. It only matters while the caster is on.
-data Charge { caster: Size, verge: Verge }
+// A verge outside the edges of some lamps' views. It only matters while one of those is on.
+data Charge { casters: List<Size>, verge: Verge }
 
 // Each lamp has a list of its charges, until it's known to stay on.
 type Cover { fans: [Fan], atlas: Atlas, is_off: List<Bool>, charges: List<List<Charge>?> }
@@ -22,7 +23,7 @@ type Cover { fans: [Fan], atlas: Atlas, is_off: List<Bool>, charges: List<List<C
   }
 
 spec fn are_cast_by(charges: [Charge], count: Int) -> Bool {
-  every charge in charges { charge.caster < count }
+  every charge in charges { are_below(charge.casters, count) }
 }
 
 // Returns whether each lamp is left off, where a lamp is known by its fan's position. They go one
@@ -32,19 +33,25 @@ pub fn find_spare(fans: [Fan], is_optional: [Bool]) -> List<Bool> {
   claim result.size == fans.size
 
   is_off = List.filled(fans.size, false)
-  if not is_optional.has(true) { return is_off }
   charges: List<List<Charge>?> =
     is_optional.map(may_go => if may_go { List<Charge>() } else { none })
   var cover = Cover { fans, atlas: atlas_of(fans), is_off, charges }
-  for caster, fan in fans {
-    for verge in take outer_verges(fan) { _ = cover.hand_over(Charge { caster, verge }, caster) }
-  }
-
-  var newly_off = 0
+  var has_charges = false, newly_off = 0
   for lamp in reverse 0..fans.size {
+    if not is_optional[lamp] { continue }
+
+    // A lamp's own verges are the cheaper test, and on many floors no lamp gets past them.
+    might_go = cover.are_own_verges_lit(lamp)
+    if might_go and not has_charges {
+      for seam in seams_of([], fans) {
+        for charge in take charges_along(seam) { _ = cover.hand_over(charge) }
+      }
+
+      has_charges = true
+    }
+
     held = cover.charges[lamp].take() else continue
-    if not cover.can_spare(lamp, held) { continue }
-    cover.is_off[lamp] = true
+    if not might_go or not cover.turn_off(lamp, held) { continue }
 
     // Searches would waste their time on lamps that are off, so those are cleared out now and then.
     newly_off += 1
@@ -57,9 +64,9 @@ pub fn find_spare(fans: [Fan], is_optional: [Bool]) -> List<Bool> {
   cover.is_off
 }
 
-fn Cover.can_spare(edit self, lamp: Size, take held: List<Charge>) -> Bool {
-  proved require lamp < @fans.size, are_cast_by(held, @fans.size)
-  claim @fans.size == old @fans.size
+// Whether the other lamps that are on light the floor inside this one's edges, and its faces.
+fn Cover.are_own_verges_lit(self, lamp: Size) -> Bool {
+  proved require lamp < @fans.size
 
   var own = inner_verges(@fans[lamp])
   for edit verge in own {
@@ -71,25 +78,37 @@ fn Cover.can_spare(edit self, lamp: Size, take held: List<Charge>) -> Bool {
     if not verge.is_lit() { return false }
   }
 
+  true
+}
+
+// Turns the lamp off if the others can take over all of its charges, and returns whether it did.
+fn Cover.turn_off(edit self, lamp: Size, take held: List<Charge>) -> Bool {
+  proved require lamp < @fans.size, are_cast_by(held, @fans.size)
+  claim @fans.size == old @fans.size
+
+  @is_off[lamp] = true
   for charge in take held {
-    if not @is_off[charge.caster] and not @hand_over(charge, lamp) { return false }
+    if charge.casters.all(caster => @is_off[caster]) { continue }
+    if not @hand_over(charge) {
+      @is_off[lamp] = false
+      return false
+    }
   }
 
   true
 }
 
-// Shares a verge among the lamps that are on, apart from one, and returns whether they light it
-// all.
-fn Cover.hand_over(edit self, take charge: Charge, lamp: Size) -> Bool {
-  proved require charge.caster < @fans.size
+// Shares a verge among the lamps that are on, and returns whether they light all of it.
+fn Cover.hand_over(edit self, take charge: Charge) -> Bool {
+  proved require are_cast_by([charge], @fans.size)
   claim @fans.size == old @fans.size
 
   var lamps = @atlas.nearby()
   while charge.verge.next_lamp(edit lamps) is some(other) {
-    if other == lamp or @is_off[other] { continue }
+    if @is_off[other] { continue }
     lit = charge.verge.light(@fans[other]) else continue
     if edit @charges[other] is some(held) {
-      held.push(Charge { caster: charge.caster, verge: lit })
+      held.push(Charge { casters: charge.casters, verge: lit })
     }
   }
 
@@ -101,7 +120,17 @@ fn inner_verges(fan: Fan) -> List<Verge> {
     + fan.shadows().map(shadow => Verge.new(shadow, :floor))
 }
 
-fn outer_verges(fan: Fan) -> List<Verge> {
-  fan.beams.map(beam => Verge.new(beam.far_side().reversed(), :back))
-    + fan.shadows().map(shadow => Verge.new(shadow.reversed(), :floor))
+// Returns the verge on each flank of the seam that's outside one of its edges.
+fn charges_along(seam: Seam) -> List<Charge> {
+  var charges = List<Charge>()
+  for (lit, outside) in [(Flanks.right, seam.stroke), (Flanks.left, seam.stroke.reversed())] {
+    edges = seam.edges.map(span => span.value).filter(edge => edge.lit == lit)
+    if edges.is_empty() { continue }
+    charges.push(Charge {
+      casters: edges.map(edge => edge.lamp),
+      verge: Verge.new(outside, if edges.all(edge => edge.is_wall) { :back } else { :floor }),
+    })
+  }
+
+  charges
 }

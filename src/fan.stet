@@ -91,9 +91,6 @@ fn Fan.add_shadow(self, edit shadows: List<Stroke>, ray: Vector, from: Corner, t
   shadows.push(if outward.from.is_at(from) { outward } else { outward.reversed() })
 }
 
-// Returns all the edges of the view's outline, in no special order.
-pub fn Fan.edges(self) -> List<Stroke> { @beams.map(beam => beam.far_side()) + @shadows() }
-
 // The floor just to the left of a line, just to its right, or both.
 pub type Flanks = left | right | both
 

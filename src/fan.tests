@@ -22,6 +22,8 @@ fn fan(start: Vector = Vector { x: 1, y: 0 }, end: Vector? = none) -> Fan {
   Fan.new(apex, sweep(blockers, start, end))
 }
 
+fn Fan.edges(self) -> List<Stroke> { @beams.map(beam => beam.far_side()) + @shadows() }
+
 fn light_on(view: Fan, along: Segment) -> List<Text> {
   spans = view.light_on(Stroke.along(along).rising()).filter(span => span.from.is_before(span.to))
   Set.of(spans.map(span => "{span.from.exact()} {span.value.name} {span.to.exact()}"))

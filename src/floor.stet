@@ -8,8 +8,8 @@
 import ./atlas { Atlas, neighbors_together }
 import ./bounds { Bounds }
 import ./fan { Fan, Flanks }
-import ./geometry { cross }
 import ./lamps { atlas_of, next_lamp }
+import ./seam { Seam, seams_of }
 import ./span { Span, overlay }
 import ./stroke { Stroke }
 
@@ -17,13 +17,6 @@ type Shade = dark | alone(Size) | several | outside
 
 // The floor on each flank of a line, and whether a wall or a side is known to stand between them.
 data Shades { left: Shade, right: Shade, is_wall: Bool }
-
-// One lamp's light on a face.
-data Lit { lamp: Size, flanks: Flanks }
-
-// A rising stroke along which there may be a border, and the lit pieces of any walls that it
-// follows.
-data Seam { stroke: Stroke, pieces: List<Span<Lit>> }
 
 // The borders of the dark floor, and of the floor that each lamp lights alone. Each stroke has that
 // floor on its left, and those of the dark floor only meet at their ends.
@@ -58,52 +51,6 @@ fn Rims.add(edit self, border: Stroke, on_left: Shade) {
   }
 }
 
-// A rising stroke, and its light if it's a lit piece of a wall.
-data Edge { stroke: Stroke, lit: Lit? = none }
-
-// Joins the sides and the views' edges, where they overlap or touch along a line.
-fn seams_of(sides: [Stroke], fans: [Fan]) -> List<Seam> {
-  var edges = sides.map(side => Edge { stroke: side.rising() })
-  for lamp, fan in fans {
-    for shadow in fan.shadows() { edges.push(Edge { stroke: shadow.rising() }) }
-    for beam in fan.beams {
-      flanks: Flanks = if beam.first.is_before(beam.last) { :left } else { :right }
-      edges.push(Edge { stroke: beam.far_side().rising(), lit: Lit { lamp, flanks } })
-    }
-  }
-
-  edges.sort_with((a, b) => {
-    order = compare_lines(a.stroke, b.stroke)
-    if order == 0 { a.stroke.from.is_before(b.stroke.from) } else { order < 0 }
-  })
-
-  var seams = List<Seam>()
-  for Edge { stroke, lit } in edges {
-    if seams.last() is none or not seams[seams.size - 1].is_met_by(stroke) {
-      seams.push(Seam { stroke, pieces: [] })
-    }
-
-    edit seam = seams[seams.size - 1]
-    if seam.stroke.to.is_before(stroke.to) { seam.stroke.to = stroke.to }
-    if lit is some(value) {
-      seam.pieces.push(Span { from: stroke.from, to: stroke.to, value })
-    }
-  }
-
-  seams
-}
-
-// Whether a stroke that doesn't start before the seam overlaps it, or carries it on.
-fn Seam.is_met_by(self, stroke: Stroke) -> Bool {
-  compare_lines(@stroke, stroke) == 0 and not @stroke.to.is_before(stroke.from)
-}
-
-// Orders the lines of rising strokes by their slopes, and then from left to right.
-fn compare_lines(a: Stroke, b: Stroke) -> Int {
-  slant = cross(b.line.way, a.line.way)
-  if slant != 0 { Int(slant.sign()) } else { a.line.side_of(b.from) }
-}
-
 // Returns the shade of the floor to the left of the stroke, before any lamp is lit.
 fn unlit_shade(sides: [Stroke], stroke: Stroke) -> Shade {
   if sides.any(side => stroke.line.side_of(side.from) > 0) { :dark } else { :outside }
@@ -114,8 +61,9 @@ fn shades_along(seam: Seam, unlit: Shades, fans: [Fan], atlas: Atlas) -> List<Sp
   proved require atlas.limit() == fans.size
 
   whole = Span { from: seam.stroke.from, to: seam.stroke.to, value: unlit }
-  var open = still_open(overlay([whole], seam.pieces, (edit shades, lit) => {
-    shades.light(lit.lamp, lit.flanks)
+  pieces = seam.edges.filter(edge => edge.value.is_wall)
+  var open = still_open(overlay([whole], pieces, (edit shades, edge) => {
+    shades.light(edge.lamp, edge.lit)
     shades.is_wall = true
   }))
 

@@ -1,6 +1,8 @@
 // Lights large floors, each within the time that someone who's trying layouts will wait for it.
 import random
-import ./layouts { Layout, corridor, hall, huts, rooms, round_car_park, square_hall, square_pillar }
+import ./layouts {
+  Layout, corridor, hall, huts, lamps_in_line, rooms, round_car_park, square_hall, square_pillar,
+}
 import ./timing { check_time, time_used }
 
 data Counts { off: Size = 0, patches: Size = 0 }
@@ -27,4 +29,8 @@ fn main() {
   run("optional in a car park", car_park.all_optional(), 20s, Counts { patches: 533 })
   run("optional with wide doors", wide_doors.all_optional(), 20s, Counts { off: 325 })
   run("optional along a corridor", corridor(200).all_optional(), 15s, Counts { off: 199 })
+  run("optional in a line", lamps_in_line(3000).all_optional(), 5s, Counts {
+    off: 2999,
+    patches: 1,
+  })
 }

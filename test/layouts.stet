@@ -1,7 +1,7 @@
 // Kinds of floor that people light, in any size. Lengths are in millimetres.
 import math { tau }
 import random { Rng }
-import visibility { Lamp, Lighting, Plan, Point, Room, Wall }
+import visibility { Cone, Lamp, Lighting, Plan, Point, Room, Vector, Wall }
 
 pub data Layout { room: Room, walls: List<Wall> = [], lamps: List<Lamp> = [] }
 
@@ -147,4 +147,16 @@ pub fn huts(count: Int, hut: Shape = octagon) -> Layout {
   }
 
   layout
+}
+
+// Lamps along the diagonal of an empty room, which all light the same half of it.
+pub fn lamps_in_line(count: Size) -> Layout {
+  cone = Cone { from: Vector { x: 1, y: 1 }, to: Vector { x: -1, y: -1 } }
+  lamps = List.filled_by(count, at => Lamp {
+    label: "lamp",
+    viewpoint: Point { x: 1 + at, y: 1 + at },
+    cone,
+  })
+
+  Layout { ..empty(count + 1, count + 1), lamps }
 }

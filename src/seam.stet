@@ -1,0 +1,67 @@
+// Joins the views' edges that lie along one line, so that each place on it is looked at just once.
+
+import ./fan { Fan, Flanks }
+import ./geometry { cross }
+import ./span { Span }
+import ./stroke { Stroke }
+
+// An edge of a lamp's view, which has that lamp's light on one flank. If it `is_wall`, it's a lit
+// piece of a wall or a side, and otherwise it's a shadow's edge.
+pub data Edge { lamp: Size, lit: Flanks, is_wall: Bool }
+
+// A rising stroke, and the edges along it.
+pub data Seam { stroke: Stroke, edges: List<Span<Edge>> }
+
+// Joins the sides and the fans' edges, where they overlap or touch along a line. A lamp is known by
+// its fan's position.
+pub fn seams_of(sides: [Stroke], fans: [Fan]) -> List<Seam> {
+  claim every seam in result {
+    every edge in seam.edges { edge.value.lamp < fans.size }
+  }
+
+  var strokes: List<(Stroke, Edge?)> = sides.map(side => (side.rising(), none))
+  for lamp, fan in fans {
+    for beam in fan.beams {
+      strokes.push(rising_edge(beam.far_side(), lamp, is_wall: true))
+    }
+
+    for shadow in fan.shadows() { strokes.push(rising_edge(shadow, lamp, is_wall: false)) }
+  }
+
+  strokes.sort_with((a, b) => {
+    order = compare_lines(a.0, b.0)
+    if order == 0 { a.0.from.is_before(b.0.from) } else { order < 0 }
+  })
+
+  var seams = List<Seam>()
+  for (stroke, edge) in strokes {
+    edges = if edge is some(value) {
+      [Span { from: stroke.from, to: stroke.to, value }]
+    } else {
+      List<Span<Edge>>()
+    }
+
+    if edit seams.last() is some(last)
+        and compare_lines(last.stroke, stroke) == 0
+        and not last.stroke.to.is_before(stroke.from) {
+      if last.stroke.to.is_before(stroke.to) { last.stroke.to = stroke.to }
+      last.edges.append(edges)
+    } else {
+      seams.push(Seam { stroke, edges })
+    }
+  }
+
+  seams
+}
+
+// Takes a stroke that has the lamp's light on its left.
+fn rising_edge(stroke: Stroke, lamp: Size, is_wall: Bool) -> (Stroke, Edge?) {
+  lit: Flanks = if stroke.from.is_before(stroke.to) { :left } else { :right }
+  (stroke.rising(), Edge { lamp, lit, is_wall })
+}
+
+// Orders the lines of rising strokes by their slopes, and then from left to right.
+fn compare_lines(a: Stroke, b: Stroke) -> Int {
+  slant = cross(b.line.way, a.line.way)
+  if slant != 0 { Int(slant.sign()) } else { a.line.side_of(b.from) }
+}
