@@ -1,15 +1,15 @@
 // Finds the optional lamps that add nothing to the light of the others, without overlaying all
 // their views for each one.
 //
-// If a lamp lights some floor alone, that floor has a rim. The rim lies inside the lamp's own
-// edges, or just outside those of another lamp that's on. So each lit verge outside an edge is left
-// in the charge of one lamp that lights it. A lamp can go off if others light its own verges, and
-// take over those in its charge.
+// If a lamp lights some floor alone, that floor has a rim, and not all of it can point at the lamp.
+// The rest lies inside the lamp's own edges, or just outside a shadow's edge of another lamp that's
+// on. So each lit verge outside such an edge is left in the charge of one lamp that lights it. A
+// lamp can go off if others light its own verges, and take over those in its charge.
 
 import ./atlas { Atlas, are_below }
 import ./fan { Fan, Flanks }
 import ./lamps { atlas_of }
-import ./seam { Seam, seams_of }
+import ./seam { Seam, shadow_seams }
 import ./verge { Verge }
 
 // A verge outside the edges of some lamps' views. It only matters while one of those is on.
@@ -43,7 +43,7 @@ pub fn find_spare(fans: [Fan], is_optional: [Bool]) -> List<Bool> {
     // A lamp's own verges are the cheaper test, and on many floors no lamp gets past them.
     might_go = cover.are_own_verges_lit(lamp)
     if might_go and not has_charges {
-      for seam in seams_of([], fans) {
+      for seam in shadow_seams(fans) {
         for charge in take charges_along(seam) { _ = cover.hand_over(charge) }
       }
 
@@ -128,7 +128,7 @@ fn charges_along(seam: Seam) -> List<Charge> {
     if edges.is_empty() { continue }
     charges.push(Charge {
       casters: edges.map(edge => edge.lamp),
-      verge: Verge.new(outside, if edges.all(edge => edge.is_wall) { :back } else { :floor }),
+      verge: Verge.new(outside, :floor),
     })
   }
 

@@ -9,7 +9,7 @@ import ./atlas { Atlas, neighbors_together }
 import ./bounds { Bounds }
 import ./fan { Fan, Flanks }
 import ./lamps { atlas_of, next_lamp }
-import ./seam { Seam, seams_of }
+import ./seam { Seam, all_seams }
 import ./span { Span, overlay }
 import ./stroke { Stroke }
 
@@ -26,7 +26,7 @@ pub data Rims { dark: List<Stroke>, alone: Map<Size, List<Stroke>> }
 pub fn find_rims(sides: [Stroke], fans: [Fan]) -> Rims {
   var rims = Rims { dark: [], alone: Map() }
   atlas = atlas_of(fans)
-  seams = seams_of(sides, fans)
+  seams = all_seams(sides, fans)
 
   // Seams that are close together meet the same beams, which are then still in the cache.
   for at in neighbors_together(seams.map(seam => seam.stroke.bounds())) {

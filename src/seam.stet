@@ -9,25 +9,43 @@ import ./stroke { Stroke }
 // piece of a wall or a side, and otherwise it's a shadow's edge.
 pub data Edge { lamp: Size, lit: Flanks, is_wall: Bool }
 
-// A rising stroke, and the edges along it.
+// A rising stroke, and the edges along it. A lamp is known by its fan's position.
 pub data Seam { stroke: Stroke, edges: List<Span<Edge>> }
 
-// Joins the sides and the fans' edges, where they overlap or touch along a line. A lamp is known by
-// its fan's position.
-pub fn seams_of(sides: [Stroke], fans: [Fan]) -> List<Seam> {
-  claim every seam in result {
-    every edge in seam.edges { edge.value.lamp < fans.size }
-  }
-
-  var strokes: List<(Stroke, Edge?)> = sides.map(side => (side.rising(), none))
+// Returns the seams of the sides, and of all the fans' edges.
+pub fn all_seams(sides: [Stroke], fans: [Fan]) -> List<Seam> {
+  var strokes = shadow_edges(fans)
+  for side in sides { strokes.push((side.rising(), none)) }
   for lamp, fan in fans {
     for beam in fan.beams {
       strokes.push(rising_edge(beam.far_side(), lamp, is_wall: true))
     }
+  }
 
+  joined(strokes)
+}
+
+pub fn shadow_seams(fans: [Fan]) -> List<Seam> {
+  claim every seam in result { are_edges_of(seam.edges, fans.size) }
+
+  joined(shadow_edges(fans))
+}
+
+pub spec fn are_edges_of(edges: [Span<Edge>], lamp_count: Int) -> Bool {
+  every edge in edges { edge.value.lamp < lamp_count }
+}
+
+fn shadow_edges(fans: [Fan]) -> List<(Stroke, Edge?)> {
+  var strokes = List<(Stroke, Edge?)>()
+  for lamp, fan in fans {
     for shadow in fan.shadows() { strokes.push(rising_edge(shadow, lamp, is_wall: false)) }
   }
 
+  strokes
+}
+
+// Joins the rising strokes that overlap or touch along a line.
+fn joined(take strokes: List<(Stroke, Edge?)>) -> List<Seam> {
   strokes.sort_with((a, b) => {
     order = compare_lines(a.0, b.0)
     if order == 0 { a.0.from.is_before(b.0.from) } else { order < 0 }

@@ -11,7 +11,6 @@ import ./stroke { Stroke }
 pub type Kind =
   | floor  // Any lamp's.
   | face   // That of a lamp in front of the wall, since one that sees it edge-on leaves it dark.
-  | back   // That of a lamp that sees the wall edge-on. Any other has this for a face of its own.
 
 // The verge is to the left of the line. Its gaps are in order.
 pub type Verge { line: Line, kind: Kind, gaps: List<Span<()>> }
@@ -29,14 +28,13 @@ fn Verge.rest(self) -> Stroke? {
 
 // Returns the next lamp that might light a gap.
 pub fn Verge.next_lamp(self, edit lamps: Nearby) -> Size? {
-  next_lamp(edit lamps, try @rest(), in_line: @kind is :back)
+  next_lamp(edit lamps, try @rest(), in_line: false)
 }
 
 // Takes out the parts of the gaps that the fan lights, and returns them as a verge of the floor.
 pub fn Verge.light(edit self, fan: Fan) -> Verge? {
   rest = try @rest()
-  side = @line.side_of(Corner.at(fan.apex))
-  if (@kind is :face and side <= 0) or (@kind is :back and side != 0) { return none }
+  if @kind is :face and @line.side_of(Corner.at(fan.apex)) <= 0 { return none }
 
   far_flank: Flanks = if rest.from.is_before(rest.to) { :right } else { :left }
   light = fan.light_on(rest.rising())

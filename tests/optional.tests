@@ -105,6 +105,10 @@ test "an optional lamp is on for dark floor that touches none of its own edges" 
   }
 
   expect left_off(scene) == "" and areas(scene) == [100.0, 0.0, 0.0, 0.0, 0.0, 0.0, 4.0]
+
+  // It's still on after other lamps with just the same edges have gone off.
+  doubled = LitScene { lamps: scene.lamps + scene.lamps[..4].map(optional) }
+  expect left_off(doubled) == "ABCD" and doubled.lighting().lit_alone[4].area == 4.0
 }
 
 test "an optional lamp stays on for a face that the others see edge-on" {

@@ -2,8 +2,8 @@
 // stretches.tests compare with slow models.
 import random { Rng }
 import visibility { Lamp, LampName, Lighting, Stretch }
-import ./helpers { grid }
-import ./lit_scenes { LitScene, any_scene, faces, random_lit_scene }
+import ./helpers { cone, grid, square }
+import ./lit_scenes { LitScene, any_scene, faces, lamp, random_lit_scene }
 
 // There are a few more lamps than usual, so that several often cover for one another.
 fn crowded(take scene: LitScene, edit rng: Rng) -> LitScene {
@@ -34,7 +34,33 @@ fn adds_light(lighting: Lighting, position: Size) -> Bool {
 
 test "the lamps that are off are those that one would take out by hand, last first" (seed: u32) {
   var rng = random.new(seed)
-  scene = crowded(any_scene(edit rng), edit rng)
+  check_by_hand(crowded(any_scene(edit rng), edit rng))
+}
+
+// The cones mostly face away from the middle, and often share a side. So a lamp that looks all
+// around may light an island there that touches none of its own edges, or come to as others go off.
+test "so they are where a lamp alone lights an island" (seed: u32) {
+  set_time_limit(120s)
+  var rng = random.new(seed)
+  var scene = LitScene { room: square(20), lamps: [] }
+  for (x, y) in [(1, 0), (0, 1), (-1, 0), (0, -1), (1, 1), (-1, -1)] {
+    for _ in 0..rng.between(1, 3) {
+      (out, aside) = (rng.between(-1, 2), rng.between(-3, 3))
+      scene.lamps.push(
+        lamp("cone", 10 + out * x - aside * y, 10 + out * y + aside * x, cone(y, -x, -y, x))
+      )
+    }
+  }
+
+  for _ in 0..rng.between(1, 3) {
+    scene.lamps.push(lamp("flood", rng.between(1, 19), rng.between(1, 19)))
+  }
+
+  rng.shuffle(edit scene.lamps)
+  check_by_hand(scene.marked(edit rng))
+}
+
+fn check_by_hand(scene: LitScene) {
   var kept = all_names(scene)
   for index, given in reverse scene.lamps {
     if given.is_optional and not adds_light(lit_by(scene, kept), index) { _ = kept.remove(index) }
