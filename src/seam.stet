@@ -22,20 +22,28 @@ pub fn all_seams(sides: [Stroke], fans: [Fan]) -> List<Seam> {
     }
   }
 
-  joined(strokes)
+  joined(strokes, proof_only(fans.size))
 }
 
 pub fn shadow_seams(fans: [Fan]) -> List<Seam> {
   claim every seam in result { are_edges_of(seam.edges, fans.size) }
 
-  joined(shadow_edges(fans))
+  joined(shadow_edges(fans), proof_only(fans.size))
 }
 
 pub spec fn are_edges_of(edges: [Span<Edge>], lamp_count: Int) -> Bool {
   every edge in edges { edge.value.lamp < lamp_count }
 }
 
+spec fn are_from_lamps(strokes: [(Stroke, Edge?)], lamp_count: Int) -> Bool {
+  every entry in strokes {
+    if entry.1 is some(edge) { edge.lamp < lamp_count }
+  }
+}
+
 fn shadow_edges(fans: [Fan]) -> List<(Stroke, Edge?)> {
+  claim are_from_lamps(result, fans.size)
+
   var strokes = List<(Stroke, Edge?)>()
   for lamp, fan in fans {
     for shadow in fan.shadows() { strokes.push(rising_edge(shadow, lamp, is_wall: false)) }
@@ -45,7 +53,10 @@ fn shadow_edges(fans: [Fan]) -> List<(Stroke, Edge?)> {
 }
 
 // Joins the rising strokes that overlap or touch along a line.
-fn joined(take strokes: List<(Stroke, Edge?)>) -> List<Seam> {
+fn joined(take strokes: List<(Stroke, Edge?)>, _lamp_count: ProofOnly<Int>) -> List<Seam> {
+  proved require are_from_lamps(strokes, _lamp_count)
+  claim every seam in result { are_edges_of(seam.edges, _lamp_count) }
+
   strokes.sort_with((a, b) => {
     order = compare_lines(a.0, b.0)
     if order == 0 { a.0.from.is_before(b.0.from) } else { order < 0 }
