@@ -34,7 +34,6 @@ fn loops_of(links: [Link]) -> List<List<Size>> {
   for start in 0..links.size {
     var at = start, path = List<Size>()
     while not is_walked[at] {
-      invariant 0 <= at < links.size and are_below(path, links.size)
       decreases is_walked.count(is_done => not is_done)
 
       is_walked[at] = true

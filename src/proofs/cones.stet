@@ -20,8 +20,6 @@ pub proof fn flank_is_looked_in(cone: Cone, ray: Vector, flank: Flank) {
   require has_width(cone), is_direction(ray)
   claim cone_holds(cone, ray, flank) == looks_in(cone, beside(ray, flank))
 
-  unfold cone_holds(cone, ray, flank)
-
   // The flank and the direction beside the ray agree about the cone's first side.
   side_decides(cone.from, ray, flank)
 

@@ -25,7 +25,6 @@ proof fn headings_grow(sectors: [Sector], earlier: Int, later: Int) {
 
   if earlier < later - 1 { headings_grow(sectors, earlier, later - 1) }
   spec (first, previous, next) = (sectors[0], sectors[later - 1], sectors[later])
-  prove share_no_ray(first, next) and (later == 1 or share_no_ray(first, previous))
   compare_with_sides(first.from, previous.from, previous.to, first.from)
   compare_with_sides(first.from, next.from, next.to, first.from)
 }
