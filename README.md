@@ -183,14 +183,32 @@ lit, whichever side the lamp is on.
 Making a plan or a view takes about n log n steps for n walls. With a million walls, the worst of the
 layouts in test/large.stet took about 5 seconds to check and 3 to view, and memory peaked at 1.4 GB.
 
-Lighting a floor of 400 rooms, with a doorway between neighbors and a lamp in each, took 1 to 4
-seconds in test/many_lamps.stet, with coordinates that fill their range. Those doorways are a fifth
-to a half of a wall. The time grows with how far the lamps see: with scattered doorways that take up
-80% of each wall it was 12 seconds, and with aligned ones that take up 90%, about 50.
+A lighting's time grows with how much the lamps see, and mostly with the number of shadows that they
+cast. Optional lamps take up to three or four times as long as fixed ones. These times are for one
+core of a shared machine, where they vary by half. The floors are in test/layouts.stet.
 
-With doorways a fifth of a wall wide and every lamp optional, the 400 rooms took about 2 seconds in
-test/optional_lamps.stet. With three optional lamps in each room they took 3 to 4, and 806 of the
-1,200 were left off.
+| Floor | Lamps | Fixed | All optional |
+|-|-|-|-|
+| A hall with 100 square pillars | 484 | 2 s | 6 s |
+| A car park with 400 square pillars | 100 | 2 s | 3 s |
+| A car park with 400 round pillars, of 32 walls each | 441 | 12 s | 35 s |
+| 20 by 20 rooms, with doorways that take up 20% of a wall | 400 | 2 s | 2 s |
+| The same, with doorways that take up 80% | 400 | 3 s | 9 s |
+| 400 rooms along one lit corridor | 600 | 4 s | 6 s |
+| 400 rooms in one row, with their doorways in line | 400 | 7 s | 10 s |
+| 70 by 70 closed huts | 4,900 | 1 s | 1 s |
+
+A lamp's view is worked out from the walls in a rectangle around its light, so walls farther off
+cost it little. Each wall is still checked to see whether the lamp stands on it, which shows on the
+very largest floors: 140 by 140 huts took 11 seconds. Thousands of thin shadows that cross one
+another are slow too. A railing of 2,000 posts with 20 lamps took about 50 seconds.
+
+**A lighting's memory grows with the number of lamps that its stretches name,** added up over all
+the stretches. Each name takes about 65 bytes, and more with a long label. Where many lamps light
+one face, each of them cuts it and is named in many of its stretches, so the count can grow with the
+cube of the number of lamps. The 400 rooms in one row name 43 million, and take 2.8 GB. The car park
+with round pillars names 21 million, and takes 1.7 GB. Only lamps that are on are named, so the hall
+takes 1.1 GB with fixed lamps and 0.1 GB with optional ones. The huts take 0.1 GB too.
 
 ## What's proved
 These hold for every input. Most are about a single view: with several lamps, what's lit and which
@@ -259,10 +277,13 @@ file that says `must not panic`.
 - With several lamps: the reason that a refusal gives, a point's lamps, the stretches, the areas and
   the dark patches, and so what adding a lamp or a wall or reordering the lamps does to them. Areas
   and patches are compared with a slow overlay of the views in fractions of any size, and stretches
-  with each view's lit pieces.
+  with each view's lit pieces. That also checks that no wall which matters to a lamp is left out as
+  being beyond its reach.
 - Which optional lamps are left off, that this darkens nothing, and that the result is what the
   other lamps would give by themselves. That includes each lamp keeping its index in `lamps_at` and
   the stretches. Those are compared with taking lamps out of the list by hand.
+- The times. Scripts in test/ hold large floors to limits in seconds, and floors that are drawn at
+  random to a multiple of what their views or their parts take.
 
 The tests also compare whole views with a slow model that shares no code with the package. They use
 oblong rooms, viewpoints on walls and sides, and scenes at the limit of coordinates whose corners
