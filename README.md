@@ -184,8 +184,9 @@ Making a plan or a view takes about n log n steps for n walls. With a million wa
 layouts in test/large.stet took about 5 seconds to check and 3 to view, and memory peaked at 1.4 GB.
 
 A lighting's time grows with how much the lamps see, and mostly with the number of shadows that they
-cast. Optional lamps take up to three or four times as long as fixed ones. These times are for one
-core of a shared machine, where they vary by half. The floors are in test/layouts.stet.
+cast. Optional lamps take up to three or four times as long as fixed ones. These times are from
+`stet build`, on one core of a shared machine, where they vary by half. The floors are in
+bench/layouts.stet.
 
 | Floor | Lamps | Fixed | All optional |
 |-|-|-|-|
@@ -282,7 +283,7 @@ file that says `must not panic`.
 - Which optional lamps are left off, that this darkens nothing, and that the result is what the
   other lamps would give by themselves. That includes each lamp keeping its index in `lamps_at` and
   the stretches. Those are compared with taking lamps out of the list by hand.
-- The times. Scripts in test/ hold large floors to limits in seconds, and floors that are drawn at
+- The times. The programs in bench/ hold large floors to limits in seconds, and floors that are drawn at
   random to a multiple of what their views or their parts take.
 
 The tests also compare whole views with a slow model that shares no code with the package. They use

@@ -1,6 +1,7 @@
-// Small floors of the kinds that the scripts in test/ light in full size, and light from far away.
+// Small floors of the kinds that the programs in bench/ light in full size, and light from far
+// away.
 import visibility { Lighting, Room }
-import /test/layouts { corridor, huts, round_car_park, square_hall }
+import /bench/layouts { corridor, huts, round_car_park, square_hall }
 import ./helpers { at, cone, wall }
 import ./lit_scenes { LitScene, along, lamp, optional }
 
