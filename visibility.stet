@@ -114,7 +114,11 @@ pub fn Plan.new(room: Room, take walls: List<Wall>) -> Plan fails PlanError {
   Plan { room, walls }
 }
 
-fn name_of(walls: [Wall], index: Size) -> WallName { WallName { index, label: walls[index].label } }
+fn name_of(walls: [Wall], index: Size) -> WallName {
+  require index < walls.size
+
+  WallName { index, label: walls[index].label }
+}
 
 fn Wall.segment(self) -> Segment { Segment { from: @from, to: @to } }
 

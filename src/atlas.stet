@@ -27,11 +27,12 @@ pub fn Atlas.new(take sites: List<Site>) -> Atlas {
   filed(sites, List.filled_by(sites.size, number => number))
 }
 
-// Returns an atlas of just some of the things, which keep their numbers.
-pub fn Atlas.filter(self, keep: fn(Size) -> Bool) -> Atlas {
+// Returns an atlas without some of the things. The rest keep their numbers.
+pub fn Atlas.without(self, is_gone: [Bool]) -> Atlas {
+  proved require is_gone.size == @limit()
   claim result.limit() == @limit()
 
-  filed(copy @sites, @numbers.filter(keep))
+  filed(copy @sites, @numbers.filter(number => not is_gone[number]))
 }
 
 // How many things it has.
@@ -88,13 +89,7 @@ fn sort_lengthwise(edit numbers: [Size], places: [Bounds]) {
 pub fn Atlas.find(self, test: fn(Bounds) -> Bool) -> List<Size> {
   claim are_below(result, @limit())
 
-  var found = List<Size>()
-  @tree.walk(run => {
-    if not test(run.extent.reach) { return false }
-    if run.is_single() { found.push(@numbers[run.first]) }
-    true
-  })
-
+  var found = @tree.find(site => test(site.reach)).map(at => @numbers[at])
   found.sort()
   found
 }

@@ -26,10 +26,11 @@ test "a search finds just the things that reach a place, each once and nearest f
     .filter(number => sites[number].reach.meets(place))
 }
 
-test "things keep their numbers when others are filtered out" (seed: u32) {
+test "things keep their numbers when others are taken out" (seed: u32) {
   var rng = random.new(seed)
   places = List.filled_by(rng.below(150), _ => any_bounds(edit rng, 20))
   (atlas, place) = (Atlas.of(places), any_bounds(edit rng, 60))
-  expect atlas.filter(number => number % 3 == 1).find(reach => reach.meets(place))
+  expect atlas.without(List.filled_by(places.size, number => number % 3 != 1))
+      .find(reach => reach.meets(place))
     == atlas.find(reach => reach.meets(place)).filter(number => number % 3 == 1)
 }

@@ -56,7 +56,7 @@ pub fn find_spare(fans: [Fan], is_optional: [Bool]) -> List<Bool> {
     // Searches would waste their time on lamps that are off, so those are cleared out now and then.
     newly_off += 1
     if newly_off > cover.atlas.size() / 32 {
-      cover.atlas = cover.atlas.filter(other => not cover.is_off[other])
+      cover.atlas = cover.atlas.without(cover.is_off)
       newly_off = 0
     }
   }

@@ -61,6 +61,20 @@ pub fn Tree.walk(self, enter: fn(Run<Extent>) -> Bool) {
   }
 }
 
+// Returns the positions of the items that pass the test. It has to pass any larger extent too.
+pub fn Tree.find(self, test: fn(Extent) -> Bool) -> List<Size> {
+  claim every at in result { at < @size }
+
+  var found = List<Size>()
+  @walk(run => {
+    if not test(run.extent) { return false }
+    if run.is_single() { found.push(run.first) }
+    true
+  })
+
+  found
+}
+
 // Goes through the items from the nearest on, and does no work for those that it doesn't get to.
 pub type Search<Extent: Plain> { tree: read Tree<Extent>, waiting: Heap<Waiting>, has_begun: Bool }
   claim every entry in @waiting.items() { entry.at < @tree.nodes.size }
