@@ -177,6 +177,9 @@ and every direction strictly inside the cone leads into the room. So the cone's 
 along a wall, and from a wall's end or an outside corner it may be wider than half a turn. The wall
 or side is seen edge-on: it has no lit piece, and an edge along it is a shadow.
 
+The room is a rectangle whose sides follow the axes, so build any other shape from walls inside it.
+Walls may share an endpoint, meet in a T, overlap along one line, and touch or follow a side.
+
 List a wall that two rooms share just once. Where walls overlap, only the earliest in the list is
 lit, whichever side the lamp is on.
 
@@ -233,8 +236,8 @@ terms.stet defines a view's terms, and proved.stet derives its rules from the cl
 - The outline has one lit edge for each sector, counterclockwise, with that side or that wall's
   index and label. Its ends are exactly where the sector's two sides meet the wall.
 - The other edges are shadows, and each lies along a ray from the viewpoint. The outline is closed.
-  With a cone it starts at the viewpoint, and otherwise with the piece that's lit in the +x
-  direction.
+  With a cone it starts at the viewpoint, and otherwise with the piece that's lit just
+  counterclockwise of the +x direction.
 - Each wall's lit pieces are those of the sectors that name it, in order along the wall. A wall that
   holds the viewpoint has none.
 - Each lit piece is as long as it can be, and every corner is in lowest terms.
