@@ -57,13 +57,10 @@ pub type Lighting {
   pub readonly sides: List<SideFace>,
 
   // Just the lamps that are on.
-  lights: List<Light>,
+  lights: List<LampLight>,
 }
 
-// What's kept of a lamp's view. The whole of one has an entry for every wall.
-type Light { lamp: LampName, viewpoint: Point, sectors: List<Sector> }
-  claim is_fan(@sectors)
-  claim every sector in @sectors { is_placeable(@viewpoint, sector) }
+type LampLight { lamp: LampName, light: Light }
 
 // Lights the plan with any number of lamps. If some lamps' views are refused, it names the first.
 pub fn Plan.light(self, lamps: [Lamp]) -> Lighting fails LampError {
@@ -86,84 +83,156 @@ pub fn Plan.light(self, lamps: [Lamp]) -> Lighting fails LampError {
     every name in result.left_off { result.lit_alone[name.index].area == 0.0 }
   }
 
-  var lights = @lights(lamps)
-  var fans = lights.map(light => light.fan())
-  left_off = leave_off(lamps, edit lights, edit fans)
-  pieces = lit_pieces(lights, fans)
+  // From here on, a lamp goes by its index in `lamps`, whether it's on or off.
+  names = List.filled_by(lamps.size, index => LampName { index, label: lamps[index].label })
+  fans = @fans(lamps)
+  is_off = find_spare(fans, lamps.map(lamp => lamp.is_optional))
+  on = names.map(name => name.index).filter(index => not is_off[index])
+
   sides = Side.all.map(side => Stroke.along(@room.segment(side)))
-  rims = find_rims(sides, fans)
+  rims = find_rims(sides, fans, on)
+  pieces = lit_pieces(names, fans, on)
+
+  // This frees the fans' beams before the stretches are made, which take the most memory.
+  lights = lights_on(names, fans, is_off)
   Lighting {
     lit_area: area_within(sides + rims.dark.map(border => border.reversed())),
     dark_area: area_within(rims.dark),
-    left_off,
-    lit_alone: areas_alone(lamps, lights, rims.alone),
+    left_off: names.filter(name => is_off[name.index]),
+    lit_alone: areas_alone(names, rims.alone, is_off),
     dark_patches: patches_within(rims.dark),
-    walls: List.filled_by(@walls.size, index => @walls[index].faces(pieces.get(index) else [])),
-    sides: Side.all.map(side => @room.face(side, pieces.get(@walls.size + Int(side)) else [])),
+    walls: List.filled_by(@walls.size, index => @walls[index].faces(index, pieces)),
+    sides: Side.all.map(side => @room.face(side, @walls.size + Int(side), pieces)),
     lights,
   }
 }
 
-fn Plan.lights(self, lamps: [Lamp]) -> List<Light> fails LampError {
+// Returns a fan for each lamp.
+fn Plan.fans(self, lamps: [Lamp]) -> List<Fan> fails LampError {
   claim succeeds == every lamp in lamps { @allows(lamp.viewpoint, lamp.cone) }
   claim if fails LampError { lamp, .. } { is_first_refused(self, lamps, lamp) }
-  claim if succeeds {
-    result.size == lamps.size and are_in_place(result, lamps.size)
-  }
+  claim if succeeds { result.size == lamps.size }
 
   atlas = @atlas()
-  var lights = List<Light>()
+  var fans = List<Fan>()
   for index, lamp in lamps {
-    invariant lights.size == index and are_in_place(lights, index)
+    fan = @fan_of(atlas, lamp) catch reason {
+      fail LampError { lamp: LampName { index, label: lamp.label }, reason }
+    }
 
-    name = LampName { index, label: lamp.label }
-    light = @light_of(atlas, name, lamp) catch reason { fail LampError { lamp: name, reason } }
-    lights.push(light)
+    fans.push(fan)
+  }
+
+  fans
+}
+
+fn Plan.fan_of(self, atlas: Atlas, lamp: Lamp) -> Fan fails ViewError {
+  proved require atlas.limit() == @walls.size
+  claim succeeds == @allows(lamp.viewpoint, lamp.cone)
+
+  @check_viewpoint(lamp.viewpoint, lamp.cone)
+  @fan_in_reach(atlas, lamp.viewpoint, lamp.cone)
+}
+
+fn lights_on(names: [LampName], take fans: List<Fan>, is_off: [Bool]) -> List<LampLight> {
+  proved require names.size == fans.size, is_off.size == fans.size, are_in_place(names)
+  claim every index in 0..names.size { is_on(result, index) != is_off[index] }
+
+  var lights = List<LampLight>()
+  for index, fan in take fans {
+    if not is_off[index] {
+      lights.push(LampLight { lamp: names[index], light: fan.into_light() })
+    }
   }
 
   lights
 }
+
+fn areas_alone(names: [LampName], rims: Map<Size, List<Stroke>>, is_off: [Bool]) -> List<LampArea> {
+  proved require is_off.size == names.size
+  claim result.size == names.size
+  claim every index, alone in result {
+    alone.lamp == names[index] and (alone.area == 0.0 or not is_off[index])
+  }
+
+  List.filled_by(names.size, index => LampArea {
+    lamp: names[index],
+    area: if not is_off[index] and rims.get(index) is some(rim) { area_within(rim) } else { 0.0 },
+  })
+}
+
+// Returns the lamps whose views contain the point, in the order of your list.
+pub fn Lighting.lamps_at(self, point: Point) -> List<LampName> {
+  var found = List<LampName>()
+  for LampLight { lamp, light } in @lights {
+    if fan_contains(light.viewpoint, light.sectors, point) { found.push(lamp) }
+  }
+
+  found
+}
+
+// One of a surface's two faces: the one on your left as you go along it, either rising or falling.
+data Face { surface: Size, is_rising: Bool }
+
+// The lit pieces of each face that has any, with their lamps in order.
+type LitPieces = Map<Face, List<Span<LampName>>>
+
+fn lit_pieces(names: [LampName], fans: [Fan], on: [Size]) -> LitPieces {
+  proved require names.size == fans.size, are_below(on, fans.size)
+
+  var pieces = LitPieces()
+  for lamp in on {
+    for beam in fans[lamp].beams {
+      // A beam's far side has the lamp on its left.
+      face = Face { surface: beam.surface, is_rising: beam.far_side().is_rising() }
+      pieces.get_or_insert(face, []).push(Span.between(beam.first, beam.last, names[lamp]))
+    }
+  }
+
+  pieces
+}
+
+fn Wall.faces(self, surface: Size, pieces: LitPieces) -> WallFaces {
+  segment = @segment()
+  is_rising = Stroke.along(segment).is_rising()
+  WallFaces {
+    label: @label,
+    left: stretches(segment, pieces.get(Face { surface, is_rising }) else []),
+    right: stretches(segment, pieces.get(Face { surface, is_rising: not is_rising }) else []),
+  }
+}
+
+// A side runs counterclockwise around the room, so its inner face is on its left.
+fn Room.face(self, side: Side, surface: Size, pieces: LitPieces) -> SideFace {
+  segment = @segment(side)
+  inner = Face { surface, is_rising: Stroke.along(segment).is_rising() }
+  SideFace { side, stretches: stretches(segment, pieces.get(inner) else []) }
+}
+
+// One lamp's pieces never touch, so the lamps change wherever a piece ends.
+fn stretches(segment: Segment, pieces: [Span<LampName>]) -> List<Stretch> {
+  if segment.from == segment.to { return [] }
+  (start, end) = (Corner.at(segment.from), Corner.at(segment.to))
+  dark = Span.between(start, end, List<LampName>())
+  var spans = overlay([dark], pieces, (edit lamps, lamp) => lamps.push(lamp))
+  is_forward = start.is_before(end)
+  if not is_forward { spans.reverse() }
+  var found = List<Stretch>()
+  for span in take spans {
+    (from, to) = if is_forward { (span.from, span.to) } else { (span.to, span.from) }
+    found.push(Stretch { from: from.exact(), to: to.exact(), lamps: take span.value })
+  }
+
+  found
+}
+
+// The claims about a lighting are written in these terms.
 
 spec fn is_first_refused(plan: Plan, lamps: [Lamp], name: LampName) -> Bool {
   lamp = lamps.get(name.index) else return false
   lamp.label == name.label
     and not plan.allows(lamp.viewpoint, lamp.cone)
     and every earlier in lamps[..name.index] { plan.allows(earlier.viewpoint, earlier.cone) }
-}
-
-fn Plan.light_of(self, atlas: Atlas, name: LampName, lamp: Lamp) -> Light fails ViewError {
-  proved require atlas.limit() == @walls.size
-  claim succeeds == @allows(lamp.viewpoint, lamp.cone)
-
-  @check_viewpoint(lamp.viewpoint, lamp.cone)
-  sectors = @sectors_in_reach(atlas, lamp.viewpoint, lamp.cone)
-  Light { lamp: name, viewpoint: lamp.viewpoint, sectors }
-}
-
-fn Light.fan(self) -> Fan { Fan.new(@viewpoint, @sectors) }
-
-// Removes the light and the fan of each optional lamp that adds nothing, and names those lamps.
-fn leave_off(lamps: [Lamp], edit lights: List<Light>, edit fans: List<Fan>) -> List<LampName> {
-  require lights.size == lamps.size, fans.size == lamps.size
-  proved require are_in_place(lights, lamps.size)
-  claim are_optional(lamps, result) and are_in_order(result)
-  claim are_the_rest(lamps, result, lights)
-
-  is_spare = find_spare(fans, lamps.map(lamp => lamp.is_optional))
-  var left_off = List<LampName>()
-  for index, lamp in reverse lamps {
-    invariant every name in left_off { name.index >= index }
-    invariant are_in_place(lights, index) and are_the_rest(lamps, left_off, lights)
-    invariant every light in lights[index..] { light.lamp.index >= index }
-
-    if lamp.is_optional and is_spare[index] {
-      left_off.insert(0, LampName { index, label: lamp.label })
-      _ = lights.remove(index)
-      _ = fans.remove(index)
-    }
-  }
-
-  left_off
 }
 
 spec fn are_optional(lamps: [Lamp], names: [LampName]) -> Bool {
@@ -176,16 +245,15 @@ spec fn are_in_order(names: [LampName]) -> Bool {
   every at in 1..names.size { names[at - 1].index < names[at].index }
 }
 
-// Whether the first few lights are each at their lamp's index.
-spec fn are_in_place(lights: [Light], count: Int) -> Bool {
-  count <= lights.size and every at in 0..count { lights[at].lamp.index == at }
+spec fn are_in_place(names: [LampName]) -> Bool {
+  every index, name in names { name.index == index }
 }
 
-spec fn is_on(lights: [Light], index: Int) -> Bool {
+spec fn is_on(lights: [LampLight], index: Int) -> Bool {
   any light in lights { light.lamp.index == index }
 }
 
-spec fn are_the_rest(lamps: [Lamp], left_off: [LampName], lights: [Light]) -> Bool {
+spec fn are_the_rest(lamps: [Lamp], left_off: [LampName], lights: [LampLight]) -> Bool {
   every index in 0..lamps.size {
     is_on(lights, index) == every name in left_off { name.index != index }
   }
@@ -195,80 +263,4 @@ spec fn has_every_lamp(lamps: [Lamp], areas: [LampArea]) -> Bool {
   areas.size == lamps.size and every index, alone in areas {
     alone.lamp.index == index and alone.lamp.label == lamps[index].label
   }
-}
-
-// The rims are known by their lamps' positions among the lights, and not by those lamps' indexes.
-fn areas_alone(lamps: [Lamp], lights: [Light], rims: Map<Size, List<Stroke>>) -> List<LampArea> {
-  claim has_every_lamp(lamps, result)
-  claim every index, alone in result { is_on(lights, index) or alone.area == 0.0 }
-
-  var areas = Map<Size, F64>()
-  for position, light in lights {
-    invariant every index, _ in areas { is_on(lights, index) }
-
-    if rims.get(position) is some(rim) { areas[light.lamp.index] = area_within(rim) }
-  }
-
-  List.filled_by(lamps.size, index => LampArea {
-    lamp: LampName { index, label: lamps[index].label },
-    area: areas.get(index) else 0.0,
-  })
-}
-
-// Returns the lamps whose views contain the point, in the order of your list.
-pub fn Lighting.lamps_at(self, point: Point) -> List<LampName> {
-  var found = List<LampName>()
-  for light in @lights {
-    if fan_contains(light.viewpoint, light.sectors, point) { found.push(light.lamp) }
-  }
-
-  found
-}
-
-// The light of one lamp, and where that comes from.
-data Source { lamp: LampName, viewpoint: Point }
-
-// Gathers the lit pieces of each surface, which is a wall or a side, with their lamps in order.
-fn lit_pieces(lights: [Light], fans: [Fan]) -> Map<Size, List<Span<Source>>> {
-  require lights.size == fans.size
-
-  var pieces = Map<Size, List<Span<Source>>>()
-  for index, fan in fans {
-    source = Source { lamp: lights[index].lamp, viewpoint: fan.apex }
-    for beam in fan.beams {
-      pieces.get_or_insert(beam.surface, []).push(Span.between(beam.first, beam.last, source))
-    }
-  }
-
-  pieces
-}
-
-fn Wall.faces(self, pieces: [Span<Source>]) -> WallFaces {
-  segment = @segment()
-  WallFaces {
-    label: @label,
-    left: stretches(segment, pieces.filter(piece => segment.side_of(piece.value.viewpoint) > 0)),
-    right: stretches(segment, pieces.filter(piece => segment.side_of(piece.value.viewpoint) < 0)),
-  }
-}
-
-fn Room.face(self, side: Side, pieces: [Span<Source>]) -> SideFace {
-  SideFace { side, stretches: stretches(@segment(side), pieces) }
-}
-
-// One lamp's pieces never touch, so the lamps change wherever a piece ends.
-fn stretches(face: Segment, pieces: [Span<Source>]) -> List<Stretch> {
-  if face.from == face.to { return [] }
-  (start, end) = (Corner.at(face.from), Corner.at(face.to))
-  dark = Span.between(start, end, List<LampName>())
-  var spans = overlay([dark], pieces, (edit lamps, source) => lamps.push(source.lamp))
-  is_forward = start.is_before(end)
-  if not is_forward { spans.reverse() }
-  var found = List<Stretch>()
-  for span in take spans {
-    (from, to) = if is_forward { (span.from, span.to) } else { (span.to, span.from) }
-    found.push(Stretch { from: from.exact(), to: to.exact(), lamps: take span.value })
-  }
-
-  found
 }

@@ -140,21 +140,6 @@ spec fn are_sectors_of(plan: Plan, viewpoint: Point, cone: Cone?, sectors: [Sect
   }
 }
 
-// Whether each sector lies within its blocker and starts where the one before it ends, and no ray
-// is in two of them.
-spec fn is_fan(sectors: [Sector]) -> Bool {
-  sectors.size > 0
-    and (every sector in sectors { fits(sector) })
-    and (every at in 1..sectors.size { sectors[at - 1].to == sectors[at].from })
-    and are_disjoint(sectors)
-}
-
-spec fn fits(sector: Sector) -> Bool {
-  opaque
-
-  is_inside(sector.from, sector.to, sector.blocker.from, sector.blocker.to)
-}
-
 spec fn is_full_turn(sectors: [Sector]) -> Bool { sectors.last()?.to == sectors.first()?.from }
 
 // Whether sectors that meet always name different surfaces. In a full turn, the last meets the

@@ -23,7 +23,7 @@ import ./src/corner { Corner }
 import ./src/cover { find_spare }
 import ./src/crossing { find_crossing }
 import ./src/exact
-import ./src/fan { Fan, is_placeable }
+import ./src/fan { Fan, Light, is_placeable }
 import ./src/floor { find_rims }
 import ./src/geometry {
   Segment, are_opposite, bend, cross, dot, is_between, is_on_segment, segments_cross, turn,
@@ -36,8 +36,8 @@ import ./src/proofs/wedges {
 import ./src/span { Span, overlay }
 import ./src/stroke { Stroke, area_within }
 import ./src/sweep {
-  Sector, are_disjoint, are_numbered_in_order, change_blockers, enclose, has_ray, is_cone,
-  is_in_cone, is_right, share_no_ray, sweep,
+  Sector, are_disjoint, are_numbered_in_order, change_blockers, enclose, fits, has_ray, is_cone,
+  is_fan, is_in_cone, is_right, share_no_ray, sweep,
 }
 
 // An integer from -10^12 to 10^12. For a number from outside, use `Coordinate.of(n)`.

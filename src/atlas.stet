@@ -24,7 +24,7 @@ pub spec fn are_below(numbers: [Size], limit: Int) -> Bool {
 pub fn Atlas.new(take sites: List<Site>) -> Atlas {
   claim result.limit() == sites.size
 
-  filed(sites, List.filled_by(sites.size, number => number))
+  Atlas.among(sites, List.filled_by(sites.size, number => number))
 }
 
 // Returns an atlas without some of the things. The rest keep their numbers.
@@ -32,13 +32,14 @@ pub fn Atlas.without(self, is_gone: [Bool]) -> Atlas {
   proved require is_gone.size == @limit()
   claim result.limit() == @limit()
 
-  filed(copy @sites, @numbers.filter(number => not is_gone[number]))
+  Atlas.among(copy @sites, @numbers.filter(number => not is_gone[number]))
 }
 
 // How many things it has.
 pub fn Atlas.size(self) -> Size { @numbers.size }
 
-fn filed(take sites: List<Site>, chosen: [Size]) -> Atlas {
+// Files just the chosen things, which keep their numbers.
+pub fn Atlas.among(take sites: List<Site>, chosen: [Size]) -> Atlas {
   proved require are_below(chosen, sites.size)
   claim result.limit() == sites.size
 

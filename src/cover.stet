@@ -26,16 +26,18 @@ spec fn are_cast_by(charges: [Charge], count: Int) -> Bool {
   every charge in charges { are_below(charge.casters, count) }
 }
 
-// Returns whether each lamp is left off, where a lamp is known by its fan's position. They go one
-// at a time, last first, since two may each add nothing only while the other is on.
+// Returns whether each lamp is left off. They go one at a time, last first, since two may each add
+// nothing only while the other is on.
 pub fn find_spare(fans: [Fan], is_optional: [Bool]) -> List<Bool> {
   require is_optional.size == fans.size
   claim result.size == fans.size
+  claim every lamp, is_off in result { is_optional[lamp] or not is_off }
 
+  every_lamp: List<Size> = List.filled_by(fans.size, lamp => lamp)
   is_off = List.filled(fans.size, false)
   charges: List<List<Charge>?> =
     is_optional.map(may_go => if may_go { List<Charge>() } else { none })
-  var cover = Cover { fans, atlas: atlas_of(fans), is_off, charges }
+  var cover = Cover { fans, atlas: atlas_of(fans, every_lamp), is_off, charges }
   var has_charges = false, newly_off = 0
   for lamp in reverse 0..fans.size {
     if not is_optional[lamp] { continue }
@@ -43,7 +45,7 @@ pub fn find_spare(fans: [Fan], is_optional: [Bool]) -> List<Bool> {
     // A lamp's own verges are the cheaper test, and on many floors no lamp gets past them.
     might_go = cover.are_own_verges_lit(lamp)
     if might_go and not has_charges {
-      for seam in shadow_seams(fans) {
+      for seam in shadow_seams(fans, every_lamp) {
         for charge in take charges_along(seam) { _ = cover.hand_over(charge) }
       }
 

@@ -6,11 +6,16 @@ import ./corner { Corner, Line }
 import ./geometry { Point, Vector, cross, dot, max_coordinate }
 import ./span { Span }
 import ./stroke { Stroke }
-import ./sweep { Sector }
+import ./sweep { Sector, is_fan }
 import ./tree { Tree }
 
-// The tree has the beams' far sides.
-pub type Fan { pub readonly apex: Point, pub readonly beams: List<Beam>, far_sides: Tree<Bounds> }
+// What a lamp lights. It's enough to say whether a point is lit, so a lighting keeps just this.
+pub type Light { pub readonly viewpoint: Point, pub readonly sectors: List<Sector> }
+  claim is_fan(@sectors)
+  claim every sector in @sectors { is_placeable(@viewpoint, sector) }
+
+// A light, with a beam for each of its sectors and a tree of their far sides to search them by.
+pub type Fan { light: Light, pub readonly beams: List<Beam>, far_sides: Tree<Bounds> }
   where beams.size > 0
   claim @far_sides.size == @beams.size
 
@@ -18,16 +23,17 @@ pub type Fan { pub readonly apex: Point, pub readonly beams: List<Beam>, far_sid
 // with the apex on its left. `surface` is the number of that wall, or side of the room.
 pub data Beam { from: Vector, to: Vector, wall: Line, surface: Size, first: Corner, last: Corner }
 
-pub fn Fan.new(apex: Point, sectors: [Sector]) -> Fan {
-  proved require sectors.size > 0, every sector in sectors { is_placeable(apex, sector) }
+pub fn Fan.new(apex: Point, take sectors: List<Sector>) -> Fan {
+  proved require is_fan(sectors), every sector in sectors { is_placeable(apex, sector) }
 
   beams = sectors.map(sector => beam_of(apex, sector))
-  Fan {
-    apex,
-    beams,
-    far_sides: Tree.new(beams.map(beam => beam.far_side().bounds()), (a, b) => a.join(b)),
-  }
+  far_sides = Tree.new(beams.map(beam => beam.far_side().bounds()), (a, b) => a.join(b))
+  Fan { light: Light { viewpoint: apex, sectors }, beams, far_sides }
 }
+
+pub fn Fan.apex(self) -> Point { @light.viewpoint }
+
+pub fn Fan.into_light(take self) -> Light { take @light }
 
 // Whether the sector's wall has its ends on the grid, and meets both of the sector's sides.
 pub fn is_placeable(apex: Point, sector: Sector) -> Bool {
@@ -60,7 +66,7 @@ pub fn Beam.far_side(self) -> Stroke { Stroke { line: @wall, from: @first, to: @
 
 // Returns a rectangle that holds all of the light.
 pub fn Fan.bounds(self) -> Bounds {
-  var bounds = Bounds.at(@apex)
+  var bounds = Bounds.at(@apex())
   @far_sides.walk(all => {
     bounds = bounds.join(all.extent)
     false
@@ -77,8 +83,8 @@ pub fn Fan.shadows(self) -> List<Stroke> {
     if beam.to == next.from {
       @add_shadow(edit shadows, beam.to, beam.last, next.first)
     } else {
-      @add_shadow(edit shadows, beam.to, beam.last, Corner.at(@apex))
-      @add_shadow(edit shadows, next.from, Corner.at(@apex), next.first)
+      @add_shadow(edit shadows, beam.to, beam.last, Corner.at(@apex()))
+      @add_shadow(edit shadows, next.from, Corner.at(@apex()), next.first)
     }
   }
 
@@ -98,7 +104,7 @@ pub type Flanks = left | right | both
 // are where the light only touches it.
 pub fn Fan.light_on(self, stroke: Stroke) -> List<Span<Flanks>> {
   var lit = List<Span<Flanks>>()
-  winding = cross(stroke.line.way, stroke.line.through.toward(@apex))
+  winding = cross(stroke.line.way, stroke.line.through.toward(@apex()))
   if winding == 0 {
     // The line passes through the apex, so it's in one beam or between two, in each direction.
     for ray in [stroke.line.way, stroke.line.reversed().way] {
@@ -142,7 +148,7 @@ fn Fan.first_past(self, corner: Corner) -> Size {
   })
 }
 
-fn Fan.ray(self, way: Vector) -> Line { Line { through: @apex, way } }
+fn Fan.ray(self, way: Vector) -> Line { Line { through: @apex(), way } }
 
 // Adds the light of some beams from the first on, which may wrap around. The stroke has to run
 // counterclockwise about the apex. It can cross thousands of beams, so a run of them that all end

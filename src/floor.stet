@@ -5,7 +5,7 @@
 // light along each of those, and looks at the floor just to the left and just to the right. Light
 // that only meets other light then leaves no dark between, and the thinnest gap still does.
 
-import ./atlas { Atlas, neighbors_together }
+import ./atlas { Atlas, are_below, neighbors_together }
 import ./bounds { Bounds }
 import ./fan { Fan, Flanks }
 import ./lamps { atlas_of, next_lamp }
@@ -22,11 +22,13 @@ data Shades { left: Shade, right: Shade, is_wall: Bool }
 // floor on its left, and those of the dark floor only meet at their ends.
 pub data Rims { dark: List<Stroke>, alone: Map<Size, List<Stroke>> }
 
-// A lamp is known by its fan's position.
-pub fn find_rims(sides: [Stroke], fans: [Fan]) -> Rims {
+// Only the lamps that are `on` give any light.
+pub fn find_rims(sides: [Stroke], fans: [Fan], on: [Size]) -> Rims {
+  proved require are_below(on, fans.size)
+
   var rims = Rims { dark: [], alone: Map() }
-  atlas = atlas_of(fans)
-  seams = all_seams(sides, fans)
+  atlas = atlas_of(fans, on)
+  seams = all_seams(sides, fans, on)
 
   // Seams that are close together meet the same beams, which are then still in the cache.
   for at in neighbors_together(seams.map(seam => seam.stroke.bounds())) {

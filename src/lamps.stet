@@ -1,15 +1,17 @@
 // Chooses the lamps to try on a stroke. No answer depends on their order, but the time does.
 
-import ./atlas { Atlas, Nearby, Site }
+import ./atlas { Atlas, Nearby, Site, are_below }
 import ./bounds { Bounds }
 import ./corner { Corner }
 import ./fan { Fan }
 import ./stroke { Stroke }
 
-pub fn atlas_of(fans: [Fan]) -> Atlas {
+// Files the lamps that are on, under their own indexes.
+pub fn atlas_of(fans: [Fan], on: [Size]) -> Atlas {
+  proved require are_below(on, fans.size)
   claim result.limit() == fans.size
 
-  Atlas.new(fans.map(fan => Site { home: Bounds.at(fan.apex), reach: fan.bounds() }))
+  Atlas.among(fans.map(fan => Site { home: Bounds.at(fan.apex()), reach: fan.bounds() }), on)
 }
 
 // Returns the next lamp whose light could touch the stroke, which may have shrunk since the last.

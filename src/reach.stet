@@ -5,10 +5,9 @@ part of visibility
 // this many times more again. So guesses that don't help add little to the cost.
 const growth = 8
 
-// Returns the same sectors as `sectors` does. The atlas has this plan's walls.
-fn Plan.sectors_in_reach(self, atlas: Atlas, viewpoint: Point, cone: Cone?) -> List<Sector> {
+// Returns the fan of the same sectors as `sectors` gives. The atlas has this plan's walls.
+fn Plan.fan_in_reach(self, atlas: Atlas, viewpoint: Point, cone: Cone?) -> Fan {
   proved require looks_into(@room, viewpoint, cone), has_width(cone), atlas.limit() == @walls.size
-  claim is_light(viewpoint, result)
 
   // A wall can only hide light, so the view among some of the walls holds the view among them all.
   // The reach never gets too small, then, whichever walls are tried.
@@ -21,7 +20,7 @@ fn Plan.sectors_in_reach(self, atlas: Atlas, viewpoint: Point, cone: Cone?) -> L
     count *= growth
   }
 
-  @sectors_among(atlas.find(wall => wall.meets(reach)), viewpoint, cone)
+  Fan.new(viewpoint, @sectors_among(atlas.find(wall => wall.meets(reach)), viewpoint, cone))
 }
 
 fn Plan.atlas(self) -> Atlas {

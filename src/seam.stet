@@ -1,5 +1,6 @@
 // Joins the views' edges that lie along one line, so that each place on it is looked at just once.
 
+import ./atlas { are_below }
 import ./fan { Fan, Flanks }
 import ./geometry { cross }
 import ./span { Span }
@@ -9,15 +10,17 @@ import ./stroke { Stroke }
 // piece of a wall or a side, and otherwise it's a shadow's edge.
 pub data Edge { lamp: Size, lit: Flanks, is_wall: Bool }
 
-// A rising stroke, and the edges along it. A lamp is known by its fan's position.
+// A rising stroke, and the edges along it.
 pub data Seam { stroke: Stroke, edges: List<Span<Edge>> }
 
-// Returns the seams of the sides, and of all the fans' edges.
-pub fn all_seams(sides: [Stroke], fans: [Fan]) -> List<Seam> {
-  var strokes = shadow_edges(fans)
+// Returns the seams of the sides, and of all the edges of the lamps that are on.
+pub fn all_seams(sides: [Stroke], fans: [Fan], on: [Size]) -> List<Seam> {
+  proved require are_below(on, fans.size)
+
+  var strokes = shadow_edges(fans, on)
   for side in sides { strokes.push((side.rising(), none)) }
-  for lamp, fan in fans {
-    for beam in fan.beams {
+  for lamp in on {
+    for beam in fans[lamp].beams {
       strokes.push(rising_edge(beam.far_side(), lamp, is_wall: true))
     }
   }
@@ -25,10 +28,11 @@ pub fn all_seams(sides: [Stroke], fans: [Fan]) -> List<Seam> {
   joined(strokes, proof_only(fans.size))
 }
 
-pub fn shadow_seams(fans: [Fan]) -> List<Seam> {
+pub fn shadow_seams(fans: [Fan], on: [Size]) -> List<Seam> {
+  proved require are_below(on, fans.size)
   claim every seam in result { are_edges_of(seam.edges, fans.size) }
 
-  joined(shadow_edges(fans), proof_only(fans.size))
+  joined(shadow_edges(fans, on), proof_only(fans.size))
 }
 
 pub spec fn are_edges_of(edges: [Span<Edge>], lamp_count: Int) -> Bool {
@@ -41,12 +45,13 @@ spec fn are_from_lamps(strokes: [(Stroke, Edge?)], lamp_count: Int) -> Bool {
   }
 }
 
-fn shadow_edges(fans: [Fan]) -> List<(Stroke, Edge?)> {
+fn shadow_edges(fans: [Fan], on: [Size]) -> List<(Stroke, Edge?)> {
+  proved require are_below(on, fans.size)
   claim are_from_lamps(result, fans.size)
 
   var strokes = List<(Stroke, Edge?)>()
-  for lamp, fan in fans {
-    for shadow in fan.shadows() { strokes.push(rising_edge(shadow, lamp, is_wall: false)) }
+  for lamp in on {
+    for shadow in fans[lamp].shadows() { strokes.push(rising_edge(shadow, lamp, is_wall: false)) }
   }
 
   strokes

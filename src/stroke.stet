@@ -14,19 +14,21 @@ pub fn Stroke.along(segment: Segment) -> Stroke {
 
 // Returns the part of the line that's between two of its corners, which may be in either order.
 pub fn Stroke.between(line: Line, a: Corner, b: Corner) -> Stroke {
-  if a.is_before(b) == is_rising(line) {
+  if a.is_before(b) == rises(line) {
     Stroke { line, from: a, to: b }
   } else {
     Stroke { line, from: b, to: a }
   }
 }
 
-// Returns the stroke running the way that corners are ordered: upward, or else to the right.
+// Whether the stroke runs the way that corners are ordered: upward, or else to the right.
+pub fn Stroke.is_rising(self) -> Bool { rises(@line) }
+
 pub fn Stroke.rising(self) -> Stroke {
-  if is_rising(@line) { self } else { @reversed() }
+  if @is_rising() { self } else { @reversed() }
 }
 
-fn is_rising(line: Line) -> Bool { (line.way.y, line.way.x) > (0, 0) }
+fn rises(line: Line) -> Bool { (line.way.y, line.way.x) > (0, 0) }
 
 pub fn Stroke.reversed(self) -> Stroke { Stroke { line: @line.reversed(), from: @to, to: @from } }
 

@@ -7,6 +7,7 @@ import ./bearing {
 }
 import ./blocker { Blocker, is_nearest, none_cross }
 import ./geometry { Vector, cross, is_between, turn }
+import ./proofs/wedges { is_inside }
 import ./tournament { Tournament }
 
 // The rays from one direction up to the next, which all reach the same blocker first.
@@ -195,4 +196,19 @@ pub spec fn leads(sectors: [Sector], from: Vector, to: Vector) -> Bool {
   sectors[0].from == from
     and last.to == to
     and every at in 1..sectors.size { sectors[at - 1].to == sectors[at].from }
+}
+
+// Whether each sector lies within its blocker and starts where the one before it ends, and no ray
+// is in two of them.
+pub spec fn is_fan(sectors: [Sector]) -> Bool {
+  sectors.size > 0
+    and (every sector in sectors { fits(sector) })
+    and (every at in 1..sectors.size { sectors[at - 1].to == sectors[at].from })
+    and are_disjoint(sectors)
+}
+
+pub spec fn fits(sector: Sector) -> Bool {
+  opaque
+
+  is_inside(sector.from, sector.to, sector.blocker.from, sector.blocker.to)
 }

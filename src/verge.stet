@@ -34,7 +34,7 @@ pub fn Verge.next_lamp(self, edit lamps: Nearby) -> Size? {
 // Takes out the parts of the gaps that the fan lights, and returns them as a verge of the floor.
 pub fn Verge.light(edit self, fan: Fan) -> Verge? {
   rest = try @rest()
-  if @kind is :face and @line.side_of(Corner.at(fan.apex)) <= 0 { return none }
+  if @kind is :face and @line.side_of(Corner.at(fan.apex())) <= 0 { return none }
 
   far_flank: Flanks = if rest.from.is_before(rest.to) { :right } else { :left }
   light = fan.light_on(rest.rising())
