@@ -101,8 +101,8 @@ pub fn Plan.light(self, lamps: [Lamp]) -> Lighting fails LampError {
     left_off: names.filter(name => is_off[name.index]),
     lit_alone: areas_alone(names, rims.alone, is_off),
     dark_patches: patches_within(rims.dark),
-    walls: List.filled_by(@walls.size, index => @walls[index].faces(index, pieces)),
-    sides: Side.all.map(side => @room.face(side, @walls.size + Int(side), pieces)),
+    walls: List.filled_by(@walls.size, index => @wall_faces(index, pieces)),
+    sides: Side.all.map(side => @side_face(side, pieces)),
     lights,
   }
 }
@@ -192,19 +192,21 @@ fn lit_pieces(names: [LampName], fans: [Fan], on: [Size]) -> LitPieces {
   pieces
 }
 
-fn Wall.faces(self, surface: Size, pieces: LitPieces) -> WallFaces {
-  segment = @segment()
+fn Plan.wall_faces(self, index: Size, pieces: LitPieces) -> WallFaces {
+  proved require index < @walls.size
+
+  (surface, segment) = (@number_of(:wall(index)), @walls[index].segment())
   is_rising = Stroke.along(segment).is_rising()
   WallFaces {
-    label: @label,
+    label: @walls[index].label,
     left: stretches(segment, pieces.get(Face { surface, is_rising }) else []),
     right: stretches(segment, pieces.get(Face { surface, is_rising: not is_rising }) else []),
   }
 }
 
 // A side runs counterclockwise around the room, so its inner face is on its left.
-fn Room.face(self, side: Side, surface: Size, pieces: LitPieces) -> SideFace {
-  segment = @segment(side)
+fn Plan.side_face(self, side: Side, pieces: LitPieces) -> SideFace {
+  (surface, segment) = (@number_of(:side(side)), @room.segment(side))
   inner = Face { surface, is_rising: Stroke.along(segment).is_rising() }
   SideFace { side, stretches: stretches(segment, pieces.get(inner) else []) }
 }

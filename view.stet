@@ -239,11 +239,10 @@ fn Plan.sectors(self, viewpoint: Point, cone: Cone?) -> List<Sector> {
   sectors
 }
 
-// The room's sides are numbered after the walls, so a wall that follows a side hides it.
 fn Plan.blockers(self, viewpoint: Point) -> List<Blocker> {
   claim are_blockers_of(self, viewpoint, result) and are_numbered_in_order(result)
 
-  segments = @walls.map(wall => wall.segment()) + Side.all.map(side => @room.segment(side))
+  segments = @segments()
   var blockers = List<Blocker>()
   for number, segment in segments {
     invariant every blocker in blockers { is_blocker_of(self, viewpoint, blocker) }
@@ -260,10 +259,13 @@ fn Plan.blockers(self, viewpoint: Point) -> List<Blocker> {
 }
 
 fn Plan.kind_of(self, blocker: Blocker) -> EdgeKind {
-  claim if blocker.wall < @surface_count() { is_kind_of(self, blocker.wall, result) }
+  proved require blocker.wall < @surface_count()
+  claim is_kind_of(self, blocker.wall, result)
 
-  if blocker.wall < @walls.size { return :wall(name_of(@walls, blocker.wall)) }
-  :room(Side.all[blocker.wall - @walls.size])
+  match @surface_at(blocker.wall) {
+    :wall(index) => :wall(name_of(@walls, index))
+    :side(side) => :room(side)
+  }
 }
 
 // A full turn can start partway along a lit piece. This joins that piece's two parts.
@@ -351,7 +353,7 @@ fn Plan.lit_walls(self, viewpoint: Point, sectors: [Sector], pieces: [Piece]) ->
       are_positions_of(sectors[..at], wall, positions) and has_no_repeats(positions)
     }
 
-    if sector.blocker.wall < @walls.size { lit_by[sector.blocker.wall].push(at) }
+    if @surface_at(sector.blocker.wall) is :wall(index) { lit_by[index].push(at) }
   }
 
   // The sweep can start partway along a wall, and so reach its later pieces first.

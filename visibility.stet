@@ -5,7 +5,7 @@
 
 pub module
 
-part view, lighting, terms, src/reach
+part view, lighting, terms, src/reach, src/surface
 part src/proofs/edges, src/proofs/facing, src/proofs/lookup, src/proofs/plan
 part src/proofs/sectors, src/proofs/sight
 
