@@ -52,7 +52,8 @@ spec fn is_seen_as(segment: Segment, viewpoint: Point, blocker: Blocker) -> Bool
 }
 
 spec fn is_blocker_of(plan: Plan, viewpoint: Point, blocker: Blocker) -> Bool {
-  blocker.wall < plan.surface_count() and is_seen_as(plan.surface(blocker.wall), viewpoint, blocker)
+  blocker.surface < plan.surface_count()
+    and is_seen_as(plan.surface(blocker.surface), viewpoint, blocker)
 }
 
 // Whether there's no cone, or its sides are two different directions.
@@ -147,9 +148,11 @@ spec fn is_full_turn(sectors: [Sector]) -> Bool { sectors.last()?.to == sectors.
 spec fn are_whole(sectors: [Sector], cone: Cone?) -> Bool {
   opaque
 
-  (every at in 1..sectors.size { sectors[at - 1].blocker.wall != sectors[at].blocker.wall })
+  (every at in 1..sectors.size {
+    sectors[at - 1].blocker.surface != sectors[at].blocker.surface
+  })
     and if cone is none {
-      sectors.last()?.blocker.wall != sectors.first()?.blocker.wall
+      sectors.last()?.blocker.surface != sectors.first()?.blocker.surface
     }
 }
 
@@ -202,7 +205,7 @@ spec fn is_edge_of(plan: Plan, viewpoint: Point, sector: Sector, edge: Edge) -> 
   opaque
 
   are_ends_of(sector, viewpoint, edge.from, edge.to)
-    and is_kind_of(plan, sector.blocker.wall, edge.kind)
+    and is_kind_of(plan, sector.blocker.surface, edge.kind)
 }
 
 // Whether there's one edge for each sector, in the same order, with that sector's ends and name.
@@ -245,9 +248,9 @@ spec fn shadows_are_single(edges: [Edge]) -> Bool {
 
 // Whether the positions are those of all the sectors that light this wall, and of no others.
 spec fn are_positions_of(sectors: [Sector], wall: Int, positions: [Size]) -> Bool {
-  (every at in positions { at < sectors.size and sectors[at].blocker.wall == wall })
+  (every at in positions { at < sectors.size and sectors[at].blocker.surface == wall })
     and every at, sector in sectors {
-      if sector.blocker.wall == wall {
+      if sector.blocker.surface == wall {
         any position in positions { position == at }
       }
     }

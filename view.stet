@@ -20,7 +20,7 @@ pub type EdgeKind =
 
 pub data Edge { from: ExactPoint, to: ExactPoint, kind: EdgeKind }
 
-// A stretch of a wall that has some length.
+// A lit part of a wall. It always has some length.
 pub data Piece { from: ExactPoint, to: ExactPoint }
 
 // The pieces are in order from the wall's `from` to its `to`, and each runs that way too. A wall
@@ -234,7 +234,7 @@ fn Plan.sectors(self, viewpoint: Point, cone: Cone?) -> List<Sector> {
   swept = sweep(blockers, cone?.from else east, cone?.to)
   proof sweep_suits_plan(self, viewpoint, blockers, swept)
   if cone is not none { return swept }
-  sectors = without_seam(swept)
+  sectors = mend_first_piece(swept)
   proof mending_keeps_light(self, viewpoint, swept, sectors)
   sectors
 }
@@ -247,7 +247,7 @@ fn Plan.blockers(self, viewpoint: Point) -> List<Blocker> {
   for number, segment in segments {
     invariant every blocker in blockers { is_blocker_of(self, viewpoint, blocker) }
     invariant are_numbered_in_order(blockers)
-      and every blocker in blockers { blocker.wall < number }
+      and every blocker in blockers { blocker.surface < number }
 
     // No surface is left out, unless it's seen edge-on.
     invariant every done in 0..number { is_listed(self, viewpoint, blockers, done) }
@@ -259,17 +259,17 @@ fn Plan.blockers(self, viewpoint: Point) -> List<Blocker> {
 }
 
 fn Plan.kind_of(self, blocker: Blocker) -> EdgeKind {
-  proved require blocker.wall < @surface_count()
-  claim is_kind_of(self, blocker.wall, result)
+  proved require blocker.surface < @surface_count()
+  claim is_kind_of(self, blocker.surface, result)
 
-  match @surface_at(blocker.wall) {
+  match @surface_at(blocker.surface) {
     :wall(index) => :wall(name_of(@walls, index))
     :side(side) => :room(side)
   }
 }
 
 // A full turn can start partway along a lit piece. This joins that piece's two parts.
-fn without_seam(sectors: [Sector]) -> List<Sector> {
+fn mend_first_piece(sectors: [Sector]) -> List<Sector> {
   proved require is_fan(sectors), is_full_turn(sectors)
   claim never panics
   claim is_fan(result) and is_full_turn(result)
@@ -289,8 +289,8 @@ fn without_seam(sectors: [Sector]) -> List<Sector> {
 
 // Returns the piece of its blocker that a sector lights, in counterclockwise order.
 fn piece_of(sector: Sector, viewpoint: Point) -> Piece {
-  require sector.blocker.reach(sector.from).denominator > 0
-  require sector.blocker.reach(sector.to).denominator > 0
+  require sector.blocker.distance_along(sector.from).denominator > 0
+  require sector.blocker.distance_along(sector.to).denominator > 0
   claim never panics
   claim are_ends_of(sector, viewpoint, result.from, result.to)
 
@@ -311,7 +311,7 @@ fn Plan.outline(
   require not pieces.is_empty()
   proved require are_pieces_of(_viewpoint, sectors, pieces)
   proved require gaps_follow_rays(_viewpoint, pieces, apex else pieces[0].from)
-  proved require every sector in sectors { sector.blocker.wall < @surface_count() }
+  proved require every sector in sectors { sector.blocker.surface < @surface_count() }
   claim never panics
   claim is_closed(result) and are_edges_of(self, _viewpoint, sectors, lit_edges(result))
   claim shadows_follow_rays(_viewpoint, result) and shadows_are_single(result)
@@ -353,7 +353,7 @@ fn Plan.lit_walls(self, viewpoint: Point, sectors: [Sector], pieces: [Piece]) ->
       are_positions_of(sectors[..at], wall, positions) and has_no_repeats(positions)
     }
 
-    if @surface_at(sector.blocker.wall) is :wall(index) { lit_by[index].push(at) }
+    if @surface_at(sector.blocker.surface) is :wall(index) { lit_by[index].push(at) }
   }
 
   // The sweep can start partway along a wall, and so reach its later pieces first.

@@ -12,7 +12,7 @@ part src/proofs/sectors, src/proofs/sight
 must not panic
 
 import ./src/area { area_of }
-import ./src/atlas { Atlas, are_below }
+import ./src/atlas { Atlas }
 import ./src/bearing { along, bearing, bearing_by_half, comes_before, is_direction }
 import ./src/blocker {
   Blocker, do_cross, is_on_line, is_on_ray, lead, nearer_is_passed_first, none_cross, outranks,
@@ -29,6 +29,7 @@ import ./src/geometry {
   Segment, are_opposite, bend, cross, dot, is_between, is_on_segment, segments_cross, turn,
 }
 import ./src/patch { patches_within }
+import ./src/positions { are_below }
 import ./src/proofs/wedges {
   compare_rays, compare_with_sides, inner_ray_is_inside, is_inside, is_up_to, wedge_is_inside,
   wedges_join, wedges_overlap,

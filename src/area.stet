@@ -18,8 +18,8 @@ const tie_margin = 1e-48
 
 pub fn area_of(sectors: [Sector]) -> F64 {
   proved require every sector in sectors {
-    sector.blocker.reach(sector.from).denominator > 0
-      and sector.blocker.reach(sector.to).denominator > 0
+    sector.blocker.distance_along(sector.from).denominator > 0
+      and sector.blocker.distance_along(sector.to).denominator > 0
   }
 
   var total = ExactSum.new()
@@ -34,13 +34,13 @@ pub fn area_of(sectors: [Sector]) -> F64 {
 // Adds or subtracts the triangle between the viewpoint, the blocker's first end and the point where
 // the ray meets it. That point's share of the way along is found by long division.
 fn add_triangle(edit total: ExactSum, blocker: Blocker, ray: Vector, sign: F64) {
-  require blocker.reach(ray).denominator > 0
+  require blocker.distance_along(ray).denominator > 0
 
   // This is twice the area of the whole blocker's triangle. It takes two floats to hold it.
   whole = cross(blocker.from, blocker.to)
   (high, low) = (F64(whole - whole % base), F64(whole % base))
 
-  divisor = blocker.reach(ray).denominator
+  divisor = blocker.distance_along(ray).denominator
   var remainder = cross(blocker.from, ray), place = sign / 2.0
   for _ in 0..digit_count {
     place /= F64(base)

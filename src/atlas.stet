@@ -1,6 +1,7 @@
 // Files things by where they are, to find those that reach some place without looking at the rest.
 
 import ./bounds { Bounds }
+import ./positions { are_below }
 import ./tree { Search, Tree, branching }
 
 // Where a thing is, and how far it reaches. A lamp's home is a point, and its reach is its light.
@@ -16,10 +17,6 @@ pub type Atlas { sites: List<Site>, numbers: List<Size>, tree: Tree<Site> }
 
 // Every thing's number is below this.
 pub spec fn Atlas.limit(self) -> Int { @sites.size }
-
-pub spec fn are_below(numbers: [Size], limit: Int) -> Bool {
-  every number in numbers { number < limit }
-}
 
 pub fn Atlas.new(take sites: List<Site>) -> Atlas {
   claim result.limit() == sites.size

@@ -1,4 +1,4 @@
-// A wall as it's seen from the viewpoint.
+// A wall, or a side of the room, as it's seen from the viewpoint. Here both are called walls.
 part proofs/blocker
 
 must not panic
@@ -7,17 +7,17 @@ import ./exact { ExactPoint, Fraction }
 import ./geometry { Point, Segment, Vector, cross, is_between, turn }
 import ./proofs/signs { adds_up, fractions_are_ordered, have_same_sign }
 
-// The vectors from the viewpoint to a wall's ends, in counterclockwise order. `wall` is the
+// The vectors from the viewpoint to a wall's ends, in counterclockwise order. `surface` is the
 // caller's number for it.
-pub data Blocker { from: Vector, to: Vector, wall: Size } where cross(from, to) > 0
+pub data Blocker { from: Vector, to: Vector, surface: Size } where cross(from, to) > 0
 
 // Returns none for a wall that's seen edge-on, which hides nothing.
-pub fn Blocker.of(segment: Segment, viewpoint: Point, wall: Size) -> Blocker? {
+pub fn Blocker.of(segment: Segment, viewpoint: Point, surface: Size) -> Blocker? {
   spec ends = (viewpoint.toward(segment.from), viewpoint.toward(segment.to))
 
   claim (result is none) == (turn(ends.0, ends.1) == 0)
   claim if result is some(blocker) {
-    blocker.wall == wall
+    blocker.surface == surface
       and ((blocker.from, blocker.to) == ends or (blocker.to, blocker.from) == ends)
   }
 
@@ -25,7 +25,7 @@ pub fn Blocker.of(segment: Segment, viewpoint: Point, wall: Size) -> Blocker? {
   to = viewpoint.toward(segment.to)
   winding = cross(from, to)
   if winding == 0 { return none }
-  if winding > 0 { Blocker { from, to, wall } } else { Blocker { from: to, to: from, wall } }
+  if winding > 0 { Blocker { from, to, surface } } else { Blocker { from: to, to: from, surface } }
 }
 
 // Whether this stops the ray, and the rays just counterclockwise of it. That counts the first end
@@ -46,7 +46,7 @@ pub fn Blocker.hides(self, other: Blocker) -> Bool {
   proof sides_decide(other, self)
   first = @side_of(other.from)
   last = @side_of(other.to)
-  if first == 0 and last == 0 { return @wall <= other.wall }
+  if first == 0 and last == 0 { return @surface <= other.surface }
   if first <= 0 and last <= 0 { return true }
   if first >= 0 and last >= 0 { return false }
   other.side_of(@from) >= 0 and other.side_of(@to) >= 0
@@ -60,16 +60,16 @@ pub fn Blocker.side_of(self, point: Vector) -> i128 {
 }
 
 // The distance along a ray, as a multiple of the ray's vector.
-pub data Reach { numerator: i128, denominator: i128 }
+pub data Distance { numerator: i128, denominator: i128 }
 
 // Returns how far a ray goes to meet the wall's line. It has to head that way.
-pub fn Blocker.reach(self, ray: Vector) -> Reach {
-  Reach { numerator: cross(@from, @to), denominator: cross(@from, ray) + cross(ray, @to) }
+pub fn Blocker.distance_along(self, ray: Vector) -> Distance {
+  Distance { numerator: cross(@from, @to), denominator: cross(@from, ray) + cross(ray, @to) }
 }
 
 // Returns the point where a ray from the viewpoint meets the wall's line.
 pub fn Blocker.hit(self, viewpoint: Point, ray: Vector) -> ExactPoint {
-  require @reach(ray).denominator > 0
+  require @distance_along(ray).denominator > 0
   claim is_on_ray(result, viewpoint, ray)
   claim is_on_line(
     result,
@@ -79,7 +79,7 @@ pub fn Blocker.hit(self, viewpoint: Point, ray: Vector) -> ExactPoint {
     @to.y - @from.y,
   )
 
-  Reach { numerator, denominator } = @reach(ray)
+  Distance { numerator, denominator } = @distance_along(ray)
   x = viewpoint.x * denominator + ray.x * numerator
   y = viewpoint.y * denominator + ray.y * numerator
   point = ExactPoint { x: Fraction.new(x, denominator), y: Fraction.new(y, denominator) }
@@ -129,7 +129,11 @@ pub spec fn approach(blocker: Blocker, ray: Vector) -> Int {
 // it.
 pub spec fn outranks(a: Blocker, b: Blocker, ray: Vector) -> Bool {
   if lead(a, b, ray) != 0 { return lead(a, b, ray) > 0 }
-  if lead(a, b, leftward(ray)) != 0 { lead(a, b, leftward(ray)) > 0 } else { a.wall <= b.wall }
+  if lead(a, b, leftward(ray)) != 0 {
+    lead(a, b, leftward(ray)) > 0
+  } else {
+    a.surface <= b.surface
+  }
 }
 
 // This is positive if the ray reaches a before b, and 0 if it reaches both at once.

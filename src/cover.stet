@@ -6,9 +6,10 @@
 // on. So each lit verge outside such an edge is left in the charge of one lamp that lights it. A
 // lamp can go off if others light its own verges, and take over those in its charge.
 
-import ./atlas { Atlas, are_below }
+import ./atlas { Atlas }
 import ./fan { Fan, Flanks }
-import ./lamps { atlas_of }
+import ./positions { are_below }
+import ./search_order { atlas_of }
 import ./seam { Seam, shadow_seams }
 import ./verge { Verge }
 

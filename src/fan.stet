@@ -19,9 +19,10 @@ pub type Fan { light: Light, pub readonly beams: List<Beam>, far_sides: Tree<Bou
   where beams.size > 0
   claim @far_sides.size == @beams.size
 
-// The triangle that one sector lights. Its far side leads from `first` to `last` along the wall,
-// with the apex on its left. `surface` is the number of that wall, or side of the room.
-pub data Beam { from: Vector, to: Vector, wall: Line, surface: Size, first: Corner, last: Corner }
+// The triangle that one sector lights. Its far side leads from `first` to `last` along the
+// `line` of a wall or a side of the room, with the apex on its left. `surface` is that one's
+// number.
+pub data Beam { from: Vector, to: Vector, line: Line, surface: Size, first: Corner, last: Corner }
 
 pub fn Fan.new(apex: Point, take sectors: List<Sector>) -> Fan {
   proved require is_fan(sectors), every sector in sectors { is_placeable(apex, sector) }
@@ -40,8 +41,8 @@ pub fn is_placeable(apex: Point, sector: Sector) -> Bool {
   blocker = sector.blocker
   is_on_grid(apex, blocker.from)
     and is_on_grid(apex, blocker.to)
-    and blocker.reach(sector.from).denominator > 0
-    and blocker.reach(sector.to).denominator > 0
+    and blocker.distance_along(sector.from).denominator > 0
+    and blocker.distance_along(sector.to).denominator > 0
 }
 
 fn is_on_grid(apex: Point, offset: Vector) -> Bool {
@@ -52,17 +53,17 @@ fn beam_of(apex: Point, sector: Sector) -> Beam {
   require is_placeable(apex, sector)
 
   Sector { from, to, blocker } = sector
-  wall = Line {
+  line = Line {
     through: Point { x: apex.x + blocker.from.x, y: apex.y + blocker.from.y },
     way: Vector { x: blocker.to.x - blocker.from.x, y: blocker.to.y - blocker.from.y },
   }
 
-  first = wall.meet(Line { through: apex, way: from }) else panic("the first side meets the wall")
-  last = wall.meet(Line { through: apex, way: to }) else panic("the last side meets the wall")
-  Beam { from, to, wall, surface: blocker.wall, first, last }
+  first = line.meet(Line { through: apex, way: from }) else panic("the first side meets the wall")
+  last = line.meet(Line { through: apex, way: to }) else panic("the last side meets the wall")
+  Beam { from, to, line, surface: blocker.surface, first, last }
 }
 
-pub fn Beam.far_side(self) -> Stroke { Stroke { line: @wall, from: @first, to: @last } }
+pub fn Beam.far_side(self) -> Stroke { Stroke { line: @line, from: @first, to: @last } }
 
 // Returns a rectangle that holds all of the light.
 pub fn Fan.bounds(self) -> Bounds {
@@ -187,7 +188,7 @@ fn Fan.clip_runs(self, edit lit: List<Span<Flanks>>, first: Size, count: Int, ar
 fn Fan.clip_beams(self, edit lit: List<Span<Flanks>>, first: Int, end: Int, stroke: Stroke) {
   for at in first..end {
     beam = @beams[at.floor_mod(@beams.size)]
-    sides = [beam.wall, @ray(beam.from), @ray(beam.to).reversed()]
+    sides = [beam.line, @ray(beam.from), @ray(beam.to).reversed()]
     if clip(stroke, sides) is some(span) { lit.push(span) }
   }
 }

@@ -5,10 +5,11 @@
 // light along each of those, and looks at the floor just to the left and just to the right. Light
 // that only meets other light then leaves no dark between, and the thinnest gap still does.
 
-import ./atlas { Atlas, are_below, neighbors_together }
+import ./atlas { Atlas, neighbors_together }
 import ./bounds { Bounds }
 import ./fan { Fan, Flanks }
-import ./lamps { atlas_of, next_lamp }
+import ./positions { are_below }
+import ./search_order { atlas_of, next_lamp }
 import ./seam { Seam, all_seams }
 import ./span { Span, overlay }
 import ./stroke { Stroke }
@@ -16,7 +17,7 @@ import ./stroke { Stroke }
 type Shade = dark | alone(Size) | several | outside
 
 // The floor on each flank of a line, and whether a wall or a side is known to stand between them.
-data Shades { left: Shade, right: Shade, is_wall: Bool }
+data Shades { left: Shade, right: Shade, is_surface: Bool }
 
 // The borders of the dark floor, and of the floor that each lamp lights alone. Each stroke has that
 // floor on its left, and those of the dark floor only meet at their ends.
@@ -34,7 +35,7 @@ pub fn find_rims(sides: [Stroke], fans: [Fan], on: [Size]) -> Rims {
   for at in neighbors_together(seams.map(seam => seam.stroke.bounds())) {
     stroke = seams[at].stroke
     (left, right) = (unlit_shade(sides, stroke), unlit_shade(sides, stroke.reversed()))
-    unlit = Shades { left, right, is_wall: left != right }
+    unlit = Shades { left, right, is_surface: left != right }
     for span in shades_along(seams[at], unlit, fans, atlas) {
       border = Stroke { ..stroke, from: span.from, to: span.to }
       rims.add(border, span.value.left)
@@ -63,17 +64,17 @@ fn shades_along(seam: Seam, unlit: Shades, fans: [Fan], atlas: Atlas) -> List<Sp
   proved require atlas.limit() == fans.size
 
   whole = Span { from: seam.stroke.from, to: seam.stroke.to, value: unlit }
-  pieces = seam.edges.filter(edge => edge.value.is_wall)
+  pieces = seam.edges.filter(edge => edge.value.is_surface)
   var open = still_open(overlay([whole], pieces, (edit shades, edge) => {
     shades.light(edge.lamp, edge.lit)
-    shades.is_wall = true
+    shades.is_surface = true
   }))
 
   var lamps = atlas.nearby()
   while open.first() is some(first) and open.last() is some(last) {
     // Beside a wall, the only light that's still to come is from lamps that see it edge-on.
     rest = Stroke { ..seam.stroke, from: first.from, to: last.to }
-    lamp = next_lamp(edit lamps, rest, in_line: open.all(span => span.value.is_wall)) else break
+    lamp = next_lamp(edit lamps, rest, in_line: open.all(span => span.value.is_surface)) else break
     light = fans[lamp].light_on(rest)
     if light.is_empty() { continue }
     open = still_open(overlay(open, light, (edit shades, flanks) => shades.light(lamp, flanks)))

@@ -60,12 +60,12 @@ fn Plan.sectors_among(self, numbers: [Size], viewpoint: Point, cone: Cone?) -> L
   sectors = part.sectors(viewpoint, cone)
   proof sectors_are_placeable(part, viewpoint, sectors)
   sectors.map(sector => {
-    surface: Surface = match part.surface_at(sector.blocker.wall) {
+    surface: Surface = match part.surface_at(sector.blocker.surface) {
       :wall(at) => :wall(numbers[at])
       :side(side) => :side(side)
     }
 
-    Sector { ..sector, blocker: Blocker { ..sector.blocker, wall: @number_of(surface) } }
+    Sector { ..sector, blocker: Blocker { ..sector.blocker, surface: @number_of(surface) } }
   })
 }
 

@@ -3,6 +3,7 @@
 import ./bearing { comes_before }
 import ./corner { Corner }
 import ./geometry { Vector, cross }
+import ./positions { are_below }
 import ./stroke { Stroke }
 
 // Each stroke turns into the next, and the first is the one that leaves the lowest corner.
@@ -51,10 +52,6 @@ fn loops_of(links: [Link]) -> List<List<Size>> {
   }
 
   loops
-}
-
-spec fn are_below(steps: [Size], count: Int) -> Bool {
-  every step in steps { step < count }
 }
 
 // Orders strokes by the corners that they leave, and then counterclockwise from +x.

@@ -1,17 +1,17 @@
 // Joins the views' edges that lie along one line, so that each place on it is looked at just once.
 
-import ./atlas { are_below }
 import ./fan { Fan, Flanks }
 import ./geometry { cross }
+import ./positions { are_below }
 import ./span { Span }
 import ./stroke { Stroke }
 
-// An edge of a lamp's view, which has that lamp's light on one flank. If it `is_wall`, it's a lit
-// piece of a wall or a side, and otherwise it's a shadow's edge.
-pub data Edge { lamp: Size, lit: Flanks, is_wall: Bool }
+// An edge of a lamp's view, which has that lamp's light on one flank. If it `is_surface`, it's a
+// lit piece of a wall or a side, and otherwise it's a shadow's edge.
+pub data FanEdge { lamp: Size, lit: Flanks, is_surface: Bool }
 
 // A rising stroke, and the edges along it.
-pub data Seam { stroke: Stroke, edges: List<Span<Edge>> }
+pub data Seam { stroke: Stroke, edges: List<Span<FanEdge>> }
 
 // Returns the seams of the sides, and of all the edges of the lamps that are on.
 pub fn all_seams(sides: [Stroke], fans: [Fan], on: [Size]) -> List<Seam> {
@@ -21,7 +21,7 @@ pub fn all_seams(sides: [Stroke], fans: [Fan], on: [Size]) -> List<Seam> {
   for side in sides { strokes.push((side.rising(), none)) }
   for lamp in on {
     for beam in fans[lamp].beams {
-      strokes.push(rising_edge(beam.far_side(), lamp, is_wall: true))
+      strokes.push(rising_edge(beam.far_side(), lamp, is_surface: true))
     }
   }
 
@@ -30,37 +30,39 @@ pub fn all_seams(sides: [Stroke], fans: [Fan], on: [Size]) -> List<Seam> {
 
 pub fn shadow_seams(fans: [Fan], on: [Size]) -> List<Seam> {
   proved require are_below(on, fans.size)
-  claim every seam in result { are_edges_of(seam.edges, fans.size) }
+  claim every seam in result { belong_to_lamps(seam.edges, fans.size) }
 
   joined(shadow_edges(fans, on), proof_only(fans.size))
 }
 
-pub spec fn are_edges_of(edges: [Span<Edge>], lamp_count: Int) -> Bool {
+pub spec fn belong_to_lamps(edges: [Span<FanEdge>], lamp_count: Int) -> Bool {
   every edge in edges { edge.value.lamp < lamp_count }
 }
 
-spec fn are_from_lamps(strokes: [(Stroke, Edge?)], lamp_count: Int) -> Bool {
+spec fn are_from_lamps(strokes: [(Stroke, FanEdge?)], lamp_count: Int) -> Bool {
   every entry in strokes {
     if entry.1 is some(edge) { edge.lamp < lamp_count }
   }
 }
 
-fn shadow_edges(fans: [Fan], on: [Size]) -> List<(Stroke, Edge?)> {
+fn shadow_edges(fans: [Fan], on: [Size]) -> List<(Stroke, FanEdge?)> {
   proved require are_below(on, fans.size)
   claim are_from_lamps(result, fans.size)
 
-  var strokes = List<(Stroke, Edge?)>()
+  var strokes = List<(Stroke, FanEdge?)>()
   for lamp in on {
-    for shadow in fans[lamp].shadows() { strokes.push(rising_edge(shadow, lamp, is_wall: false)) }
+    for shadow in fans[lamp].shadows() {
+      strokes.push(rising_edge(shadow, lamp, is_surface: false))
+    }
   }
 
   strokes
 }
 
 // Joins the rising strokes that overlap or touch along a line.
-fn joined(take strokes: List<(Stroke, Edge?)>, _lamp_count: ProofOnly<Int>) -> List<Seam> {
+fn joined(take strokes: List<(Stroke, FanEdge?)>, _lamp_count: ProofOnly<Int>) -> List<Seam> {
   proved require are_from_lamps(strokes, _lamp_count)
-  claim every seam in result { are_edges_of(seam.edges, _lamp_count) }
+  claim every seam in result { belong_to_lamps(seam.edges, _lamp_count) }
 
   strokes.sort_with((a, b) => {
     order = compare_lines(a.0, b.0)
@@ -72,7 +74,7 @@ fn joined(take strokes: List<(Stroke, Edge?)>, _lamp_count: ProofOnly<Int>) -> L
     edges = if edge is some(value) {
       [Span { from: stroke.from, to: stroke.to, value }]
     } else {
-      List<Span<Edge>>()
+      List<Span<FanEdge>>()
     }
 
     if edit seams.last() is some(last)
@@ -89,9 +91,9 @@ fn joined(take strokes: List<(Stroke, Edge?)>, _lamp_count: ProofOnly<Int>) -> L
 }
 
 // Takes a stroke that has the lamp's light on its left.
-fn rising_edge(stroke: Stroke, lamp: Size, is_wall: Bool) -> (Stroke, Edge?) {
+fn rising_edge(stroke: Stroke, lamp: Size, is_surface: Bool) -> (Stroke, FanEdge?) {
   lit: Flanks = if stroke.from.is_before(stroke.to) { :left } else { :right }
-  (stroke.rising(), Edge { lamp, lit, is_wall })
+  (stroke.rising(), FanEdge { lamp, lit, is_surface })
 }
 
 // Orders the lines of rising strokes by their slopes, and then from left to right.

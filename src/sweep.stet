@@ -181,7 +181,7 @@ pub spec fn share_no_ray(a: Sector, b: Sector) -> Bool {
 
 pub spec fn are_numbered_in_order(blockers: [Blocker]) -> Bool {
   every later in 0..blockers.size {
-    every earlier in 0..later { blockers[earlier].wall < blockers[later].wall }
+    every earlier in 0..later { blockers[earlier].surface < blockers[later].surface }
   }
 }
 

@@ -29,10 +29,11 @@ test "a near blocker interrupts the far one behind it" {
   var blockers = List.filled_by(4, wall => Blocker {
     from: heading(2 * wall + 7, 9),
     to: heading(2 * wall + 9, 9),
-    wall,
+    surface: wall,
   })
 
-  blockers.push(Blocker { from: Vector { x: 1, y: 4 }, to: Vector { x: -1, y: 4 }, wall: 4 })
-  expect sweep(blockers, heading(0, 1)).map(sector => sector.blocker.wall) == [0, 1, 4, 1, 2, 3, 0]
-  expect sweep(blockers, heading(1, 1)).map(sector => sector.blocker.wall) == [1, 4, 1, 2, 3, 0]
+  blockers.push(Blocker { from: Vector { x: 1, y: 4 }, to: Vector { x: -1, y: 4 }, surface: 4 })
+  expect sweep(blockers, heading(0, 1)).map(sector => sector.blocker.surface)
+    == [0, 1, 4, 1, 2, 3, 0]
+  expect sweep(blockers, heading(1, 1)).map(sector => sector.blocker.surface) == [1, 4, 1, 2, 3, 0]
 }

@@ -10,7 +10,7 @@ test "the winner is the nearest blocker that's entered" (
   blockers = List.filled_by(distances.size, wall => Blocker {
     from: Vector { x: distances[wall], y: -1 },
     to: Vector { x: distances[wall], y: 1 },
-    wall,
+    surface: wall,
   })
 
   var tournament = Tournament.new(blockers, east)
@@ -22,7 +22,7 @@ test "the winner is the nearest blocker that's entered" (
     index = Int(toggle) % blockers.size
     is_entered[index] = not is_entered[index]
     tournament.update(index, if is_entered[index] { east } else { west })
-    entered = blockers.filter(blocker => is_entered[blocker.wall])
-    expect tournament.winner() == entered.min_by(blocker => blocker.from.x)?.wall
+    entered = blockers.filter(blocker => is_entered[blocker.surface])
+    expect tournament.winner() == entered.min_by(blocker => blocker.from.x)?.surface
   }
 }

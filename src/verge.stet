@@ -3,7 +3,7 @@
 import ./atlas { Nearby }
 import ./corner { Corner, Line }
 import ./fan { Fan, Flanks }
-import ./lamps { next_lamp }
+import ./search_order { next_lamp }
 import ./span { Span, overlay }
 import ./stroke { Stroke }
 

@@ -150,14 +150,14 @@ pub fn meet_inside_both(a: Wall, b: Wall) -> Bool {
 pub fn Scene.random_wall(self, edit rng: Rng) -> Wall {
   Room { left, bottom, right, top } = @room
   from = at(left + rng.below(right - left + 1), bottom + rng.below(top - bottom + 1))
-  reach = if rng.chance(0.7) { 2 } else { max(right - left, top - bottom) }
-  to = at(near(edit rng, from.x, reach, left, right), near(edit rng, from.y, reach, bottom, top))
+  spread = if rng.chance(0.7) { 2 } else { max(right - left, top - bottom) }
+  to = at(near(edit rng, from.x, spread, left, right), near(edit rng, from.y, spread, bottom, top))
   Wall { label: "w{@walls.size}", from, to }
 }
 
-fn near(edit rng: Rng, center: Int, reach: Int, smallest: Int, largest: Int) -> Int {
-  low = max(center - reach, smallest)
-  low + rng.below(min(center + reach, largest) - low + 1)
+fn near(edit rng: Rng, center: Int, spread: Int, smallest: Int, largest: Int) -> Int {
+  low = max(center - spread, smallest)
+  low + rng.below(min(center + spread, largest) - low + 1)
 }
 
 pub fn random_cone(edit rng: Rng) -> Cone {

@@ -36,8 +36,8 @@ spec fn is_nearer(a: Blocker, b: Blocker, ray: Vector) -> Bool {
 
 // If b is wholly beyond a's line then a is in front, and if it's wholly on the near side then b is.
 proof fn sides_decide(a: Blocker, b: Blocker) {
-  spec a_wins = has_beyond(a, b) or (is_in_line(a, b) and a.wall <= b.wall)
-  spec b_wins = has_within(a, b) or (is_in_line(a, b) and b.wall <= a.wall)
+  spec a_wins = has_beyond(a, b) or (is_in_line(a, b) and a.surface <= b.surface)
+  spec b_wins = has_within(a, b) or (is_in_line(a, b) and b.surface <= a.surface)
 
   claim if a_wins { is_in_front(a, b) }
   claim if b_wins { is_in_front(b, a) }

@@ -4,8 +4,8 @@ part of visibility
 proof fn sides_reach_blockers(sectors: [Sector]) {
   require is_fan(sectors)
   claim every sector in sectors {
-    sector.blocker.reach(sector.from).denominator > 0
-      and sector.blocker.reach(sector.to).denominator > 0
+    sector.blocker.distance_along(sector.from).denominator > 0
+      and sector.blocker.distance_along(sector.to).denominator > 0
   }
 }
 

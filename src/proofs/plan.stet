@@ -6,7 +6,8 @@ spec fn is_edge_on(segment: Segment, viewpoint: Point) -> Bool {
 }
 
 spec fn is_listed(plan: Plan, viewpoint: Point, blockers: [Blocker], number: Int) -> Bool {
-  is_edge_on(plan.surface(number), viewpoint) or any blocker in blockers { blocker.wall == number }
+  is_edge_on(plan.surface(number), viewpoint)
+    or any blocker in blockers { blocker.surface == number }
 }
 
 // Whether the blockers are all the surfaces that aren't seen edge-on, and nothing else.
@@ -23,8 +24,8 @@ proof fn blockers_suit_sweep(plan: Plan, viewpoint: Point, cone: Cone?, blockers
   prove every a in blockers {
     every b in blockers { not do_cross(a, b) }
   } by {
-    surfaces_are_apart(plan, a.wall, b.wall)
-    crossing_is_seen(plan.surface(a.wall), plan.surface(b.wall), viewpoint, a, b)
+    surfaces_are_apart(plan, a.surface, b.surface)
+    crossing_is_seen(plan.surface(a.surface), plan.surface(b.surface), viewpoint, a, b)
   }
 
   prove every ray: Vector {

@@ -1,4 +1,4 @@
-// Why the sweep's sectors are right for the plan, with or without their seam.
+// Why the sweep's sectors are right for the plan, before and after their first piece is mended.
 part of visibility
 
 proof fn sweep_suits_plan(plan: Plan, viewpoint: Point, blockers: [Blocker], sectors: [Sector]) {

@@ -166,7 +166,7 @@ proof fn nearest_decides(plan: Plan, viewpoint: Point, sector: Sector, point: Po
   claim is_beyond(nearest, offset) == is_blocked(plan, viewpoint, point, flank)
 
   blocker_holds(plan, viewpoint, sector, offset, flank)
-  blocking_is_seen(plan.surface(nearest.wall), viewpoint, nearest, point, flank)
+  blocking_is_seen(plan.surface(nearest.surface), viewpoint, nearest, point, flank)
   prove every number in 0..plan.surface_count() {
     if surface_blocks(plan, number, viewpoint, point, flank) { is_beyond(nearest, offset) }
   } by {
@@ -206,9 +206,9 @@ proof fn nearest_blocks_too(
   }
 
   spec other = if turn(from, to) > 0 {
-    Blocker { from, to, wall: number }
+    Blocker { from, to, surface: number }
   } else {
-    Blocker { from: to, to: from, wall: number }
+    Blocker { from: to, to: from, surface: number }
   }
 
   blocking_is_seen(surface, viewpoint, other, point, flank)
@@ -243,10 +243,10 @@ proof fn nearest_leads(
 
     nearest_outranks(plan, viewpoint, sector, other, earlier)
     blocker_holds(plan, viewpoint, sector, ray, flank)
-    surfaces_are_apart(plan, nearest.wall, other.wall)
+    surfaces_are_apart(plan, nearest.surface, other.surface)
     crossing_is_seen(
-      plan.surface(nearest.wall),
-      plan.surface(other.wall),
+      plan.surface(nearest.surface),
+      plan.surface(other.surface),
       viewpoint,
       nearest,
       other,
@@ -335,7 +335,7 @@ proof fn side_blocks(plan: Plan, number: Int, viewpoint: Point, point: Point, fl
 
   room_is_left_of_side(plan, number, viewpoint)
   if turn(from, to) > 0 {
-    spec seen = Blocker { from, to, wall: 0 }
+    spec seen = Blocker { from, to, surface: 0 }
     blocking_is_seen(plan.surface(number), viewpoint, seen, point, flank)
   }
 }

@@ -56,32 +56,32 @@ pub proof fn wedge_is_inside(from: Vector, to: Vector, outer_from: Vector, outer
 
 pub proof fn wedges_join(
   from: Vector,
-  seam: Vector,
+  middle: Vector,
   to: Vector,
   outer_from: Vector,
   outer_to: Vector,
 ) {
   require turn(outer_from, outer_to) > 0
-  require is_inside(from, seam, outer_from, outer_to), is_inside(seam, to, outer_from, outer_to)
+  require is_inside(from, middle, outer_from, outer_to), is_inside(middle, to, outer_from, outer_to)
   claim is_inside(from, to, outer_from, outer_to)
   claim every ray: Vector {
-    is_between(from, to, ray) == (is_between(from, seam, ray) or is_between(seam, to, ray))
+    is_between(from, to, ray) == (is_between(from, middle, ray) or is_between(middle, to, ray))
   } by {
-    if is_direction(ray) { wedge_splits(from, seam, to, ray) }
+    if is_direction(ray) { wedge_splits(from, middle, to, ray) }
   }
 
   prove turn(from, to) > 0 by {
-    prove turn(from, to) * turn(outer_from, seam)
-      == turn(outer_from, from) * turn(seam, to) + turn(from, seam) * turn(outer_from, to)
+    prove turn(from, to) * turn(outer_from, middle)
+      == turn(outer_from, from) * turn(middle, to) + turn(from, middle) * turn(outer_from, to)
   }
 }
 
-proof fn wedge_splits(from: Vector, seam: Vector, to: Vector, ray: Vector) {
-  require turn(from, seam) > 0, turn(seam, to) > 0, turn(from, to) > 0, is_direction(ray)
-  claim is_between(from, to, ray) == (is_between(from, seam, ray) or is_between(seam, to, ray))
+proof fn wedge_splits(from: Vector, middle: Vector, to: Vector, ray: Vector) {
+  require turn(from, middle) > 0, turn(middle, to) > 0, turn(from, to) > 0, is_direction(ray)
+  claim is_between(from, to, ray) == (is_between(from, middle, ray) or is_between(middle, to, ray))
 
-  compare_with_sides(from, from, seam, ray)
-  compare_with_sides(from, seam, to, ray)
+  compare_with_sides(from, from, middle, ray)
+  compare_with_sides(from, middle, to, ray)
   compare_with_sides(from, from, to, ray)
 }
 

@@ -1,9 +1,10 @@
 // Chooses the lamps to try on a stroke. No answer depends on their order, but the time does.
 
-import ./atlas { Atlas, Nearby, Site, are_below }
+import ./atlas { Atlas, Nearby, Site }
 import ./bounds { Bounds }
 import ./corner { Corner }
 import ./fan { Fan }
+import ./positions { are_below }
 import ./stroke { Stroke }
 
 // Files the lamps that are on, under their own indexes.
