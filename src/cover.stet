@@ -16,11 +16,31 @@ import ./verge { Verge }
 // A verge outside the edges of some lamps' views. It only matters while one of those is on.
 data Charge { casters: List<Size>, verge: Verge }
 
-// Each lamp has a list of its charges, until it's known to stay on.
-type Cover { fans: [Fan], atlas: Atlas, is_off: List<Bool>, charges: List<List<Charge>?> }
-  claim @atlas.limit() == @fans.size and @is_off.size == @fans.size and @charges.size == @fans.size
-  claim every held in @charges {
-    if held is some(list) { are_cast_by(list, @fans.size) }
+type Status =
+  | undecided(List<Charge>)  // It's optional and still on, and has these charges.
+  | on                       // It's fixed or was kept, so what it lights stays lit with no record.
+  | off
+
+// The part of a verge that one lamp lights.
+data Share { lamp: Size, verge: Verge }
+
+// The lamps, partway through being decided.
+type Cover {
+  fans: [Fan],
+  is_optional: [Bool],
+  statuses: List<Status>,
+  has_charges: Bool = false,
+
+  // It has every lamp that's on, and this many that have gone off since it was made.
+  atlas: Atlas,
+  stale_count: Size = 0,
+}
+  claim @atlas.limit() == @fans.size
+    and @is_optional.size == @fans.size
+    and @statuses.size == @fans.size
+  claim every lamp, status in @statuses { @is_optional[lamp] or status is :on }
+  claim every status in @statuses {
+    if status is :undecided(held) { are_cast_by(held, @fans.size) }
   }
 
 spec fn are_cast_by(charges: [Charge], count: Int) -> Bool {
@@ -34,37 +54,43 @@ pub fn find_spare(fans: [Fan], is_optional: [Bool]) -> List<Bool> {
   claim result.size == fans.size
   claim every lamp, is_off in result { is_optional[lamp] or not is_off }
 
-  every_lamp: List<Size> = List.filled_by(fans.size, lamp => lamp)
-  is_off = List.filled(fans.size, false)
-  charges: List<List<Charge>?> =
-    is_optional.map(may_go => if may_go { List<Charge>() } else { none })
-  var cover = Cover { fans, atlas: atlas_of(fans, every_lamp), is_off, charges }
-  var has_charges = false, newly_off = 0
-  for lamp in reverse 0..fans.size {
-    if not is_optional[lamp] { continue }
-
-    // A lamp's own verges are the cheaper test, and on many floors no lamp gets past them.
-    might_go = cover.are_own_verges_lit(lamp)
-    if might_go and not has_charges {
-      for seam in shadow_seams(fans, every_lamp) {
-        for charge in take charges_along(seam) { _ = cover.hand_over(charge) }
-      }
-
-      has_charges = true
-    }
-
-    held = cover.charges[lamp].take() else continue
-    if not might_go or not cover.turn_off(lamp, held) { continue }
-
-    // Searches would waste their time on lamps that are off, so those are cleared out now and then.
-    newly_off += 1
-    if newly_off > cover.atlas.size() / 32 {
-      cover.atlas = cover.atlas.without(cover.is_off)
-      newly_off = 0
-    }
+  var cover = Cover {
+    fans,
+    is_optional,
+    statuses: is_optional.map(may_go => if may_go { Status.undecided([]) } else { Status.on }),
+    atlas: atlas_of(fans, every_lamp(fans)),
   }
 
-  cover.is_off
+  for lamp in reverse 0..fans.size {
+    if is_optional[lamp] { cover.decide(lamp) }
+  }
+
+  cover.which_are_off()
+}
+
+fn every_lamp(fans: [Fan]) -> List<Size> { List.filled_by(fans.size, lamp => lamp) }
+
+fn Cover.which_are_off(self) -> List<Bool> { @statuses.map(status => status is :off) }
+
+// Turns the lamp off if it can be spared, and otherwise keeps it on for good.
+fn Cover.decide(edit self, lamp: Size) {
+  proved require lamp < @fans.size, @is_optional[lamp]
+
+  // A lamp's own verges are the cheaper test. On many floors no lamp gets past them, so the charges
+  // aren't made until one does.
+  if not @are_own_verges_lit(lamp) {
+    @statuses[lamp] = :on
+    return
+  }
+
+  if not @has_charges { @assign_charges() }
+
+  // It's off while its charges are handed over, so that none comes back to it.
+  if replace(edit @statuses[lamp], :off) is :undecided(held) and @hand_over_all(held) {
+    @thin_atlas()
+  } else {
+    @statuses[lamp] = :on
+  }
 }
 
 // Whether the other lamps that are on light the floor inside this one's edges, and its faces.
@@ -73,49 +99,76 @@ fn Cover.are_own_verges_lit(self, lamp: Size) -> Bool {
 
   var own = inner_verges(@fans[lamp])
   for edit verge in own {
-    var lamps = @atlas.nearby()
-    while verge.next_lamp(edit lamps) is some(other) {
-      if other != lamp and not @is_off[other] { _ = verge.light(@fans[other]) }
-    }
-
+    _ = @offer(edit verge, except: lamp)
     if not verge.is_lit() { return false }
   }
 
   true
 }
 
-// Turns the lamp off if the others can take over all of its charges, and returns whether it did.
-fn Cover.turn_off(edit self, lamp: Size, take held: List<Charge>) -> Bool {
-  proved require lamp < @fans.size, are_cast_by(held, @fans.size)
-  claim @fans.size == old @fans.size
+// Leaves the verges outside all the shadows' edges in the charge of lamps that light them.
+fn Cover.assign_charges(edit self) {
+  for seam in shadow_seams(@fans, every_lamp(@fans)) {
+    // No lamp is off yet, so a part that isn't lit now is dark whichever lamps go off. It needs
+    // nobody in charge of it, and so it doesn't matter whether the whole verge was taken.
+    for charge in take charges_along(seam) { _ = @hand_over(charge) }
+  }
 
-  @is_off[lamp] = true
+  @has_charges = true
+}
+
+// Returns whether the lamps that are on took over all of these charges that still matter.
+fn Cover.hand_over_all(edit self, take held: List<Charge>) -> Bool {
+  proved require are_cast_by(held, @fans.size)
+
   for charge in take held {
-    if charge.casters.all(caster => @is_off[caster]) { continue }
-    if not @hand_over(charge) {
-      @is_off[lamp] = false
-      return false
-    }
+    if charge.casters.all(caster => @statuses[caster] is :off) { continue }
+    if not @hand_over(charge) { return false }
   }
 
   true
 }
 
-// Shares a verge among the lamps that are on, and returns whether they light all of it.
+// Shares a charge among the lamps that are on, and returns whether they light all of it.
 fn Cover.hand_over(edit self, take charge: Charge) -> Bool {
   proved require are_cast_by([charge], @fans.size)
   claim @fans.size == old @fans.size
 
-  var lamps = @atlas.nearby()
-  while charge.verge.next_lamp(edit lamps) is some(other) {
-    if @is_off[other] { continue }
-    lit = charge.verge.light(@fans[other]) else continue
-    if edit @charges[other] is some(held) {
-      held.push(Charge { casters: charge.casters, verge: lit })
+  for share in take @offer(edit charge.verge) {
+    if edit @statuses[share.lamp] is :undecided(held) {
+      held.push(Charge { casters: charge.casters, verge: take share.verge })
     }
   }
 
   charge.verge.is_lit()
+}
+
+// Has the lamps that are on light the verge, nearest first. Returns the part that each one took.
+fn Cover.offer(self, edit verge: Verge, except: Size? = none) -> List<Share> {
+  claim every share in result { share.lamp < @fans.size }
+
+  var shares = List<Share>(), lamps = @atlas.nearby()
+  while verge.next_lamp(edit lamps) is some(lamp) {
+    if lamp == except or @statuses[lamp] is :off { continue }
+    if verge.light(@fans[lamp]) is some(lit) { shares.push(Share { lamp, verge: lit }) }
+  }
+
+  shares
+}
+
+// Searches waste time on lamps that are off, but making the atlas again for each would take time in
+// the square of their number. So it's made again when one in this many of its lamps is off, which
+// costs each of those about this many lamps' filing. No answer depends on it.
+const stale_ratio = 32
+
+// Counts a lamp that has just gone off, and clears all such lamps out of the atlas now and then.
+fn Cover.thin_atlas(edit self) {
+  if @stale_count < @atlas.size() / stale_ratio {
+    @stale_count += 1
+  } else {
+    @atlas = @atlas.without(@which_are_off())
+    @stale_count = 0
+  }
 }
 
 fn inner_verges(fan: Fan) -> List<Verge> {
