@@ -7,7 +7,7 @@ import ./geometry { Point, Vector, cross, dot, max_coordinate }
 import ./span { Span }
 import ./stroke { Stroke }
 import ./sweep { Sector, is_fan }
-import ./tree { Tree }
+import ./tree { Run, Tree }
 
 // What a lamp lights. It's enough to say whether a point is lit, so a lighting keeps just this.
 pub type Light { pub readonly viewpoint: Point, pub readonly sectors: List<Sector> }
@@ -67,13 +67,8 @@ pub fn Beam.far_side(self) -> Stroke { Stroke { line: @line, from: @first, to: @
 
 // Returns a rectangle that holds all of the light.
 pub fn Fan.bounds(self) -> Bounds {
-  var bounds = Bounds.at(@apex())
-  @far_sides.walk(all => {
-    bounds = bounds.join(all.extent)
-    false
-  })
-
-  bounds
+  around_apex = Bounds.at(@apex())
+  if @far_sides.extent() is some(far) { around_apex.join(far) } else { around_apex }
 }
 
 // Returns the edges of the view's outline that aren't far sides. Each has the light on its left.
@@ -109,41 +104,57 @@ pub fn Fan.light_on(self, stroke: Stroke) -> List<Span<Flanks>> {
   if winding == 0 {
     // The line passes through the apex, so it's in one beam or between two, in each direction.
     for ray in [stroke.line.way, stroke.line.reversed().way] {
-      next = @first_after(ray)
-      @clip_beams(edit lit, next - 2, next, stroke)
+      at = @beam_at_ray(ray)
+      @clip_beam(edit lit, if at > 0 { at - 1 } else { @beams.size - 1 }, stroke)
+      @clip_beam(edit lit, at, stroke)
     }
   } else {
     around = if winding > 0 { stroke } else { stroke.reversed() }
-    start = @ray(@beams[0].from)
-    is_wrapped = start.side_of(around.from) < 0 and start.side_of(around.to) >= 0
-    end = @first_past(around.to) + if is_wrapped { @beams.size } else { 0 }
-
-    // The stroke starts in one beam or after it, and may touch the one before.
-    first = @first_past(around.from) - 2
-    @clip_runs(edit lit, first.floor_mod(@beams.size), end - first, around)
+    @clip_arc(edit lit, @arc_across(around), around)
   }
 
   lit
 }
 
-// Returns the position of the first beam that starts counterclockwise of the ray, or else the
-// number of beams.
-fn Fan.first_after(self, ray: Vector) -> Size {
-  claim result <= @beams.size
+// The beams from one position to another, counting both. One that `is_wrapped` runs from `first` to
+// the end of the list, and goes on from the start of the list to `last`.
+data Arc { first: Size, last: Size, is_wrapped: Bool }
+
+fn Arc.meets(self, run: Run<Bounds>) -> Bool {
+  (is_after_first, is_before_last) = (@first < run.end, run.first <= @last)
+  if @is_wrapped { is_after_first or is_before_last } else { is_after_first and is_before_last }
+}
+
+// Returns the beams that a stroke may touch, as it runs counterclockwise about the apex. That
+// includes the one before the beam that it starts in, since it may start on the ray between them.
+fn Fan.arc_across(self, around: Stroke) -> Arc {
+  (start, last) = (@beam_at_corner(around.from), @beam_at_corner(around.to))
+  first_ray = @ray(@beams[0].from)
+  is_wrapped = first_ray.side_of(around.from) < 0 and first_ray.side_of(around.to) >= 0
+  if start > 0 { return Arc { first: start - 1, last, is_wrapped } }
+
+  // The beam before the first is the last. A stroke that also wraps has passed them all.
+  Arc { first: if is_wrapped { 0 } else { @beams.size - 1 }, last, is_wrapped: true }
+}
+
+// Returns the position of the last beam that starts on the ray or before it, as one turns from the
+// first. So a ray that's outside a cone gets the cone's last beam.
+fn Fan.beam_at_ray(self, ray: Vector) -> Size {
+  claim result < @beams.size
 
   start = @beams[0].from
-  @beams.partition_point(beam => not comes_before(start, ray, beam.from))
+  @beams[1..].partition_point(beam => not comes_before(start, ray, beam.from))
 }
 
 // Does the same for the ray through a corner other than the apex, which no Vector could hold.
-fn Fan.first_past(self, corner: Corner) -> Size {
-  claim result <= @beams.size
+fn Fan.beam_at_corner(self, corner: Corner) -> Size {
+  claim result < @beams.size
 
   start = @beams[0].from
   side = @ray(start).side_of(corner)
   is_early =
     side > 0 or (side == 0 and @ray(Vector { x: start.y, y: -start.x }).side_of(corner) > 0)
-  @beams.partition_point(beam => {
+  @beams[1..].partition_point(beam => {
     if is_in_first_half(start, beam.from) != is_early { return not is_early }
     @ray(beam.from).side_of(corner) >= 0
   })
@@ -151,19 +162,16 @@ fn Fan.first_past(self, corner: Corner) -> Size {
 
 fn Fan.ray(self, way: Vector) -> Line { Line { through: @apex(), way } }
 
-// Adds the light of some beams from the first on, which may wrap around. The stroke has to run
-// counterclockwise about the apex. It can cross thousands of beams, so a run of them that all end
-// short of its line is passed over, and one that all end beyond it counts as a single wedge.
-fn Fan.clip_runs(self, edit lit: List<Span<Flanks>>, first: Size, count: Int, around: Stroke) {
-  require -@beams.size <= count <= 2 * @beams.size + 2
-
+// Adds the light of the arc's beams on a stroke that runs counterclockwise about the apex. It can
+// cross thousands of beams, so a run of them that all end short of its line is passed over, and one
+// that all end beyond it counts as a single wedge.
+fn Fan.clip_arc(self, edit lit: List<Span<Flanks>>, arc: Arc, around: Stroke) {
   stroke = around.rising()
-  end = first + count
   var wedges = List<(Size, Size)>()
   @far_sides.walk(run => {
     invariant every wedge in wedges { wedge.0 < wedge.1 <= @beams.size }
 
-    if not (first < run.end and run.first < end) and run.first >= end - @beams.size { return false }
+    if not arc.meets(run) { return false }
     side = run.extent.side_of(around.line)
     if side < 0 {
       if edit wedges.last() is some(last) and last.1 == run.first {
@@ -172,7 +180,7 @@ fn Fan.clip_runs(self, edit lit: List<Span<Flanks>>, first: Size, count: Int, ar
         wedges.push((run.first, run.end))
       }
     } else if side == 0 and run.is_single() {
-      @clip_beams(edit lit, run.first, run.end, stroke)
+      @clip_beam(edit lit, run.first, stroke)
     }
 
     side == 0
@@ -184,13 +192,13 @@ fn Fan.clip_runs(self, edit lit: List<Span<Flanks>>, first: Size, count: Int, ar
   }
 }
 
-// Adds the light of a range of the beams, which may wrap around.
-fn Fan.clip_beams(self, edit lit: List<Span<Flanks>>, first: Int, end: Int, stroke: Stroke) {
-  for at in first..end {
-    beam = @beams[at.floor_mod(@beams.size)]
-    sides = [beam.line, @ray(beam.from), @ray(beam.to).reversed()]
-    if clip(stroke, sides) is some(span) { lit.push(span) }
-  }
+// Adds the light of one beam on a rising stroke.
+fn Fan.clip_beam(self, edit lit: List<Span<Flanks>>, at: Size, stroke: Stroke) {
+  require at < @beams.size
+
+  beam = @beams[at]
+  sides = [beam.line, @ray(beam.from), @ray(beam.to).reversed()]
+  if clip(stroke, sides) is some(span) { lit.push(span) }
 }
 
 // Returns the part of a rising stroke that's to the left of all the sides, or on them.

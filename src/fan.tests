@@ -84,7 +84,7 @@ test "nor does it among many walls, where it takes whole runs of beams at once" 
 // The search has to find the same light as trying every beam, and each point that it touches.
 fn check_search(view: Fan, stroke: Stroke) {
   var all = List<Span<Flanks>>()
-  view.clip_beams(edit all, 0, view.beams.size, stroke)
+  for at in 0..view.beams.size { view.clip_beam(edit all, at, stroke) }
   found = view.light_on(stroke)
   expect lit_parts(found) == lit_parts(all)
   for (some_spans, others) in [(all, found), (found, all)] {

@@ -47,6 +47,9 @@ pub fn Tree.new(items: [Extent], join: fn(Extent, Extent) -> Extent) -> Tree<Ext
   Tree { size: items.size, nodes }
 }
 
+// Returns an extent that holds all the items, or none if there aren't any.
+pub fn Tree.extent(self) -> Extent? { @nodes.last()?.run.extent }
+
 // Offers the run of all the items, and then, in order, the parts of each run that's entered.
 pub fn Tree.walk(self, enter: fn(Run<Extent>) -> Bool) {
   if @nodes.is_empty() { return }
