@@ -11,7 +11,7 @@ import ./fan { Fan, Flanks }
 import ./positions { are_below }
 import ./search_order { atlas_of, next_lamp }
 import ./seam { Seam, all_seams }
-import ./span { Span, overlay }
+import ./span { Span, cut_at, overlay }
 import ./stroke { Stroke }
 
 type Shade = dark | alone(Size) | several | outside
@@ -93,8 +93,7 @@ fn cut_at_corners(borders: [Stroke]) -> List<Stroke> {
       .find(start => start.meets_along(bounds, border.line))
       .map(other => borders[other].from)
       .filter(corner => border.line.side_of(corner) == 0)
-      .map(corner => Span { from: corner, to: corner, value: () })
-    parts = overlay([Span.between(border.from, border.to, ())], cuts, (edit _, _) => {})
+    parts = cut_at([Span.between(border.from, border.to, ())], cuts)
     parts.map(part => Stroke.between(border.line, part.from, part.to))
   })
 }

@@ -9,14 +9,9 @@ pub fn Span.between(a: Corner, b: Corner, take value: T) -> Span<T> {
   if b.is_before(a) { Span { from: b, to: a, value } } else { Span { from: a, to: b, value } }
 }
 
-// Cuts the spans at the marks' ends, and applies each mark to the pieces that it covers. A mark of
-// no length only cuts. The spans have to be in order and not overlap, and the marks needn't.
-pub fn overlay<T: Copy + Owned, Mark: Owned>(
-  spans: [Span<T>],
-  marks: [Span<Mark>],
-  apply: fn(edit T, Mark),
-) -> List<Span<T>> {
-  var cuts = marks.map(mark => mark.from) + marks.map(mark => mark.to)
+// Cuts the spans at those of the corners that lie within them. The spans have to be in order and
+// not overlap, and the corners have to be on their line.
+pub fn cut_at<T: Copy + Owned>(spans: [Span<T>], take cuts: List<Corner>) -> List<Span<T>> {
   cuts.sort_with((a, b) => a.is_before(b))
   var pieces = List<Span<T>>()
   for span in spans {
@@ -30,6 +25,17 @@ pub fn overlay<T: Copy + Owned, Mark: Owned>(
     pieces.push(Span { from, to: span.to, value: span.value })
   }
 
+  pieces
+}
+
+// Cuts the spans at the marks' ends, and applies each mark to the pieces that it covers. A mark of
+// no length only cuts. The spans have to be in order and not overlap, and the marks needn't.
+pub fn overlay<T: Copy + Owned, Mark: Owned>(
+  spans: [Span<T>],
+  marks: [Span<Mark>],
+  apply: fn(edit T, Mark),
+) -> List<Span<T>> {
+  var pieces = cut_at(spans, marks.map(mark => mark.from) + marks.map(mark => mark.to))
   for mark in marks {
     first = pieces.partition_point(piece => piece.from.is_before(mark.from))
     for edit piece in pieces[first..] {
