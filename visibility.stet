@@ -11,7 +11,6 @@ part src/proofs/sectors, src/proofs/sight
 
 must not panic
 
-import ./src/area { area_of }
 import ./src/atlas { Atlas }
 import ./src/bearing { along, bearing, bearing_by_half, comes_before, is_direction }
 import ./src/blocker {
@@ -34,12 +33,14 @@ import ./src/proofs/wedges {
   compare_rays, compare_with_sides, inner_ray_is_inside, is_inside, is_up_to, wedge_is_inside,
   wedges_join, wedges_overlap,
 }
+import ./src/rim_area { area_within }
 import ./src/span { Span, overlay }
-import ./src/stroke { Stroke, area_within }
+import ./src/stroke { Stroke }
 import ./src/sweep {
   Sector, are_disjoint, are_numbered_in_order, change_blockers, enclose, fits, has_ray, is_cone,
   is_fan, is_in_cone, is_right, share_no_ray, sweep,
 }
+import ./src/view_area { area_of }
 
 // An integer from -10^12 to 10^12. For a number from outside, use `Coordinate.of(n)`.
 pub type Coordinate = geometry.Coordinate

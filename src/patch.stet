@@ -1,8 +1,9 @@
 // Divides a region into its connected pieces.
 
 import ./exact { ExactPoint }
+import ./rim_area { area_within }
 import ./ring { Ring, rings_of }
-import ./stroke { Stroke, area_within }
+import ./stroke { Stroke }
 
 // The outline runs counterclockwise and each hole clockwise, from its lowest corner, or the
 // leftmost of those. Each turns at every corner, and never touches itself. The area leaves out the

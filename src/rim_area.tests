@@ -1,3 +1,4 @@
+import ./corner { Line }
 import ./geometry { Point, Vector }
 
 fn line(x: Int, y: Int, run: Int, rise: Int) -> Line {

@@ -1,5 +1,9 @@
 // Works out the area of a view. If each sector's area were rounded, the errors would add up, and
 // the total would depend on how the region happened to be divided. So it's rounded only once.
+//
+// rim_area.stet would give the same float for a view's outline, and is no slower. This is kept for
+// a claim: `View.area` never panics. That can't be proved with the library's big integers, whose
+// recursion is only assumed to have enough stack, so this uses just floats and 128 bits.
 
 import math { ExactSum }
 import ./blocker { Blocker }
