@@ -1,11 +1,23 @@
-// Kinds of floor that people light, in any size. Lengths are in millimetres.
+// Floors with their lamps, for the tests and the timed programs, and the kinds of floor that people
+// light, in any size. Those have their lengths in millimetres.
 import math { tau }
 import random { Rng }
-import visibility { Cone, Lamp, Lighting, Plan, Point, Room, Vector, Wall }
+import visibility { Cone, Lamp, LampName, Lighting, Plan, Point, Room, Vector, View, Wall }
 
-pub data Layout { room: Room, walls: List<Wall> = [], lamps: List<Lamp> = [] }
+pub data Layout {
+  room: Room = Room { left: 0, bottom: 0, right: 10, top: 10 },
+  walls: List<Wall> = [],
+  lamps: List<Lamp> = [],
+}
 
 pub fn Layout.lighting(self) -> Lighting { Plan.new(@room, @walls).light(@lamps) }
+
+pub fn Layout.views(self) -> List<View> {
+  plan = Plan.new(@room, @walls)
+  @lamps.map(lamp => plan.view_from(lamp.viewpoint, lamp.cone))
+}
+
+pub fn Layout.name(self, index: Size) -> LampName { LampName { index, label: @lamps[index].label } }
 
 pub fn Layout.all_optional(self) -> Layout {
   Layout { ..self, lamps: @lamps.map(lamp => Lamp { ..lamp, is_optional: true }) }
@@ -42,7 +54,8 @@ fn Layout.add_wall(edit self, x1: Int, y1: Int, x2: Int, y2: Int) {
 // The corners of a ring of walls.
 pub type Shape = List<(Int, Int)>
 
-fn Layout.add_ring(edit self, shape: Shape, x: Int, y: Int) {
+// Rings the shape with walls, after moving it by x and y.
+pub fn Layout.add_ring(edit self, shape: Shape, x: Int = 0, y: Int = 0) {
   for at, (x1, y1) in shape {
     (x2, y2) = shape[(at + 1) % shape.size]
     @add_wall(x + x1, y + y1, x + x2, y + y2)

@@ -1,11 +1,12 @@
 // Compares the floor's areas and patches with a slow overlay of the views' outlines.
 import random
 import visibility { ExactPoint, Patch, Room }
+import /bench/layouts { Layout }
 import ./cells { Cell, are_joined, area_of, bend, cells_of, spot, turn, whole }
 import ./helpers { at }
-import ./lit_scenes { LitScene, random_lit_scene, tiled_scene }
+import ./lit_scenes { random_lit_scene, tiled_scene }
 
-fn check_against_model(scene: LitScene) {
+fn check_against_model(scene: Layout) {
   lighting = scene.lighting()
   Room { left, bottom, right, top } = scene.room
   room = [at(left, bottom), at(right, bottom), at(right, top), at(left, top)]

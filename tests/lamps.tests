@@ -1,7 +1,8 @@
 import random
 import visibility { LampError, LampName, WallName }
+import /bench/layouts { Layout }
 import ./helpers { at, cone, grid }
-import ./lit_scenes { LitScene, back_to_back, labels, lamp, random_lit_scene, screen }
+import ./lit_scenes { back_to_back, labels, lamp, random_lit_scene, screen }
 
 test "a point is lit by the lamps that see it, even at the tip of a shadow" {
   lighting = screen().lighting()
@@ -14,7 +15,7 @@ test "a point where two lamps' light meets is lit by both" {
 }
 
 test "with no lamps, no point is lit" {
-  expect LitScene { lamps: [] }.lighting().lamps_at(at(5, 5)).is_empty()
+  expect Layout { lamps: [] }.lighting().lamps_at(at(5, 5)).is_empty()
 }
 
 test "the first lamp that's refused is named, with its view's reason" {

@@ -1,9 +1,9 @@
 // Small floors of the kinds that the programs in bench/ light in full size, and light from far
 // away.
 import visibility { Lighting, Room }
-import /bench/layouts { corridor, huts, round_car_park, square_hall }
+import /bench/layouts { Layout, corridor, huts, round_car_park, square_hall }
 import ./helpers { at, cone, wall }
-import ./lit_scenes { LitScene, along, lamp, optional }
+import ./lit_scenes { along, lamp, optional }
 
 const m = 1_000_000_000_000
 const long_room = Room { left: 0, bottom: 0, right: m, top: 10 }
@@ -43,7 +43,7 @@ test "one optional lamp lights a short corridor" {
 
 test "a far lamp lights what twenty near ones face away from" {
   lamps = List.filled_by(20, i => lamp("near", 10 + i, 5, cone(0, -1, 0, 1)))
-  var scene = LitScene { room: long_room, lamps: lamps + [lamp("far", m - 1, 5)] }
+  var scene = Layout { room: long_room, lamps: lamps + [lamp("far", m - 1, 5)] }
   fixed = scene.lighting()
   expect fixed.dark_patches.is_empty() and alone(fixed) == List.filled(20, 0.0) + [100.0]
 
@@ -53,7 +53,7 @@ test "a far lamp lights what twenty near ones face away from" {
 }
 
 test "a far lamp lights a thin strip through a slit" {
-  lighting = LitScene {
+  lighting = Layout {
     room: long_room,
     walls: [wall("low", 10, 0, 10, 4), wall("high", 10, 5, 10, 10)],
     lamps: [lamp("A", m - 1, 5)],
@@ -67,14 +67,14 @@ test "a far lamp lights a thin strip through a slit" {
 
 test "an optional lamp stays on for the sides that a corner lamp sees edge-on" {
   lamps = [lamp("A", 0, 0, cone(1, 0, 0, 1)), optional(lamp("B", 5, 5))]
-  lighting = LitScene { lamps }.lighting()
+  lighting = Layout { lamps }.lighting()
   expect off(lighting).is_empty() and alone(lighting) == [0.0, 0.0]
   expect along(lighting.sides[0].stretches) == "(0, 0) B (10, 0)"
   expect along(lighting.sides[3].stretches) == "(0, 10) B (0, 0)"
 }
 
 test "of three optional lamps in an empty room, the first stays on" {
-  lighting = LitScene { lamps: [2, 5, 8].map(n => optional(lamp("lamp", n, n))) }.lighting()
+  lighting = Layout { lamps: [2, 5, 8].map(n => optional(lamp("lamp", n, n))) }.lighting()
   expect off(lighting) == [1, 2] and alone(lighting) == [100.0, 0.0, 0.0]
 }
 

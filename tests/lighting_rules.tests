@@ -1,9 +1,10 @@
 // The rules in NOTES.md for several lamps, each tried on its own terms and without the model.
 import random
 import visibility { ExactPoint, Lighting, Patch, Point, Stretch }
+import /bench/layouts { Layout }
 import ./cells { Spot, spot, turn }
 import ./helpers { grid }
-import ./lit_scenes { LitScene, any_scene, faces, random_lit_scene }
+import ./lit_scenes { any_scene, faces, marked, random_lamp, random_lit_scene }
 import ./scenes { Scene, meet_inside_both }
 
 // Lists the ends of a face's dark stretches, each pair with the lower one first.
@@ -18,7 +19,7 @@ test "adding a lamp never darkens a face or raises the dark area" (seed: u32) {
   var rng = random.new(seed)
   var scene = any_scene(edit rng)
   before = scene.lighting()
-  scene.lamps.push(scene.random_lamp(edit rng))
+  scene.lamps.push(random_lamp(scene, edit rng))
   after = scene.lighting()
   check_nothing_darkens(before, after)
   for index, alone in before.lit_alone { expect after.lit_alone[index].area <= alone.area }
@@ -26,7 +27,7 @@ test "adding a lamp never darkens a face or raises the dark area" (seed: u32) {
 
 test "nor does it where lamps are optional, wherever it's added in the list" (seed: u32) {
   var rng = random.new(seed)
-  scene = any_scene(edit rng).marked(edit rng)
+  scene = marked(any_scene(edit rng), edit rng)
   lighting = scene.lighting()
   for index in 0..scene.lamps.size {
     var fewer = copy scene
@@ -69,7 +70,7 @@ test "reordering the lamps changes no patch, and neither the lit nor the dark ar
   var order = List.filled_by(scene.lamps.size, index => index)
   rng.shuffle(edit order)
   before = scene.lighting()
-  after = LitScene { ..scene, lamps: order.map(index => scene.lamps[index]) }.lighting()
+  after = Layout { ..scene, lamps: order.map(index => scene.lamps[index]) }.lighting()
   expect after.dark_patches == before.dark_patches
   expect after.lit_area == before.lit_area and after.dark_area == before.dark_area
   expect after.lit_alone.map(alone => alone.area)

@@ -1,8 +1,7 @@
 import visibility { LampArea, LampName, Lighting }
+import /bench/layouts { Layout }
 import ./helpers { cone, wall }
-import ./lit_scenes {
-  LitScene, areas, back_to_back, booth, flat, hairline, lamp, overlaps, quarters, screen,
-}
+import ./lit_scenes { areas, back_to_back, booth, flat, hairline, lamp, overlaps, quarters, screen }
 
 test "only the floor that's in both lamps' shadows is dark" {
   expect areas(screen()) == [98.0, 2.0, 10.0, 10.0]
@@ -14,7 +13,7 @@ test "lamps whose light just meets leave no dark area" {
 }
 
 test "with no lamps, the whole floor is dark" {
-  expect areas(LitScene { ..back_to_back(), lamps: [] }) == [0.0, 100.0]
+  expect areas(Layout { ..back_to_back(), lamps: [] }) == [0.0, 100.0]
 }
 
 test "two lamps that are just alike light nothing alone" {
@@ -45,7 +44,7 @@ test "a hairline gap in the largest room has just its own area" {
 }
 
 test "a lamp that sees a wall edge-on lights the floor on both sides of it" {
-  scene = LitScene {
+  scene = Layout {
     walls: [wall("screen", 4, 5, 6, 5)],
     lamps: [lamp("A", 5, 0, cone(1, 0, -1, 0)), lamp("B", 1, 5)],
   }

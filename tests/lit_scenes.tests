@@ -1,22 +1,10 @@
-// Plans with several lamps: the ticket's, and random ones.
+// Small floors with several lamps, both fixed and random, and ways to read their lightings.
 import random { Rng }
-import visibility { Cone, Lamp, LampName, Lighting, Plan, Room, Stretch, View, Wall }
+import visibility { Cone, Lamp, LampName, Lighting, Room, Stretch }
+import /bench/layouts { Layout }
 import ./helpers { at, cone, square, wall }
 import ./near_misses { nudged_scene, points_near_corners, sheared_scene }
 import ./scenes { Scene, mounted, random_cone, random_scene }
-
-pub data LitScene { room: Room = square(10), walls: List<Wall> = [], lamps: List<Lamp> }
-
-pub fn LitScene.lighting(self) -> Lighting { Plan.new(@room, @walls).light(@lamps) }
-
-pub fn LitScene.views(self) -> List<View> {
-  plan = Plan.new(@room, @walls)
-  @lamps.map(each_lamp => plan.view_from(each_lamp.viewpoint, each_lamp.cone))
-}
-
-pub fn LitScene.name(self, index: Size) -> LampName {
-  LampName { index, label: @lamps[index].label }
-}
 
 pub fn lamp(label: Str, x: Int, y: Int, aim: Cone? = none) -> Lamp {
   Lamp { label, viewpoint: at(x, y), cone: aim }
@@ -41,44 +29,44 @@ pub fn along(face: [Stretch]) -> Text {
 }
 
 // Returns the lit area, the dark area, and then what each lamp lights alone.
-pub fn areas(scene: LitScene) -> List<F64> {
+pub fn areas(scene: Layout) -> List<F64> {
   lighting = scene.lighting()
   [lighting.lit_area, lighting.dark_area] + lighting.lit_alone.map(alone => alone.area)
 }
 
-// The ticket's seven cases, in order.
+// Floors that several files test, each for its own part of the lighting.
 
-pub fn screen() -> LitScene {
-  LitScene { walls: [wall("screen", 4, 6, 6, 6)], lamps: [lamp("A", 2, 2), lamp("B", 8, 2)] }
+pub fn screen() -> Layout {
+  Layout { walls: [wall("screen", 4, 6, 6, 6)], lamps: [lamp("A", 2, 2), lamp("B", 8, 2)] }
 }
 
-pub fn back_to_back() -> LitScene {
-  LitScene {
+pub fn back_to_back() -> Layout {
+  Layout {
     walls: [wall("partition", 4, 0, 4, 6)],
     lamps: [lamp("A", 4, 3, cone(0, 1, 0, -1)), lamp("B", 4, 3, cone(0, -1, 0, 1))],
   }
 }
 
-pub fn quarters() -> LitScene {
-  LitScene { lamps: [lamp("A", 5, 5, cone(1, 0, 0, 1)), lamp("B", 5, 5, cone(-1, 0, 0, -1))] }
+pub fn quarters() -> Layout {
+  Layout { lamps: [lamp("A", 5, 5, cone(1, 0, 0, 1)), lamp("B", 5, 5, cone(-1, 0, 0, -1))] }
 }
 
-pub fn booth() -> LitScene {
-  LitScene {
+pub fn booth() -> Layout {
+  Layout {
     walls: [wall("east", 5, 0, 7, 3), wall("north", 7, 3, 3, 3), wall("west", 3, 3, 5, 0)],
     lamps: [lamp("A", 5, 2)],
   }
 }
 
-pub fn overlaps() -> LitScene {
-  LitScene {
+pub fn overlaps() -> Layout {
+  Layout {
     walls: [wall("first", 2, 0, 6, 0), wall("second", 2, 5, 6, 5), wall("third", 8, 5, 4, 5)],
     lamps: [lamp("A", 5, 2), lamp("B", 5, 8)],
   }
 }
 
-pub fn flat() -> LitScene {
-  LitScene {
+pub fn flat() -> Layout {
+  Layout {
     room: Room { left: 0, bottom: 0, right: 9000, top: 6000 },
     walls: [
       wall("first", 4000, 0, 4000, 2500),
@@ -91,46 +79,46 @@ pub fn flat() -> LitScene {
 }
 
 // Without the gap, A's cone ends just where B's begins.
-pub fn hairline(has_gap: Bool) -> LitScene {
+pub fn hairline(has_gap: Bool) -> Layout {
   m = 1_000_000_000_000
   first = if has_gap { cone(1, 0, m, m - 1) } else { cone(1, 0, m + 1, m) }
-  LitScene {
-    room: square(m),
-    lamps: [lamp("A", 0, 0, first), lamp("B", 0, 0, cone(m + 1, m, 0, 1))],
-  }
+  Layout { room: square(m), lamps: [lamp("A", 0, 0, first), lamp("B", 0, 0, cone(m + 1, m, 0, 1))] }
 }
 
 pub type Scale = small | nudged | sheared
 
-pub fn random_lit_scene(edit rng: Rng, scale: Scale = :small) -> LitScene {
+pub fn random_lit_scene(edit rng: Rng, scale: Scale = :small) -> Layout {
   first = match scale {
     :small => random_scene(edit rng)
     :nudged => nudged_scene(edit rng)
     :sheared => sheared_scene(edit rng)
   }
 
-  var scene = LitScene {
+  var scene = Layout {
     room: first.room,
     walls: first.walls,
     lamps: [Lamp { label: "lamp", viewpoint: first.viewpoint, cone: first.cone }],
   }
 
-  for _ in 0..rng.below(5) { scene.lamps.push(scene.random_lamp(edit rng)) }
+  for _ in 0..rng.below(5) { scene.lamps.push(random_lamp(scene, edit rng)) }
   scene
 }
 
 // Returns the scene with most of its lamps made optional.
-pub fn LitScene.marked(self, edit rng: Rng) -> LitScene {
-  LitScene { ..self, lamps: @lamps.map(given => Lamp { ..given, is_optional: rng.chance(0.7) }) }
+pub fn marked(scene: Layout, edit rng: Rng) -> Layout {
+  Layout {
+    ..scene,
+    lamps: scene.lamps.map(given => Lamp { ..given, is_optional: rng.chance(0.7) }),
+  }
 }
 
 // Returns a lamp that's allowed. It's often on a wall, beside a corner, or where another lamp is.
-pub fn LitScene.random_lamp(self, edit rng: Rng) -> Lamp {
-  Room { left, bottom, right, top } = @room
+pub fn random_lamp(scene: Layout, edit rng: Rng) -> Lamp {
+  Room { left, bottom, right, top } = scene.room
   loop {
     var seen = Scene {
-      room: @room,
-      walls: @walls,
+      room: scene.room,
+      walls: scene.walls,
       viewpoint: at(left + rng.below(right - left + 1), bottom + rng.below(top - bottom + 1)),
       cone: if rng.chance(0.5) { random_cone(edit rng) } else { none },
     }
@@ -138,7 +126,7 @@ pub fn LitScene.random_lamp(self, edit rng: Rng) -> Lamp {
     match rng.below(4) {
       0 => seen = mounted(seen, edit rng)
       1 => seen.viewpoint = rng.choice(points_near_corners(seen)) else continue
-      2 => seen.viewpoint = rng.choice(@lamps)?.viewpoint else continue
+      2 => seen.viewpoint = rng.choice(scene.lamps)?.viewpoint else continue
       else => {}
     }
 
@@ -150,9 +138,9 @@ pub fn LitScene.random_lamp(self, edit rng: Rng) -> Lamp {
 
 // A grid of small cells, most of them walled in and some cut by a diagonal, with lamps in a few.
 // That makes holes, patches within holes, and rings that touch.
-pub fn tiled_scene(edit rng: Rng, least: Int = 3) -> LitScene {
+pub fn tiled_scene(edit rng: Rng, least: Int = 3) -> Layout {
   count = least + rng.below(3)
-  var scene = LitScene { room: square(4 * count), lamps: [] }
+  var scene = Layout { room: square(4 * count), lamps: [] }
   for y in 0..4 * count by 4 {
     for x in 0..4 * count by 4 {
       if rng.chance(0.9) { scene.walls.push(wall("across", x, y, x + 4, y)) }
@@ -176,7 +164,7 @@ pub fn tiled_scene(edit rng: Rng, least: Int = 3) -> LitScene {
   scene
 }
 
-pub fn any_scene(edit rng: Rng) -> LitScene {
+pub fn any_scene(edit rng: Rng) -> Layout {
   scale = Scale.all.get(rng.below(4)) else return tiled_scene(edit rng)
   random_lit_scene(edit rng, scale)
 }

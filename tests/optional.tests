@@ -1,17 +1,16 @@
 import visibility { LampError, LampName }
+import /bench/layouts { Layout }
 import ./helpers { at, cone, wall }
-import ./lit_scenes {
-  LitScene, along, areas, back_to_back, hairline, labels, lamp, optional, screen,
-}
+import ./lit_scenes { along, areas, back_to_back, hairline, labels, lamp, optional, screen }
 
-fn left_off(scene: LitScene) -> Text { labels(scene.lighting().left_off) }
+fn left_off(scene: Layout) -> Text { labels(scene.lighting().left_off) }
 
-fn outlines(scene: LitScene) -> List<Text> {
+fn outlines(scene: Layout) -> List<Text> {
   scene.lighting().dark_patches.map(patch => "{patch.outline}")
 }
 
 test "optional lamps that each light some floor alone are on" {
-  scene = LitScene { ..screen(), lamps: screen().lamps.map(optional) }
+  scene = Layout { ..screen(), lamps: screen().lamps.map(optional) }
   expect left_off(scene) == "" and areas(scene) == [98.0, 2.0, 10.0, 10.0]
   expect outlines(scene) == ["[(4, 6), (6, 6), (5, 8)]"]
 }
@@ -34,7 +33,7 @@ test "an optional lamp that adds nothing is off, and the others keep their index
 }
 
 test "a lamp that's off divides no stretch, and doesn't light its own position" {
-  scene = LitScene { lamps: [optional(lamp("A", 5, 5, cone(1, 0, 0, 1))), lamp("B", 2, 2)] }
+  scene = Layout { lamps: [optional(lamp("A", 5, 5, cone(1, 0, 0, 1))), lamp("B", 2, 2)] }
   lighting = scene.lighting()
   expect left_off(scene) == "A" and areas(scene) == [100.0, 0.0, 0.0, 100.0]
   expect lighting.sides.map(face => along(face.stretches))
@@ -43,13 +42,13 @@ test "a lamp that's off divides no stretch, and doesn't light its own position" 
 }
 
 test "a lamp that isn't optional is on, though it adds nothing" {
-  scene = LitScene { lamps: [lamp("A", 5, 5, cone(1, 0, 0, 1)), optional(lamp("B", 2, 2))] }
+  scene = Layout { lamps: [lamp("A", 5, 5, cone(1, 0, 0, 1)), optional(lamp("B", 2, 2))] }
   expect left_off(scene) == "" and areas(scene) == [100.0, 0.0, 0.0, 75.0]
   expect along(scene.lighting().sides[1].stretches) == "(10, 0) B (10, 5) AB (10, 10)"
 }
 
 test "the lamps that are off are listed in order" {
-  scene = LitScene {
+  scene = Layout {
     walls: [wall("partition", 4, 0, 4, 10)],
     lamps: [optional(lamp("A", 1, 5)), lamp("B", 2, 5), lamp("C", 6, 5), optional(lamp("D", 8, 5))],
   }
@@ -73,7 +72,7 @@ test "an optional lamp is on for a hairline gap, and off where the others just m
 }
 
 test "an optional lamp whose view is refused fails the call" {
-  scene = LitScene { lamps: [lamp("A", 5, 5), optional(lamp("B", 11, 5))] }
+  scene = Layout { lamps: [lamp("A", 5, 5), optional(lamp("B", 11, 5))] }
   expect scene.lighting() fails LampError {
     lamp: LampName { index: 1, label: "B" },
     reason: :viewpoint_not_inside_room,
@@ -81,20 +80,20 @@ test "an optional lamp whose view is refused fails the call" {
 }
 
 test "none is off if an optional lamp is the only one, or there are no lamps" {
-  only = LitScene { lamps: [optional(lamp("A", 5, 5))] }
+  only = Layout { lamps: [optional(lamp("A", 5, 5))] }
   expect left_off(only) == "" and areas(only) == [100.0, 0.0, 100.0]
-  unlit = LitScene { lamps: [] }
+  unlit = Layout { lamps: [] }
   expect left_off(unlit) == "" and areas(unlit) == [0.0, 100.0]
 }
 
 test "of optional lamps that could each stand in for the others, the first stays on" {
-  scene = LitScene { lamps: [lamp("A", 5, 5), lamp("B", 5, 5), lamp("C", 2, 2)].map(optional) }
+  scene = Layout { lamps: [lamp("A", 5, 5), lamp("B", 5, 5), lamp("C", 2, 2)].map(optional) }
   expect left_off(scene) == "BC" and areas(scene) == [100.0, 0.0, 100.0, 0.0, 0.0]
 }
 
 test "an optional lamp is on for dark floor that touches none of its own edges" {
   // Four cones go around the square from (4, 4) to (6, 6), and light everything else.
-  scene = LitScene {
+  scene = Layout {
     lamps: [
       lamp("A", 6, 4, cone(1, 0, 0, 1)),
       lamp("B", 6, 6, cone(0, 1, -1, 0)),
@@ -107,7 +106,7 @@ test "an optional lamp is on for dark floor that touches none of its own edges" 
   expect left_off(scene) == "" and areas(scene) == [100.0, 0.0, 0.0, 0.0, 0.0, 0.0, 4.0]
 
   // It's still on after other lamps with just the same edges have gone off.
-  doubled = LitScene { lamps: scene.lamps + scene.lamps[..4].map(optional) }
+  doubled = Layout { lamps: scene.lamps + scene.lamps[..4].map(optional) }
   expect left_off(doubled) == "ABCD" and doubled.lighting().lit_alone[4].area == 4.0
 }
 
@@ -120,13 +119,13 @@ test "an optional lamp stays on for a face that the others see edge-on" {
 }
 
 test "so it does for a side of the room" {
-  scene = LitScene { lamps: [optional(lamp("A", 5, 5)), lamp("B", 5, 0, cone(1, 0, -1, 0))] }
+  scene = Layout { lamps: [optional(lamp("A", 5, 5)), lamp("B", 5, 0, cone(1, 0, -1, 0))] }
   expect left_off(scene) == "" and areas(scene) == [100.0, 0.0, 0.0, 0.0]
   expect along(scene.lighting().sides[0].stretches) == "(0, 0) A (10, 0)"
 }
 
 test "it's off if other lamps light that face between them" {
-  scene = LitScene {
+  scene = Layout {
     lamps: [
       optional(lamp("A", 5, 5)),
       lamp("B", 5, 0, cone(1, 0, -1, 0)),

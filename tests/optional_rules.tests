@@ -2,27 +2,28 @@
 // stretches.tests compare with slow models.
 import random { Rng }
 import visibility { Lamp, LampName, Lighting, Stretch }
+import /bench/layouts { Layout }
 import ./helpers { cone, grid, square }
-import ./lit_scenes { LitScene, any_scene, faces, lamp, random_lit_scene }
+import ./lit_scenes { any_scene, faces, lamp, marked, random_lamp, random_lit_scene }
 
 // There are a few more lamps than usual, so that several often cover for one another.
-fn crowded(take scene: LitScene, edit rng: Rng) -> LitScene {
-  for _ in 0..rng.below(4) { scene.lamps.push(scene.random_lamp(edit rng)) }
-  scene.marked(edit rng)
+fn crowded(take scene: Layout, edit rng: Rng) -> Layout {
+  for _ in 0..rng.below(4) { scene.lamps.push(random_lamp(scene, edit rng)) }
+  marked(scene, edit rng)
 }
 
-fn all_names(scene: LitScene) -> List<LampName> {
+fn all_names(scene: Layout) -> List<LampName> {
   List.filled_by(scene.lamps.size, index => scene.name(index))
 }
 
-fn lamps_on(scene: LitScene, lighting: Lighting) -> List<LampName> {
+fn lamps_on(scene: Layout, lighting: Lighting) -> List<LampName> {
   all_names(scene).filter(name => not lighting.left_off.has(name))
 }
 
 // Lights the plan with just these lamps, and none of them marked.
-fn lit_by(scene: LitScene, names: [LampName]) -> Lighting {
+fn lit_by(scene: Layout, names: [LampName]) -> Lighting {
   lamps = names.map(name => Lamp { ..scene.lamps[name.index], is_optional: false })
-  LitScene { ..scene, lamps }.lighting()
+  Layout { ..scene, lamps }.lighting()
 }
 
 // Whether the lamp at this position is the only one to light some floor, or some stretch.
@@ -42,7 +43,7 @@ test "the lamps that are off are those that one would take out by hand, last fir
 test "so they are where a lamp alone lights an island" (seed: u32) {
   set_time_limit(120s)
   var rng = random.new(seed)
-  var scene = LitScene { room: square(20), lamps: [] }
+  var scene = Layout { room: square(20), lamps: [] }
   for (x, y) in [(1, 0), (0, 1), (-1, 0), (0, -1), (1, 1), (-1, -1)] {
     for _ in 0..rng.between(1, 3) {
       (out, aside) = (rng.between(-1, 2), rng.between(-3, 3))
@@ -57,10 +58,10 @@ test "so they are where a lamp alone lights an island" (seed: u32) {
   }
 
   rng.shuffle(edit scene.lamps)
-  check_by_hand(scene.marked(edit rng))
+  check_by_hand(marked(scene, edit rng))
 }
 
-fn check_by_hand(scene: LitScene) {
+fn check_by_hand(scene: Layout) {
   var kept = all_names(scene)
   for index, given in reverse scene.lamps {
     if given.is_optional and not adds_light(lit_by(scene, kept), index) { _ = kept.remove(index) }

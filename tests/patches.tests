@@ -1,22 +1,14 @@
-import visibility { ExactPoint, Lamp, Wall }
-import ./helpers { cone, square, wall }
-import ./lit_scenes {
-  LitScene, back_to_back, booth, flat, hairline, lamp, overlaps, quarters, screen,
-}
+import visibility { ExactPoint, Lamp }
+import /bench/layouts { Layout }
+import ./helpers { cone, square }
+import ./lit_scenes { back_to_back, booth, flat, hairline, lamp, overlaps, quarters, screen }
 
 fn ring(corners: [ExactPoint]) -> Text { corners.map(corner => "{corner}").join(" ") }
 
 // Writes each patch as its outline and then its holes, beside its area.
-fn patches(scene: LitScene) -> List<(Text, F64)> {
+fn patches(scene: Layout) -> List<(Text, F64)> {
   scene.lighting().dark_patches.map(patch => {
     (ring(patch.outline) + patch.holes.map(hole => " less {ring(hole)}").join(""), patch.area)
-  })
-}
-
-fn closed(corners: [(Int, Int)]) -> List<Wall> {
-  List.filled_by(corners.size, at => {
-    ((x1, y1), (x2, y2)) = (corners[at], corners[(at + 1) % corners.size])
-    wall("ring", x1, y1, x2, y2)
   })
 }
 
@@ -29,7 +21,7 @@ test "there's none where lamps' light just meets, or along a wall that's lit on 
 }
 
 test "with no lamps the room is one patch, whatever walls it has" {
-  expect patches(LitScene { ..each(back_to_back(), booth()), lamps: [] })
+  expect patches(Layout { ..each(back_to_back(), booth()), lamps: [] })
     == [("(0, 0) (10, 0) (10, 10) (0, 10)", 100.0)]
 }
 
@@ -49,7 +41,8 @@ test "a hole may touch the outline" {
 }
 
 test "light that touches the outline at two points divides the patch" {
-  scene = LitScene { walls: closed([(5, 0), (7, 5), (5, 10), (3, 5)]), lamps: [lamp("A", 5, 5)] }
+  var scene = Layout { lamps: [lamp("A", 5, 5)] }
+  scene.add_ring([(5, 0), (7, 5), (5, 10), (3, 5)])
   expect patches(scene) == [
     ("(0, 0) (5, 0) (3, 5) (5, 10) (0, 10)", 40.0),
     ("(5, 0) (10, 0) (10, 10) (5, 10) (7, 5)", 40.0),
@@ -72,7 +65,7 @@ test "a patch isn't lost for being thin" {
 
 test "patches that start at one corner are in order of their second corners" {
   // The patch that's farther counterclockwise has the lower second corner.
-  scene = LitScene {
+  scene = Layout {
     lamps: [
       lamp("A", 2, 0, cone(1, 0, 1, 1)),
       lamp("B", 2, 0, cone(0, 1, -1, 2)),
@@ -85,14 +78,14 @@ test "patches that start at one corner are in order of their second corners" {
 }
 
 test "a hole can hold a patch that has a hole, even if all of them start at one corner" {
-  scene = LitScene {
+  var scene = Layout {
     room: square(30),
-    walls: closed([(0, 0), (28, 4), (4, 28)])
-      + closed([(0, 0), (20, 8), (8, 20)])
-      + closed([(0, 0), (12, 9), (9, 12)]),
     lamps: [lamp("A", 26, 5), lamp("B", 5, 26), lamp("C", 9, 9)],
   }
 
+  scene.add_ring([(0, 0), (28, 4), (4, 28)])
+  scene.add_ring([(0, 0), (20, 8), (8, 20)])
+  scene.add_ring([(0, 0), (12, 9), (9, 12)])
   expect patches(scene) == [
     ("(0, 0) (30, 0) (30, 30) (0, 30) less (0, 0) (4, 28) (28, 4)", 516.0),
     ("(0, 0) (20, 8) (8, 20) less (0, 0) (9, 12) (12, 9)", 136.5),

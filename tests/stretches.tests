@@ -1,8 +1,9 @@
 import random
 import visibility { ExactPoint, Fraction, Piece, Point, Room, Side, Stretch }
+import /bench/layouts { Layout }
 import ./helpers { at, compare_products, wall }
 import ./lit_scenes {
-  LitScene, Scale, along, back_to_back, booth, flat, hairline, labels, lamp, overlaps,
+  Scale, along, back_to_back, booth, flat, hairline, labels, lamp, overlaps, random_lamp,
   random_lit_scene, screen, tiled_scene,
 }
 
@@ -49,7 +50,7 @@ test "a hairline gap between two lamps is a stretch, and there's none where they
 }
 
 test "a wall of no length has no stretches" {
-  faces = LitScene { walls: [wall("dot", 3, 3, 3, 3)], lamps: [lamp("A", 5, 5)] }.lighting().walls
+  faces = Layout { walls: [wall("dot", 3, 3, 3, 3)], lamps: [lamp("A", 5, 5)] }.lighting().walls
   expect faces.map(dot => (dot.label, dot.left.size, dot.right.size)) == [("dot", 0, 0)]
 }
 
@@ -71,7 +72,7 @@ fn compare(a: Fraction, b: Fraction) -> Int {
   compare_products(a.numerator, b.denominator, b.numerator, a.denominator)
 }
 
-fn check_division(scene: LitScene, face: [Stretch], start: Point, end: Point) {
+fn check_division(scene: Layout, face: [Stretch], start: Point, end: Point) {
   var reached = ExactPoint.from_point(start)
   for nth, stretch in face {
     expect stretch.from == reached and face.get(nth + 1)?.lamps != stretch.lamps
@@ -104,11 +105,11 @@ test "so they do among hundreds of walls, however far each lamp sees" (seed: u32
   scene.walls += rng.sample(scene.walls, 40)
   rng.shuffle(edit scene.walls)
   scene.lamps = rng.sample(scene.lamps, 3)
-  scene.lamps.push(scene.random_lamp(edit rng))
+  scene.lamps.push(random_lamp(scene, edit rng))
   check_against_views(scene)
 }
 
-fn check_against_views(scene: LitScene) {
+fn check_against_views(scene: Layout) {
   (lighting, views) = (scene.lighting(), scene.views())
   expect lighting.walls.map(faces => faces.label) == scene.walls.map(given => given.label)
   for number, faces in lighting.walls {

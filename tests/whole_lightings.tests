@@ -1,8 +1,9 @@
 // Small floors on which several parts of a lighting are checked together, since they have to agree
 // on which lamp and which surface is which.
 import visibility { Lighting, Room }
+import /bench/layouts { Layout }
 import ./helpers { at, cone, wall }
-import ./lit_scenes { LitScene, along, areas, labels, lamp, optional }
+import ./lit_scenes { along, areas, labels, lamp, optional }
 
 const m = 1_000_000_000_000
 
@@ -12,7 +13,7 @@ fn patches(lighting: Lighting) -> List<(Text, F64)> {
 
 test "lamps and surfaces keep their numbers among 200 walls, after a lamp goes off" {
   dividers = List.filled_by(199, nth => wall("divider", 2 * nth + 2, 0, 2 * nth + 2, 10))
-  scene = LitScene {
+  scene = Layout {
     room: Room { left: 0, bottom: 0, right: 400, top: 10 },
     walls: dividers + [wall("skirting", 400, 0, 0, 0)],
     lamps: [optional(lamp("L", 201, 5)), optional(lamp("L", 201, 6)), lamp("L", 399, 5)],
@@ -32,18 +33,18 @@ test "lamps and surfaces keep their numbers among 200 walls, after a lamp goes o
 
 test "two half turns replace a full one that's listed after them, and not one before them" {
   (west, east) = (lamp("W", 5, 5, cone(0, 1, 0, -1)), lamp("E", 5, 5, cone(0, -1, 0, 1)))
-  last = LitScene { lamps: [west, east, lamp("F", 2, 2)].map(optional) }
+  last = Layout { lamps: [west, east, lamp("F", 2, 2)].map(optional) }
   expect last.lighting().left_off == [last.name(2)]
   expect areas(last) == [100.0, 0.0, 50.0, 50.0, 0.0]
   expect labels(last.lighting().lamps_at(at(5, 9))) == "WE"
 
-  first = LitScene { lamps: [lamp("F", 2, 2), west, east].map(optional) }
+  first = Layout { lamps: [lamp("F", 2, 2), west, east].map(optional) }
   expect first.lighting().left_off == [first.name(1), first.name(2)]
   expect areas(first) == [100.0, 0.0, 100.0, 0.0, 0.0]
 }
 
 test "a lamp on a wall of no length lights all of its three-quarter turn" {
-  lighting = LitScene {
+  lighting = Layout {
     walls: [wall("dot", 5, 5, 5, 5)],
     lamps: [lamp("A", 5, 5, cone(1, 1, 1, -1))],
   }.lighting()
@@ -55,10 +56,7 @@ test "a lamp on a wall of no length lights all of its three-quarter turn" {
 }
 
 test "a view and a lighting round the same area to the same float" {
-  scene = LitScene {
-    walls: [wall("screen", 4, 8, 7, 8)],
-    lamps: [lamp("A", 5, 5, cone(1, 1, 0, 1))],
-  }
+  scene = Layout { walls: [wall("screen", 4, 8, 7, 8)], lamps: [lamp("A", 5, 5, cone(1, 1, 0, 1))] }
 
   expect scene.views()[0].area() == 43.0 / 6.0
   expect areas(scene) == [43.0 / 6.0, 557.0 / 6.0, 43.0 / 6.0]
@@ -68,7 +66,7 @@ test "a view and a lighting round the same area to the same float" {
 }
 
 test "a sliver of light in the largest room has an exact area, stretch and patch" {
-  scene = LitScene {
+  scene = Layout {
     room: Room { left: -m, bottom: -m, right: m, top: m },
     lamps: [lamp("A", 0, 0, cone(1, 0, m, 1))],
   }
@@ -82,7 +80,7 @@ test "a sliver of light in the largest room has an exact area, stretch and patch
 }
 
 test "each face of a wall that runs downward has the lamps on its own side" {
-  scene = LitScene {
+  scene = Layout {
     room: Room { left: -10, bottom: -10, right: 0, top: 0 },
     walls: [wall("diagonal", -2, -2, -8, -8)],
     lamps: [lamp("A", -8, -2), optional(lamp("B", -7, -3)), lamp("C", -2, -8, cone(-1, 1, -1, 0))],
@@ -98,7 +96,7 @@ test "each face of a wall that runs downward has the lamps on its own side" {
 }
 
 test "a refusal gives the lamp's own index, though an earlier lamp would be off" {
-  scene = LitScene {
+  scene = Layout {
     walls: [wall("partition", 4, 0, 4, 6)],
     lamps: [
       lamp("A", 2, 2),
