@@ -34,6 +34,17 @@ pub fn areas(scene: Layout) -> List<F64> {
   [lighting.lit_area, lighting.dark_area] + lighting.lit_alone.map(alone => alone.area)
 }
 
+// Returns the indexes of the lamps that are off, and checks that each has its own label.
+pub fn left_off(scene: Layout) -> List<Size> {
+  names = scene.lighting().left_off
+  expect names == names.map(name => scene.name(name.index))
+  names.map(name => name.index)
+}
+
+pub fn outlines(scene: Layout) -> List<Text> {
+  scene.lighting().dark_patches.map(patch => "{patch.outline}")
+}
+
 // Floors that several files test, each for its own part of the lighting.
 
 pub fn screen() -> Layout {

@@ -1,17 +1,13 @@
 import visibility { LampError, LampName }
 import /bench/layouts { Layout }
 import ./helpers { at, cone, wall }
-import ./lit_scenes { along, areas, back_to_back, hairline, labels, lamp, optional, screen }
-
-fn left_off(scene: Layout) -> Text { labels(scene.lighting().left_off) }
-
-fn outlines(scene: Layout) -> List<Text> {
-  scene.lighting().dark_patches.map(patch => "{patch.outline}")
+import ./lit_scenes {
+  along, areas, back_to_back, hairline, labels, lamp, left_off, optional, outlines, screen,
 }
 
 test "optional lamps that each light some floor alone are on" {
   scene = Layout { ..screen(), lamps: screen().lamps.map(optional) }
-  expect left_off(scene) == "" and areas(scene) == [98.0, 2.0, 10.0, 10.0]
+  expect left_off(scene).is_empty() and areas(scene) == [98.0, 2.0, 10.0, 10.0]
   expect outlines(scene) == ["[(4, 6), (6, 6), (5, 8)]"]
 }
 
@@ -29,13 +25,13 @@ test "an optional lamp that adds nothing is off, and the others keep their index
   expect lighting.walls[0].right.map(stretch => stretch.lamps) == [both]
 
   scene.lamps[1].is_optional = false
-  expect left_off(scene) == "" and areas(scene) == [98.0, 2.0, 4.0, 0.0, 4.0]
+  expect left_off(scene).is_empty() and areas(scene) == [98.0, 2.0, 4.0, 0.0, 4.0]
 }
 
 test "a lamp that's off divides no stretch, and doesn't light its own position" {
   scene = Layout { lamps: [optional(lamp("A", 5, 5, cone(1, 0, 0, 1))), lamp("B", 2, 2)] }
   lighting = scene.lighting()
-  expect left_off(scene) == "A" and areas(scene) == [100.0, 0.0, 0.0, 100.0]
+  expect left_off(scene) == [0] and areas(scene) == [100.0, 0.0, 0.0, 100.0]
   expect lighting.sides.map(face => along(face.stretches))
     == ["(0, 0) B (10, 0)", "(10, 0) B (10, 10)", "(10, 10) B (0, 10)", "(0, 10) B (0, 0)"]
   expect labels(lighting.lamps_at(at(5, 5))) == "B"
@@ -43,7 +39,7 @@ test "a lamp that's off divides no stretch, and doesn't light its own position" 
 
 test "a lamp that isn't optional is on, though it adds nothing" {
   scene = Layout { lamps: [lamp("A", 5, 5, cone(1, 0, 0, 1)), optional(lamp("B", 2, 2))] }
-  expect left_off(scene) == "" and areas(scene) == [100.0, 0.0, 0.0, 75.0]
+  expect left_off(scene).is_empty() and areas(scene) == [100.0, 0.0, 0.0, 75.0]
   expect along(scene.lighting().sides[1].stretches) == "(10, 0) B (10, 5) AB (10, 10)"
 }
 
@@ -63,11 +59,11 @@ test "the lamps that are off are listed in order" {
 test "an optional lamp is on for a hairline gap, and off where the others just meet" {
   var gap = hairline(true), closed = hairline(false)
   gap.lamps.push(optional(lamp("C", 0, 0, cone(1, 0, 0, 1))))
-  expect left_off(gap) == "" and outlines(gap).is_empty()
+  expect left_off(gap).is_empty() and outlines(gap).is_empty()
   expect gap.lighting().lit_alone[2].area == 1e12 / (2e12 + 2.0)
 
   closed.lamps.push(gap.lamps[2])
-  expect left_off(closed) == "C" and outlines(closed).is_empty()
+  expect left_off(closed) == [2] and outlines(closed).is_empty()
   expect closed.lighting().sides[1].stretches.map(stretch => labels(stretch.lamps)) == ["A", "B"]
 }
 
@@ -81,14 +77,14 @@ test "an optional lamp whose view is refused fails the call" {
 
 test "none is off if an optional lamp is the only one, or there are no lamps" {
   only = Layout { lamps: [optional(lamp("A", 5, 5))] }
-  expect left_off(only) == "" and areas(only) == [100.0, 0.0, 100.0]
+  expect left_off(only).is_empty() and areas(only) == [100.0, 0.0, 100.0]
   unlit = Layout { lamps: [] }
-  expect left_off(unlit) == "" and areas(unlit) == [0.0, 100.0]
+  expect left_off(unlit).is_empty() and areas(unlit) == [0.0, 100.0]
 }
 
 test "of optional lamps that could each stand in for the others, the first stays on" {
   scene = Layout { lamps: [lamp("A", 5, 5), lamp("B", 5, 5), lamp("C", 2, 2)].map(optional) }
-  expect left_off(scene) == "BC" and areas(scene) == [100.0, 0.0, 100.0, 0.0, 0.0]
+  expect left_off(scene) == [1, 2] and areas(scene) == [100.0, 0.0, 100.0, 0.0, 0.0]
 }
 
 test "an optional lamp is on for dark floor that touches none of its own edges" {
@@ -103,24 +99,24 @@ test "an optional lamp is on for dark floor that touches none of its own edges" 
     ],
   }
 
-  expect left_off(scene) == "" and areas(scene) == [100.0, 0.0, 0.0, 0.0, 0.0, 0.0, 4.0]
+  expect left_off(scene).is_empty() and areas(scene) == [100.0, 0.0, 0.0, 0.0, 0.0, 0.0, 4.0]
 
   // It's still on after other lamps with just the same edges have gone off.
   doubled = Layout { lamps: scene.lamps + scene.lamps[..4].map(optional) }
-  expect left_off(doubled) == "ABCD" and doubled.lighting().lit_alone[4].area == 4.0
+  expect left_off(doubled) == [5, 6, 7, 8] and doubled.lighting().lit_alone[4].area == 4.0
 }
 
 test "an optional lamp stays on for a face that the others see edge-on" {
   // A and B hang on the partition, and light all of the floor but neither of its faces.
   var scene = back_to_back()
   scene.lamps += [lamp("C", 1, 3), lamp("D", 2, 3)].map(optional)
-  expect left_off(scene) == "D" and scene.lighting().lit_alone[2].area == 0.0
+  expect left_off(scene) == [3] and scene.lighting().lit_alone[2].area == 0.0
   expect along(scene.lighting().walls[0].left) == "(4, 0) C (4, 6)"
 }
 
 test "so it does for a side of the room" {
   scene = Layout { lamps: [optional(lamp("A", 5, 5)), lamp("B", 5, 0, cone(1, 0, -1, 0))] }
-  expect left_off(scene) == "" and areas(scene) == [100.0, 0.0, 0.0, 0.0]
+  expect left_off(scene).is_empty() and areas(scene) == [100.0, 0.0, 0.0, 0.0]
   expect along(scene.lighting().sides[0].stretches) == "(0, 0) A (10, 0)"
 }
 
@@ -134,6 +130,19 @@ test "it's off if other lamps light that face between them" {
     ],
   }
 
-  expect left_off(scene) == "A"
+  expect left_off(scene) == [0]
   expect along(scene.lighting().sides[0].stretches) == "(0, 0) C (5, 0) D (10, 0)"
+}
+
+test "an optional lamp stays on for the sides that a corner lamp sees edge-on" {
+  scene = Layout { lamps: [lamp("A", 0, 0, cone(1, 0, 0, 1)), optional(lamp("B", 5, 5))] }
+  expect left_off(scene).is_empty() and areas(scene) == [100.0, 0.0, 0.0, 0.0]
+  sides = scene.lighting().sides
+  expect along(sides[0].stretches) == "(0, 0) B (10, 0)"
+  expect along(sides[3].stretches) == "(0, 10) B (0, 0)"
+}
+
+test "of three optional lamps in an empty room, the first stays on" {
+  scene = Layout { lamps: [2, 5, 8].map(n => optional(lamp("lamp", n, n))) }
+  expect left_off(scene) == [1, 2] and areas(scene) == [100.0, 0.0, 100.0, 0.0, 0.0]
 }
