@@ -39,7 +39,7 @@ test "a ray meets a wall at an exact point" {
   expect "{blocker(3, -5, 3, 5).hit(origin, Vector { x: 2, y: -1 })}" == "(3, -3/2)"
 }
 
-test "the point is still exact at the largest coordinates" {
+test "a ray meets a wall at an exact point even at the largest coordinates" {
   far = max_coordinate
   viewpoint = Point { x: -far, y: -far }
   wall = Blocker.of(segment(far, 1 - far, 3 - far, far), viewpoint, 0) else panic("it's edge-on")

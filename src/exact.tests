@@ -32,7 +32,7 @@ test "to_float returns the nearest float" (seed: u32) {
   expect is_nearest_float(numerator, denominator) and is_nearest_float(-numerator, denominator)
 }
 
-test "it does at a tie between two floats, and just to either side of one" {
+test "to_float returns the nearest float at a tie between two, and just to either side of one" {
   tie = i128(1 << 53) + each(1, 3)
   scale: i128 = 1_000_000_000_000_000_001
   numerator = (tie * scale + each(-1, 0, 1)) * each(-1, 1)

@@ -55,7 +55,7 @@ test "the search skips no beam that lights a stroke" (ends: [u8; 4], is_cone: Bo
   check_search(view, stroke)
 }
 
-test "nor does it among many walls, where it takes whole runs of beams at once" (seed: u32) {
+test "the search skips no beam among many walls, where it takes whole runs at once" (seed: u32) {
   var rng = random.new(seed)
   var walls: List<Segment> = [
     segment(0, 0, 20, 0),

@@ -40,7 +40,7 @@ test "the area is the float that's nearest to the outline's exact area" (seed: u
   }
 }
 
-test "so is the area of the narrowest cone, on a wall that all but touches the viewpoint" {
+test "the narrowest cone's area is the nearest float, on a wall that all but touches the viewpoint" {
   far = 1_000_000_000_000
   room = Room { left: -far, bottom: -far, right: far, top: far }
   plan = Plan.new(room, [wall("grazing", 1 - far, 2 - far, 1, 1)])

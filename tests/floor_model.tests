@@ -111,19 +111,19 @@ test "the floor is lit as the model says" (seed: u32) {
   check_against_model(random_lit_scene(edit rng))
 }
 
-test "so it is where far corners miss lining up by one unit" (seed: u32) {
+test "the floor is the model's where far corners miss lining up by one unit" (seed: u32) {
   set_time_limit(120s)
   var rng = random.new(seed)
   check_against_model(random_lit_scene(edit rng, :nudged))
 }
 
-test "so it is where edges are too close for floats to tell apart" (seed: u32) {
+test "the floor is the model's where edges are too close for floats to tell apart" (seed: u32) {
   set_time_limit(120s)
   var rng = random.new(seed)
   check_against_model(random_lit_scene(edit rng, :sheared))
 }
 
-test "so it is among small rooms, whose patches have holes" (seed: u32) {
+test "the floor is the model's among small rooms, whose patches have holes" (seed: u32) {
   set_time_limit(120s)
   var rng = random.new(seed)
   check_against_model(tiled_scene(edit rng))

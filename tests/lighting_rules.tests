@@ -25,7 +25,7 @@ test "adding a lamp never darkens a face or raises the dark area" (seed: u32) {
   for index, alone in before.lit_alone { expect after.lit_alone[index].area <= alone.area }
 }
 
-test "nor does it where lamps are optional, wherever it's added in the list" (seed: u32) {
+test "adding a lamp anywhere among optional ones never darkens anything" (seed: u32) {
   var rng = random.new(seed)
   scene = marked(any_scene(edit rng), edit rng)
   lighting = scene.lighting()

@@ -159,12 +159,12 @@ test "the outline and the lit pieces are exactly the model's" (seed: u32) {
   for _ in 0..5 { check_against_model(random_scene(edit rng)) }
 }
 
-test "they're the model's where far corners miss lining up by one unit" (seed: u32) {
+test "a view is the model's where far corners miss lining up by one unit" (seed: u32) {
   var rng = random.new(seed)
   for _ in 0..2 { check_against_model(nudged_scene(edit rng)) }
 }
 
-test "they're the model's where rays are too close for floats to tell apart" (seed: u32) {
+test "a view is the model's where rays are too close for floats to tell apart" (seed: u32) {
   var rng = random.new(seed)
   for _ in 0..2 { check_against_model(sheared_scene(edit rng)) }
 }

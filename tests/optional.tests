@@ -114,13 +114,13 @@ test "an optional lamp stays on for a face that the others see edge-on" {
   expect along(scene.lighting().walls[0].left) == "(4, 0) C (4, 6)"
 }
 
-test "so it does for a side of the room" {
+test "an optional lamp stays on for a side of the room that the others see edge-on" {
   scene = Layout { lamps: [optional(lamp("A", 5, 5)), lamp("B", 5, 0, cone(1, 0, -1, 0))] }
   expect left_off(scene).is_empty() and areas(scene) == [100.0, 0.0, 0.0, 0.0]
   expect along(scene.lighting().sides[0].stretches) == "(0, 0) A (10, 0)"
 }
 
-test "it's off if other lamps light that face between them" {
+test "an optional lamp is off if others share the lighting of a side that one sees edge-on" {
   scene = Layout {
     lamps: [
       optional(lamp("A", 5, 5)),

@@ -40,7 +40,7 @@ test "the lamps that are off are those that one would take out by hand, last fir
 
 // The cones mostly face away from the middle, and often share a side. So a lamp that looks all
 // around may light an island there that touches none of its own edges, or come to as others go off.
-test "so they are where a lamp alone lights an island" (seed: u32) {
+test "the same lamps are off as by hand where one lamp alone lights an island" (seed: u32) {
   set_time_limit(120s)
   var rng = random.new(seed)
   var scene = Layout { room: square(20), lamps: [] }
@@ -104,7 +104,7 @@ test "the floor and the faces are as the lamps that are on would light them" (se
   })
 }
 
-test "so is every point, and none that a lamp would light is dark" (seed: u32) {
+test "a point's lamps are among those that are on, and leaving lamps off darkens none" (seed: u32) {
   var rng = random.new(seed)
   scene = crowded(random_lit_scene(edit rng), edit rng)
   (lighting, views) = (scene.lighting(), scene.views())

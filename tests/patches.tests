@@ -16,7 +16,7 @@ test "where two shadows overlap, there's a patch" {
   expect patches(screen()) == [("(4, 6) (6, 6) (5, 8)", 2.0)]
 }
 
-test "there's none where lamps' light just meets, or along a wall that's lit on both faces" {
+test "there's no patch where lamps' light just meets, or along a wall that's lit on both faces" {
   expect patches(each(back_to_back(), overlaps(), hairline(false))).is_empty()
 }
 
@@ -49,7 +49,7 @@ test "light that touches the outline at two points divides the patch" {
   ]
 }
 
-test "the flat has three patches" {
+test "a flat with three lamps has three patches, with exact corners" {
   expect patches(flat()) == [
     ("(4000, 4000) (6000, 4000) (5500, 6000) (4000, 6000)", 3500000.0),
     ("(6800, 4000) (9000, 4000) (9000, 5625) (198400/29, 124000/29)", 59662500.0 / 29.0),

@@ -94,7 +94,7 @@ test "stretches divide each face, and hold just the pieces of each lamp's view" 
 }
 
 // A lighting leaves out the walls that are beyond a lamp's reach, and a view never does.
-test "so they do among hundreds of walls, however far each lamp sees" (seed: u32) {
+test "stretches match the views among hundreds of walls, however far each lamp sees" (seed: u32) {
   set_time_limit(120s)
   var rng = random.new(seed)
   var scene = tiled_scene(edit rng, if rng.chance(0.2) { 24 } else { 10 })
