@@ -1,9 +1,9 @@
 // Lights large floors, each within the time that someone who's trying layouts will wait for it.
 import ./layouts { corridor, huts, round_car_park }
-import ./timing { Counts, light_within }
+import ./runner { Counts, check_floor }
 
 fn main() {
-  light_within("round pillars", round_car_park(20), 30s, Counts { patches: 400 })
-  light_within("corridor", corridor(200), 15s, Counts {})
-  light_within("huts", huts(70), 20s, Counts { patches: 1 })
+  check_floor("round pillars", round_car_park(20), Counts { patches: 400 }, 30s)
+  check_floor("corridor", corridor(200), Counts {}, 15s)
+  check_floor("huts", huts(70), Counts { patches: 1 }, 20s)
 }

@@ -43,8 +43,8 @@ fn empty(right: Int, top: Int) -> Layout {
   Layout { room: Room { left: 0, bottom: 0, right, top } }
 }
 
-fn Layout.add_lamp(edit self, x: Int, y: Int) {
-  @lamps.push(Lamp { label: "lamp", viewpoint: Point { x, y } })
+fn Layout.add_lamp(edit self, x: Int, y: Int, cone: Cone? = none) {
+  @lamps.push(Lamp { label: "lamp", viewpoint: Point { x, y }, cone })
 }
 
 fn Layout.add_wall(edit self, x1: Int, y1: Int, x2: Int, y2: Int) {
@@ -94,27 +94,56 @@ pub fn square_hall(count: Int) -> Layout { hall(square_pillar(400), count, 6000,
 // A car park with a lamp in each bay.
 pub fn round_car_park(count: Int) -> Layout { hall(round_pillar(), count, 6000, 3000, 6000) }
 
-// Rooms of side 5000, with a doorway in the middle of each inner wall. Each has a lamp at its
-// center, or anywhere if there's a source of random numbers.
-pub fn rooms(columns: Int, rows: Int, door: Int, take rng: Rng? = none) -> Layout {
-  var layout = empty(5000 * columns, 5000 * rows)
-  jamb = (5000 - door) / 2
-  for x in 0..5000 * columns by 5000 {
-    for y in 0..5000 * rows by 5000 {
-      for start in [0, 5000 - jamb] {
-        if x > 0 { layout.add_wall(x, y + start, x, y + start + jamb) }
-        if y > 0 { layout.add_wall(x + start, y, x + start + jamb, y) }
-      }
+// What's put at a random place. Otherwise a lamp is at its room's center and a doorway is in the
+// middle of its wall, so that they all line up and each lamp sees right across the floor.
+pub type Scatter = nothing | lamps | lamps_and_doors
 
-      if edit rng is some(source) {
-        layout.add_lamp(x + 1 + source.below(4999), y + 1 + source.below(4999))
-      } else {
-        layout.add_lamp(x + 2500, y + 2500)
+// A grid of square rooms from (`origin`, `origin`), with a doorway in each inner wall.
+pub data Rooms {
+  columns: Int,
+  rows: Int,
+  door: Int,
+  side: Int = 5000,
+  origin: Int = 0,
+  lamps_in_room: Int = 1,
+  cone: Cone? = none,
+  scatter: Scatter = :nothing,
+  seed: Int = 1,
+}
+
+// 400 rooms that fill the range of coordinates, with doorways that take this much of a wall.
+pub fn largest_rooms(door_percent: Int) -> Rooms {
+  side = 100_000_000_000
+  Rooms { columns: 20, rows: 20, door: side / 100 * door_percent, side, origin: -10 * side }
+}
+
+pub fn Rooms.layout(self) -> Layout {
+  (right, top) = (@origin + @side * @columns, @origin + @side * @rows)
+  var layout = Layout { room: Room { left: @origin, bottom: @origin, right, top } }
+  var rng = random.new(@seed)
+  (moves_lamps, moves_doors) = (@scatter is not :nothing, @scatter is :lamps_and_doors)
+  for x in @origin..right by @side {
+    for y in @origin..top by @side {
+      up = place_within(@side - @door, moves_doors, edit rng)
+      across = place_within(@side - @door, moves_doors, edit rng)
+      if x > @origin { layout.add_wall(x, y, x, y + up) }
+      if y > @origin { layout.add_wall(x, y, x + across, y) }
+      if x > @origin { layout.add_wall(x, y + up + @door, x, y + @side) }
+      if y > @origin { layout.add_wall(x + across + @door, y, x + @side, y) }
+      for _ in 0..@lamps_in_room {
+        east = place_within(@side, moves_lamps, edit rng)
+        north = place_within(@side, moves_lamps, edit rng)
+        layout.add_lamp(x + east, y + north, @cone)
       }
     }
   }
 
   layout
+}
+
+// Returns a place between 0 and the length, which is the middle unless it's random.
+fn place_within(length: Int, is_random: Bool, edit rng: Rng) -> Int {
+  if is_random { 1 + rng.below(length - 1) } else { length / 2 }
 }
 
 // A corridor with `count` rooms on each side, a lamp in each room, and one between each two doors.

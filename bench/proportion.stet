@@ -2,8 +2,8 @@
 // Each limit is a multiple of another time on the same machine. An argument sets the seed.
 import random { Rng }
 import visibility { Plan, Point }
-import ./layouts { Layout, corridor, hall, huts, rooms, round_pillar }
-import ./timing { check_time, time_used }
+import ./layouts { Layout, Rooms, corridor, hall, huts, round_pillar }
+import ./runner { check_time, time_used }
 
 data Drawn { name: Text, layout: Layout }
 
@@ -40,9 +40,13 @@ fn any_corridor(edit rng: Rng) -> Drawn {
   drawn(edit rng, "a corridor of {2 * count} doors that are {door} wide", corridor(count, door))
 }
 
+fn scattered_rooms(count: Int, door: Int, seed: Int) -> Layout {
+  Rooms { columns: count, rows: count, door, scatter: :lamps, seed }.layout()
+}
+
 fn any_rooms(edit rng: Rng) -> Drawn {
   (count, door) = (rng.between(10, 14), 100 * rng.between(25, 45))
-  layout = rooms(count, count, door, random.new(rng.below(1000)))
+  layout = scattered_rooms(count, door, rng.below(1000))
   drawn(edit rng, "{count * count} rooms with doors that are {door} wide", layout)
 }
 
@@ -96,6 +100,6 @@ fn main() {
   hut = round_pillar(rng.between(3, 12), rng.between(500, 1400))
     .map(((x, y)) => (x + 2500, y + 2500))
   check_against_parts(edit rng, "huts of {hut.size} walls", count => huts(count, hut))
-  places = random.new(rng.below(1000))
-  check_against_parts(edit rng, "closed rooms", count => rooms(count, count, 0, places))
+  seed = rng.below(1000)
+  check_against_parts(edit rng, "closed rooms", count => scattered_rooms(count, 0, seed))
 }
