@@ -1,4 +1,23 @@
 // What several lamps light between them, and what they leave dark.
+//
+// The work is done along lines, in two terms. A *stroke* is a part of a line that has a direction,
+// and often has some region on its left. A *span* is a part of a line that carries a value, such as
+// the lamps that light it. These steps lead from the views to the patches:
+//
+// 1. Each lamp's view becomes a *fan* of triangles, which are its *beams*. A fan can say which
+//    spans of any stroke it lights (src/reach.stet and src/fan.stet).
+// 2. A *verge* is the floor just beside a stroke. An optional lamp goes off if other lamps light
+//    the verges that it lit along the fans' edges (src/cover.stet and src/verge.stet).
+// 3. Of the lamps that are on, the edges that overlap or touch along one line are joined into a
+//    *seam*. The room's sides are in seams too (src/seam.stet).
+// 4. The lamps' light is laid along each seam, as spans. Those where the floor differs from one
+//    flank to the other make the *rims*, which are the strokes around the dark floor, and around
+//    what each lamp lights alone (src/floor.stet).
+// 5. The rims give the areas (src/rim_area.stet). The dark floor's rim is joined into *rings*,
+//    which are the outlines and holes of the patches (src/ring.stet and src/patch.stet).
+//
+// The walls' and sides' faces skip the last three steps. Their stretches come from laying the
+// beams' far sides along them, in `stretches` below.
 part of visibility
 
 // A lamp lights just what its view shows. Several may have the same label or position. One that
