@@ -194,7 +194,7 @@ fn Fan.clip_arc(self, edit lit: List<Span<Flanks>>, arc: Arc, around: Stroke) {
 
 // Adds the light of one beam on a rising stroke.
 fn Fan.clip_beam(self, edit lit: List<Span<Flanks>>, at: Size, stroke: Stroke) {
-  require at < @beams.size
+  proved require at < @beams.size
 
   beam = @beams[at]
   sides = [beam.line, @ray(beam.from), @ray(beam.to).reversed()]

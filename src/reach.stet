@@ -59,6 +59,18 @@ fn Plan.sectors_among(self, numbers: [Size], viewpoint: Point, cone: Cone?) -> L
   part = Plan { room: @room, walls }
   sectors = part.sectors(viewpoint, cone)
   proof sectors_are_placeable(part, viewpoint, sectors)
+  found = @renumbered(sectors, part, numbers)
+  proof alike_are_light(viewpoint, found, sectors)
+  found
+}
+
+// Takes sectors from a plan of just the walls with these numbers, and numbers them as this one
+// does.
+fn Plan.renumbered(self, sectors: [Sector], part: Plan, numbers: [Size]) -> List<Sector> {
+  proved require numbers.size == part.walls.size,
+    every sector in sectors { sector.blocker.surface < part.surface_count() }
+  claim are_alike(result, sectors)
+
   sectors.map(sector => {
     surface: Surface = match part.surface_at(sector.blocker.surface) {
       :wall(at) => :wall(numbers[at])
@@ -69,6 +81,16 @@ fn Plan.sectors_among(self, numbers: [Size], viewpoint: Point, cone: Cone?) -> L
   })
 }
 
+// Whether the sectors are the same, apart from their surfaces' numbers.
+spec fn are_alike(these: [Sector], those: [Sector]) -> Bool {
+  these.size == those.size and every at, sector in these {
+    sector == Sector {
+      ..those[at],
+      blocker: Blocker { ..those[at].blocker, surface: sector.blocker.surface },
+    }
+  }
+}
+
 spec fn is_light(viewpoint: Point, sectors: [Sector]) -> Bool {
   is_fan(sectors) and every sector in sectors { is_placeable(viewpoint, sector) }
 }
@@ -76,4 +98,15 @@ spec fn is_light(viewpoint: Point, sectors: [Sector]) -> Bool {
 proof fn sectors_are_placeable(plan: Plan, viewpoint: Point, sectors: [Sector]) {
   require is_fan(sectors), every sector in sectors { is_on_nearest(plan, viewpoint, sector) }
   claim every sector in sectors { is_placeable(viewpoint, sector) }
+  claim every sector in sectors { sector.blocker.surface < plan.surface_count() }
+}
+
+proof fn alike_are_light(viewpoint: Point, these: [Sector], those: [Sector]) {
+  require are_alike(these, those), is_light(viewpoint, those)
+  claim is_light(viewpoint, these)
+
+  prove every at, sector in these { fits(sector) } by {
+    unfold fits(sector)
+    unfold fits(those[at])
+  }
 }
