@@ -1,17 +1,16 @@
 # visibility
 
-Works out exactly what can be seen from one point of a floor plan. You give it a room, labeled walls
-that don't cross, a viewpoint and perhaps a viewing cone. It returns the outline of the visible
-region, with each edge marked as a piece of wall or a shadow boundary, and the lit pieces of every
-wall. Corners are exact fractions, so there's no tolerance to tune. It can also light a
-plan with several lamps, and find what stays dark.
+This package works out exactly what can be seen from one point of a floor plan, and what stays dark
+when several lamps light it. Use it to place lamps or cameras, or to cast shadows. Its corners are
+exact fractions, so there's no tolerance to tune.
 
 Add it to your project with `stet add DIR local/visibility`, where DIR is this folder.
 
-**Allow about 70 seconds to add it and build for the first time,** since Stet checks the package on
-your machine. On four cores with nothing cached, `stet add` took 40 to 60 seconds and the first
-`stet build` 4 more. A fresh checkout that already has the package took 12 seconds to build. Later
-builds take under a second. Your first `stet prove` takes another 15 to 30 seconds.
+## Seeing from one point
+Make a plan from a room and labeled walls that don't cross. Then ask for the view from a point,
+either all around or within a cone. The view has the outline of the visible region, with each edge
+marked as a piece of wall or a shadow boundary, and it has the lit pieces of every wall. Coordinates
+are integers, where x grows to the right and y grows upward.
 
 ```stet
 import local/visibility { Cone, Plan, Point, Room, Vector, Wall }
@@ -50,8 +49,8 @@ screen is lit from (5, 8) to (7, 8)
 the lit area is 7.166666666666667
 ```
 
-A lamp can hang on a wall, or on a side or corner of the room, if its cone faces away. This one is on
-the left face of a partition. With the cone's `from` and `to` swapped, it would be on the right.
+A lamp can hang on a wall, or on a side or corner of the room, if its cone faces away. This one is
+on the left face of a partition. With the cone's `from` and `to` swapped, it would be on the right.
 
 ```stet
 import local/visibility { Cone, Plan, Point, Room, Vector, Wall }
@@ -75,8 +74,10 @@ lit in front: true
 lit behind: false
 ```
 
-Several lamps give one result, which says what stays dark and what each lamp adds. A lamp that lights
-no area alone can be spared, though only one such lamp at a time.
+## Lighting a plan with several lamps
+Several lamps give one result, which says what stays dark and what each lamp adds. A lamp that
+lights no area alone can be spared, though only one such lamp at a time. For example, two lamps that
+are just alike each light no area alone while both are on.
 
 ```stet
 import local/visibility { Lamp, Plan, Point, Room, Wall }
@@ -143,76 +144,80 @@ it's the only light on part of a wall or side, as when the other lamps see that 
 lamps off never darkens anything.
 
 Where optional lamps could stand in for one another, list the ones that you prefer first. They're
-decided one at a time from the last to the first, each against the lamps that are still on. No
-optional lamp that stays on could be spared, but another choice might need fewer.
+decided one at a time from the last to the first, each against the lamps that are still on. So the
+earlier of two alike stays on, and another order may leave others off. No optional lamp that stays
+on could be spared, but another choice might need fewer.
 
 demo/main.stet draws a flat with a lamp and a camera, and the patches that neither reaches.
 `stet build demo/main.stet -o tmp/demo` builds it, and `tmp/demo > flat.svg` saves the picture.
 
 ## Calls
-x grows to the right and y grows upward. Coordinates are integers from -10^12 to 10^12, which is
-what keeps every answer exact in 128 bits. Making a `Point` outside that range panics, so check a
-number from outside with `Coordinate.of(n)`.
 
-| Call | What it does |
-|-|-|
-| `Plan.new(room, walls)` | Checks the walls, once for any number of views. It fails with `:empty_room`, `:wall_outside_room(wall)` or `:walls_cross(first, second)`. |
-| `plan.view_from(point)` | Looks all around. It fails with `:viewpoint_not_inside_room` or `:viewpoint_on_wall(wall)`. |
-| `plan.view_from(point, cone)` | Looks counterclockwise from `cone.from` to `cone.to`, which may be more than half a turn. `point.toward(target)` makes such a direction. It also fails with `:degenerate_cone`, if a direction is (0, 0) or both point the same way. |
-| `view.outline` | The region's edges, counterclockwise. Each has a `from`, a `to` and a `kind`. A wall is named by its `label`, and by its `index` in your list. |
-| `view.walls` | Each wall's `label` and lit `pieces`, in the order of your list. The pieces run the same way as their wall. |
-| `view.contains(point)` | Says exactly whether a point is visible. One on the outline is. |
-| `view.area()` | Returns the region's area. It's worked out to over 40 digits, and then rounded to the nearest float. |
-| `plan.light(lamps)` | Lights the plan with any number of lamps, each with a `label`, a `viewpoint`, perhaps a `cone` and perhaps `is_optional: true`. It fails with a `LampError`, which has the first `lamp` whose view is refused, optional or not, and that view's `reason`. A lamp is named by its `index` and `label`, and lamps are always listed in your order. |
-| `lighting.left_off` | The optional lamps that were left off. They're among no point's lamps and no stretch's. |
-| `lighting.lamps_at(point)` | Returns the lamps that are on and whose views contain the point. |
-| `lighting.walls` | Each wall's `label`, and the stretches of its `left` and `right` faces, from the wall's `from` to its `to`. A stretch has a `from`, a `to` and its `lamps`, which differ from its neighbors' and are none if it's dark. A wall of no length has no stretches. |
-| `lighting.sides` | The bottom, right, top and left `side`, each with the `stretches` of its inner face, counterclockwise around the room. |
-| `lighting.lit_area`, `dark_area`, `lit_alone` | The floor's areas, each the float that's nearest to the exact one. `lit_alone` has each `lamp`, and the `area` that it lights and no other does, which is 0 if it's off. |
-| `lighting.dark_patches` | The connected pieces of dark floor. Each has an `outline` that runs counterclockwise, `holes` that run clockwise, and its `area` without them. Each ring starts at its lowest corner, or the leftmost of those, turns at every corner and never touches itself. Patches and holes are in order of their first corners, and then their second. |
-| `corner.x`, `corner.y` | Fractions in lowest terms, with a `numerator` and a `denominator`. `to_float()` returns the nearest float. |
+### Plans
+`Plan.new(room, walls)` checks the walls once, for any number of views and lightings. It fails with
+`:empty_room`, `:wall_outside_room(wall)` or `:walls_cross(first, second)`. A wall is named by its
+`label`, and by its `index` in your list.
 
-A viewpoint on a wall or a side is accepted if no wall leads off from it strictly inside the cone,
-and every direction strictly inside the cone leads into the room. So the cone's own sides may run
-along a wall, and from a wall's end or an outside corner it may be wider than half a turn. The wall
-or side is seen edge-on: it has no lit piece, and an edge along it is a shadow.
+- The room is a rectangle whose sides follow the axes. Build any other shape from walls inside it.
+- Walls may share an endpoint, meet in a T, overlap along one line, and touch or follow a side.
+- Where walls overlap, only the earliest in the list is lit, whichever side the lamp is on. So list
+  a wall that two rooms share just once.
+- A wall that follows a side of the room is lit in place of that side.
 
-The room is a rectangle whose sides follow the axes, so build any other shape from walls inside it.
-Walls may share an endpoint, meet in a T, overlap along one line, and touch or follow a side.
+### Views
+`plan.view_from(point)` looks all around. It fails with `:viewpoint_not_inside_room` or
+`:viewpoint_on_wall(wall)`.
 
-List a wall that two rooms share just once. Where walls overlap, only the earliest in the list is
-lit, whichever side the lamp is on.
+`plan.view_from(point, cone)` looks counterclockwise from `cone.from` to `cone.to`, which may be
+more than half a turn. You can make such a direction with `point.toward(target)`. This call also
+fails with `:degenerate_cone`, if a direction is (0, 0) or both point the same way.
 
-Making a plan or a view takes about n log n steps for n walls. With a million walls, the worst of the
-layouts in test/large.stet took about 5 seconds to check and 3 to view, and memory peaked at 1.4 GB.
+- `view.outline` lists the region's edges, counterclockwise. Each has a `from`, a `to` and a `kind`.
+  A cone's two sides are shadow edges.
+- `view.walls` has each wall's `label` and lit `pieces`, in the order of your list. The pieces run
+  the same way as their wall.
+- `view.contains(point)` says exactly whether a point is visible. A point on the outline is visible,
+  but one on a cone's side is hidden if its light could only come from outside the cone.
+- `view.area()` returns the region's area. It's worked out to over 40 digits, and then rounded to
+  the nearest float.
 
-A lighting's time grows with how much the lamps see, and mostly with the number of shadows that they
-cast. Optional lamps take up to three or four times as long as fixed ones. These times are from
-`stet build`, on one core of a shared machine, where they vary by half. The floors are in
-bench/layouts.stet.
+A corner's `x` and `y` are fractions in lowest terms, with a `numerator` and a `denominator`. Their
+`to_float()` returns the nearest float.
 
-| Floor | Lamps | Fixed | All optional |
-|-|-|-|-|
-| A hall with 100 square pillars | 484 | 2 s | 6 s |
-| A car park with 400 square pillars | 100 | 2 s | 3 s |
-| A car park with 400 round pillars, of 32 walls each | 441 | 12 s | 35 s |
-| 20 by 20 rooms, with doorways that take up 20% of a wall | 400 | 2 s | 2 s |
-| The same, with doorways that take up 80% | 400 | 3 s | 9 s |
-| 400 rooms along one lit corridor | 600 | 4 s | 6 s |
-| 400 rooms in one row, with their doorways in line | 400 | 7 s | 10 s |
-| 70 by 70 closed huts | 4,900 | 1 s | 1 s |
+A viewpoint outside the room is always refused. One on a wall or a side is accepted if no wall leads
+off from it strictly inside the cone, and every direction strictly inside the cone leads into the
+room. So the cone's own sides may run along a wall or a side, and from a wall's end or an outside
+corner it may be wider than half a turn. The wall or side is seen edge-on: it has no lit piece, and
+an edge along it is a shadow.
 
-A lamp's view is worked out from the walls in a rectangle around its light, so walls farther off
-cost it little. Each wall is still checked to see whether the lamp stands on it, which shows on the
-very largest floors: 140 by 140 huts took 11 seconds. Thousands of thin shadows that cross one
-another are slow too. A railing of 2,000 posts with 20 lamps took about 50 seconds.
+### Lightings
+`plan.light(lamps)` lights the plan with any number of lamps. Each has a `label` and a `viewpoint`,
+and may have a `cone` or say `is_optional: true`. In the result, a lamp is named by its `index` and
+`label`, and lamps are always listed in your order.
 
-**A lighting's memory grows with the number of lamps that its stretches name,** added up over all
-the stretches. Each name takes about 65 bytes, and more with a long label. Where many lamps light
-one face, each of them cuts it and is named in many of its stretches, so the count can grow with the
-cube of the number of lamps. The 400 rooms in one row name 43 million, and take 2.8 GB. The car park
-with round pillars names 21 million, and takes 1.7 GB. Only lamps that are on are named, so the hall
-takes 1.1 GB with fixed lamps and 0.1 GB with optional ones. The huts take 0.1 GB too.
+The call fails with a `LampError` if any lamp's view is refused, even that of an optional lamp which
+would have been left off. The error has the first such `lamp`, and its view's `reason`.
+
+- `lighting.lit_area` and `lighting.dark_area` are the floor's areas. Every area in a lighting is
+  the float that's nearest to the exact one.
+- `lighting.lit_alone` has each `lamp`, and the `area` that it lights and no other does. That's 0
+  for a lamp that's off.
+- `lighting.left_off` lists the optional lamps that were left off. They're among no point's lamps
+  and no stretch's.
+- `lighting.lamps_at(point)` returns the lamps that are on and whose views contain the point.
+- `lighting.dark_patches` lists the connected pieces of dark floor.
+- `lighting.walls` has each wall's `label`, and the stretches of its `left` and `right` faces. They
+  run from the wall's `from` to its `to`.
+- `lighting.sides` has the bottom, right, top and left `side`, each with the `stretches` of its
+  inner face. They run counterclockwise around the room.
+
+A patch has an `outline` that runs counterclockwise, `holes` that run clockwise, and its `area`
+without them. Each of those rings starts at its lowest corner, or the leftmost of those. It turns at
+every corner, and never touches itself. Patches and holes are in order of their first corners, and
+then of their second.
+
+A stretch is a part of a face, with a `from`, a `to` and the `lamps` that light it. Its lamps differ
+from its neighbors', and a dark stretch has none. A wall of no length has no stretches.
 
 ## What's proved
 These hold for every input. Most are about a single view: with several lamps, what's lit and which
@@ -242,9 +247,11 @@ terms.stet defines a view's terms, and proved.stet derives its rules from the cl
   holds the viewpoint has none.
 - Each lit piece is as long as it can be, and every corner is in lowest terms.
 
-**Visible points.** `view.contains(point)` is true exactly when the point is the viewpoint, or is in
-the room and has a clear line of sight. That line is clear if light can pass just to its left or
-just to its right, staying inside the cone and meeting no wall on the way. So:
+**Visible points**
+
+`view.contains(point)` is true exactly when the point is the viewpoint, or is in the room and has a
+clear line of sight. That line is clear if light can pass just to its left or just to its right,
+staying inside the cone and meeting no wall on the way. These rules follow from that:
 - Nothing is seen through a wall, or through a corner from which a wall leads off to each side.
 - A lamp partway along a wall never lights points on both sides of it. Where two walls or sides of
   the room lead off from the lamp, it never lights points both inside and outside their corner.
@@ -276,22 +283,71 @@ your own function doesn't panic, give it `claim never panics`. Stet refuses the 
 file that says `must not panic`.
 
 ## What's only tested
-- That `area` and `to_float` return the nearest float, and so that adding a wall never raises `area`.
-- How points and errors print.
-- With several lamps: the reason that a refusal gives, a point's lamps, the stretches, the areas and
-  the dark patches, and so what adding a lamp or a wall or reordering the lamps does to them. Areas
-  and patches are compared with a slow overlay of the views in fractions of any size, and stretches
-  with each view's lit pieces. That also checks that no wall which matters to a lamp is left out as
-  being beyond its reach.
-- Which optional lamps are left off, that this darkens nothing, and that the result is what the
-  other lamps would give by themselves. That includes each lamp keeping its index in `lamps_at` and
-  the stretches. Those are compared with taking lamps out of the list by hand.
-- The times. The programs in bench/ hold large floors to limits in seconds, and floors that are drawn at
-  random to a multiple of what their views or their parts take.
+- Tests check that `area` and `to_float` return the nearest float, and so that adding a wall never
+  raises `area`. They also check how points and errors print.
+- With several lamps, a point's lamps, the stretches, the areas and the dark patches are only
+  tested. So are the reason that a refusal gives, and the effect of adding a lamp or a wall or of
+  reordering the lamps.
+- Areas and patches are compared with a slow overlay of the views in fractions of any size, and
+  stretches with each view's lit pieces. That also checks that no wall which matters to a lamp is
+  left out as being beyond its reach.
+- The choice of optional lamps to leave off is compared with taking lamps out of the list by hand.
+  Those tests also check that it darkens nothing, that the result is what the other lamps would give
+  by themselves, and that each lamp keeps its index in `lamps_at` and the stretches.
+- The programs in bench/ test the times. They hold large floors to limits in seconds, and floors
+  that are drawn at random to a multiple of what their views or their parts take.
 
 The tests also compare whole views with a slow model that shares no code with the package. They use
 oblong rooms, viewpoints on walls and sides, and scenes at the limit of coordinates whose corners
 miss lining up by one unit.
 
-`sh slow/importer.sh` adds the package to a new project, and runs and proves the examples there. It
-takes over a minute, so `stet test` leaves it out. Run it after changing a `proved require`.
+## Limits, times and memory
+Coordinates are integers from -10^12 to 10^12, which is what keeps every answer exact in 128 bits.
+Making a `Point` outside that range panics, so check a number from outside with `Coordinate.of(n)`.
+
+Allow about 70 seconds to add the package and build for the first time, since Stet checks it on your
+machine. On four cores with nothing cached, `stet add` took 40 to 60 seconds and the first
+`stet build` 4 more. A fresh checkout that already has the package took 12 seconds to build. Later
+builds take under a second. Your first `stet prove` takes another 15 to 30 seconds.
+
+Making a plan or a view takes about n log n steps for n walls. With a million walls, the worst of
+the layouts in test/large.stet took about 5 seconds to check and 3 to view, and memory peaked at
+1.4 GB.
+
+A lighting's time grows with how much the lamps see, and mostly with the number of shadows that they
+cast. Optional lamps take up to three or four times as long as fixed ones. These times are from
+`stet build`, on one core of a shared machine, where they vary by half. The floors are in
+bench/layouts.stet.
+
+| Floor | Lamps | Fixed | All optional |
+|-|-|-|-|
+| A hall with 100 square pillars | 484 | 2 s | 6 s |
+| A car park with 400 square pillars | 100 | 2 s | 3 s |
+| A car park with 400 round pillars, of 32 walls each | 441 | 12 s | 35 s |
+| 20 by 20 rooms, with doorways that take up 20% of a wall | 400 | 2 s | 2 s |
+| The same, with doorways that take up 80% | 400 | 3 s | 9 s |
+| 400 rooms along one lit corridor | 600 | 4 s | 6 s |
+| 400 rooms in one row, with their doorways in line | 400 | 7 s | 10 s |
+| 70 by 70 closed huts | 4,900 | 1 s | 1 s |
+
+A lamp's view is worked out from the walls in a rectangle around its light, so walls farther off
+cost it little. Each wall is still checked to see whether the lamp stands on it, which shows on the
+very largest floors: 140 by 140 huts took 11 seconds. Thousands of thin shadows that cross one
+another are slow too. A railing of 2,000 posts with 20 lamps took about 50 seconds.
+
+**A lighting's memory grows with the number of lamps that its stretches name,** added up over all
+the stretches. Each name takes about 65 bytes, and more with a long label. Where many lamps light
+one face, each of them cuts it and is named in many of its stretches, so the count can grow with the
+cube of the number of lamps. The 400 rooms in one row name 43 million, and take 2.8 GB. The car park
+with round pillars names 21 million, and takes 1.7 GB. Only lamps that are on are named, so the hall
+takes 1.1 GB with fixed lamps and 0.1 GB with optional ones. The huts take 0.1 GB too.
+
+## Working on the package
+visibility.stet has the plan, view.stet has a view and lighting.stet has a lighting. The comment at
+the top of lighting.stet leads through the files in src/ that a lighting uses. NOTES.md has the
+rules that must always hold.
+
+`stet test --scripts` runs the tests, this page's examples and the large floors, and `stet prove`
+checks the claims. `sh slow/importer.sh` adds the package to a new project, and runs and proves the
+examples there. It takes over a minute, so `stet test` leaves it out. Run it after changing the
+package's code, since `stet add` can refuse what the package's own proofs accept.
