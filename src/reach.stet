@@ -105,8 +105,5 @@ proof fn alike_are_light(viewpoint: Point, these: [Sector], those: [Sector]) {
   require are_alike(these, those), is_light(viewpoint, those)
   claim is_light(viewpoint, these)
 
-  prove every at, sector in these { fits(sector) } by {
-    unfold fits(sector)
-    unfold fits(those[at])
-  }
+  prove every at, sector in these { fits(sector) } by { unfold fits(those[at]) }
 }
