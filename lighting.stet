@@ -233,10 +233,10 @@ fn Plan.side_face(self, side: Side, pieces: LitPieces) -> SideFace {
 // One lamp's pieces never touch, so the lamps change wherever a piece ends.
 fn stretches(segment: Segment, pieces: [Span<LampName>]) -> List<Stretch> {
   if segment.from == segment.to { return [] }
-  (start, end) = (Corner.at(segment.from), Corner.at(segment.to))
-  dark = Span.between(start, end, List<LampName>())
+  whole = Stroke.along(segment)
+  dark = Span.between(whole.from, whole.to, List<LampName>())
   var spans = overlay([dark], pieces, (edit lamps, lamp) => lamps.push(lamp))
-  is_forward = start.is_before(end)
+  is_forward = whole.is_rising()
   if not is_forward { spans.reverse() }
   var found = List<Stretch>()
   for span in take spans {
